@@ -1,0 +1,18 @@
+# Notes
+
+## Open questions
+- **May a decision change once it has been issued?** The spec is silent. For now it may not: a file
+  that was withheld in one installment and is marked for release in a later one is a conflict, and
+  so is the reverse. Handing over a withheld document after a court order would need a new feature.
+- **Should the numbers be printed on the pages?** For now they're only in the file names and the
+  index. Files are copied byte for byte, and the sheet's page counts are trusted.
+
+## Rules that must always hold
+1. A page number that has been issued never changes, and is never given to another page.
+2. Each installment starts right after the one before, and no number is skipped.
+3. A file that's withheld, or the original of a blacked-out one, never goes into a delivery.
+4. If identical files have conflicting decisions, no group that contains one goes out.
+5. A message goes out together with all its attachments, or not at all. A group is dropped only if
+   the whole of it repeats a group that went out.
+6. A delivery shows none of the team's file names, ids or reasons.
+7. What's issued is what was previewed, and it's issued whole or not at all, even after a crash.
