@@ -28,6 +28,17 @@ pub fn parse(text: Str) -> List<Row> {
   }
 }
 
+// Returns each file that the rows name, once.
+pub fn files_in(rows: [Row]) -> List<Text> {
+  var paths = Set<Text>()
+  for row in rows {
+    paths.add(row.file)
+    if row.choice is :redact(path) { paths.add(path) }
+  }
+
+  paths.keys()
+}
+
 fn read_rows(text: Str) -> List<Row> {
   var reader = csv.named_reader(text, ',')
   reader.rename_columns(name => name.trim().lower_ascii())

@@ -1,0 +1,32 @@
+import ./samples { groups_of, source }
+
+fn fingerprint(lines: [Text]) -> Digest { groups_of(lines)[0].fingerprint }
+
+const message: List<Text> = ["M,,m,1,release,", "A,M,a,1,release,", "B,M,b,1,release,"]
+
+test "each decision has its approved version and its pages" {
+  groups = groups_of(["M,,m,2,release,", "A,M,a,3,redact,r", "B,M,b,40,withhold,"])
+  expect groups[0].documents.map(each => each.approved()) == [source("m"), source("r"), none]
+  expect groups[0].documents.map(each => each.delivered_pages()) == [2, 3, 1]
+}
+
+test "ids, file names and the order of attachments don't make a group different" {
+  expect fingerprint(["3,1,b.pdf,1,release,", "2,1,a.pdf,1,release,", "1,,m.pdf,1,release,"])
+    == fingerprint(message)
+}
+
+test "a missing, extra, changed or moved attachment makes a group different" {
+  others: List<List<Text>> = [
+    ["M,,m,1,release,", "A,M,a,1,release,"],
+    message + ["C,M,b,1,release,"],
+    ["M,,m,1,release,", "A,M,a,1,release,", "B,M,c,1,release,"],
+    ["M,,m,1,release,", "A,M,a,1,release,", "B,A,b,1,release,"],
+    ["M,A,m,1,release,", "A,,a,1,release,", "B,A,b,1,release,"],
+  ]
+
+  for other in others { expect fingerprint(other) != fingerprint(message) }
+}
+
+// Registers hold fingerprints. This one was worked out with sha256sum.
+expect fingerprint(["M,,m,1,release,", "A,M,a,1,release,"])
+  == "0aa8ca34d695390b9d18c68617fa9cc30a132423d19de8e1c7bb1de270cd7885"
