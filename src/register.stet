@@ -1,0 +1,83 @@
+// The case's permanent record of what has been issued.
+import json { Json }
+import ./numbering { Entry, NextPage, Page, page_after, runs_from }
+
+// What comes before each page number. It's a part of file names.
+pub type Prefix = Text
+  where is_prefix(it), "must be letters, digits, - and _, and begin with a letter"
+
+fn is_prefix(text: Str) -> Bool {
+  text.get(0) is some(first)
+    and first.is_letter()
+    and text.bytes.all(byte => byte.is_letter() or byte.is_digit() or byte is '-' | '_')
+}
+
+pub type Installment {
+  pub readonly first_page: NextPage,
+  pub readonly approval: Text,  // The code of the preview that it was issued from.
+  pub readonly entries: List<Entry>,
+}
+  claim @entries.size > 0 and runs_from(@first_page, @entries)
+
+pub type Register {
+  pub readonly prefix: Prefix,
+  pub readonly first_page: Page,
+  pub readonly installments: List<Installment>,
+}
+  // Each installment starts right after the one before.
+  claim every at, installment in @installments {
+    installment.first_page == if at == 0 { @first_page } else { @installments[at - 1].next_page() }
+  }
+  // What has been issued never changes.
+  claim every method { extends(old self, self) }
+
+pub Installment is Json
+pub Register is Json { is_saved = true }
+
+pub spec fn extends(was: Register, now: Register) -> Bool {
+  now.prefix == was.prefix
+    and now.installments.size >= was.installments.size
+    and now.installments[..was.installments.size] == was.installments
+}
+
+pub fn Installment.next_page(self) -> NextPage { page_after(@first_page, @entries) }
+
+pub fn Register.new(prefix: Prefix, first_page: Page) -> Register {
+  Register { prefix, first_page, installments: [] }
+}
+
+pub fn Register.next_page(self) -> NextPage {
+  if @installments.last() is some(last) { last.next_page() } else { @first_page }
+}
+
+pub fn Register.add(edit self, take entries: List<Entry>, approval: Str) {
+  require entries.size > 0 and runs_from(@next_page(), entries)
+  claim @installments.size == old @installments.size + 1
+  claim @installments[@installments.size - 1].entries == old entries
+
+  @installments.push(Installment { first_page: @next_page(), approval, entries })
+}
+
+// No number is given to two documents, whether in one installment or in two.
+pub proof fn numbers_are_never_reused(register: Register, a: Int, i: Int, b: Int, j: Int) {
+  require 0 <= a <= b < register.installments.size, a < b or i < j
+  require 0 <= i < register.installments[a].entries.size
+  require 0 <= j < register.installments[b].entries.size
+  claim register.installments[a].entries[i].last_page
+    < register.installments[b].entries[j].first_page
+
+  earlier = register.installments[a]
+  later = register.installments[b]
+  numbering.run_rises(later.first_page, later.entries, j)
+  numbering.run_rises(earlier.first_page, earlier.entries, earlier.entries.size - 1)
+  if a < b { installments_rise(register, a, b) }
+}
+
+proof fn installments_rise(register: Register, a: Int, b: Int) {
+  require 0 <= a < b < register.installments.size
+  claim register.installments[a].next_page() <= register.installments[b].first_page
+
+  between = register.installments[b - 1]
+  numbering.run_rises(between.first_page, between.entries, between.entries.size - 1)
+  if a < b - 1 { installments_rise(register, a, b - 1) }
+}
