@@ -1,0 +1,34 @@
+import ./samples { groups_of }
+
+// Returns the ids of the documents that are caught in a conflict.
+fn contested(lines: [Text]) -> Text {
+  all = groups_of(lines).flat_map(group => group.documents)
+  conflicts = find(all.map(document => Reviewed { document, origin: :this_sheet }))
+  all.filter(each => is_contested(conflicts, each)).map(each => each.id).join(" ")
+}
+
+test "identical files conflict when their decisions differ, whatever they're called" {
+  decisions = ["release,", "withhold,", "redact,r", "redact,s"]
+  (one, other) = (each(0..4), each(0..4))
+  expect contested([
+    "A,,x.pdf,1,{decisions[one]}",
+    "B,,x.txt,1,{decisions[other]}",
+    "C,,y,1,release,",
+  ]) == if one == other { "" } else { "A B" }
+}
+
+test "a conflict catches the copies that agree with each other too" {
+  expect contested(["A,,x,1,release,", "B,,x,1,release,", "C,,x,1,withhold,"]) == "A B C"
+}
+
+test "a blacked-out version can't be its own original" {
+  expect contested(["A,,x.pdf,1,redact,x.redacted.pdf"]) == "A"
+}
+
+test "a blacked-out version can't be another document that's kept back" {
+  expect contested(["A,,x,1,redact,y", "B,,y,1,{each("withhold,", "redact,z")}"]) == "A B"
+}
+
+test "a blacked-out version may be released by itself, or stand for two originals" {
+  expect contested(["A,,x,1,redact,r", "B,,r,1,release,", "C,,y,1,redact,r.pdf"]) == ""
+}
