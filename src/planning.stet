@@ -1,0 +1,141 @@
+// Decides which groups go into the next installment, and numbers them.
+import ./conflicts { Conflicts, Reviewed, disagree, exposes, is_contested }
+import ./documents { Digest, Document, Group }
+import ./numbering { Entry, runs_from }
+import ./register { Register }
+
+pub type Outcome = included | repeated | blocked
+
+pub data Verdict { group: Group, outcome: Outcome }
+
+pub data Plan {
+  verdicts: List<Verdict>,  // One for each group, in the sheet's order.
+  conflicts: Conflicts,
+  entries: List<Entry>,
+}
+
+// The document is in the sheet, or has been issued.
+spec fn is_known(document: Document, register: Register, groups: [Group]) -> Bool {
+  (any group in groups { group.documents.has(document) })
+    or any installment in register.installments {
+      any entry in installment.entries { entry.document == document }
+    }
+}
+
+pub fn make(register: Register, groups: [Group]) -> Plan {
+  // Nothing that's handed over is identical to a file that anyone has decided to keep back.
+  claim if succeeds {
+    every entry in result.entries {
+      every other: Document {
+        if is_known(other, register, groups) { not exposes(entry.document, other) }
+      }
+    }
+  }
+
+  // No group goes out if one of its documents disagrees with another.
+  claim if succeeds {
+    every verdict in result.verdicts {
+      every document in verdict.group.documents {
+        every other: Document {
+          if is_known(other, register, groups) and disagree(document, other) {
+            verdict.outcome is :blocked
+          }
+        }
+      }
+    }
+  }
+
+  // The installment is exactly the included groups, each one whole, and it leaves no gap.
+  claim if succeeds {
+    result.verdicts.map(verdict => verdict.group) == groups
+      and result.entries.map(entry => entry.document)
+        == groups_with(result.verdicts, :included).flat_map(group => group.documents)
+      and runs_from(register.next_page(), result.entries)
+  }
+
+  found = conflicts.find(decisions_that_count(register, groups))
+  verdicts = judge(groups, found, issued_fingerprints(register))
+  entries = numbering.number(register.next_page(), groups_with(verdicts, :included))
+  prove every entry in entries { entries.map(each => each.document).has(entry.document) }
+  prove every entry in entries {
+    any verdict in verdicts {
+      verdict.outcome is :included and verdict.group.documents.has(entry.document)
+    }
+  }
+
+  prove every entry in entries {
+    is_known(entry.document, register, groups) and not is_contested(found, entry.document)
+  }
+
+  Plan { verdicts, conflicts: found, entries }
+}
+
+pub fn groups_with(verdicts: [Verdict], outcome: Outcome) -> List<Group> {
+  verdicts.filter(verdict => verdict.outcome == outcome).map(verdict => verdict.group)
+}
+
+fn decisions_that_count(register: Register, groups: [Group]) -> List<Reviewed> {
+  claim every document: Document {
+    if is_known(document, register, groups) {
+      any each in result { each.document == document }
+    }
+  }
+
+  var reviewed = List<Reviewed>()
+  for at, installment in register.installments {
+    reviewed.append(installment.entries.map(entry => {
+      Reviewed { document: entry.document, origin: :installment(at + 1) }
+    }))
+  }
+
+  reviewed + groups
+    .flat_map(group => group.documents)
+    .map(document => Reviewed { document, origin: :this_sheet })
+}
+
+fn issued_fingerprints(register: Register) -> Set<Digest> {
+  Set.of(register.installments.flat_map(installment => installment.entries.map(each => each.group)))
+}
+
+// A conflict comes first, so that dropping a repeat never hides one.
+fn judge(groups: [Group], found: Conflicts, issued: Set<Digest>) -> List<Verdict> {
+  claim result.map(verdict => verdict.group) == groups
+  claim every verdict in result {
+    (verdict.outcome is :blocked) == verdict.group.documents.any(each => is_contested(found, each))
+  }
+
+  // A group is dropped just when the same group has been issued, or is included before it.
+  claim every at, verdict in result {
+    verdict.outcome is :blocked
+      or (verdict.outcome is :repeated)
+        == (issued.has(verdict.group.fingerprint)
+          or includes(result[..at], verdict.group.fingerprint))
+  }
+
+  var verdicts = List<Verdict>(), seen = copy issued
+  for done, group in groups {
+    invariant verdicts.map(verdict => verdict.group) == groups[..done]
+    invariant every fingerprint: Digest {
+      seen.has(fingerprint) == (issued.has(fingerprint) or includes(verdicts, fingerprint))
+    }
+
+    outcome: Outcome = if group.documents.any(each => is_contested(found, each)) {
+      :blocked
+    } else if seen.has(group.fingerprint) {
+      :repeated
+    } else {
+      :included
+    }
+
+    if outcome is :included { seen.add(group.fingerprint) }
+    verdicts.push(Verdict { group, outcome })
+  }
+
+  verdicts
+}
+
+spec fn includes(verdicts: [Verdict], fingerprint: Digest) -> Bool {
+  any verdict in verdicts {
+    verdict.outcome is :included and verdict.group.fingerprint == fingerprint
+  }
+}
