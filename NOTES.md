@@ -16,3 +16,10 @@
    the whole of it repeats a group that went out.
 6. A delivery shows none of the team's file names, ids or reasons.
 7. What's issued is what was previewed, and it's issued whole or not at all, even after a crash.
+
+## Other rules
+- A withheld document takes one page number, however long it is. Its placeholder gives no reason. A
+  group that's wholly withheld still goes out, as placeholders.
+- A delivered file keeps its extension only if it's a well-known one (src/names.stet). Any other
+  becomes `.bin`, since the end of a name can be private too.
+- Page numbers have seven digits, and more when they need them, up to fifteen.
