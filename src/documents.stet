@@ -22,6 +22,15 @@ pub data Document {
 // originals are identical and nested in the same way.
 pub data Group { documents: List<Document>, fingerprint: Digest }
 
+// Returns the decision as the sheet spells it.
+pub fn Decision.word(self) -> Str {
+  match self {
+    :release => "release"
+    :withhold => "withhold"
+    :redact(_) => "redact"
+  }
+}
+
 // Returns the file that may be handed over, or none if a placeholder stands in for the document.
 pub fn Document.approved(self) -> Source? {
   match @decision {

@@ -1,0 +1,43 @@
+import ./samples { groups_of, source }
+
+// Returns the log of a second installment. The first had a message with a withheld attachment.
+fn log_of(rows: [Text]) -> List<Line> {
+  var register = Register("P", 1)
+  register.add(
+    planning.make(register, groups_of(["M,,m,2,release,", "A,M,a,9,withhold,"])).entries,
+    "",
+  )
+  lines(register, planning.make(register, groups_of(rows)))
+}
+
+test "a repeat names the group that went out, in an earlier installment or this one" {
+  log = log_of(["1,,m,2,release,", "2,1,a,9,withhold,", "3,,n,2,release,", "4,,n,2,release,"])
+  expect log.map(line => line.note) == [
+    "repeats the group at P-0000001",
+    "repeats the group at P-0000001",
+    "",
+    "repeats the group at P-0000004",
+  ]
+  expect log.map(line => line.last_page) == ["", "", "P-0000005", ""]
+}
+
+test "a blocked document names both sides of its conflict" {
+  expect log_of(["N,,n,1,release,", "B,N,a.pdf,9,release,"]).map(line => line.note) == [
+    "blocked with its group",
+    "identical files conflict: a (A in VOL001) is withheld, but a.pdf (B) is handed over",
+  ]
+}
+
+test "the log ties each number to the team's own id and files" {
+  expect to_csv(log_of(["N,,n.doc,3,redact,r.pdf"])).split_text("\r\n").list() == [
+    "\u{feff}id,parent,outcome,first_page,last_page,delivered_as,note,decision,reason,pages,file,"
+      + "sha256,redacted_file,redacted_sha256",
+    "N,,included,P-0000004,P-0000006,P-0000004/P-0000004.pdf,,redact,,3,n.doc,"
+      + "{source("n").digest},r.pdf,{source("r").digest}",
+    "",
+  ]
+}
+
+test "a file's name can't run as a spreadsheet formula" {
+  expect to_csv(log_of(["N,,=cmd(),1,release,"])).contains("'=cmd()")
+}
