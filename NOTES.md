@@ -23,3 +23,5 @@
 - A delivered file keeps its extension only if it's a well-known one (src/names.stet). Any other
   becomes `.bin`, since the end of a name can be private too.
 - Page numbers have seven digits, and more when they need them, up to fifteen.
+- Any mistake in the sheet stops the whole run, as does a file that can't be read, even a withheld
+  one. No link is followed inside the documents' folder or the case's.

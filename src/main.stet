@@ -1,17 +1,22 @@
 // The command line, its messages and its exit codes.
 import cli
 import io
+import printf
 import ./case_folder
+import ./collection
 import ./numbering { Page }
+import ./proposal
 import ./register { Prefix, Register }
 import ./reports
+import ./sheet
 
 // Stages legal documents for handover, with permanent page numbers.
 data Options { command: Command }
 
 type Command =
   | init(case: cli.File, Init)  // start a case in the folder CASE
-  | status(case: cli.File)      // list the installments, and the next page number
+  | preview(case: cli.File, sheet: cli.File, documents: cli.File)  // show what SHEET would issue
+  | status(case: cli.File)  // list the installments, and the next page number
 
 data Init {
   prefix: Prefix,   // what comes before each page number, such as ACME
@@ -21,6 +26,7 @@ data Init {
 Options is cli.Cli { command as "COMMAND" }
 Init is cli.Cli { prefix as "--prefix NAME", start as "--start N" }
 
+const exit_blocked: u8 = 1
 const exit_failed: u8 = 2
 
 fn run(command: Command) -> u8 {
@@ -30,10 +36,27 @@ fn run(command: Command) -> u8 {
       case_folder.create(case.path(), register)
       io.write_stdout(reports.status(register))
     }
+    :preview(case, sheet_file, documents) => {
+      return preview(case.path(), sheet_file.path(), documents.path())
+    }
     :status(case) => io.write_stdout(reports.status(case_folder.open(case.path()).register))
   }
 
   0
+}
+
+fn preview(case_path: Path, sheet_path: Path, documents: Path) -> u8 {
+  case = case_folder.open(case_path)
+  groups = collection.read_groups(sheet_path, io.Folder.open_to_read(documents))
+  proposed = proposal.make(case.register, groups)
+  io.write_stdout(reports.preview(case.register.prefix, proposed))
+  if proposed.has_blocked_groups() { exit_blocked } else { 0 }
+}
+
+fn list_mistakes(invalid: sheet.Invalid) -> Text {
+  lines =
+    invalid.mistakes.map(each => "  line {each.line}: {printf.replace_control_chars(each.message)}")
+  "the sheet can't be used:\n{lines.join("\n")}"
 }
 
 fn main() -> u8 {
@@ -41,6 +64,8 @@ fn main() -> u8 {
   run(options.command) catch failure {
     message: Text = match failure {
       io.Error(e) => e.unquoted()
+      sheet.Invalid(invalid) => list_mistakes(invalid)
+      numbering.OutOfNumbers(_) => "the page numbers would pass {numbering.max_page}"
       case_folder.Problem(problem) => problem.message
       case_folder.DamagedRegister(damage) => "the case's register is damaged: {damage.reason}"
     }

@@ -60,7 +60,10 @@ pub fn lines(register: Register, plan: Plan) -> List<Line> {
 pub fn to_csv(log: [Line]) -> Text {
   var writer = csv.Writer.for_people(',')
   writer.write_header<Line>()
-  for line in log { writer.write_record(line) }
+  for line in log {
+    writer.write_record(line) catch _ { panic("a Line fits its own header") }
+  }
+
   "\u{feff}{writer.take_text()}"
 }
 

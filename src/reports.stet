@@ -1,6 +1,11 @@
 // What the commands print.
+import unicode
+import ./delivery { Item }
 import ./names
 import ./numbering { Entry }
+import ./planning { Outcome, Plan }
+import ./private_log
+import ./proposal { Proposal }
 import ./register { Register }
 
 pub fn status(register: Register) -> Text {
@@ -11,6 +16,53 @@ pub fn status(register: Register) -> Text {
 
   next = names.installment(register.installments.size + 1)
   "{text}Next is {next}, from {names.page(register.prefix, register.next_page())}.\n"
+}
+
+pub fn preview(prefix: Str, proposal: Proposal) -> Text {
+  log = "Private log, not for handover\n{log_table(proposal.log)}\n{tally(proposal.plan)}"
+  if proposal.plan.entries.is_empty() { return "{log}There's nothing to issue.\n" }
+
+  """
+    Delivery {proposal.name}: {extent(prefix, proposal.plan.entries)}
+    {delivery_table(proposal.items)}
+    {log}To issue {proposal.name}, run `stager issue` with --approve {proposal.approval}
+
+    """
+}
+
+fn delivery_table(items: [Item]) -> Text {
+  rows: List<List<Text>> = items.map(item => {
+    [
+      "",
+      item.path,
+      if item.contents is :copy_of(file) { "copy of {file.path}" } else { "generated" },
+    ]
+  })
+
+  unicode.format_table(rows, [])
+}
+
+fn log_table(log: [private_log.Line]) -> Text {
+  var rows: List<List<Text>> = [["", "id", "parent", "decision", "reason", "outcome", "details"]]
+  for line in log {
+    details = if line.outcome is :included {
+      "{line.first_page} to {line.last_page}"
+    } else {
+      line.note
+    }
+
+    rows.push(["", line.id, line.parent, line.decision, line.reason, line.outcome.name, details])
+  }
+
+  unicode.format_table(rows, [])
+}
+
+fn tally(plan: Plan) -> Text {
+  counts = Outcome.all.map(outcome => {
+    "{plan.verdicts.count(verdict => verdict.outcome == outcome)} {outcome.name}"
+  })
+
+  "Groups: {counts.join(", ")}.\n"
 }
 
 fn extent(prefix: Str, entries: [Entry]) -> Text {

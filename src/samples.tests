@@ -13,6 +13,6 @@ pub fn source(path: Str) -> Source {
 // Each line is a row under `header`.
 pub fn groups_of(lines: [Text]) -> List<Group> {
   rows = sheet.parse(header + lines.join("\n"))
-  sources = Map.of(sheet.files_in(rows), path => (path, source(path)))
+  sources = Map.of(rows.flat_map(row => row.files()), path => (path, source(path)))
   families.gather(rows).map(family => Group.of(family, sources))
 }

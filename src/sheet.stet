@@ -28,15 +28,8 @@ pub fn parse(text: Str) -> List<Row> {
   }
 }
 
-// Returns each file that the rows name, once.
-pub fn files_in(rows: [Row]) -> List<Text> {
-  var paths = Set<Text>()
-  for row in rows {
-    paths.add(row.file)
-    if row.choice is :redact(path) { paths.add(path) }
-  }
-
-  paths.keys()
+pub fn Row.files(self) -> List<Text> {
+  if @choice is :redact(version) { [@file, version] } else { [@file] }
 }
 
 fn read_rows(text: Str) -> List<Row> {

@@ -1,0 +1,33 @@
+// Reads the team's documents: the review sheet, and the files that it names.
+import codec
+import io
+import sha256
+import ./documents { Digest, Group, Source }
+import ./families
+import ./sheet { Invalid, Mistake }
+
+// Every file has to be readable, even a withheld one, or its copies couldn't be recognized.
+pub fn read_groups(sheet_path: Path, files: io.Folder) -> List<Group> {
+  rows = sheet.parse(io.read_text(sheet_path))
+  gathered = families.gather(rows)
+
+  var sources = Map<Text, Source>(), mistakes = List<Mistake>()
+  for row in rows {
+    for path in row.files() {
+      if sources.has(path) { continue }
+      sources[path] = inspect(files, path) catch e {
+        mistakes.push(Mistake { line: row.line, message: e.unquoted() })
+        continue
+      }
+    }
+  }
+
+  if not mistakes.is_empty() { fail Invalid { mistakes } }
+  gathered.map(family => Group.of(family, sources))
+}
+
+fn inspect(files: io.Folder, path: Str) -> Source {
+  var hash = sha256.Sha256.new()
+  files.open(path).read_with(chunk => hash.add(chunk))
+  Source { path, digest: codec.hex(hash.digest()) }
+}
