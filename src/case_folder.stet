@@ -3,12 +3,17 @@
 //   deliveries/VOL001/        an installment
 //   private/VOL001-log.csv    its private log
 //   private/register.json     every number that has been issued
+//   private/staging/          an installment that's being written
 import io
 import json
-import ./register { Register }
+import ./collection
+import ./private_log
+import ./proposal { Proposal }
+import ./register { Register, extends }
 
 const deliveries = "deliveries"
 const private = "private"
+const staging = "private/staging"
 const register_file = "private/register.json"
 
 pub table Problem | message: Str {
@@ -41,6 +46,47 @@ pub fn open(path: Path) -> Case {
   lock = folder.lock()
   register = load_register(folder)
   Case { folder, lock, register }
+}
+
+pub fn delivery_path(name: Str) -> Text { "{deliveries}/{name}" }
+pub fn log_path(name: Str) -> Text { "{private}/{log_name(name)}" }
+fn log_name(name: Str) -> Text { "{name}-log.csv" }
+
+// Saving the register is what issues the numbers. Every file is ready before that, and none can be
+// seen in deliveries/ until after it.
+pub fn Case.issue(edit self, proposal: Proposal, files: io.Folder) {
+  claim before save_register(_, saved) { stage returned _ and extends(old @register, saved) }
+  claim before put_in_place(_, _) { save_register returned _ }
+
+  stage(@folder, proposal, files)
+  @register.add(proposal.plan.entries, proposal.approval)
+  save_register(@folder, @register)
+  put_in_place(@folder, proposal.name)
+}
+
+fn stage(folder: io.Folder, proposal: Proposal, files: io.Folder) {
+  folder.remove_tree(staging)
+  folder.make_folders(staging)
+  for item in proposal.items {
+    path = "{staging}/{proposal.name}/{item.path}"
+    folder.make_folders(path.cut_last('/').0, durable: false)
+    file = folder.create_new(path, none)
+    match item.contents {
+      :copy_of(source) => collection.copy_out(files, source, chunk => file.add(chunk))
+      :written(text) => file.add(text)
+    }
+
+    file.close()
+  }
+
+  folder.save("{staging}/{log_name(proposal.name)}", private_log.to_csv(proposal.log))
+  folder.sync_tree(staging)
+}
+
+fn put_in_place(folder: io.Folder, name: Str) {
+  folder.rename_new("{staging}/{log_name(name)}", log_path(name))
+  folder.rename_new("{staging}/{name}", delivery_path(name))
+  folder.remove_tree(staging)
 }
 
 fn load_register(folder: io.Folder) -> Register {

@@ -6,6 +6,8 @@ import ./documents { Digest, Group, Source }
 import ./families
 import ./sheet { Invalid, Mistake }
 
+pub data Changed { path: Text }
+
 // Every file has to be readable, even a withheld one, or its copies couldn't be recognized.
 pub fn read_groups(sheet_path: Path, files: io.Folder) -> List<Group> {
   rows = sheet.parse(io.read_text(sheet_path))
@@ -30,4 +32,15 @@ fn inspect(files: io.Folder, path: Str) -> Source {
   var hash = sha256.Sha256.new()
   files.open(path).read_with(chunk => hash.add(chunk))
   Source { path, digest: codec.hex(hash.digest()) }
+}
+
+// Passes a file's bytes to `add`, and then fails unless they're the ones that were approved.
+pub fn copy_out(files: io.Folder, source: Source, add: fn([u8]) fails io.Error) {
+  var hash = sha256.Sha256.new()
+  files.open(source.path).read_with(chunk => {
+    hash.add(chunk)
+    add(chunk)
+  })
+
+  if codec.hex(hash.digest()) != source.digest { fail Changed { path: source.path } }
 }

@@ -4,6 +4,7 @@ import io
 import printf
 import ./case_folder
 import ./collection
+import ./names
 import ./numbering { Page }
 import ./proposal
 import ./register { Prefix, Register }
@@ -16,6 +17,7 @@ data Options { command: Command }
 type Command =
   | init(case: cli.File, Init)  // start a case in the folder CASE
   | preview(case: cli.File, sheet: cli.File, documents: cli.File)  // show what SHEET would issue
+  | issue(case: cli.File, sheet: cli.File, documents: cli.File, Issue)  // issue what was previewed
   | status(case: cli.File)  // list the installments, and the next page number
 
 data Init {
@@ -23,8 +25,15 @@ data Init {
   start: Page = 1,  // the first page number
 }
 
+data Issue {
+  approve: Text,  // the code that the preview printed
+}
+
 Options is cli.Cli { command as "COMMAND" }
 Init is cli.Cli { prefix as "--prefix NAME", start as "--start N" }
+Issue is cli.Cli { approve as "--approve CODE" }
+
+type Refusal = not_as_previewed | already_issued(name: Text)
 
 const exit_blocked: u8 = 1
 const exit_failed: u8 = 2
@@ -39,6 +48,9 @@ fn run(command: Command) -> u8 {
     :preview(case, sheet_file, documents) => {
       return preview(case.path(), sheet_file.path(), documents.path())
     }
+    :issue(case, sheet_file, documents, options) => {
+      return issue(case.path(), sheet_file.path(), documents.path(), options.approve)
+    }
     :status(case) => io.write_stdout(reports.status(case_folder.open(case.path()).register))
   }
 
@@ -50,6 +62,23 @@ fn preview(case_path: Path, sheet_path: Path, documents: Path) -> u8 {
   groups = collection.read_groups(sheet_path, io.Folder.open_to_read(documents))
   proposed = proposal.make(case.register, groups)
   io.write_stdout(reports.preview(case.register.prefix, proposed))
+  if proposed.has_blocked_groups() { exit_blocked } else { 0 }
+}
+
+fn issue(case_path: Path, sheet_path: Path, documents: Path, approval: Str) -> u8 {
+  claim before case_folder.Case.issue(_, issued, _) { issued.approval == approval }
+
+  var case = case_folder.open(case_path)
+  if case.register.issued_with(approval) is some(number) {
+    fail Refusal.already_issued(names.installment(number))
+  }
+
+  files = io.Folder.open_to_read(documents)
+  proposed = proposal.make(case.register, collection.read_groups(sheet_path, files))
+  if proposed.approval != approval { fail Refusal.not_as_previewed }
+
+  if not proposed.plan.entries.is_empty() { case.issue(proposed, files) }
+  io.write_stdout(reports.issued(case.register.prefix, proposed))
   if proposed.has_blocked_groups() { exit_blocked } else { 0 }
 }
 
@@ -66,6 +95,10 @@ fn main() -> u8 {
       io.Error(e) => e.unquoted()
       sheet.Invalid(invalid) => list_mistakes(invalid)
       numbering.OutOfNumbers(_) => "the page numbers would pass {numbering.max_page}"
+      Refusal(:not_as_previewed) =>
+        "that isn't the code for what would be issued now. Preview it again"
+      Refusal(:already_issued(name)) => "that preview has already been issued, as {name}"
+      collection.Changed(file) => "{file.path} changed while it was being issued. Preview it again"
       case_folder.Problem(problem) => problem.message
       case_folder.DamagedRegister(damage) => "the case's register is damaged: {damage.reason}"
     }

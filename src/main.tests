@@ -27,6 +27,16 @@ fn write_sheet(rows: Str) { write_file("sheet.csv", header + rows) }
 
 fn run_preview() -> CommandResult { run_command("preview case sheet.csv docs") }
 
+fn approval() -> Text {
+  (run_preview().stdout.cut_text("--approve ").1 else "none").trim()
+}
+
+fn issue_command() -> Text { "issue case sheet.csv docs --approve {approval()}" }
+
+fn run_issue() -> CommandResult { run_command(issue_command()) }
+
+fn status() -> Text { run_command("status case").stdout }
+
 // Runs a test's commands on a machine that has a new case, some documents and their sheet.
 fn with_case(scene: fn()) {
   scenarios.run(main, autostart: false, () => {
@@ -123,5 +133,85 @@ test "each file that's missing or outside the documents' folder is reported" wit
         line 2: docs/gone.doc: no such file or folder
         line 3: docs/../sheet.csv (a path in a folder can't have . or .. as a name, an extra slash or a NUL): the path or the operation is invalid
       """)
+  })
+}
+
+test "an issue copies out the approved versions, and keeps the log apart" with scenarios {
+  with_case(() => {
+    expect run_issue() == CommandResult {
+      stdout: """
+        Groups: 2 included, 1 repeated, 0 blocked.
+        Issued VOL001: P-0000001 to P-0000007, 4 documents, 7 pages
+        Hand over deliveries/VOL001, and keep private/VOL001-log.csv.
+
+        """,
+    }
+
+    group = "case/deliveries/VOL001/P-0000001"
+    expect read_file("{group}/P-0000001.txt") == "the offer"
+    expect read_file("{group}/P-0000003.pdf") == "###### prices"
+    expect read_file("{group}/P-0000006.txt") == "P-0000006\n\nThis document has been withheld.\n"
+    expect read_file("case/deliveries/VOL001/index.csv")?.lines().size == 5
+    expect scenarios.holds(read_file("case/private/VOL001-log.csv"), "privileged,40,advice.doc")
+    expect scenarios.count_files_containing("SECRET") == 3  // Just those in docs.
+  })
+}
+
+test "the next installment continues the numbers, even if the last one's files are gone"
+    with scenarios {
+  with_case(() => {
+    expect run_issue().exit_code == 0
+    remove_file("case/deliveries/VOL001/index.csv")
+    remove_file("case/private/VOL001-log.csv")
+    write_file("docs/new.pdf", "a new letter")
+    write_sheet("N,,new.pdf,5,release,,\n{first_sheet}")
+    expect run_issue().stdout.contains("Issued VOL002: P-0000008 to P-0000012, 1 document")
+    expect read_file("case/deliveries/VOL002/P-0000008/P-0000008.pdf") == "a new letter"
+  })
+}
+
+test "nothing is issued if the sheet, a file or the case has changed since the preview"
+    with scenarios {
+  with_case(() => {
+    command = issue_command()
+    match each(0..4) {
+      0 => write_sheet(first_sheet.replace("2,release", "2,withhold"))
+      1 => write_file("docs/prices-r.pdf", "SECRET prices, badly blacked out")
+      2 => write_file("docs/advice.doc", "other advice")
+      else => {
+        write_sheet("N,,offer.txt,2,release,,")
+        expect run_issue().exit_code == 0
+        write_sheet(first_sheet)
+      }
+    }
+
+    before = status()
+    expect run_command(command)
+      == refusal("that isn't the code for what would be issued now. Preview it again")
+    expect status() == before
+  })
+}
+
+test "a preview is issued only once" with scenarios {
+  with_case(() => {
+    command = issue_command()
+    expect run_command(command).exit_code == 0
+    expect run_command(command) == refusal("that preview has already been issued, as VOL001")
+  })
+}
+
+test "blocked groups take no numbers, and go out later once they're mended" with scenarios {
+  with_case(() => {
+    rest = "\nB,,advice.doc,1,withhold,,\nC,,memo.pdf,4,release,,"
+    write_sheet("A,,advice copy.doc,1,release,,{rest}")
+    expect run_issue().exit_code == 1
+    write_sheet("A,,advice copy.doc,1,withhold,,{rest}")
+    expect run_issue().exit_code == 0
+    expect status() == """
+      VOL001: P-0000001 to P-0000004, 1 document, 4 pages
+      VOL002: P-0000005 to P-0000005, 1 document, 1 page
+      Next is VOL003, from P-0000006.
+
+      """
   })
 }

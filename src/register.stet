@@ -50,6 +50,11 @@ pub fn Register.next_page(self) -> NextPage {
   if @installments.last() is some(last) { last.next_page() } else { @first_page }
 }
 
+// Returns the number of the installment that was issued with this approval.
+pub fn Register.issued_with(self, approval: Str) -> Int? {
+  @installments.find_where(each => each.approval == approval).map(at => at + 1)
+}
+
 pub fn Register.add(edit self, take entries: List<Entry>, approval: Str) {
   require entries.size > 0 and runs_from(@next_page(), entries)
   claim @installments.size == old @installments.size + 1

@@ -1,5 +1,6 @@
 // What the commands print.
 import unicode
+import ./case_folder
 import ./delivery { Item }
 import ./names
 import ./numbering { Entry }
@@ -26,6 +27,16 @@ pub fn preview(prefix: Str, proposal: Proposal) -> Text {
     Delivery {proposal.name}: {extent(prefix, proposal.plan.entries)}
     {delivery_table(proposal.items)}
     {log}To issue {proposal.name}, run `stager issue` with --approve {proposal.approval}
+
+    """
+}
+
+pub fn issued(prefix: Str, proposal: Proposal) -> Text {
+  if proposal.plan.entries.is_empty() { return "{tally(proposal.plan)}There's nothing to issue.\n" }
+
+  """
+    {tally(proposal.plan)}Issued {proposal.name}: {extent(prefix, proposal.plan.entries)}
+    Hand over {case_folder.delivery_path(proposal.name)}, and keep {case_folder.log_path(proposal.name)}.
 
     """
 }
