@@ -25,3 +25,5 @@
 - Page numbers have seven digits, and more when they need them, up to fifteen.
 - Any mistake in the sheet stops the whole run, as does a file that can't be read, even a withheld
   one. No link is followed inside the documents' folder or the case's.
+- Every command first finishes or discards an issue that was interrupted, and waits for other runs.
+- A case whose register is older than its deliveries or logs is refused.

@@ -7,6 +7,7 @@
 import io
 import json
 import ./collection
+import ./names
 import ./private_log
 import ./proposal { Proposal }
 import ./register { Register, extends }
@@ -23,6 +24,12 @@ pub table Problem | message: Str {
 
 pub data DamagedRegister { reason: json.Error }
 
+// The register doesn't have an installment whose files are there, as when a backup is restored.
+pub data StaleRegister { found: Text }
+
+// An issue failed at a point where its numbers may already be in the register.
+pub data Unfinished { name: Text, reason: io.Error }
+
 // Other runs wait for as long as this is kept.
 pub type Case { folder: io.Folder, lock: io.Lock, pub readonly register: Register }
 
@@ -38,6 +45,7 @@ pub fn create(path: Path, register: Register) {
   save_register(folder, register)
 }
 
+// Also finishes or discards an issue that was interrupted.
 pub fn open(path: Path) -> Case {
   folder = io.Folder.open_to_edit(path) catch io.Error { reason: :missing, .. } {
     fail Problem.no_case
@@ -45,6 +53,16 @@ pub fn open(path: Path) -> Case {
 
   lock = folder.lock()
   register = load_register(folder)
+  next = names.installment(register.installments.size + 1)
+  for found in [delivery_path(next), log_path(next)] {
+    if folder.exists(found) { fail StaleRegister { found } }
+  }
+
+  if folder.exists(staging) {
+    folder.sync(private)  // The interrupted run may have saved the register, but not durably.
+    put_in_place(folder, names.installment(register.installments.size))
+  }
+
   Case { folder, lock, register }
 }
 
@@ -60,12 +78,15 @@ pub fn Case.issue(edit self, proposal: Proposal, files: io.Folder) {
 
   stage(@folder, proposal, files)
   @register.add(proposal.plan.entries, proposal.approval)
-  save_register(@folder, @register)
-  put_in_place(@folder, proposal.name)
+  {
+    save_register(@folder, @register)
+    put_in_place(@folder, proposal.name)
+  } catch reason {
+    fail Unfinished { name: proposal.name, reason }
+  }
 }
 
 fn stage(folder: io.Folder, proposal: Proposal, files: io.Folder) {
-  folder.remove_tree(staging)
   folder.make_folders(staging)
   for item in proposal.items {
     path = "{staging}/{proposal.name}/{item.path}"
@@ -83,9 +104,14 @@ fn stage(folder: io.Folder, proposal: Proposal, files: io.Folder) {
   folder.sync_tree(staging)
 }
 
+// Moves out whatever is still staged of this installment. Anything else was never issued.
 fn put_in_place(folder: io.Folder, name: Str) {
-  folder.rename_new("{staging}/{log_name(name)}", log_path(name))
-  folder.rename_new("{staging}/{name}", delivery_path(name))
+  // The log is copied, since a crash can leave a moved file in both of its folders.
+  staged_log = "{staging}/{log_name(name)}"
+  if folder.exists(staged_log) { folder.save(log_path(name), folder.read(staged_log)) }
+
+  staged_delivery = "{staging}/{name}"
+  if folder.exists(staged_delivery) { folder.rename_new(staged_delivery, delivery_path(name)) }
   folder.remove_tree(staging)
 }
 

@@ -99,6 +99,12 @@ fn main() -> u8 {
         "that isn't the code for what would be issued now. Preview it again"
       Refusal(:already_issued(name)) => "that preview has already been issued, as {name}"
       collection.Changed(file) => "{file.path} changed while it was being issued. Preview it again"
+      case_folder.Unfinished(issue) => {
+        "{issue.reason.unquoted()}\n{issue.name} may have been issued. Mend that, and run `stager status`"
+      }
+      case_folder.StaleRegister(stale) => {
+        "{stale.found} exists, but isn't in the case's register. Restore the latest register"
+      }
       case_folder.Problem(problem) => problem.message
       case_folder.DamagedRegister(damage) => "the case's register is damaged: {damage.reason}"
     }

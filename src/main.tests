@@ -1,5 +1,9 @@
 // These tests run the real main on a simulated machine.
-import server/scenarios { CommandResult, read_file, remove_file, run_command, write_file }
+import sim
+import server/scenarios {
+  check_all_or_nothing, check_concurrent, CommandResult, read_file, remove_file, run_command,
+  write_file,
+}
 
 const register_file = "case/private/register.json"
 
@@ -213,5 +217,68 @@ test "blocked groups take no numbers, and go out later once they're mended" with
       Next is VOL003, from P-0000006.
 
       """
+  })
+}
+
+test "a register from an old backup can't issue the same numbers again" with scenarios {
+  with_case(() => {
+    backup = read_file(register_file) else panic("the case has a register")
+    expect run_issue().exit_code == 0
+    write_file(register_file, backup)
+    expect run_preview() == refusal(
+      "deliveries/VOL001 exists, but isn't in the case's register. Restore the latest register"
+    )
+  })
+}
+
+test "whatever fails, an installment is issued whole or not at all" with scenarios {
+  set_time_limit(300s)
+  with_case(() => {
+    write_sheet("N,,memo.pdf,1,release,,")
+    expect run_issue().exit_code == 0
+    write_sheet("M,,offer.txt,2,release,,\nA,M,advice.doc,3,withhold,,")
+    check_all_or_nothing(issue_command(), reads: ["status case"])
+  })
+}
+
+test "whatever fails, a case can still be started" with scenarios {
+  with_case(() => check_all_or_nothing("init other --prefix Q", reads: ["status other"]))
+}
+
+test "two runs at once act as if one ran after the other" with scenarios {
+  set_time_limit(300s)
+  with_case(() => {
+    first = issue_command()
+    write_file("other.csv", "{header}N,,memo.pdf,1,release,,")
+    code = run_command("preview case other.csv docs").stdout.cut_last(' ').1 else ""
+    second = each(
+      "issue case other.csv docs --approve {code.trim()}",
+      first,
+      "preview case other.csv docs",
+    )
+
+    check_concurrent(first, second)
+  })
+}
+
+test "an original that's put in place of its approved version mid-issue isn't delivered"
+    with scenarios {
+  set_time_limit(300s)
+  with_case(() => {
+    write_sheet("A,,prices.xls,3,redact,prices-r.pdf,")
+    command = issue_command()
+    operation = each(1..=200)
+    (result, swap) = sim.pause_at_file_operation(
+      operation,
+      1m,
+      () => run_command(command),
+      _ => write_file("docs/prices-r.pdf", "SECRET prices"),
+    )
+
+    if operation == 200 { expect swap is none }  // So no operation was left out.
+
+    delivered = read_file("case/deliveries/VOL001/P-0000001/P-0000001.pdf")
+    expect delivered == if result.exit_code == 0 { "###### prices" } else { none }
+    expect status().starts_with("VOL001") == (result.exit_code == 0)
   })
 }

@@ -92,7 +92,7 @@ fn group_starts(register: Register, plan: Plan) -> Map<Digest, Page> {
 
 fn add_starts(edit starts: Map<Digest, Page>, entries: [Entry]) {
   for entry in entries {
-    if entry.document.parent is none { starts[entry.group] = entry.first_page }
+    if not starts.has(entry.group) { starts[entry.group] = entry.first_page }
   }
 }
 

@@ -41,3 +41,12 @@ test "the log ties each number to the team's own id and files" {
 test "a file's name can't run as a spreadsheet formula" {
   expect to_csv(log_of(["N,,=cmd(),1,release,"])).contains("'=cmd()")
 }
+
+test "a repeat is logged even if the register's copy of its group has no top document" {
+  groups = groups_of(["M,,m,2,release,"])
+  var register = Register("P", 1), entries = numbering.number(1, groups)
+  entries[0].document.parent = "damaged"
+  register.add(entries, "")
+  expect lines(register, planning.make(register, groups))[0].note
+    == "repeats the group at P-0000001"
+}
