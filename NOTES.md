@@ -27,3 +27,5 @@
   one. No link is followed inside the documents' folder or the case's.
 - Every command first finishes or discards an issue that was interrupted, and waits for other runs.
 - A case whose register is older than its deliveries or logs is refused.
+- `issue` remembers the rows of blocked groups, and their decisions count against later sheets until
+  one lists the same file under the same id. In all other ways, an id only has meaning in its sheet.

@@ -7,6 +7,7 @@
 import io
 import json
 import ./collection
+import ./documents { Document }
 import ./names
 import ./private_log
 import ./proposal { Proposal }
@@ -70,6 +71,14 @@ pub fn delivery_path(name: Str) -> Text { "{deliveries}/{name}" }
 pub fn log_path(name: Str) -> Text { "{private}/{log_name(name)}" }
 fn log_name(name: Str) -> Text { "{name}-log.csv" }
 
+// Records the blocked rows of a sheet that has nothing to deliver.
+pub fn Case.hold(edit self, documents: [Document]) {
+  claim before save_register(_, saved) { extends(old @register, saved) }
+
+  @register.set_held(documents)
+  save_register(@folder, @register)
+}
+
 // Saving the register is what issues the numbers. Every file is ready before that, and none can be
 // seen in deliveries/ until after it.
 pub fn Case.issue(edit self, proposal: Proposal, files: io.Folder) {
@@ -78,6 +87,7 @@ pub fn Case.issue(edit self, proposal: Proposal, files: io.Folder) {
 
   stage(@folder, proposal, files)
   @register.add(proposal.plan.entries, proposal.approval)
+  @register.set_held(proposal.plan.held)
   {
     save_register(@folder, @register)
     put_in_place(@folder, proposal.name)

@@ -1,7 +1,7 @@
 // Finds identical files whose decisions conflict.
 import ./documents { Decision, Digest, Document }
 
-pub type Origin = this_sheet | installment(Int)
+pub type Origin = this_sheet | installment(Int) | held
 
 // A document whose decision counts, and where that decision was made.
 pub data Reviewed { document: Document, origin: Origin }

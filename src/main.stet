@@ -61,7 +61,7 @@ fn preview(case_path: Path, sheet_path: Path, documents: Path) -> u8 {
   case = case_folder.open(case_path)
   groups = collection.read_groups(sheet_path, io.Folder.open_to_read(documents))
   proposed = proposal.make(case.register, groups)
-  io.write_stdout(reports.preview(case.register.prefix, proposed))
+  io.write_stdout(reports.preview(case.register, proposed))
   if proposed.has_blocked_groups() { exit_blocked } else { 0 }
 }
 
@@ -77,7 +77,12 @@ fn issue(case_path: Path, sheet_path: Path, documents: Path, approval: Str) -> u
   proposed = proposal.make(case.register, collection.read_groups(sheet_path, files))
   if proposed.approval != approval { fail Refusal.not_as_previewed }
 
-  if not proposed.plan.entries.is_empty() { case.issue(proposed, files) }
+  if proposed.plan.entries.is_empty() {
+    case.hold(proposed.plan.held)
+  } else {
+    case.issue(proposed, files)
+  }
+
   io.write_stdout(reports.issued(case.register.prefix, proposed))
   if proposed.has_blocked_groups() { exit_blocked } else { 0 }
 }

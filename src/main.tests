@@ -124,7 +124,8 @@ test "a preview exits with 1 if a group is blocked" with scenarios {
     result = run_preview()
     expect result.exit_code == 1
     expect result.stdout.ends_with(
-      "0 included, 0 repeated, 2 blocked.\nThere's nothing to issue.\n"
+      "0 included, 0 repeated, 2 blocked.\nThere's nothing to issue. To record which rows are "
+        + "blocked, run `stager issue` with --approve {approval()}\n"
     )
   })
 }
@@ -280,5 +281,17 @@ test "an original that's put in place of its approved version mid-issue isn't de
     delivered = read_file("case/deliveries/VOL001/P-0000001/P-0000001.pdf")
     expect delivered == if result.exit_code == 0 { "###### prices" } else { none }
     expect status().starts_with("VOL001") == (result.exit_code == 0)
+  })
+}
+
+test "blocked rows are remembered, even if their sheet delivers nothing" with scenarios {
+  with_case(() => {
+    other_row = each("", "C,,memo.pdf,1,release,,")
+    write_sheet("A,,advice.doc,1,withhold,,\nB,,advice copy.doc,1,release,,\n{other_row}")
+    expect run_issue().exit_code == 1
+    expect status().contains("mended:\n  A  withhold  advice.doc\n  B  release   advice copy.doc\n")
+
+    write_sheet("B,,advice copy.doc,1,release,,")
+    expect run_preview().stdout.contains("advice.doc (A, blocked in an earlier sheet) is withheld")
   })
 }

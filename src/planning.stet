@@ -12,11 +12,22 @@ pub data Plan {
   verdicts: List<Verdict>,  // One for each group, in the sheet's order.
   conflicts: Conflicts,
   entries: List<Entry>,
+  held: List<Document>,  // What the register holds once this plan has been issued.
 }
 
-// The document is in the sheet, or has been issued.
+// A later sheet mends a blocked row by listing the same file under the same id.
+spec fn is_restated(document: Document, groups: [Group]) -> Bool {
+  any group in groups {
+    any each in group.documents {
+      each.id == document.id and each.original.digest == document.original.digest
+    }
+  }
+}
+
+// The document is in the sheet, was blocked earlier and hasn't been mended, or has been issued.
 spec fn is_known(document: Document, register: Register, groups: [Group]) -> Bool {
   (any group in groups { group.documents.has(document) })
+    or (register.held.has(document) and not is_restated(document, groups))
     or any installment in register.installments {
       any entry in installment.entries { entry.document == document }
     }
@@ -67,8 +78,20 @@ pub fn make(register: Register, groups: [Group]) -> Plan {
     is_known(entry.document, register, groups) and not is_contested(found, entry.document)
   }
 
-  Plan { verdicts, conflicts: found, entries }
+  blocked = groups_with(verdicts, :blocked).flat_map(group => group.documents)
+  Plan { verdicts, conflicts: found, entries, held: still_held(register, groups) + blocked }
 }
+
+fn still_held(register: Register, groups: [Group]) -> List<Document> {
+  claim every document: Document {
+    result.has(document) == (register.held.has(document) and not is_restated(document, groups))
+  }
+
+  listed = Set.of(groups.flat_map(group => group.documents).map(row_key))
+  register.held.filter(document => not listed.has(row_key(document)))
+}
+
+fn row_key(document: Document) -> (Text, Digest) { (document.id, document.original.digest) }
 
 pub fn groups_with(verdicts: [Verdict], outcome: Outcome) -> List<Group> {
   verdicts.filter(verdict => verdict.outcome == outcome).map(verdict => verdict.group)
@@ -88,6 +111,8 @@ fn decisions_that_count(register: Register, groups: [Group]) -> List<Reviewed> {
     }))
   }
 
+  reviewed.append(still_held(register, groups)
+    .map(document => Reviewed { document, origin: :held }))
   reviewed + groups
     .flat_map(group => group.documents)
     .map(document => Reviewed { document, origin: :this_sheet })

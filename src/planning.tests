@@ -9,6 +9,7 @@ fn planned(sheets: [List<Text>]) -> Text {
     pages = plan.entries.map(each => "{each.document.id} {each.first_page}-{each.last_page}")
     description = (outcomes + pages).join(", ")
     if not plan.entries.is_empty() { register.add(plan.entries, "code") }
+    register.set_held(plan.held)
   }
 
   description
@@ -46,3 +47,16 @@ test "a decision can't go against an earlier installment's" {
 }
 
 test "an empty sheet gives an empty plan" { expect planned([[]]) == "" }
+
+const conflicting: List<Text> = ["A,,x,1,withhold,", "B,,x,1,release,", "C,B,y,1,withhold,"]
+
+test "leaving a blocked row out of later sheets doesn't release what it withholds" {
+  expect planned([conflicting, ["B,,x,1,release,"]]) == "B blocked"
+  expect planned([conflicting, ["A,,z,1,release,"], ["D,,y,1,release,"]]) == "D blocked"
+}
+
+test "a blocked row is mended by listing it again" {
+  expect planned([conflicting, ["A,,x,1,release,"]]) == "A included, A 1-1"
+  expect planned([conflicting, ["A,,x,1,withhold,", "B,,x,1,withhold,"]])
+    == "A included, B repeated, A 1-1"
+}

@@ -105,6 +105,7 @@ fn describe(ruling: Ruling) -> Text {
   place = match ruling.origin {
     :this_sheet => ruling.id
     :installment(number) => "{ruling.id} in {names.installment(number)}"
+    :held => "{ruling.id}, blocked in an earlier sheet"
   }
 
   stance = match ruling.stance {

@@ -1,5 +1,6 @@
 // The case's permanent record of what has been issued.
 import json { Json }
+import ./documents { Document }
 import ./numbering { Entry, NextPage, Page, page_after, runs_from }
 
 // What comes before each page number. It's a part of file names.
@@ -23,6 +24,9 @@ pub type Register {
   pub readonly prefix: Prefix,
   pub readonly first_page: Page,
   pub readonly installments: List<Installment>,
+  // The documents of blocked groups. Their decisions still count, or a sheet that left one out
+  // could release the file that it withholds.
+  pub readonly held: List<Document> = [],
 }
   // Each installment starts right after the one before.
   claim every at, installment in @installments {
@@ -62,6 +66,8 @@ pub fn Register.add(edit self, take entries: List<Entry>, approval: Str) {
 
   @installments.push(Installment { first_page: @next_page(), approval, entries })
 }
+
+pub fn Register.set_held(edit self, documents: [Document]) { @held = documents }
 
 // No number is given to two documents, whether in one installment or in two.
 pub proof fn numbers_are_never_reused(register: Register, a: Int, i: Int, b: Int, j: Int) {

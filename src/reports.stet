@@ -15,18 +15,28 @@ pub fn status(register: Register) -> Text {
     text.add("{names.installment(at + 1)}: {extent(register.prefix, installment.entries)}\n")
   }
 
+  if not register.held.is_empty() {
+    rows: List<List<Text>> =
+      register.held.map(each => ["", each.id, each.decision.word(), each.original.path])
+    text.add("Blocked, and not yet mended:\n{unicode.format_table(rows, [])}")
+  }
+
   next = names.installment(register.installments.size + 1)
   "{text}Next is {next}, from {names.page(register.prefix, register.next_page())}.\n"
 }
 
-pub fn preview(prefix: Str, proposal: Proposal) -> Text {
+pub fn preview(register: Register, proposal: Proposal) -> Text {
   log = "Private log, not for handover\n{log_table(proposal.log)}\n{tally(proposal.plan)}"
-  if proposal.plan.entries.is_empty() { return "{log}There's nothing to issue.\n" }
+  how = "run `stager issue` with --approve {proposal.approval}"
+  if proposal.plan.entries.is_empty() {
+    if proposal.plan.held == register.held { return "{log}There's nothing to issue.\n" }
+    return "{log}There's nothing to issue. To record which rows are blocked, {how}\n"
+  }
 
   """
-    Delivery {proposal.name}: {extent(prefix, proposal.plan.entries)}
+    Delivery {proposal.name}: {extent(register.prefix, proposal.plan.entries)}
     {delivery_table(proposal.items)}
-    {log}To issue {proposal.name}, run `stager issue` with --approve {proposal.approval}
+    {log}To issue {proposal.name}, {how}
 
     """
 }
