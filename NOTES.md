@@ -6,6 +6,10 @@
   so is the reverse. Handing over a withheld document after a court order would need a new feature.
 - **Should the numbers be printed on the pages?** For now they're only in the file names and the
   index. Files are copied byte for byte, and the sheet's page counts are trusted.
+- **May a message be released as it is when one of its attachments isn't?** A multipart e-mail, an
+  Outlook file or an archive has its attachments inside it, so the placeholder would hide nothing.
+  For now that's a conflict, which a blacked-out version of the message mends. Attachments embedded
+  in other formats, such as a PDF or a Word file, aren't noticed.
 
 ## Rules that must always hold
 1. A page number that has been issued never changes, and is never given to another page.

@@ -2,7 +2,8 @@
 import codec
 import io
 import sha256
-import ./documents { Digest, Group, Source }
+import ./containers
+import ./documents { Group, Source }
 import ./families
 import ./sheet { Invalid, Mistake }
 
@@ -29,9 +30,17 @@ pub fn read_groups(sheet_path: Path, files: io.Folder) -> List<Group> {
 }
 
 fn inspect(files: io.Folder, path: Str) -> Source {
-  var hash = sha256.Sha256.new()
-  files.open(path).read_with(chunk => hash.add(chunk))
-  Source { path, digest: codec.hex(hash.digest()) }
+  var hash = sha256.Sha256.new(), head = List<u8>()
+  files.open(path).read_with(chunk => {
+    hash.add(chunk)
+    head.extend(chunk.first_items(containers.head_size - head.size))
+  })
+
+  Source {
+    path,
+    digest: codec.hex(hash.digest()),
+    is_container: containers.is_container(path, head),
+  }
 }
 
 // Passes a file's bytes to `add`, and then fails unless they're the ones that were approved.

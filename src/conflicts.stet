@@ -8,7 +8,7 @@ pub data Reviewed { document: Document, origin: Origin }
 
 // What a decision means for one file. A redaction rules on two: the original is to be replaced, and
 // the blacked-out version goes out.
-pub type Stance = goes_out | withheld | replaced_by(Digest)
+pub type Stance = goes_out | withheld | encloses_restricted | replaced_by(Digest)
 
 pub data Ruling { file: Digest, path: Text, stance: Stance, id: Text, origin: Origin }
 
@@ -24,7 +24,9 @@ spec fn is_same_decision(a: Decision, b: Decision) -> Bool {
 
 // The version that `a` hands over is a file that `b` keeps back.
 pub spec fn exposes(a: Document, b: Document) -> Bool {
-  b.decision is not :release and a.approved() is some(file) and file.digest == b.original.digest
+  (b.decision is not :release or b.encloses_restricted)
+    and a.approved() is some(file)
+    and file.digest == b.original.digest
 }
 
 pub spec fn disagree(a: Document, b: Document) -> Bool {
@@ -58,6 +60,10 @@ pub fn conflict_over(conflicts: Conflicts, document: Document) -> read Conflict?
 fn rulings_of(reviewed: Reviewed) -> List<Ruling> {
   original = reviewed.document.original
   match reviewed.document.decision {
+    :release if reviewed.document.encloses_restricted => [
+      ruling_on(original, :goes_out, reviewed),
+      ruling_on(original, :encloses_restricted, reviewed),
+    ]
     :release => [ruling_on(original, :goes_out, reviewed)]
     :withhold => [ruling_on(original, :withheld, reviewed)]
     :redact(version) => [

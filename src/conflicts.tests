@@ -32,3 +32,20 @@ test "a blacked-out version can't be another document that's kept back" {
 test "a blacked-out version may be released by itself, or stand for two originals" {
   expect contested(["A,,x,1,redact,r", "B,,r,1,release,", "C,,y,1,redact,r.pdf"]) == ""
 }
+
+test "a container can't be released with an attachment that's kept back inside it" {
+  decision = each("withhold,", "redact,r")
+  expect contested([
+    "M,,m.zip,1,release,",
+    "A,M,a,1,release,",
+    "B,A,b,1,{decision}",
+    "N,,m,1,release,",
+  ]) == "M N"
+}
+
+test "a container can go out if its attachments do, or as a blacked-out version" {
+  expect contested([
+    "M,,m,1,release,", "A,M,a.zip,1,release,", "B,A,b,1,release,", "C,M,c,1,withhold,",
+  ]) == ""
+  expect contested(["M,,m.zip,1,redact,r.zip", "A,M,a,1,withhold,"]) == ""
+}

@@ -5,7 +5,7 @@ import ./sheet { PageCount, Row }
 
 pub type Digest = Text  // A SHA-256 hash, in hex.
 
-pub data Source { path: Text, digest: Digest }
+pub data Source { path: Text, digest: Digest, is_container: Bool = false }
 
 pub type Decision = release | withhold | redact(Source)
 
@@ -16,6 +16,8 @@ pub data Document {
   decision: Decision,
   pages: PageCount,
   reason: Text,
+  // The original has inside it an attachment that's withheld or blacked out.
+  encloses_restricted: Bool = false,
 }
 
 // A message, followed by its nested attachments. Two groups have the same fingerprint if their
@@ -49,6 +51,7 @@ pub fn digest_of(contents: [u8]) -> Digest { codec.hex(sha256.sha256(contents)) 
 
 // `family` comes from `families.gather`, and `sources` has every file that it names.
 pub fn Group.of(family: [Row], sources: Map<Text, Source>) -> Group {
+  enclosing = ids_above_restricted(family)
   documents = family.map(row => Document {
     id: row.id,
     parent: row.parent,
@@ -60,9 +63,21 @@ pub fn Group.of(family: [Row], sources: Map<Text, Source>) -> Group {
     },
     pages: row.pages,
     reason: row.reason,
+    encloses_restricted: enclosing.has(row.id) and source_at(sources, row.file).is_container,
   })
 
   Group { fingerprint: fingerprint_of(documents), documents }
+}
+
+// Returns the ids that have an attachment, at any depth, that isn't released as it is.
+fn ids_above_restricted(family: [Row]) -> Set<Text> {
+  var ids = Set<Text>()
+  for row in reverse family {
+    parent = row.parent else continue
+    if row.choice is not :release or ids.has(row.id) { ids.add(parent) }
+  }
+
+  ids
 }
 
 fn source_at(sources: Map<Text, Source>, path: Str) -> Source {

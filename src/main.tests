@@ -295,3 +295,16 @@ test "blocked rows are remembered, even if their sheet delivers nothing" with sc
     expect run_preview().stdout.contains("advice.doc (A, blocked in an earlier sheet) is withheld")
   })
 }
+
+test "a message isn't released with a withheld attachment still inside it" with scenarios {
+  with_case(() => {
+    write_file(
+      "docs/m.eml",
+      "Content-Type: multipart/mixed; boundary=x\n\n--x\n\nSECRET advice\n--x--",
+    )
+    write_sheet("M,,m.eml,1,release,,\nA,M,advice.doc,1,withhold,,")
+    result = run_preview()
+    expect result.exit_code == 1
+    expect result.stdout.contains("m.eml (M) has a withheld or blacked-out attachment inside it")
+  })
+}

@@ -98,7 +98,7 @@ fn add_starts(edit starts: Map<Digest, Page>, entries: [Entry]) {
 
 fn why_blocked(found: Conflicts, document: Document) -> Text {
   conflict = conflicts.conflict_over(found, document) else return "blocked with its group"
-  "identical files conflict: {describe(conflict.one)}, but {describe(conflict.other)}"
+  "conflict: {describe(conflict.one)}, but {describe(conflict.other)}"
 }
 
 fn describe(ruling: Ruling) -> Text {
@@ -111,6 +111,7 @@ fn describe(ruling: Ruling) -> Text {
   stance = match ruling.stance {
     :goes_out => "is handed over"
     :withheld => "is withheld"
+    :encloses_restricted => "has a withheld or blacked-out attachment inside it"
     :replaced_by(version) => "is replaced by version {version.first_bytes(8)}"
   }
 

@@ -24,7 +24,7 @@ test "a repeat names the group that went out, in an earlier installment or this 
 test "a blocked document names both sides of its conflict" {
   expect log_of(["N,,n,1,release,", "B,N,a.pdf,9,release,"]).map(line => line.note) == [
     "blocked with its group",
-    "identical files conflict: a (A in VOL001) is withheld, but a.pdf (B) is handed over",
+    "conflict: a (A in VOL001) is withheld, but a.pdf (B) is handed over",
   ]
 }
 

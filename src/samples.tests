@@ -7,7 +7,11 @@ pub const header = "id,parent,file,pages,decision,redacted_file\n"
 
 // A file's contents are its name up to the first dot, so a.pdf and a.txt are identical.
 pub fn source(path: Str) -> Source {
-  Source { path, digest: documents.digest_of(path.cut('.').0) }
+  Source {
+    path,
+    digest: documents.digest_of(path.cut('.').0),
+    is_container: path.ends_with(".zip"),
+  }
 }
 
 // Each line is a row under `header`.
