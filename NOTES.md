@@ -33,3 +33,4 @@
 - A case whose register is older than its deliveries or logs is refused.
 - `issue` remembers the rows of blocked groups, and their decisions count against later sheets until
   one lists the same file under the same id. In all other ways, an id only has meaning in its sheet.
+- It's a mistake for a sheet to give two page counts to identical files that go out.

@@ -3,9 +3,9 @@ import codec
 import io
 import sha256
 import ./containers
-import ./documents { Group, Source }
+import ./documents { Digest, Group, Source }
 import ./families
-import ./sheet { Invalid, Mistake }
+import ./sheet { Invalid, Mistake, Row }
 
 pub data Changed { path: Text }
 
@@ -26,7 +26,29 @@ pub fn read_groups(sheet_path: Path, files: io.Folder) -> List<Group> {
   }
 
   if not mistakes.is_empty() { fail Invalid { mistakes } }
+  check_page_counts(rows, sources)
   gathered.map(family => Group.of(family, sources))
+}
+
+// If identical files have two counts then one is wrong, and it would fix the numbers for good.
+fn check_page_counts(rows: [Row], sources: Map<Text, Source>) {
+  var first_rows = Map<Digest, Int>(), mistakes = List<Mistake>()
+  for at, row in rows {
+    path = match row.choice {
+      :release => row.file
+      :withhold => continue
+      :redact(version) => version
+    }
+
+    first = rows[first_rows.get_or_insert(documents.source_at(sources, path).digest, at)]
+    if first.pages != row.pages {
+      message =
+        "pages is {row.pages}, but it's {first.pages} for an identical file on line {first.line}"
+      mistakes.push(Mistake { line: row.line, message })
+    }
+  }
+
+  if not mistakes.is_empty() { fail Invalid { mistakes } }
 }
 
 fn inspect(files: io.Folder, path: Str) -> Source {

@@ -80,7 +80,7 @@ fn ids_above_restricted(family: [Row]) -> Set<Text> {
   ids
 }
 
-fn source_at(sources: Map<Text, Source>, path: Str) -> Source {
+pub fn source_at(sources: Map<Text, Source>, path: Str) -> Source {
   sources.get(path) else panic("every file in the sheet has been read")
 }
 

@@ -308,3 +308,12 @@ test "a message isn't released with a withheld attachment still inside it" with 
     expect result.stdout.contains("m.eml (M) has a withheld or blacked-out attachment inside it")
   })
 }
+
+test "identical files that go out have to have the same page count" with scenarios {
+  with_case(() => {
+    write_sheet("A,,memo.pdf,1,release,,\nB,,prices.xls,2,redact,memo copy.pdf,")
+    expect run_preview() == refusal(
+      "the sheet can't be used:\n  line 3: pages is 2, but it's 1 for an identical file on line 2"
+    )
+  })
+}
