@@ -27,3 +27,39 @@ expect_text mode drwx------
 
 expect_exit 0 "$PROGRAM" status case
 expect_text out 'Next is VOL001, from ACME-0000001.'
+
+mkdir docs
+echo 'Our offer is attached.' > docs/offer.txt
+echo 'SECRET prices' > docs/prices.txt
+echo '###### prices' > docs/prices-redacted.txt
+echo 'SECRET advice' > docs/advice.txt
+cat > sheet.csv <<END
+id,parent,file,pages,decision,redacted_file,reason
+M1,,offer.txt,2,release,,
+A1,M1,prices.txt,3,redact,prices-redacted.txt,SECRET reason
+A2,A1,advice.txt,40,withhold,,SECRET reason
+END
+
+expect_exit 0 "$PROGRAM" preview case sheet.csv docs
+approval=$(sed -n 's/.*--approve //p' out)
+expect_exit 0 "$PROGRAM" issue case sheet.csv docs --approve "$approval"
+expect_text out 'Issued VOL001: ACME-0000001 to ACME-0000006'
+
+# The delivery has these files and no others, and nothing private.
+group=case/deliveries/VOL001/ACME-0000001
+[ "$(ls -A case/deliveries)" = VOL001 ]
+[ "$(ls -A case/deliveries/VOL001 | wc -l)" -eq 2 ]
+[ "$(ls -A $group | wc -l)" -eq 3 ]
+cmp docs/offer.txt $group/ACME-0000001.txt
+cmp docs/prices-redacted.txt $group/ACME-0000003.txt
+expect_text $group/ACME-0000006.txt 'has been withheld'
+if grep -E 'SECRET|advice|M1' case/deliveries/VOL001/index.csv $group/*; then exit 1; fi
+expect_text case/private/VOL001-log.csv 'SECRET reason'
+
+# A link or a pipe among the documents is refused.
+ln -s ../sheet.csv docs/link.txt
+mkfifo docs/pipe.txt
+printf 'id,parent,file,pages,decision\nA,,link.txt,1,release\nB,,pipe.txt,1,release\n' > odd.csv
+expect_exit 2 "$PROGRAM" preview case odd.csv docs
+expect_text err 'line 2: docs/link.txt'
+expect_text err 'line 3: docs/pipe.txt'

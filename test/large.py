@@ -1,0 +1,60 @@
+#!/usr/bin/env python3
+# Issues a large case in two installments with the built program, $PROGRAM, and checks every file
+# that's delivered. An argument sets the number of messages.
+import csv
+import hashlib
+import os
+import subprocess
+import sys
+import time
+from pathlib import Path
+
+MESSAGES = int(sys.argv[1]) if len(sys.argv) > 1 else 1000
+
+
+def stager(*arguments):
+    start = time.monotonic()
+    done = subprocess.run([os.environ["PROGRAM"], *arguments], capture_output=True, text=True)
+    assert done.returncode == 0, done.stderr
+    print(f"{arguments[0]}: {time.monotonic() - start:.1f} s")
+    return done.stdout
+
+
+def document(name, contents):
+    Path("docs", name).write_text(contents)
+    return name
+
+
+def issue(rows):
+    with open("sheet.csv", "w", newline="") as sheet:
+        header = ["id", "parent", "file", "pages", "decision", "redacted_file"]
+        csv.writer(sheet).writerows([header, *rows])
+    approval = stager("preview", "case", "sheet.csv", "docs").split()[-1]
+    stager("issue", "case", "sheet.csv", "docs", "--approve", approval)
+
+
+os.mkdir("docs")
+rows = [["big", "", document("big.pdf", "x" * 50_000_000), 9000, "release", ""]]
+for n in range(MESSAGES):
+    redacted = document(f"r{n}.pdf", f"###### {n}")
+    rows += [
+        [f"M{n}", "", document(f"m{n}.txt", f"message {n}"), 2, "release", ""],
+        [f"A{n}", f"M{n}", document(f"a{n}.pdf", f"SECRET {n}"), 3, "redact", redacted],
+        [f"B{n}", f"A{n}", document(f"b{n}.pdf", f"SECRET advice {n}"), 7, "withhold", ""],
+    ]
+
+stager("init", "case", "--prefix", "P")
+issue(rows[: 1 + 3 * (MESSAGES // 2)])
+issue(rows)
+
+next_page = 1
+for delivery in sorted(Path("case/deliveries").iterdir()):
+    for line in csv.DictReader((delivery / "index.csv").open()):
+        assert line["first_page"] == f"P-{next_page:07}", line
+        next_page += int(line["pages"])
+        contents = (delivery / line["file"]).read_bytes()
+        assert b"SECRET" not in contents, line
+        if line["treatment"] != "withheld":
+            assert hashlib.sha256(contents).hexdigest() == line["sha256"], line
+
+assert next_page == 1 + 9000 + 6 * MESSAGES
