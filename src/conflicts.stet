@@ -41,7 +41,30 @@ pub fn find(reviewed: [Reviewed]) -> Conflicts {
       == any other in reviewed { disagree(one.document, other.document) }
   }
 
-  among(reviewed.flat_map(rulings_of))
+  rulings = reviewed.flat_map(rulings_of)
+  found = among(rulings)
+  prove every one in reviewed {
+    is_contested(found, one.document) == any ruling in rulings_of(one) { found.has(ruling.file) }
+  }
+
+  prove every one in reviewed {
+    (any ruling in rulings_of(one) { found.has(ruling.file) })
+      == any other in reviewed { clash(rulings_of(one), rulings_of(other)) }
+  }
+
+  prove every one in reviewed {
+    every other in reviewed {
+      disagree(one.document, other.document) == clash(rulings_of(one), rulings_of(other))
+    }
+  }
+
+  found
+}
+
+spec fn clash(these: [Ruling], those: [Ruling]) -> Bool {
+  any a in these {
+    any b in those { a.file == b.file and a.stance != b.stance }
+  }
 }
 
 pub fn is_contested(conflicts: Conflicts, document: Document) -> Bool {
