@@ -65,8 +65,8 @@ error. If `issue` fails or is interrupted, `status` shows whether the installmen
   has a placeholder for each withheld document, and the approved version of every other.
 - A group is blocked if one of its documents conflicts with any of those. An installment is exactly
   the included groups, each one whole and in order.
-- `issue` only goes ahead with the matching code. It writes its files before it saves the register,
-  and moves them into deliveries/ only after that.
+- An installment is only issued with the matching code. `issue` stages its files before it saves the
+  register, and moves them into deliveries/ only after that.
 
 **Checked on every run:** each copy's bytes have the hash that was approved.
 

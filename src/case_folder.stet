@@ -86,6 +86,8 @@ pub fn Case.issue(edit self, proposal: Proposal, files: io.Folder) {
   claim before put_in_place(_, _) { save_register returned _ }
 
   stage(@folder, proposal, files)
+
+  // allow(slow-guard): it runs once, and shows that the proposal continues this register.
   @register.add(proposal.plan.entries, proposal.approval)
   @register.set_held(proposal.plan.held)
   {

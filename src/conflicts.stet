@@ -43,6 +43,8 @@ pub fn find(reviewed: [Reviewed]) -> Conflicts {
 
   rulings = reviewed.flat_map(rulings_of)
   found = among(rulings)
+
+  // A document is contested just when a file that it rules on is.
   prove every one in reviewed {
     is_contested(found, one.document) == any ruling in rulings_of(one) { found.has(ruling.file) }
   }
@@ -52,6 +54,7 @@ pub fn find(reviewed: [Reviewed]) -> Conflicts {
       == any other in reviewed { clash(rulings_of(one), rulings_of(other)) }
   }
 
+  // Two documents' rulings clash just when the documents disagree.
   prove every one in reviewed {
     every other in reviewed {
       disagree(one.document, other.document) == clash(rulings_of(one), rulings_of(other))

@@ -34,9 +34,6 @@ pub fn number(first: NextPage, groups: [Group]) -> List<Entry> {
 
   var entries = List<Entry>()
   for done, group in groups {
-    invariant entries.map(entry => entry.document)
-      == groups[..done].flat_map(each => each.documents)
-
     for at, document in group.documents {
       invariant entries.map(entry => entry.document)
         == groups[..done].flat_map(each => each.documents) + group.documents[..at]

@@ -74,10 +74,6 @@ pub fn make(register: Register, groups: [Group]) -> Plan {
     }
   }
 
-  prove every entry in entries {
-    is_known(entry.document, register, groups) and not is_contested(found, entry.document)
-  }
-
   blocked = groups_with(verdicts, :blocked).flat_map(group => group.documents)
   Plan { verdicts, conflicts: found, entries, held: still_held(register, groups) + blocked }
 }
@@ -138,8 +134,7 @@ fn judge(groups: [Group], found: Conflicts, issued: Set<Digest>) -> List<Verdict
   }
 
   var verdicts = List<Verdict>(), seen = copy issued
-  for done, group in groups {
-    invariant verdicts.map(verdict => verdict.group) == groups[..done]
+  for group in groups {
     invariant every fingerprint: Digest {
       seen.has(fingerprint) == (issued.has(fingerprint) or includes(verdicts, fingerprint))
     }

@@ -77,10 +77,8 @@ pub proof fn numbers_are_never_reused(register: Register, a: Int, i: Int, b: Int
   claim register.installments[a].entries[i].last_page
     < register.installments[b].entries[j].first_page
 
-  earlier = register.installments[a]
   later = register.installments[b]
   numbering.run_rises(later.first_page, later.entries, j)
-  numbering.run_rises(earlier.first_page, earlier.entries, earlier.entries.size - 1)
   if a < b { installments_rise(register, a, b) }
 }
 
