@@ -2,18 +2,35 @@
 // hand over an attachment that its own row withholds.
 import ./names
 
-// How much of a file's start to pass to `is_container`. A message's headers come well within it.
+// How much of a file's start to pass to `is_container`.
 pub const head_size = 65_536
 
 const extensions = "7z gz mbox msg ost pst rar tar tgz zip"
 
 pub fn is_container(path: Str, head: [u8]) -> Bool {
-  extensions.words().has(names.extension(path)) or is_multipart_message(head)
+  extensions.words().has(names.extension(path))
+    or is_multipart_message(head)
+    or has_unread_headers(head)
 }
 
 fn is_multipart_message(head: [u8]) -> Bool {
   text = head.lower_ascii()
   text.contains("multipart/") and text.contains("boundary")
+}
+
+// A message with thousands of recipients may only say that it's multipart after its head.
+fn has_unread_headers(head: [u8]) -> Bool {
+  head.size >= head_size
+    and starts_like_message(head)
+    and not (head.contains("\n\n") or head.contains("\n\r\n"))
+}
+
+const header_name = ascii_set_where(c => c is 'a'..='z' | 'A'..='Z' | '0'..='9' | '-')
+
+fn starts_like_message(head: [u8]) -> Bool {
+  text = head.strip_prefix("\u{feff}") else head
+  first = text.first() else return false
+  text.starts_with("From ") or (first.is_letter() and text.get(text.skip(0, header_name)) == ':')
 }
 
 expect is_container("mail/Offer.MSG", "") and is_container("all.zip", "")

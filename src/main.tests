@@ -317,3 +317,37 @@ test "identical files that go out have to have the same page count" with scenari
     )
   })
 }
+
+// The first release saved this. Don't make it again with a later one, or it would show nothing.
+const first_release_register: [u8] = embed "golden/register.json"
+
+test "a case from the first release keeps its numbers, its repeats and its blocked rows"
+    with scenarios {
+  with_case(() => {
+    write_file(register_file, first_release_register)
+    write_file("docs/draft.doc", "a draft")
+    write_file("docs/new.pdf", "a new letter")
+    write_sheet("""
+      1,,offer.txt,2,release,,
+      2,1,memo.pdf,1,release,,
+      3,1,prices.xls,3,redact,prices-r.pdf,
+      4,3,advice.doc,40,withhold,,
+      5,1,memo.pdf,1,release,,
+      6,,memo.pdf,1,release,,
+      7,,draft.doc,1,release,,
+      8,,new.pdf,2,release,,
+      """)
+
+    expect run_issue().stdout.starts_with("Groups: 1 included, 2 repeated, 1 blocked.\n")
+    expect status() == """
+      VOL001: P-0000001 to P-0000009, 6 documents, 9 pages
+      VOL002: P-0000010 to P-0000011, 1 document, 2 pages
+      Blocked, and not yet mended:
+        Z  release   bundle.zip
+        Y  withhold  draft.doc
+        7  release   draft.doc
+      Next is VOL003, from P-0000012.
+
+      """
+  })
+}
