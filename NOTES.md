@@ -34,3 +34,5 @@
 - `issue` remembers the rows of blocked groups, and their decisions count against later sheets until
   one lists the same file under the same id. In all other ways, an id only has meaning in its sheet.
 - It's a mistake for a sheet to give two page counts to identical files that go out.
+- An archive or an Outlook file is known by its extension or, if that isn't a well-known one, by its
+  first bytes. A message with over 64 KB of headers is taken to have its attachments inside it.

@@ -7,10 +7,30 @@ pub const head_size = 65_536
 
 const extensions = "7z gz mbox msg ost pst rar tar tgz zip"
 
+const signatures: List<List<u8>> = [
+  ['P', 'K', 3, 4],            // zip
+  ['7', 'z', 0xbc, 0xaf],      // 7z
+  ['R', 'a', 'r', '!'],        // rar
+  [0x1f, 0x8b],                // gzip
+  ['B', 'Z', 'h'],             // bzip2
+  [0xfd, '7', 'z', 'X', 'Z'],  // xz
+  [0x28, 0xb5, 0x2f, 0xfd],    // zstd
+  [0xd0, 0xcf, 0x11, 0xe0],    // an Outlook message
+  ['!', 'B', 'D', 'N'],        // an Outlook mailbox
+]
+
 pub fn is_container(path: Str, head: [u8]) -> Bool {
-  extensions.words().has(names.extension(path))
+  extension = names.extension(path)
+  extensions.words().has(extension)
+    or (extension == "bin" and starts_like_archive(head))
     or is_multipart_message(head)
     or has_unread_headers(head)
+}
+
+// Word and Excel files start in these ways too, so this only counts if the name says nothing.
+fn starts_like_archive(head: [u8]) -> Bool {
+  signatures.any(signature => head.starts_with(signature))
+    or head.slice(257, 262) == "ustar".bytes  // tar
 }
 
 fn is_multipart_message(head: [u8]) -> Bool {

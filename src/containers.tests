@@ -1,0 +1,31 @@
+import codec
+
+fn from_hex(digits: Str) -> List<u8> { codec.from_hex(digits) else panic("the sample is in hex") }
+
+test "an archive or an Outlook file is recognized by its extension" {
+  extension = each("7z", "gz", "mbox", "msg", "ost", "pst", "rar", "tar", "tgz", "zip")
+  expect is_container("a.{extension}", "")
+}
+
+test "if its name says nothing, it's recognized by its first bytes" {
+  head = each(
+    "504b03041400",
+    "377abcaf271c",
+    "526172211a07",
+    "1f8b0800",
+    "425a6839",
+    "fd377a585a00",
+    "28b52ffd24",
+    "d0cf11e0a1b11ae1",
+    "2142444e",
+    "{"00".repeat(257)}757374617200",
+  )
+
+  expect is_container(each("0001", "0001.dat", "all.tar.bz2"), from_hex(head))
+}
+
+test "Word files and other files with unknown names aren't containers" {
+  expect not is_container("a.docx", from_hex("504b03041400"))
+  expect not is_container("a.doc", from_hex("d0cf11e0a1b11ae1"))
+  expect not is_container("0001", each("", "PK", "%PDF-1.7"))
+}
