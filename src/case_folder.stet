@@ -54,9 +54,8 @@ pub fn open(path: Path) -> Case {
 
   lock = folder.lock()
   register = load_register(folder)
-  next = names.installment(register.installments.size + 1)
-  for found in [delivery_path(next), log_path(next)] {
-    if folder.exists(found) { fail StaleRegister { found } }
+  if path_of_later_installment(folder, register.installments.size) is some(found) {
+    fail StaleRegister { found }
   }
 
   if folder.exists(staging) {
@@ -65,6 +64,20 @@ pub fn open(path: Path) -> Case {
   }
 
   Case { folder, lock, register }
+}
+
+// Looks for any delivery or log after the first `issued`, since the next may have been moved away.
+fn path_of_later_installment(folder: io.Folder, issued: Int) -> Text? {
+  for place in [deliveries, private] {
+    listed = folder.list_names(place) catch io.Error { reason: :missing, .. } { continue }
+    for file in listed {
+      number = names.installment_number(file.cut('-').0) else continue
+      (path, name) = ("{place}/{file}", names.installment(number))
+      if number > issued and (path == delivery_path(name) or path == log_path(name)) { return path }
+    }
+  }
+
+  none
 }
 
 pub fn delivery_path(name: Str) -> Text { "{deliveries}/{name}" }

@@ -232,6 +232,28 @@ test "a register from an old backup can't issue the same numbers again" with sce
   })
 }
 
+test "an old register is refused if any later delivery or log is left" with scenarios {
+  with_case(() => {
+    (found, inside) = each(
+      ("deliveries/VOL002", "/index.csv"),
+      ("private/VOL001-log.csv", ""),
+      ("private/VOL1000-log.csv", ""),
+    )
+
+    write_file("case/{found}{inside}", "")
+    expect run_preview()
+      == refusal("{found} exists, but isn't in the case's register. Restore the latest register")
+  })
+}
+
+test "the team's own files in a case aren't taken for a later installment's" with scenarios {
+  with_case(() => {
+    write_file("case/private/VOL002-sheet.csv", "")
+    write_file("case/deliveries/VOL002-letter.pdf", "")
+    expect run_issue().exit_code == 0
+  })
+}
+
 test "whatever fails, an installment is issued whole or not at all" with scenarios {
   set_time_limit(300s)
   with_case(() => {

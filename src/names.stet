@@ -11,6 +11,8 @@ const known_extensions = """
 
 pub fn installment(number: Int) -> Text { "VOL{number.zero_pad(3)}" }
 
+pub fn installment_number(name: Str) -> Int? { (try name.strip_prefix("VOL")).to_int() }
+
 pub fn page(prefix: Str, number: Int) -> Text { "{prefix}-{number.zero_pad(7)}" }
 
 pub fn extension(path: Str) -> Text {
@@ -24,6 +26,7 @@ pub fn delivered_path(prefix: Str, group_start: Page, entry: Entry) -> Text {
   "{page(prefix, group_start)}/{page(prefix, entry.first_page)}.{ending}"
 }
 
+expect [1, 999, 1000].all(number => installment_number(installment(number)) == number)
 expect page("ACME", 12) == "ACME-0000012"
 expect page("ACME", 123_456_789) == "ACME-123456789"
 expect extension("mail/Offer.v2.PDF") == "pdf"

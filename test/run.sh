@@ -63,3 +63,8 @@ printf 'id,parent,file,pages,decision\nA,,link.txt,1,release\nB,,pipe.txt,1,rele
 expect_exit 2 "$PROGRAM" preview case odd.csv docs
 expect_text err 'line 2: docs/link.txt'
 expect_text err 'line 3: docs/pipe.txt'
+
+# The deliveries may be moved elsewhere.
+mv case/deliveries handed-over
+expect_exit 0 "$PROGRAM" status case
+expect_text out 'Next is VOL002, from ACME-0000007.'
