@@ -4,6 +4,7 @@ import io
 import printf
 import ./case_folder
 import ./collection
+import ./enclosures { Enclosure }
 import ./names
 import ./numbering { Page }
 import ./proposal
@@ -93,12 +94,19 @@ fn list_mistakes(invalid: sheet.Invalid) -> Text {
   "the sheet can't be used:\n{lines.join("\n")}"
 }
 
+fn explain_enclosure(found: Enclosure) -> Text {
+  (container, attachment) = (found.container, found.attachment)
+  "{container.original.path} ({container.id}) has {attachment.original.path} ({attachment.id}) "
+    + "inside it, which is kept back. List that with each copy of it, or keep it back too"
+}
+
 fn main() -> u8 {
   options = cli.read<Options>("stager") catch e { return cli.report(e) }
   run(options.command) catch failure {
     message: Text = match failure {
       io.Error(e) => e.unquoted()
       sheet.Invalid(invalid) => list_mistakes(invalid)
+      Enclosure(found) => explain_enclosure(found)
       numbering.OutOfNumbers(_) => "the page numbers would pass {numbering.max_page}"
       Refusal(:not_as_previewed) =>
         "that isn't the code for what would be issued now. Preview it again"

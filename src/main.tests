@@ -331,6 +331,21 @@ test "a message isn't released with a withheld attachment still inside it" with 
   })
 }
 
+test "a blocked message isn't released by deleting its attachment's row" with scenarios {
+  with_case(() => {
+    write_file("docs/m.msg", "See this: SECRET advice")
+    write_sheet("M,,m.msg,1,release,,\nA,M,advice.doc,1,withhold,,")
+    expect run_issue().exit_code == 1
+
+    write_sheet("M,,m.msg,1,release,,")
+    refused = refusal(
+      "m.msg (M) has advice.doc (A) inside it, which is kept back. List that with each copy of it, "
+        + "or keep it back too"
+    )
+    expect run_preview() == refused and run_issue() == refused
+  })
+}
+
 test "identical files that go out have to have the same page count" with scenarios {
   with_case(() => {
     write_sheet("A,,memo.pdf,1,release,,\nB,,prices.xls,2,redact,memo copy.pdf,")

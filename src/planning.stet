@@ -78,7 +78,8 @@ pub fn make(register: Register, groups: [Group]) -> Plan {
   Plan { verdicts, conflicts: found, entries, held: still_held(register, groups) + blocked }
 }
 
-fn still_held(register: Register, groups: [Group]) -> List<Document> {
+// Returns the documents that were blocked earlier, and that this sheet leaves out.
+pub fn still_held(register: Register, groups: [Group]) -> List<Document> {
   claim every document: Document {
     result.has(document) == (register.held.has(document) and not is_restated(document, groups))
   }
@@ -87,7 +88,7 @@ fn still_held(register: Register, groups: [Group]) -> List<Document> {
   register.held.filter(document => not listed.has(row_key(document)))
 }
 
-fn row_key(document: Document) -> (Text, Digest) { (document.id, document.original.digest) }
+pub fn row_key(document: Document) -> (Text, Digest) { (document.id, document.original.digest) }
 
 pub fn groups_with(verdicts: [Verdict], outcome: Outcome) -> List<Group> {
   verdicts.filter(verdict => verdict.outcome == outcome).map(verdict => verdict.group)

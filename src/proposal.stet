@@ -1,6 +1,7 @@
 // Everything that issuing a sheet would write. A preview shows it, and an issue carries it out.
 import ./delivery { Item }
 import ./documents { Group }
+import ./enclosures
 import ./names
 import ./planning { Plan }
 import ./private_log
@@ -17,6 +18,7 @@ pub type Proposal {
 pub fn make(register: Register, groups: [Group]) -> Proposal {
   name = names.installment(register.installments.size + 1)
   plan = planning.make(register, groups)
+  enclosures.check(register, groups, plan)
   items = delivery.lay_out(register.prefix, plan.entries)
   log = private_log.lines(register, plan)
 

@@ -1,0 +1,60 @@
+import ./samples { groups_of }
+
+// Issues each sheet in turn. Returns the first refusal, or else the ids that the last one delivers.
+fn outcome(sheets: [List<Text>]) -> Text {
+  var register = Register("P", 1), delivered = ""
+  for lines in sheets {
+    groups = groups_of(lines)
+    plan = planning.make(register, groups)
+    check(register, groups, plan) catch found {
+      return "refused: {found.attachment.id} is in {found.container.id}"
+    }
+
+    delivered = plan.entries.map(entry => entry.document.id).join(" ")
+    if not plan.entries.is_empty() { register.add(plan.entries, "code") }
+    register.set_held(plan.held)
+  }
+
+  delivered
+}
+
+const archive = "M,,m.zip,1,release,"
+const nested: List<Text> = [archive, "A,M,a,1,release,", "B,A,x,1,withhold,"]
+
+test "leaving out a kept-back attachment's row doesn't release its container" {
+  first: List<Text> = [archive, "B,M,x,1,{each("withhold,", "redact,r")}"]
+  expect outcome([first, [archive]]) == "refused: B is in M"
+  expect outcome([nested, ["O,,o,1,release,"], nested[..each(1, 2)]]) == "refused: B is in M"
+}
+
+test "nor does leaving out an attachment that conflicts" {
+  (attached, withheld) = ("A,M,x,1,release,", "B,,x,1,withhold,")
+  expect outcome([[archive, attached, withheld], [archive]]) == "refused: A is in M"
+  expect outcome([[withheld], [archive, attached], [archive]]) == "refused: A is in M"
+}
+
+test "nor does listing a copy of the container with no attachments" {
+  copied = each("N,,m.bin,1,release,", "N,,n,1,redact,m.zip")
+  expect outcome([[archive, "A,M,x,1,release,", "B,,x,1,withhold,", copied]])
+    == "refused: A is in M"
+}
+
+test "a container can't be blocked again without its kept-back attachment" {
+  expect outcome([nested, [archive, "C,M,y,1,withhold,"]]) == "refused: B is in M"
+}
+
+test "a container is mended by keeping it back, or by listing its attachment anew" {
+  expect outcome([nested, ["M,,m.zip,1,{each("withhold,", "redact,r")}"]]) == "M"
+  expect outcome([nested, [archive, "B,M,x,1,release,"]]) == "M B"
+  expect outcome([nested, [archive, "B,,x,1,withhold,"]]) == "M B"
+}
+
+test "a message that isn't a container can go out without its blocked attachment" {
+  message = "M,,m,1,release,"
+  expect outcome([[message, "A,M,x,1,release,", "B,,x,1,withhold,"], [message]]) == "M"
+}
+
+test "another group's blocked rows don't count against a container, even with the same ids" {
+  other = "M,,n.zip,1,release,"
+  expect outcome([[other, "A,M,y,1,withhold,"], nested, [other, "A,M,y,1,release,"]]) == "M A"
+}
