@@ -1,100 +1,15 @@
-// Compares whole series of installments with a slow model that's written from the spec.
+// Compares whole series of installments with the model. main.tests does so through the commands.
+import ./model { Edit, edited, Fate, File, Model, ModelRow, nested_sheet, page, Sketch }
 import ./samples { groups_of }
 
-// With so few files, groups often repeat and conflict.
-type File = a | b | c | d | e
-type Ruled = out | back | blacked(File)
-
-// A row usually has its file's usual decision, or nearly everything would be blocked.
-data Sketch { file: File, parent: u8?, unusual: Ruled?, rarity: u8 }
-
-data ModelRow { id: Int, parent: Int?, file: File, ruled: Ruled }
-
-fn rows_from(sketches: [Sketch]) -> List<ModelRow> {
-  List.filled_by(sketches.size, id => {
-    sketch = sketches[id]
-    usual: Ruled = match sketch.file {
-      :a | :b | :c => :out
-      :d => :back
-      :e => :blacked(:c)
-    }
-
-    ModelRow {
-      id,
-      parent: if id == 0 { none } else { sketch.parent.map(parent => Int(parent) % id) },
-      file: sketch.file,
-      ruled: if sketch.rarity % 4 == 3 { sketch.unusual else usual } else { usual },
-    }
-  })
-}
-
-fn ModelRow.pages(self) -> Int { Int(@file) + 2 }
-
-fn ModelRow.line(self) -> Text {
-  decision = match @ruled {
-    :out => "release,"
-    :back => "withhold,"
-    :blacked(version) => "redact,{version.name}"
-  }
-
-  "{@id},{@parent.map(id => "{id}") else ""},{@file.name},{@pages()},{decision}"
-}
-
-fn ModelRow.handed_over(self) -> File? {
-  match @ruled {
-    :out => @file
-    :back => none
-    :blacked(version) => version
-  }
-}
-
-fn is_at_odds(one: ModelRow, other: ModelRow) -> Bool {
-  (one.file == other.file and one.ruled != other.ruled)
-    or (one.handed_over() == other.file and other.ruled is not :out)
-    or (other.handed_over() == one.file and one.ruled is not :out)
-}
-
-fn family_of(top: ModelRow, rows: [ModelRow]) -> List<ModelRow> {
-  [top] + rows.filter(row => row.parent == top.id).flat_map(row => family_of(row, rows))
-}
-
-fn shape_of(top: ModelRow, rows: [ModelRow]) -> Text {
-  below = rows.filter(row => row.parent == top.id).map(row => shape_of(row, rows))
-  "{top.file.name}({below.sorted().join("")})"
-}
-
-data Model {
-  next_page: Int = 1,
-  issued: List<ModelRow> = [],
-  shapes: List<Text> = [],
-  blocked: List<ModelRow> = [],
-}
-
-// Returns what becomes of each row.
-fn Model.issue(edit self, rows: [ModelRow]) -> List<Text> {
-  @blocked.retain(held => not rows.any(row => row.id == held.id and row.file == held.file))
-  decided = @issued + @blocked + rows
-  var results = List<Text>()
-  for top in rows.filter(row => row.parent is none) {
-    family = family_of(top, rows)
-    if family.any(row => decided.any(other => is_at_odds(row, other))) {
-      @blocked.extend(family)
-      results.append(family.map(row => "{row.id} blocked"))
-    } else if @shapes.has(shape_of(top, rows)) {
-      results.append(family.map(row => "{row.id} repeated"))
-    } else {
-      @shapes.push(shape_of(top, rows))
-      @issued.extend(family)
-      for row in family {
-        first = @next_page
-        @next_page += if row.ruled is :back { 1 } else { row.pages() }
-        range = "P-{first.zero_pad(7)} P-{(@next_page - 1).zero_pad(7)}"
-        results.push("{row.id} {range} {row.handed_over()?.name else "placeholder"}")
-      }
+fn describe(row: ModelRow, fate: Fate) -> Text {
+  match fate {
+    :blocked => "{row.id} blocked"
+    :repeated => "{row.id} repeated"
+    :issued(_, first, last) => {
+      "{row.id} {page(first)} {page(last)} {row.handed_over()?.path() else "placeholder"}"
     }
   }
-
-  results
 }
 
 fn results_of(proposal: Proposal) -> List<Text> {
@@ -106,15 +21,52 @@ fn results_of(proposal: Proposal) -> List<Text> {
   })
 }
 
-test "a series of sheets agrees with a simple model" (sheets: List<List<Sketch>>) {
-  var register = Register("P", 1), model = Model {}
-  for sketches in sheets {
-    rows = rows_from(sketches)
-    proposal = make(register, groups_of(rows.map(row => row.line())))
-    expect results_of(proposal) == model.issue(rows)
+fn compare_with_model(sheets: [List<ModelRow>]) {
+  var register = Register("P", 1), expected = Model {}
+  for rows in sheets {
+    fates = expected.issue(rows)
+    proposal = make(
+      register,
+      groups_of(rows.map(row => row.line())),
+    ) catch enclosures.Enclosure(_) {
+      expect fates is none
+      continue
+    }
+
+    expect results_of(proposal) == fates.map(all => all.map(((row, fate)) => describe(row, fate)))
 
     if not proposal.plan.entries.is_empty() { register.add(proposal.plan.entries, "") }
     register.set_held(proposal.plan.held)
-    expect register.next_page() == model.next_page
+    expect register.next_page() == expected.next_page
+    expect register.held.map(each => (each.id, each.original.path))
+      == expected.blocked.map(row => ("{row.id}", row.file.path()))
+  }
+}
+
+fn series(first: [ModelRow], changes: [Edit]) -> List<List<ModelRow>> {
+  var sheets: List<List<ModelRow>> = [copy first]
+  for at, change in changes { sheets.push(edited(sheets[at], change)) }
+  sheets
+}
+
+test "a series of sheets agrees with a simple model" (sheets: List<List<Sketch>>) {
+  compare_with_model(sheets.map(sketches => edited([], :add(sketches))))
+}
+
+test "a sheet that's edited again and again agrees with it" (innermost: File, changes: List<Edit>) {
+  compare_with_model(series(nested_sheet(innermost), changes))
+}
+
+test "any three small edits to a blocked container's rows agree with it" {
+  var changes: List<Edit> = [:add([Sketch { file: :z }]), :add([Sketch { file: :d }])]
+  for row in [u8(0), 1, 2] {
+    changes.append([:delete(row), :detach(row), :decide(row, :out), :decide(row, :back)])
+  }
+
+  first = changes[each(0..changes.size)]
+  for second in changes {
+    for third in changes {
+      compare_with_model(series(nested_sheet(:d), [first, second, third]))
+    }
   }
 }

@@ -1,0 +1,199 @@
+// A slow model of a case, written from SPEC.md and NOTES.md. It uses none of the program's code.
+
+// With so few files, groups often repeat and conflict. y and z have their attachments inside them.
+pub type File = a | b | c | d | e | y | z
+pub type Ruled = out | back | blacked(File)
+
+fn File.is_container(self) -> Bool { self is :y | :z }
+
+pub fn File.extension(self) -> Str {
+  if @is_container() { "zip" } else { "pdf" }
+}
+
+pub fn File.path(self) -> Text { "{@name}.{@extension()}" }
+
+// A row usually has its file's usual decision, or nearly everything would be blocked.
+pub data Sketch { file: File, parent: u8? = none, unusual: Ruled? = none, rarity: u8 = 0 }
+
+pub data ModelRow { id: Int, parent: Int?, file: File, ruled: Ruled, encloses: Bool = false }
+
+fn row_from(sketch: Sketch, earlier: [ModelRow]) -> ModelRow {
+  usual: Ruled = match sketch.file {
+    :a | :b | :c | :y | :z => :out
+    :d => :back
+    :e => :blacked(:c)
+  }
+
+  ids = earlier.map(row => row.id)
+  ModelRow {
+    id: (ids.max() else -1) + 1,
+    parent: if ids.is_empty() { none } else { sketch.parent.map(at => ids[Int(at) % ids.size]) },
+    file: sketch.file,
+    ruled: if sketch.rarity % 4 == 3 { sketch.unusual else usual } else { usual },
+  }
+}
+
+// How a team gets its next sheet from the last. A number picks a row.
+pub type Edit =
+  | start_anew(List<Sketch>)
+  | add(List<Sketch>)
+  | decide(u8, Ruled)
+  | detach(u8)
+  | delete(u8)
+  | turn_over
+
+pub fn edited(sheet: [ModelRow], change: Edit) -> List<ModelRow> {
+  var rows = copy sheet
+  match change {
+    :start_anew(sketches) => return edited([], :add(sketches))
+    :add(sketches) => for sketch in sketches { rows.push(row_from(sketch, rows)) }
+    :turn_over => rows.reverse()
+    _ if rows.is_empty() => {}
+    :decide(at, ruled) => rows[Int(at) % sheet.size].ruled = ruled
+    :detach(at) => rows[Int(at) % sheet.size].parent = none
+    :delete(at) => {
+      gone = family_of(sheet[Int(at) % sheet.size], sheet)
+      rows.retain(row => not gone.has(row))
+    }
+  }
+
+  rows
+}
+
+// A container with an attachment that has one of its own, which random sheets would seldom mend.
+pub fn nested_sheet(innermost: File) -> List<ModelRow> {
+  edited([], :add([
+    Sketch { file: :z },
+    Sketch { file: :a, parent: 0 },
+    Sketch { file: innermost, parent: 1 },
+  ]))
+}
+
+// Identical files that go out have to have the same count.
+fn ModelRow.pages(self) -> Int { Int(@handed_over() else @file) + 2 }
+
+pub fn ModelRow.line(self) -> Text {
+  decision = match @ruled {
+    :out => "release,"
+    :back => "withhold,"
+    :blacked(version) => "redact,{version.path()}"
+  }
+
+  "{@id},{@parent.map(id => "{id}") else ""},{@file.path()},{@pages()},{decision}"
+}
+
+pub fn ModelRow.handed_over(self) -> File? {
+  match @ruled {
+    :out => @file
+    :back => none
+    :blacked(version) => version
+  }
+}
+
+fn ModelRow.keeps_back(self, file: File?) -> Bool {
+  file == @file and (@ruled is not :out or @encloses)
+}
+
+fn is_at_odds(one: ModelRow, other: ModelRow) -> Bool {
+  (one.file == other.file and one.ruled != other.ruled)
+    or other.keeps_back(one.handed_over())
+    or one.keeps_back(other.handed_over())
+}
+
+fn family_of(top: ModelRow, rows: [ModelRow]) -> List<ModelRow> {
+  [top] + rows.filter(row => row.parent == top.id).flat_map(row => family_of(row, rows))
+}
+
+fn shape_of(top: ModelRow, rows: [ModelRow]) -> Text {
+  below = rows.filter(row => row.parent == top.id).map(row => shape_of(row, rows))
+  "{top.file.name}({below.sorted().join("")})"
+}
+
+fn lists(rows: [ModelRow], wanted: ModelRow) -> Bool {
+  rows.any(row => row.id == wanted.id and row.file == wanted.file)
+}
+
+// Follows a blocked row's parents, as far as they're remembered.
+fn containers_above(blocked: [ModelRow], at: Int) -> List<ModelRow> {
+  parent = blocked[at].parent else return []
+  above =
+    blocked[..at].find_last_where(row => row.id == parent or row.parent is none) else return []
+  if blocked[above].id != parent { return [] }
+  [blocked[above]].filter(row => row.file.is_container()) + containers_above(blocked, above)
+}
+
+pub type Fate = blocked | repeated | issued(folder: Int, first: Int, last: Int)
+
+pub data Model {
+  next_page: Int = 1,
+  issued: List<ModelRow> = [],
+  shapes: List<Text> = [],
+  blocked: List<ModelRow> = [],
+}
+
+// Returns what becomes of each row, or none if the sheet is refused.
+pub fn Model.issue(edit self, sheet: [ModelRow]) -> List<(ModelRow, Fate)>? {
+  rows = sheet.map(row => ModelRow {
+    ..row,
+    encloses: row.file.is_container()
+      and family_of(row, sheet)[1..].any(inner => inner.ruled is not :out),
+  })
+
+  left_out = @blocked.filter(held => not lists(rows, held))
+  decided = @issued + left_out + rows
+  var next = Model { ..self, blocked: left_out }
+  fates =
+    rows.filter(row => row.parent is none).flat_map(top => next.issue_family(top, rows, decided))
+
+  (sent, blocked) = (next.issued[@issued.size..], next.blocked[left_out.size..])
+  exposed = containers_of_kept_back(blocked, blocked, decided)
+  stripped = containers_of_kept_back(@blocked, left_out, decided)
+  if (exposed + stripped).any(container => sent.any(row => row.handed_over() == container.file))
+      or stripped.any(container => lists(blocked, container)) {
+    return none
+  }
+
+  self = next
+  fates
+}
+
+fn containers_of_kept_back(
+  blocked: [ModelRow],
+  counted: [ModelRow],
+  decided: [ModelRow],
+) -> List<ModelRow> {
+  var found = List<ModelRow>()
+  for at, row in blocked {
+    if lists(counted, row) and decided.any(other => other.keeps_back(row.file)) {
+      found.append(containers_above(blocked, at))
+    }
+  }
+
+  found
+}
+
+fn Model.issue_family(
+  edit self,
+  top: ModelRow,
+  rows: [ModelRow],
+  decided: [ModelRow],
+) -> List<(ModelRow, Fate)> {
+  family = family_of(top, rows)
+  if family.any(row => decided.any(other => is_at_odds(row, other))) {
+    @blocked.extend(family)
+    return family.map(row => (row, Fate.blocked))
+  }
+
+  if @shapes.has(shape_of(top, rows)) { return family.map(row => (row, Fate.repeated)) }
+
+  @shapes.push(shape_of(top, rows))
+  @issued.extend(family)
+  folder = @next_page
+  family.map(row => {
+    first = @next_page
+    @next_page += if row.ruled is :back { 1 } else { row.pages() }
+    (row, Fate.issued(folder, first, @next_page - 1))
+  })
+}
+
+pub fn page(number: Int) -> Text { "P-{number.zero_pad(7)}" }
