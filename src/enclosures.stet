@@ -14,7 +14,7 @@ pub fn check(register: Register, groups: [Group], plan: Plan) {
   if plan.held.is_empty() { return }
   kept_back = files_kept_back(register, plan)
   delivered = Set.of(plan.entries.filter_map(entry => entry.document.approved()?.digest))
-  blocked = planning.groups_with(plan.verdicts, :blocked).flat_map(group => group.documents)
+  blocked = planning.blocked_documents(plan.verdicts)
   for found in enclosures(blocked, each => kept_back.has(each.original.digest)) {
     if delivered.has(found.container.original.digest) { fail found }
   }

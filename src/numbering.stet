@@ -24,6 +24,13 @@ pub fn page_after(first: NextPage, entries: [Entry]) -> NextPage {
   if entries.last() is some(last) { last.last_page + 1 } else { first }
 }
 
+// The group's fingerprint, once for each of its documents.
+pub spec fn fingerprint_for_each(group: Group) -> [Digest] {
+  group.documents.map(_ => group.fingerprint)
+}
+
+spec fn pages_in(documents: [Document]) -> Int { documents.sum(each => each.delivered_pages()) }
+
 pub fn number(first: NextPage, groups: [Group]) -> List<Entry> {
   claim if succeeds { runs_from(first, result) }
 
@@ -32,11 +39,29 @@ pub fn number(first: NextPage, groups: [Group]) -> List<Entry> {
     result.map(entry => entry.document) == groups.flat_map(group => group.documents)
   }
 
+  claim if succeeds {
+    result.map(entry => entry.group) == groups.flat_map(fingerprint_for_each)
+  }
+
+  // It only fails if the numbers really run out.
+  claim fails == (first + groups.sum(group => pages_in(group.documents)) - 1 > max_page)
+
   var entries = List<Entry>()
   for done, group in groups {
+    invariant page_after(first, entries)
+      == first + groups[..done].sum(each => pages_in(each.documents))
+
     for at, document in group.documents {
       invariant entries.map(entry => entry.document)
         == groups[..done].flat_map(each => each.documents) + group.documents[..at]
+
+      invariant entries.map(entry => entry.group)
+        == groups[..done].flat_map(fingerprint_for_each) + fingerprint_for_each(group)[..at]
+
+      invariant page_after(first, entries)
+        == first
+          + groups[..done].sum(each => pages_in(each.documents))
+          + pages_in(group.documents[..at])
 
       first_page = page_after(first, entries)
       pages = document.delivered_pages()

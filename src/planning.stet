@@ -1,7 +1,7 @@
 // Decides which groups go into the next installment, and numbers them.
 import ./conflicts { Conflicts, Reviewed, disagree, exposes, is_contested }
 import ./documents { Digest, Document, Group }
-import ./numbering { Entry, runs_from }
+import ./numbering { Entry, fingerprint_for_each, runs_from }
 import ./register { Register }
 
 pub type Outcome = included | repeated | blocked
@@ -33,6 +33,12 @@ spec fn is_known(document: Document, register: Register, groups: [Group]) -> Boo
     }
 }
 
+spec fn was_issued(fingerprint: Digest, register: Register) -> Bool {
+  any installment in register.installments {
+    any entry in installment.entries { entry.group == fingerprint }
+  }
+}
+
 pub fn make(register: Register, groups: [Group]) -> Plan {
   // Nothing that's handed over is identical to a file that anyone has decided to keep back.
   claim if succeeds {
@@ -56,6 +62,46 @@ pub fn make(register: Register, groups: [Group]) -> Plan {
     }
   }
 
+  // No group is blocked without such a disagreement.
+  claim if succeeds {
+    every verdict in result.verdicts {
+      if verdict.outcome is :blocked {
+        any document in verdict.group.documents {
+          any other: Document {
+            is_known(other, register, groups) and disagree(document, other)
+          }
+        }
+      }
+    }
+  }
+
+  // Any other group is dropped just when the same one is in the register, or is included before it.
+  claim if succeeds {
+    every at, verdict in result.verdicts {
+      verdict.outcome is :blocked
+        or (verdict.outcome is :repeated)
+          == (was_issued(verdict.group.fingerprint, register)
+            or includes(result.verdicts[..at], verdict.group.fingerprint))
+    }
+  }
+
+  // What's held is the rows that are blocked now, and those blocked earlier that aren't mended.
+  claim if succeeds {
+    every document: Document {
+      result.held.has(document)
+        == ((register.held.has(document) and not is_restated(document, groups))
+          or any verdict in result.verdicts {
+            verdict.outcome is :blocked and verdict.group.documents.has(document)
+          })
+    }
+  }
+
+  // Each entry has its own group's fingerprint, which later sheets are compared with.
+  claim if succeeds {
+    result.entries.map(entry => entry.group)
+      == groups_with(result.verdicts, :included).flat_map(fingerprint_for_each)
+  }
+
   // The installment is exactly the included groups, each one whole, and it leaves no gap.
   claim if succeeds {
     result.verdicts.map(verdict => verdict.group) == groups
@@ -74,8 +120,18 @@ pub fn make(register: Register, groups: [Group]) -> Plan {
     }
   }
 
-  blocked = groups_with(verdicts, :blocked).flat_map(group => group.documents)
-  Plan { verdicts, conflicts: found, entries, held: still_held(register, groups) + blocked }
+  held = still_held(register, groups) + blocked_documents(verdicts)
+  Plan { verdicts, conflicts: found, entries, held }
+}
+
+pub fn blocked_documents(verdicts: [Verdict]) -> List<Document> {
+  claim every document: Document {
+    result.has(document) == any verdict in verdicts {
+      verdict.outcome is :blocked and verdict.group.documents.has(document)
+    }
+  }
+
+  groups_with(verdicts, :blocked).flat_map(group => group.documents)
 }
 
 // Returns the documents that were blocked earlier, and that this sheet leaves out.
@@ -101,6 +157,8 @@ fn decisions_that_count(register: Register, groups: [Group]) -> List<Reviewed> {
     }
   }
 
+  claim every each in result { is_known(each.document, register, groups) }
+
   var reviewed = List<Reviewed>()
   for at, installment in register.installments {
     reviewed.append(installment.entries.map(entry => {
@@ -116,6 +174,8 @@ fn decisions_that_count(register: Register, groups: [Group]) -> List<Reviewed> {
 }
 
 fn issued_fingerprints(register: Register) -> Set<Digest> {
+  claim every fingerprint: Digest { result.has(fingerprint) == was_issued(fingerprint, register) }
+
   Set.of(register.installments.flat_map(installment => installment.entries.map(each => each.group)))
 }
 
