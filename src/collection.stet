@@ -3,16 +3,51 @@ import codec
 import io
 import sha256
 import ./containers
-import ./documents { Digest, Group, Source }
+import ./documents { Digest, Group, matches_family, matches_row, Source }
 import ./families
 import ./sheet { Invalid, Mistake, Row }
 
 pub data Changed { path: Text }
 
+// The groups have all the rows and no others, and each has all the attachments of its documents.
+pub spec fn match_sheet(groups: [Group], rows: [Row]) -> Bool {
+  (every row in rows {
+    any group in groups { has_row(group, row) }
+  })
+    and every group in groups {
+      every document in group.documents {
+        (any row in rows { matches_row(document, row) }) and every row in rows {
+          if row.parent == document.id { has_row(group, row) }
+        }
+      }
+    }
+}
+
+spec fn has_row(group: Group, row: Row) -> Bool {
+  any document in group.documents { matches_row(document, row) }
+}
+
 // Every file has to be readable, even a withheld one, or its copies couldn't be recognized.
 pub fn read_groups(sheet_path: Path, files: io.Folder) -> List<Group> {
+  claim if succeeds { last sheet.parse returned rows and match_sheet(result, rows) }
+
   rows = sheet.parse(io.read_text(sheet_path))
   gathered = families.gather(rows)
+  sources = inspect_all(rows, files)
+  check_page_counts(rows, sources)
+  groups = gathered.map(family => Group.of(family, sources))
+  prove every at, family in gathered { matches_family(groups[at], family) }
+  prove every at, family in gathered {
+    every row in family { has_row(groups[at], row) }
+  }
+
+  groups
+}
+
+fn inspect_all(rows: [Row], files: io.Folder) -> Map<Text, Source> {
+  claim if succeeds {
+    every path, source in result { source.path == path }
+  }
 
   var sources = Map<Text, Source>(), mistakes = List<Mistake>()
   for row in rows {
@@ -26,8 +61,7 @@ pub fn read_groups(sheet_path: Path, files: io.Folder) -> List<Group> {
   }
 
   if not mistakes.is_empty() { fail Invalid { mistakes } }
-  check_page_counts(rows, sources)
-  gathered.map(family => Group.of(family, sources))
+  sources
 }
 
 // If identical files have two counts then one is wrong, and it would fix the numbers for good.
@@ -52,6 +86,8 @@ fn check_page_counts(rows: [Row], sources: Map<Text, Source>) {
 }
 
 fn inspect(files: io.Folder, path: Str) -> Source {
+  claim if succeeds { result.path == path }
+
   var hash = sha256.Sha256.new(), head = List<u8>()
   files.open(path).read_with(chunk => {
     hash.add(chunk)

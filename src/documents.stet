@@ -49,8 +49,51 @@ pub fn Document.delivered_pages(self) -> PageCount {
 
 pub fn digest_of(contents: [u8]) -> Digest { codec.hex(sha256.sha256(contents)) }
 
+// The document says what its row does.
+pub spec fn matches_row(document: Document, row: Row) -> Bool {
+  document.id == row.id
+    and document.parent == row.parent
+    and document.original.path == row.file
+    and document.pages == row.pages
+    and match row.choice {
+      :release => document.decision is :release
+      :withhold => document.decision is :withhold
+      :redact(path) => document.decision is :redact(version) and version.path == path
+    }
+}
+
+pub spec fn matches_family(group: Group, family: [Row]) -> Bool {
+  group.documents.size == family.size
+    and every at, row in family { matches_row(group.documents[at], row) }
+}
+
+// From `start` on, a row that isn't released is attached to `id`, or to one of its attachments.
+spec fn has_restricted_below(id: Str, family: [Row], start: Int) -> Bool {
+  decreases max(family.size - start, 0)
+
+  any at in max(start, 0)..family.size {
+    family[at].parent is some(parent)
+      and parent == id
+      and (family[at].choice is not :release or has_restricted_below(family[at].id, family, at + 1))
+  }
+}
+
 // `family` comes from `families.gather`, and `sources` has every file that it names.
 pub fn Group.of(family: [Row], sources: Map<Text, Source>) -> Group {
+  proved require every path, source in sources { source.path == path }
+  claim matches_family(result, family)
+
+  // Each file has the hash that was read for its path.
+  claim every document in result.documents {
+    sources.get(document.original.path) == document.original
+      and if document.decision is :redact(version) { sources.get(version.path) == version }
+  }
+
+  claim every document in result.documents {
+    document.encloses_restricted
+      == (document.original.is_container and has_restricted_below(document.id, family, 0))
+  }
+
   enclosing = ids_above_restricted(family)
   documents = family.map(row => Document {
     id: row.id,
@@ -71,8 +114,12 @@ pub fn Group.of(family: [Row], sources: Map<Text, Source>) -> Group {
 
 // Returns the ids that have an attachment, at any depth, that isn't released as it is.
 fn ids_above_restricted(family: [Row]) -> Set<Text> {
+  claim every id: Text { result.has(id) == has_restricted_below(id, family, 0) }
+
   var ids = Set<Text>()
-  for row in reverse family {
+  for at, row in reverse family {
+    invariant every id: Text { ids.has(id) == has_restricted_below(id, family, at) }
+
     parent = row.parent else continue
     if row.choice is not :release or ids.has(row.id) { ids.add(parent) }
   }
