@@ -3,7 +3,7 @@ import codec
 import io
 import sha256
 import ./containers
-import ./documents { Digest, Group, matches_family, matches_row, Source }
+import ./documents { Digest, Group, groups_allow, matches_family, matches_row, Source }
 import ./families
 import ./sheet { Invalid, Mistake, Row }
 
@@ -27,26 +27,77 @@ spec fn has_row(group: Group, row: Row) -> Bool {
   any document in group.documents { matches_row(document, row) }
 }
 
+// A row releases this file, or names it as a blacked-out version. Every original that a row keeps
+// back was read, and had another hash.
+pub spec fn rows_allow(rows: [Row], file: Source) -> Bool {
+  (any row in rows { approves(row, file) }) and every row in rows {
+    row.choice is :release or any inspect(_, _) returned original {
+      original.path == row.file and original.digest != file.digest
+    }
+  }
+}
+
+spec fn approves(row: Row, file: Source) -> Bool {
+  match row.choice {
+    :release => row.file == file.path
+    :withhold => false
+    :redact(version) => version == file.path
+  }
+}
+
+spec fn was_read(file: Source) -> Bool {
+  any inspect(_, _) returned source { source == file }
+}
+
 // Every file has to be readable, even a withheld one, or its copies couldn't be recognized.
 pub fn read_groups(sheet_path: Path, files: io.Folder) -> List<Group> {
   claim if succeeds { last sheet.parse returned rows and match_sheet(result, rows) }
+  claim if succeeds {
+    last sheet.parse returned rows and every file: Source {
+      if groups_allow(result, file) { rows_allow(rows, file) }
+    }
+  }
 
   rows = sheet.parse(io.read_text(sheet_path))
   gathered = families.gather(rows)
   sources = inspect_all(rows, files)
   check_page_counts(rows, sources)
   groups = gathered.map(family => Group.of(family, sources))
-  prove every at, family in gathered { matches_family(groups[at], family) }
-  prove every at, family in gathered {
-    every row in family { has_row(groups[at], row) }
+  proof families_match_sheet(groups, gathered, rows)
+  prove every group in groups {
+    every document in group.documents { was_read(document.original) }
   }
 
   groups
 }
 
+proof fn families_match_sheet(groups: [Group], gathered: [List<Row>], rows: [Row]) {
+  require groups.size == gathered.size
+  require every at, family in gathered { matches_family(groups[at], family) }
+  require every row in rows {
+    any family in gathered { family.has(row) }
+  }
+
+  require every family in gathered {
+    families.has_all_attachments(family, rows) and every row in family { rows.has(row) }
+  }
+
+  claim match_sheet(groups, rows)
+
+  prove every at, family in gathered {
+    every row in family { has_row(groups[at], row) }
+  }
+
+  prove every at, group in groups {
+    every document in group.documents {
+      any row in gathered[at] { matches_row(document, row) }
+    }
+  }
+}
+
 fn inspect_all(rows: [Row], files: io.Folder) -> Map<Text, Source> {
   claim if succeeds {
-    every path, source in result { source.path == path }
+    every path, source in result { source.path == path and was_read(source) }
   }
 
   var sources = Map<Text, Source>(), mistakes = List<Mistake>()

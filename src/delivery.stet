@@ -1,6 +1,6 @@
 // Lays out what the other side receives: the numbered files and an index of them.
 import csv
-import ./documents { Decision, Document, Source }
+import ./documents { Decision, Document, is_approved, Source }
 import ./names
 import ./numbering { Entry, Page }
 
@@ -8,22 +8,18 @@ pub type Contents = copy_of(Source) | written(Text)
 
 pub data Item { path: Text, contents: Contents }
 
-spec fn is_approved(file: Source, document: Document) -> Bool {
-  (document.decision is :release and file == document.original)
-    or document.decision == :redact(file)
+// A withheld document gets a placeholder, and any other gets its approved version.
+pub spec fn stands_for(item: Item, document: Document) -> Bool {
+  match item.contents {
+    :copy_of(file) => is_approved(file, document)
+    :written(_) => document.decision is :withhold
+  }
 }
 
 // Returns a file for each entry, in the same order, and then the index.
 pub fn lay_out(prefix: Str, entries: [Entry]) -> List<Item> {
   claim result.size == entries.size + 1 and result[entries.size].contents is :written(_)
-
-  // A withheld document gets a placeholder, and any other gets its approved version.
-  claim every at, entry in entries {
-    match result[at].contents {
-      :copy_of(file) => is_approved(file, entry.document)
-      :written(_) => entry.document.decision is :withhold
-    }
-  }
+  claim every at, entry in entries { stands_for(result[at], entry.document) }
 
   paths = paths_of(prefix, entries)
   var items = List.filled_by(entries.size, at => {

@@ -42,6 +42,23 @@ pub fn Document.approved(self) -> Source? {
   }
 }
 
+pub spec fn is_approved(file: Source, document: Document) -> Bool {
+  (document.decision is :release and file == document.original)
+    or document.decision == :redact(file)
+}
+
+// The file is some document's approved version, and none keeps an identical original back.
+pub spec fn groups_allow(groups: [Group], file: Source) -> Bool {
+  (any group in groups {
+    any document in group.documents { is_approved(file, document) }
+  })
+    and every group in groups {
+      every document in group.documents {
+        document.decision is :release or document.original.digest != file.digest
+      }
+    }
+}
+
 // A placeholder is one page, so it doesn't give away how long the withheld document is.
 pub fn Document.delivered_pages(self) -> PageCount {
   if @decision is :withhold { 1 } else { @pages }

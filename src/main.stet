@@ -39,6 +39,19 @@ type Refusal = not_as_previewed | already_issued(name: Text)
 const exit_blocked: u8 = 1
 const exit_failed: u8 = 2
 
+// Every file that's copied out is one that a row of the sheet releases, or names as a blacked-out
+// version. It hasn't the hash of any file that a row withholds or blacks out.
+claim before collection.copy_out(_, file, _) {
+  last sheet.parse returned rows and collection.rows_allow(rows, file)
+}
+
+// Nor does it go against the register that was read from the case's folder.
+claim before collection.copy_out(_, file, _) {
+  last case_folder.load_register returned saved
+    and last collection.read_groups returned groups
+    and proposal.may_go_out(file, saved, groups)
+}
+
 fn run(command: Command) -> u8 {
   match command {
     :init(case, init) => {

@@ -25,7 +25,7 @@ spec fn is_restated(document: Document, groups: [Group]) -> Bool {
 }
 
 // The document is in the sheet, was blocked earlier and hasn't been mended, or has been issued.
-spec fn is_known(document: Document, register: Register, groups: [Group]) -> Bool {
+pub spec fn is_known(document: Document, register: Register, groups: [Group]) -> Bool {
   (any group in groups { group.documents.has(document) })
     or (register.held.has(document) and not is_restated(document, groups))
     or any installment in register.installments {
@@ -93,6 +93,12 @@ pub fn make(register: Register, groups: [Group]) -> Plan {
           or any verdict in result.verdicts {
             verdict.outcome is :blocked and verdict.group.documents.has(document)
           })
+    }
+  }
+
+  claim if succeeds {
+    every entry in result.entries {
+      any group in groups { group.documents.has(entry.document) }
     }
   }
 

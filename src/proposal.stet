@@ -1,9 +1,9 @@
 // Everything that issuing a sheet would write. A preview shows it, and an issue carries it out.
-import ./delivery { Item }
-import ./documents { Group }
+import ./delivery { Item, stands_for }
+import ./documents { Document, Group, groups_allow, Source }
 import ./enclosures
 import ./names
-import ./planning { Plan }
+import ./planning { is_known, Plan }
 import ./private_log
 import ./register { Register }
 
@@ -15,12 +15,43 @@ pub type Proposal {
   pub readonly approval: Text,
 }
 
+// The sheet approves this file, and no decision that counts keeps an identical one back.
+pub spec fn may_go_out(file: Source, register: Register, groups: [Group]) -> Bool {
+  groups_allow(groups, file) and every other: Document {
+    if is_known(other, register, groups) and other.original.digest == file.digest {
+      other.decision is :release and not other.encloses_restricted
+    }
+  }
+}
+
 pub fn make(register: Register, groups: [Group]) -> Proposal {
+  // The plan is passed on as it was made, so all that `planning.make` claims holds of it.
+  claim if succeeds { identical(result.plan, planning.make(register, groups)) }
+
+  // There's a file for each of the plan's entries, and the only other one is generated.
+  claim if succeeds {
+    result.items.size == result.plan.entries.size + 1
+      and result.items[result.plan.entries.size].contents is :written(_)
+      and every at, entry in result.plan.entries { stands_for(result.items[at], entry.document) }
+  }
+
+  claim if succeeds {
+    every item in result.items {
+      if item.contents is :copy_of(file) { may_go_out(file, register, groups) }
+    }
+  }
+
+  // A plan that leaves nothing blocked is never refused.
+  claim if planning.make(register, groups) returns plan and plan.held.is_empty() { never fails }
+
   name = names.installment(register.installments.size + 1)
   plan = planning.make(register, groups)
   enclosures.check(register, groups, plan)
   items = delivery.lay_out(register.prefix, plan.entries)
   log = private_log.lines(register, plan)
+  prove every group in groups {
+    every each in group.documents { is_known(each, register, groups) }
+  }
 
   // The log has each row's decision, hashes and numbers, so any change gives another code.
   approval = documents.digest_of(name + private_log.to_csv(log)).first_bytes(12)
