@@ -7,6 +7,7 @@
 import io
 import json
 import ./collection
+import ./delivery { Item }
 import ./documents { Document }
 import ./names
 import ./private_log
@@ -111,9 +112,32 @@ pub fn Case.issue(edit self, proposal: Proposal, files: io.Folder) {
   }
 }
 
+// An item that's generated needs no copy.
+spec fn was_copied(item: Item) -> Bool {
+  if item.contents is :copy_of(file) { collection.copy_out(source: file) returned _ } else { true }
+}
+
 fn stage(folder: io.Folder, proposal: Proposal, files: io.Folder) {
+  // A document can only get here through `copy_out`, which checks its hash.
+  claim never uses files except [
+    collection.copy_out,
+    io.Folder.make_folders,
+    io.Folder.create_new,
+    io.File.add,
+    io.File.close,
+    io.Folder.save,
+    io.Folder.sync_tree,
+  ]
+
+  claim if succeeds { collection.copy_out never failed }
+  claim if succeeds {
+    every item in proposal.items { was_copied(item) }
+  }
+
   folder.make_folders(staging)
-  for item in proposal.items {
+  for at, item in proposal.items {
+    invariant every done in proposal.items[..at] { was_copied(done) }
+
     path = "{staging}/{proposal.name}/{item.path}"
     folder.make_folders(path.cut_last('/').0, durable: false)
     file = folder.create_new(path, none)

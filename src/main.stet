@@ -7,8 +7,9 @@ import ./collection
 import ./enclosures { Enclosure }
 import ./names
 import ./numbering { Page }
+import ./planning { Plan }
 import ./proposal
-import ./register { Prefix, Register }
+import ./register { extends, Prefix, Register }
 import ./reports
 import ./sheet
 
@@ -52,6 +53,21 @@ claim before collection.copy_out(_, file, _) {
     and proposal.may_go_out(file, saved, groups)
 }
 
+// A register that's saved keeps every installment of the one that was read, or else is a new
+// case's.
+claim before case_folder.save_register(_, saved) {
+  (last case_folder.load_register returned was and extends(was, saved))
+    or (not case_folder.load_register called and saved.installments.is_empty())
+}
+
+claim never uses files except [
+  files.read,
+  case_folder.create,
+  case_folder.open,
+  case_folder.Case.hold,
+  case_folder.Case.issue,
+]
+
 fn run(command: Command) -> u8 {
   match command {
     :init(case, init) => {
@@ -72,6 +88,8 @@ fn run(command: Command) -> u8 {
 }
 
 fn preview(case_path: Path, sheet_path: Path, documents: Path) -> u8 {
+  claim case_folder.save_register never called and case_folder.stage never called
+
   case = case_folder.open(case_path)
   groups = collection.read_groups(sheet_path, io.Folder.open_to_read(documents))
   proposed = proposal.make(case.register, groups)
@@ -79,8 +97,28 @@ fn preview(case_path: Path, sheet_path: Path, documents: Path) -> u8 {
   if proposed.has_blocked_groups() { exit_blocked } else { 0 }
 }
 
+spec fn records(plan: Plan, was: Register, now: Register) -> Bool {
+  now.held == plan.held
+    and if plan.entries.is_empty() {
+      now.installments == was.installments
+    } else {
+      now.installments.size == was.installments.size + 1
+        and now.installments[was.installments.size].entries == plan.entries
+    }
+}
+
 fn issue(case_path: Path, sheet_path: Path, documents: Path, approval: Str) -> u8 {
   claim before case_folder.Case.issue(_, issued, _) { issued.approval == approval }
+
+  // What's saved is the approved plan, and it's never left unsaved.
+  claim before case_folder.save_register(_, saved) {
+    last case_folder.load_register returned was
+      and last proposal.make returned proposed
+      and proposed.approval == approval
+      and records(proposed.plan, was, saved)
+  }
+
+  claim if succeeds { case_folder.save_register returned _ }
 
   var case = case_folder.open(case_path)
   if case.register.issued_with(approval) is some(number) {
