@@ -84,6 +84,18 @@ test "a case can't be started again, even if its register is lost" with scenario
   })
 }
 
+test "a case can't be started in a folder that has only deliveries left" with scenarios {
+  with_case(() => {
+    write_file("other/deliveries/VOL001/index.csv", "")
+    expect run_command("init other --prefix P") == refusal(case_folder.Problem.case_exists.message)
+  })
+}
+
+test "of two runs that start the same case at once, only one does" with scenarios {
+  set_time_limit(300s)
+  with_case(() => check_concurrent("init other --prefix A", "init other --prefix B"))
+}
+
 test "a damaged register is reported, and left as it is" with scenarios {
   with_case(() => {
     write_file(register_file, "\{")
@@ -267,6 +279,14 @@ test "whatever fails, an installment is issued whole or not at all" with scenari
   })
 }
 
+test "whatever fails, blocked rows are all remembered or none is" with scenarios {
+  set_time_limit(300s)
+  with_case(() => {
+    write_sheet("A,,advice.doc,1,withhold,,\nB,,advice copy.doc,1,release,,")
+    check_all_or_nothing(issue_command(), reads: ["status case"])
+  })
+}
+
 test "whatever fails, a case can still be started" with scenarios {
   with_case(() => check_all_or_nothing("init other --prefix Q", reads: ["status other"]))
 }
@@ -355,6 +375,30 @@ test "identical files that go out have to have the same page count" with scenari
     expect run_preview() == refusal(
       "the sheet can't be used:\n  line 3: pages is 2, but it's 1 for an identical file on line 2"
     )
+  })
+}
+
+test "a withheld file's page counts may differ, since they fix no numbers" with scenarios {
+  with_case(() => {
+    write_sheet("A,,advice.doc,1,withhold,,\nB,,advice copy.doc,2,withhold,,")
+    expect run_preview().exit_code == 0
+  })
+}
+
+test "no delivered file or name shows an id, a file's name or a reason" with scenarios {
+  with_case(() => {
+    for name in ["a.hush", "b.doc", "c.pdf", "d.xls"] {
+      write_file("docs/hush/hush-{name}", name[..1])
+    }
+
+    write_sheet("""
+      hush1,,hush/hush-a.hush,1,release,,hush
+      hush2,hush1,hush/hush-b.doc,1,redact,hush/hush-c.pdf,hush
+      hush3,hush2,hush/hush-d.xls,1,withhold,,hush
+      """)
+
+    expect run_issue().exit_code == 0 and delivered_files().size == 4
+    expect not delivered_files().any((path, contents) => "{path} {contents}".contains("hush"))
   })
 }
 

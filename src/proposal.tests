@@ -70,3 +70,33 @@ test "any three small edits to a blocked container's rows agree with it" {
     }
   }
 }
+
+test "a change to any row gives another code, even if the row is repeated or blocked" {
+  lines: List<Text> = [
+    "M,,m,2,release,", "A,M,a,3,redact,r", "B,M,b,4,withhold,", "N,,n,1,release,",
+    "O,,n,1,release,", "P,,x,1,release,", "Q,,x,1,withhold,",
+  ]
+
+  (at, line) = each(
+    (0, "M,,m.txt,2,release,"),
+    (0, "M,,m,5,release,"),
+    (1, "A,M,a,3,redact,r.txt"),
+    (2, "B,A,b,4,withhold,"),
+    (2, "C,M,b,4,withhold,"),
+    (4, "O,,n.txt,1,release,"),
+    (6, "Q,,x,1,redact,s"),
+  )
+
+  var changed = copy lines
+  changed[at] = line
+  code = make(Register("P", 1), groups_of(lines)).approval
+  expect code.size == 12 and make(Register("P", 1), groups_of(changed)).approval != code
+}
+
+test "a code is for one installment, even if its sheet takes no numbers" {
+  groups = groups_of(["A,,x,1,release,", "B,,x,1,withhold,"])
+  var register = Register("P", 1)
+  code = make(register, groups).approval
+  register.add(make(register, groups_of(["M,,m,1,release,"])).plan.entries, "")
+  expect make(register, groups).approval != code
+}
