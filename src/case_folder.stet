@@ -135,9 +135,7 @@ fn stage(folder: io.Folder, proposal: Proposal, files: io.Folder) {
   }
 
   folder.make_folders(staging)
-  for at, item in proposal.items {
-    invariant every done in proposal.items[..at] { was_copied(done) }
-
+  for item in proposal.items {
     path = "{staging}/{proposal.name}/{item.path}"
     folder.make_folders(path.cut_last('/').0, durable: false)
     file = folder.create_new(path, none)

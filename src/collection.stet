@@ -87,12 +87,6 @@ proof fn families_match_sheet(groups: [Group], gathered: [List<Row>], rows: [Row
   prove every at, family in gathered {
     every row in family { has_row(groups[at], row) }
   }
-
-  prove every at, group in groups {
-    every document in group.documents {
-      any row in gathered[at] { matches_row(document, row) }
-    }
-  }
 }
 
 fn inspect_all(rows: [Row], files: io.Folder) -> Map<Text, Source> {

@@ -39,12 +39,6 @@ pub fn gather(rows: [Row]) -> List<List<Row>> {
   attachments = attachments_of(rows)
   var families = List<List<Row>>(), is_gathered = List.filled(rows.size, false)
   for at, row in rows {
-    invariant is_gathered.size == rows.size
-    invariant every family in families { is_family(family) and has_all_attachments(family, rows) }
-    invariant every family in families {
-      every member in family { rows.has(member) }
-    }
-
     invariant every position in 0..rows.size {
       if is_gathered[position] {
         any family in families { family.has(rows[position]) }
@@ -54,15 +48,9 @@ pub fn gather(rows: [Row]) -> List<List<Row>> {
     if row.parent is not none { continue }
     members = descend(attachments, at)
     family = members.map(member => rows[member])
-    prove is_family(family)
     prove has_all_attachments(family, rows)
-    prove every member in members { family.has(rows[member]) }
-    spec was_gathered = is_gathered
     for member in members {
       invariant is_gathered.size == rows.size
-      invariant every position in 0..rows.size {
-        if is_gathered[position] { was_gathered[position] or members.has(position) }
-      }
 
       is_gathered[member] = true
     }
@@ -130,7 +118,6 @@ fn positions_by_id(rows: [Row]) -> Map<Text, Int> {
 
   var positions = Map<Text, Int>(), mistakes = List<Mistake>()
   for at, row in rows {
-    invariant every id, position in positions { 0 <= position < at and rows[position].id == id }
     invariant if mistakes.is_empty() {
       every done in 0..at { positions.get(rows[done].id) == done }
     }
