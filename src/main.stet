@@ -110,6 +110,12 @@ spec fn records(plan: Plan, was: Register, now: Register) -> Bool {
 fn issue(case_path: Path, sheet_path: Path, documents: Path, approval: Str) -> u8 {
   claim before case_folder.Case.issue(_, issued, _) { issued.approval == approval }
 
+  // The plan is made from the saved register and the whole sheet.
+  claim before proposal.make(register, groups) {
+    (last case_folder.load_register returned saved and register == saved)
+      and (last sheet.parse returned rows and collection.match_sheet(groups, rows))
+  }
+
   // What's saved is the approved plan, and it's never left unsaved.
   claim before case_folder.save_register(_, saved) {
     last case_folder.load_register returned was
