@@ -9,7 +9,8 @@
 - **May a message be released as it is when one of its attachments isn't?** A multipart e-mail, an
   Outlook file or an archive has its attachments inside it, so the placeholder would hide nothing.
   For now that's a conflict, which a blacked-out version of the message mends. Attachments embedded
-  in other formats, such as a PDF or a Word file, aren't noticed.
+  in other formats, such as a PDF or a Word file, aren't noticed. Nor is one whose row was deleted
+  before `issue` recorded the block, since a preview remembers nothing.
 
 ## Rules that must always hold
 1. A page number that has been issued never changes, and is never given to another page.

@@ -49,6 +49,8 @@ For the next installment, use a new sheet or add to the old one. A delivery may 
   blacked-out versions differ, here or in an earlier installment, or if a blacked-out version is
   identical to an original that's kept back. Every group with such a file is blocked and takes no
   numbers. The other groups go ahead.
+- **Containers.** A multipart e-mail, an Outlook file or an archive has its attachments inside it. It
+  can't be released while one of them is kept back, so withhold it or give it a blacked-out version.
 - **Contents aren't changed.** Nothing is stamped on the pages, no metadata is removed, and neither
   page counts nor the blacking-out are checked against the files.
 
@@ -56,22 +58,44 @@ It exits with 0 if all went well, 1 if it did its work but some groups are block
 error. If `issue` fails or is interrupted, `status` shows whether the installment was issued.
 
 ## How far it's checked
+The proofs begin with the sheet's parsed rows, each file's hash and whether it's a container, and the
+register as it was read. They end where a file is passed to be copied, or a register to be saved.
+
 **Proved:**
-- Page numbers run on with no gap, within an installment and from one to the next, and no number
-  belongs to two documents. Issuing never changes an earlier installment in the register. A
-  register's numbering is also checked whenever it's read.
-- No version that's planned for delivery has the hash of an original that's withheld or blacked out
-  in the sheet, in an earlier installment, or in a blocked row that hasn't been mended. The layout
-  has a placeholder for each withheld document, and the approved version of every other.
-- A group is blocked if one of its documents conflicts with any of those. An installment is exactly
-  the included groups, each one whole and in order.
-- An installment is only issued with the matching code. `issue` stages its files before it saves the
-  register, and moves them into deliveries/ only after that.
+- **Numbers** run on with no gap, within an installment and from one to the next, and none belongs to
+  two documents. A command that has read the register only saves one that keeps all its installments.
+- **Groups.** Every row is in a group, with its own files, pages and decision, and the groups have
+  nothing else. A group holds all the attachments of its documents, at any depth.
+- **Blocking.** A group is blocked just when one of its documents conflicts with one in the sheet, in
+  an earlier installment, or in a blocked row that hasn't been mended. A released container conflicts
+  with itself if a row below it is withheld or blacked out. The rows that are remembered are just
+  those blocked now, and those blocked earlier that the sheet doesn't list again.
+- **Repeats.** Any other group is dropped just when its fingerprint is in the register, or is that of
+  a group that's included before it. An installment is all the rest, each whole and in order, and the
+  register gets their fingerprints.
+- **Files.** Each file that `issue` copies is one that a row releases or names as a blacked-out
+  version. None has the hash of an original that's withheld or blacked out in the sheet, in an earlier
+  installment, or in a blocked row that hasn't been mended. The layout has a placeholder for each
+  withheld document, and the approved version of every other.
+- **Issuing.** `issue` only saves the plan whose code it was given, and doesn't succeed without saving
+  it. It stages every copy before it saves the register, and moves them into deliveries/ only after
+  that. A preview stages nothing, and doesn't save the register.
 
-**Checked on every run:** each copy's bytes have the hash that was approved.
+**Checked on every run:**
+- Each copy's bytes have the hash that was approved.
+- A register's numbering is sound when it's read, and the case has no later delivery or log.
+- No container goes out if a blocked group's rows put a kept-back file inside it.
 
-**Only tested:** reading the sheet, hashing, gathering the groups, recognizing repeats and files with
-attachments inside, remembering blocked rows, the names, index and log, that a change gives another
-code, and writing to disk. That includes kills, power cuts, disk errors and two runs at once. Series
-of installments are compared with a simple model. A case of 99,000 small documents took about 4
-seconds for each of its two installments.
+**Only tested:**
+- Those checks themselves, reading the sheet, accepting a valid one, hashing and recognizing containers.
+- That no row is gathered twice, the order within a group, and that two groups have the same
+  fingerprint just when they repeat. Fingerprints are pinned by fixed values, and by a register that
+  the first release saved.
+- The names, placeholders, index and log, that a delivery shows no id, file name or reason, what a
+  preview prints, and that a change gives another code.
+- Writing to disk, and that `init` never replaces a case. That includes kills, power cuts, disk errors
+  and two runs at once.
+
+Series of sheets are compared with a simple model (src/model.tests), both directly and through the
+commands and the saved register, down to each delivered byte. A case of 99,000 small documents took
+about 4 seconds for each of its two installments.
