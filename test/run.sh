@@ -68,3 +68,11 @@ expect_text err 'line 3: docs/pipe.txt'
 mv case/deliveries handed-over
 expect_exit 0 "$PROGRAM" status case
 expect_text out 'Next is VOL002, from ACME-0000007.'
+
+# The next installment is still delivered.
+echo 'A later memo.' > docs/memo.txt
+echo 'M2,,memo.txt,1,release,,' >> sheet.csv
+expect_exit 0 "$PROGRAM" preview case sheet.csv docs
+approval=$(sed -n 's/.*--approve //p' out)
+expect_exit 0 "$PROGRAM" issue case sheet.csv docs --approve "$approval"
+cmp docs/memo.txt case/deliveries/VOL002/ACME-0000007/ACME-0000007.txt
