@@ -158,7 +158,11 @@ fn put_in_place(folder: io.Folder, name: Str) {
   if folder.exists(staged_log) { folder.save(log_path(name), folder.read(staged_log)) }
 
   staged_delivery = "{staging}/{name}"
-  if folder.exists(staged_delivery) { folder.rename_new(staged_delivery, delivery_path(name)) }
+  if folder.exists(staged_delivery) {
+    folder.make_folders(deliveries)  // The team may have moved it away.
+    folder.rename_new(staged_delivery, delivery_path(name))
+  }
+
   folder.remove_tree(staging)
 }
 
