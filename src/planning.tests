@@ -60,3 +60,8 @@ test "a blocked row is mended by listing it again" {
   expect planned([conflicting, ["A,,x,1,withhold,", "B,,x,1,withhold,"]])
     == "A included, B repeated, A 1-1"
 }
+
+test "a copy that takes over a blocked row's id doesn't mend that row" {
+  first: List<Text> = ["1,,x.ann,1,withhold,", "2,,x.bob,1,release,"]
+  expect planned([first, ["1,,x.bob,1,release,"]]) == "1 blocked"
+}
