@@ -33,6 +33,12 @@ pub spec fn is_known(document: Document, register: Register, groups: [Group]) ->
     }
 }
 
+spec fn is_released(path: Str, groups: [Group]) -> Bool {
+  any group in groups {
+    any each in group.documents { each.original.path == path and each.decision is :release }
+  }
+}
+
 spec fn was_issued(fingerprint: Digest, register: Register) -> Bool {
   any installment in register.installments {
     any entry in installment.entries { entry.group == fingerprint }
@@ -45,6 +51,15 @@ pub fn make(register: Register, groups: [Group]) -> Plan {
     every entry in result.entries {
       every other: Document {
         if is_known(other, register, groups) { not exposes(entry.document, other) }
+      }
+    }
+  }
+
+  // What a blocked row keeps back is only handed over if the sheet releases that very file.
+  claim if succeeds {
+    every entry in result.entries {
+      every blocked in register.held {
+        if exposes(entry.document, blocked) { is_released(blocked.original.path, groups) }
       }
     }
   }
