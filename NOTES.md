@@ -33,7 +33,8 @@
 - Every command first finishes or discards an issue that was interrupted, and waits for other runs.
 - A case whose register is older than its deliveries or logs is refused.
 - `issue` remembers the rows of blocked groups, and their decisions count against later sheets until
-  one lists the same file under the same id. In all other ways, an id only has meaning in its sheet.
+  one lists the same file, at the same path, under the same id. In all other ways, an id only has
+  meaning in its sheet.
 - It's a mistake for a sheet to give two page counts to identical files that go out.
 - An archive or an Outlook file is known by its extension or, if that isn't a well-known one, by its
   first bytes. A message with over 64 KB of headers is taken to have its attachments inside it.

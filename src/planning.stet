@@ -15,11 +15,14 @@ pub data Plan {
   held: List<Document>,  // What the register holds once this plan has been issued.
 }
 
-// A later sheet mends a blocked row by listing the same file under the same id.
+// A later sheet mends a blocked row by listing the same file under the same id. A copy at another
+// path won't do, since sheets may use the same ids for different rows.
 spec fn is_restated(document: Document, groups: [Group]) -> Bool {
   any group in groups {
     any each in group.documents {
-      each.id == document.id and each.original.digest == document.original.digest
+      each.id == document.id
+        and each.original.path == document.original.path
+        and each.original.digest == document.original.digest
     }
   }
 }
@@ -141,8 +144,28 @@ pub fn make(register: Register, groups: [Group]) -> Plan {
     }
   }
 
+  proof mending_releases(entries, register, groups)
   held = still_held(register, groups) + blocked_documents(verdicts)
   Plan { verdicts, conflicts: found, entries, held }
+}
+
+// A blocked row that no longer counts has been restated, and the new row does count.
+proof fn mending_releases(entries: [Entry], register: Register, groups: [Group]) {
+  require every entry in entries {
+    every other: Document {
+      if is_known(other, register, groups) { not exposes(entry.document, other) }
+    }
+  }
+
+  claim every entry in entries {
+    every blocked in register.held {
+      if exposes(entry.document, blocked) { is_released(blocked.original.path, groups) }
+    }
+  }
+
+  prove every group in groups {
+    every each in group.documents { is_known(each, register, groups) }
+  }
 }
 
 pub fn blocked_documents(verdicts: [Verdict]) -> List<Document> {
@@ -165,7 +188,9 @@ pub fn still_held(register: Register, groups: [Group]) -> List<Document> {
   register.held.filter(document => not listed.has(row_key(document)))
 }
 
-pub fn row_key(document: Document) -> (Text, Digest) { (document.id, document.original.digest) }
+pub fn row_key(document: Document) -> (Text, Text, Digest) {
+  (document.id, document.original.path, document.original.digest)
+}
 
 pub fn groups_with(verdicts: [Verdict], outcome: Outcome) -> List<Group> {
   verdicts.filter(verdict => verdict.outcome == outcome).map(verdict => verdict.group)
