@@ -58,3 +58,18 @@ test "another group's blocked rows don't count against a container, even with th
   other = "M,,n.zip,1,release,"
   expect outcome([[other, "A,M,y,1,withhold,"], nested, [other, "A,M,y,1,release,"]]) == "M A"
 }
+
+test "a container stays refused after its attachments have gone out without it" {
+  printout: List<Text> = ["M,,printout,1,release,"] + nested[1..]
+  expect outcome([nested, printout, [archive]]) == "refused: B is in M"
+}
+
+test "or after the row between it and a kept-back attachment has" {
+  expect outcome([nested, ["A,,a,1,release,"], [archive]]) == "refused: B is in M"
+}
+
+test "an attachment whose container has been withheld isn't taken for another's" {
+  other = "M,,n.zip,1,release,"
+  mended: List<Text> = [other, "A,M,y,1,release,"]
+  expect outcome([[other, "A,M,y,1,withhold,"], nested, ["M,,m.zip,1,withhold,"], mended]) == "M A"
+}
