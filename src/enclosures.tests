@@ -73,3 +73,29 @@ test "an attachment whose container has been withheld isn't taken for another's"
   mended: List<Text> = [other, "A,M,y,1,release,"]
   expect outcome([[other, "A,M,y,1,withhold,"], nested, ["M,,m.zip,1,withhold,"], mended]) == "M A"
 }
+
+// Returns a sheet for each choice among the rows, with each attached to the one that's before it.
+fn chains(rows: [(Str, Str)]) -> List<List<Text>> {
+  var sheets: List<List<Text>> = [[]]
+  for (id, rest) in rows {
+    longer = sheets.map(lines => lines + ["{id},{lines.last()?.cut(',').0 else ""},{rest}"])
+    sheets.append(longer)
+  }
+
+  sheets
+}
+
+// No sheet here releases x, or lists it outside a container that the sheet lists too.
+test "whichever of its rows are listed in between, a withheld file's container never goes out" {
+  top: (Str, Str) = ("M", "m.zip,1,release,")
+  middle: (Str, Str) = ("A", each("a,1,release,", "a.zip,1,release,"))
+  secret: (Str, Str) = ("B", "x,1,withhold,")
+  whole = chains([top, middle, secret]).last() else panic("there's a sheet with every row")
+  sheets = chains([top, middle, secret, ("C", "y,1,withhold,")])
+    + chains([("M", "printout,1,release,"), middle, secret])
+
+  second = sheets[each(0..sheets.size)]
+  for third in sheets {
+    expect outcome([whole, second, third, [archive]]).starts_with("refused")
+  }
+}
