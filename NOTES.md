@@ -39,5 +39,4 @@
 - An archive or an Outlook file is known by its extension or, if that isn't a well-known one, by its
   first bytes. A message with over 64 KB of headers is taken to have its attachments inside it.
 - If a blocked message or archive has a kept-back file inside it, a sheet is refused if it would hand
-  over that message or a copy, or block it again, without that attachment's row. A sheet that lists
-  the attachment again with another parent, or none, is believed.
+  over that message or a copy. A wrong parent is corrected by a sheet that lists both rows again.

@@ -8,7 +8,6 @@ import io
 import json
 import ./collection
 import ./delivery { Item }
-import ./documents { Document }
 import ./names
 import ./private_log
 import ./proposal { Proposal }
@@ -86,10 +85,10 @@ pub fn log_path(name: Str) -> Text { "{private}/{log_name(name)}" }
 fn log_name(name: Str) -> Text { "{name}-log.csv" }
 
 // Records the blocked rows of a sheet that has nothing to deliver.
-pub fn Case.hold(edit self, documents: [Document]) {
+pub fn Case.hold(edit self, proposal: Proposal) {
   claim before save_register(_, saved) { extends(old @register, saved) }
 
-  @register.set_held(documents)
+  @register.set_held(proposal.plan.held, proposal.enclosures)
   save_register(@folder, @register)
 }
 
@@ -103,7 +102,7 @@ pub fn Case.issue(edit self, proposal: Proposal, files: io.Folder) {
 
   // allow(slow-guard): it runs once, and shows that the proposal continues this register.
   @register.add(proposal.plan.entries, proposal.approval)
-  @register.set_held(proposal.plan.held)
+  @register.set_held(proposal.plan.held, proposal.enclosures)
   {
     save_register(@folder, @register)
     put_in_place(@folder, proposal.name)

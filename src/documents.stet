@@ -24,6 +24,9 @@ pub data Document {
 // originals are identical and nested in the same way.
 pub data Group { documents: List<Document>, fingerprint: Digest }
 
+// By the rows of a blocked group, `container` has `attachment` inside it.
+pub data Enclosure { container: Document, attachment: Document }
+
 // Returns the decision as the sheet spells it.
 pub fn Decision.word(self) -> Str {
   match self {

@@ -1,36 +1,67 @@
-// A container still has its attachments inside it when a sheet stops listing them. This refuses a
-// plan that would get round a block in that way.
-import ./documents { Digest, Document, Group }
+// A container still has its attachments inside it when a sheet stops listing them. This remembers
+// what's inside a blocked one, and refuses a plan that would get round the block in that way.
+import ./documents { Digest, Document, Enclosure, Group }
 import ./planning { Plan, row_key }
 import ./register { Register }
 
-// By the rows of a blocked group, `container` has `attachment` inside it.
-pub data Enclosure { container: Document, attachment: Document }
+// Returns what the register is to remember once `plan`, made from it and `groups`, is issued.
+pub fn check(register: Register, groups: [Group], plan: Plan) -> List<Enclosure> {
+  claim if register.held.is_empty() and plan.held.is_empty() { never fails }
 
-// `plan` was made from `register` and `groups`.
-pub fn check(register: Register, groups: [Group], plan: Plan) {
-  claim if plan.held.is_empty() { never fails }
+  if register.held.is_empty() and plan.held.is_empty() { return [] }
 
-  if plan.held.is_empty() { return }
-  kept_back = files_kept_back(register, plan)
-  delivered = Set.of(plan.entries.filter_map(entry => entry.document.approved()?.digest))
-  blocked = planning.blocked_documents(plan.verdicts)
-  for found in enclosures(blocked, each => kept_back.has(each.original.digest)) {
-    if delivered.has(found.container.original.digest) { fail found }
-  }
-
-  left_out = Set.of(planning.still_held(register, groups).map(row_key))
-  blocked_again = Set.of(blocked.map(row_key))
-  unlisted = enclosures(register.held, each => {
-    left_out.has(row_key(each)) and kept_back.has(each.original.digest)
+  // A wrong parent can only be corrected by a sheet that lists both rows.
+  listed = Set.of(groups.flat_map(group => group.documents.map(row_key)))
+  standing = remembered(register).filter(each => {
+    not (listed.has(row_key(each.container)) and listed.has(row_key(each.attachment)))
   })
 
-  for found in unlisted {
-    if delivered.has(found.container.original.digest) { fail found }
-
-    // Its new row would replace the old one, and the register would forget what's inside it.
-    if blocked_again.has(row_key(found.container)) { fail found }
+  known = standing + among(planning.blocked_documents(plan.verdicts))
+  hidden = kept_back_inside(known, files_kept_back(register, plan))
+  for entry in plan.entries {
+    file = entry.document.approved() else continue
+    if hidden.get(file.digest) is some(found) { fail found }
   }
+
+  // A container that's no longer blocked has had its own decision issued, for good.
+  held = Set.of(plan.held.map(row_key))
+  known.filter(each => held.has(row_key(each.container)))
+}
+
+pub fn remembered(register: Register) -> List<Enclosure> {
+  register.enclosures else among(register.held)
+}
+
+// Pairs each document with the nearest container above it. Parents come before their attachments.
+fn among(documents: [Document]) -> List<Enclosure> {
+  var found = List<Enclosure>(), nearest_container = Map<Text, Int>()
+  for at, document in documents {
+    if document.parent is none { nearest_container = Map() }  // Another sheet's ids may recur.
+    if document.parent is some(parent) and nearest_container.get(parent) is some(above) {
+      found.push(Enclosure { container: documents[above], attachment: document })
+      nearest_container[document.id] = above
+    }
+
+    if document.original.is_container { nearest_container[document.id] = at }
+  }
+
+  found
+}
+
+// Finds a kept-back attachment for each container that has one, however deep inside it.
+fn kept_back_inside(known: [Enclosure], kept_back: Set<Digest>) -> Map<Digest, Enclosure> {
+  around = known.group_by(each => each.attachment.original.digest)
+  var found = Map<Digest, Enclosure>()
+  var waiting = known.filter(each => kept_back.has(each.attachment.original.digest))
+  while waiting.pop() is some(inner) {
+    file = inner.container.original.digest
+    if found.has(file) { continue }
+    found[file] = inner
+    outers = around.get(file) else continue
+    waiting.append(outers.map(outer => Enclosure { ..outer, attachment: inner.attachment }))
+  }
+
+  found
 }
 
 fn files_kept_back(register: Register, plan: Plan) -> Set<Digest> {
@@ -49,29 +80,4 @@ fn files_kept_back(register: Register, plan: Plan) -> Set<Digest> {
 fn file_kept_back(document: Document) -> Digest? {
   if document.decision is :release and not document.encloses_restricted { return none }
   document.original.digest
-}
-
-// Pairs each container with an attachment below it, at any depth, that `is_sought`. An id may
-// recur, from another sheet, so a document's parent is the nearest one before it with that id.
-fn enclosures(documents: [Document], is_sought: fn(Document) -> Bool) -> List<Enclosure> {
-  var found = List<Enclosure>(), sought_below = Map<Text, Int>()
-  for at, document in reverse documents {
-    below = sought_below.swap_remove(document.id)
-    if below is some(position) and document.original.is_container {
-      found.push(Enclosure { container: document, attachment: documents[position] })
-    }
-
-    parent = document.parent else {
-      sought_below.clear()  // Whatever comes before this is in another group.
-      continue
-    }
-
-    if is_sought(document) {
-      sought_below[parent] = at
-    } else if below is some(position) {
-      sought_below[parent] = position
-    }
-  }
-
-  found
 }

@@ -6,13 +6,13 @@ fn outcome(sheets: [List<Text>]) -> Text {
   for lines in sheets {
     groups = groups_of(lines)
     plan = planning.make(register, groups)
-    check(register, groups, plan) catch found {
+    enclosed = check(register, groups, plan) catch found {
       return "refused: {found.attachment.id} is in {found.container.id}"
     }
 
     delivered = plan.entries.map(entry => entry.document.id).join(" ")
     if not plan.entries.is_empty() { register.add(plan.entries, "code") }
-    register.set_held(plan.held)
+    register.set_held(plan.held, enclosed)
   }
 
   delivered
@@ -39,8 +39,10 @@ test "nor does listing a copy of the container with no attachments" {
     == "refused: A is in M"
 }
 
-test "a container can't be blocked again without its kept-back attachment" {
-  expect outcome([nested, [archive, "C,M,y,1,withhold,"]]) == "refused: B is in M"
+test "a container that's blocked again without its kept-back attachment still has it inside" {
+  blocked_again: List<Text> = [archive, "C,M,y,1,withhold,"]
+  expect outcome([nested, blocked_again]) == ""
+  expect outcome([nested, blocked_again, [archive, "C,M,y,1,release,"]]) == "refused: B is in M"
 }
 
 test "a container is mended by keeping it back, or by listing its attachment anew" {
@@ -98,4 +100,9 @@ test "whichever of its rows are listed in between, a withheld file's container n
   for third in sheets {
     expect outcome([whole, second, third, [archive]]).starts_with("refused")
   }
+}
+
+test "a conflicting file is found through containers inside containers" {
+  first: List<Text> = [archive, "A,M,a.zip,1,release,", "B,A,x,1,release,", "C,,x,1,withhold,"]
+  expect outcome([first, [archive]]) == "refused: B is in M"
 }

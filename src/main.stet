@@ -4,11 +4,10 @@ import io
 import printf
 import ./case_folder
 import ./collection
-import ./enclosures { Enclosure }
+import ./documents { Enclosure }
 import ./names
 import ./numbering { Page }
-import ./planning { Plan }
-import ./proposal
+import ./proposal { Proposal }
 import ./register { extends, Prefix, Register }
 import ./reports
 import ./sheet
@@ -97,13 +96,14 @@ fn preview(case_path: Path, sheet_path: Path, documents: Path) -> u8 {
   if proposed.has_blocked_groups() { exit_blocked } else { 0 }
 }
 
-spec fn records(plan: Plan, was: Register, now: Register) -> Bool {
-  now.held == plan.held
-    and if plan.entries.is_empty() {
+spec fn records(proposed: Proposal, was: Register, now: Register) -> Bool {
+  now.held == proposed.plan.held
+    and now.enclosures == proposed.enclosures
+    and if proposed.plan.entries.is_empty() {
       now.installments == was.installments
     } else {
       now.installments.size == was.installments.size + 1
-        and now.installments[was.installments.size].entries == plan.entries
+        and now.installments[was.installments.size].entries == proposed.plan.entries
     }
 }
 
@@ -121,7 +121,7 @@ fn issue(case_path: Path, sheet_path: Path, documents: Path, approval: Str) -> u
     last case_folder.load_register returned was
       and last proposal.make returned proposed
       and proposed.approval == approval
-      and records(proposed.plan, was, saved)
+      and records(proposed, was, saved)
   }
 
   claim if succeeds { case_folder.save_register returned _ }
@@ -135,11 +135,7 @@ fn issue(case_path: Path, sheet_path: Path, documents: Path, approval: Str) -> u
   proposed = proposal.make(case.register, collection.read_groups(sheet_path, files))
   if proposed.approval != approval { fail Refusal.not_as_previewed }
 
-  if proposed.plan.entries.is_empty() {
-    case.hold(proposed.plan.held)
-  } else {
-    case.issue(proposed, files)
-  }
+  if proposed.plan.entries.is_empty() { case.hold(proposed) } else { case.issue(proposed, files) }
 
   io.write_stdout(reports.issued(case.register.prefix, proposed))
   if proposed.has_blocked_groups() { exit_blocked } else { 0 }

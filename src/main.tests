@@ -436,6 +436,21 @@ test "a case from the first release keeps its numbers, its repeats and its block
   })
 }
 
+test "a case from the first release still knows what's inside its blocked archive" with scenarios {
+  with_case(() => {
+    write_file(register_file, first_release_register)
+    if each(false, true) {
+      write_file("docs/draft.doc", "a draft")
+      write_sheet("Y,,draft.doc,1,withhold,,")
+      expect run_issue().exit_code == 0
+    }
+
+    write_file("docs/bundle.zip", "a bundle")
+    write_sheet("Z,,bundle.zip,1,release,,")
+    expect run_preview().stderr.starts_with("stager: bundle.zip (Z) has draft.doc (Y) inside it")
+  })
+}
+
 fn contents_of(file: File) -> Text { "the text of {file.name}" }
 
 // Returns every file in deliveries/, by its path there.

@@ -113,13 +113,9 @@ fn lists(rows: [ModelRow], wanted: ModelRow) -> Bool {
   rows.any(row => row.id == wanted.id and row.file == wanted.file)
 }
 
-// Follows a blocked row's parents, as far as they're remembered.
-fn containers_above(blocked: [ModelRow], at: Int) -> List<ModelRow> {
-  parent = blocked[at].parent else return []
-  above =
-    blocked[..at].find_last_where(row => row.id == parent or row.parent is none) else return []
-  if blocked[above].id != parent { return [] }
-  [blocked[above]].filter(row => row.file.is_container()) + containers_above(blocked, above)
+fn container_of(row: ModelRow, rows: [ModelRow]) -> ModelRow? {
+  parent = try rows.first_where(other => row.parent == other.id)
+  if parent.file.is_container() { parent } else { container_of(parent, rows) }
 }
 
 pub type Fate = blocked | repeated | issued(folder: Int, first: Int, last: Int)
@@ -129,6 +125,7 @@ pub data Model {
   issued: List<ModelRow> = [],
   shapes: List<Text> = [],
   blocked: List<ModelRow> = [],
+  inside: List<(ModelRow, ModelRow)> = [],  // A blocked container, and a row that's in it.
 }
 
 // Returns what becomes of each row, or none if the sheet is refused.
@@ -146,26 +143,25 @@ pub fn Model.issue(edit self, sheet: [ModelRow]) -> List<(ModelRow, Fate)>? {
     rows.filter(row => row.parent is none).flat_map(top => next.issue_family(top, rows, decided))
 
   (sent, blocked) = (next.issued[@issued.size..], next.blocked[left_out.size..])
-  exposed = containers_of_kept_back(blocked, blocked, decided)
-  stripped = containers_of_kept_back(@blocked, left_out, decided)
-  if (exposed + stripped).any(container => sent.any(row => row.handed_over() == container.file))
-      or stripped.any(container => lists(blocked, container)) {
-    return none
+  next.inside.retain(((outer, inner)) => not (lists(rows, outer) and lists(rows, inner)))
+  next.inside.append(blocked.filter_map(row => container_of(row, rows).map(outer => (outer, row))))
+  for row in sent {
+    file = row.handed_over() else continue
+    if files_in(file, next.inside).any(inner => decided.any(other => other.keeps_back(inner))) {
+      return none
+    }
   }
 
+  next.inside = next.inside.filter(((outer, _)) => lists(next.blocked, outer))
   self = next
   fates
 }
 
-fn containers_of_kept_back(
-  blocked: [ModelRow],
-  counted: [ModelRow],
-  decided: [ModelRow],
-) -> List<ModelRow> {
-  var found = List<ModelRow>()
-  for at, row in blocked {
-    if lists(counted, row) and decided.any(other => other.keeps_back(row.file)) {
-      found.append(containers_above(blocked, at))
+fn files_in(container: File, inside: [(ModelRow, ModelRow)]) -> List<File> {
+  var found = List<File>()
+  for _ in File.all {
+    for (outer, inner) in inside {
+      if outer.file == container or found.has(outer.file) { found.push_unique(inner.file) }
     }
   }
 

@@ -1,6 +1,6 @@
 // Everything that issuing a sheet would write. A preview shows it, and an issue carries it out.
 import ./delivery { Item, stands_for }
-import ./documents { Document, Group, groups_allow, Source }
+import ./documents { Document, Enclosure, Group, groups_allow, Source }
 import ./enclosures
 import ./names
 import ./planning { is_known, Plan }
@@ -10,6 +10,7 @@ import ./register { Register }
 pub type Proposal {
   pub readonly name: Text,
   pub readonly plan: Plan,
+  pub readonly enclosures: List<Enclosure>,
   pub readonly items: List<Item>,
   pub readonly log: List<private_log.Line>,
   pub readonly approval: Text,
@@ -41,12 +42,16 @@ pub fn make(register: Register, groups: [Group]) -> Proposal {
     }
   }
 
-  // A plan that leaves nothing blocked is never refused.
-  claim if planning.make(register, groups) returns plan and plan.held.is_empty() { never fails }
+  // A plan is never refused if nothing is blocked, either before it or by it.
+  claim if register.held.is_empty()
+      and planning.make(register, groups) returns plan
+      and plan.held.is_empty() {
+    never fails
+  }
 
   name = names.installment(register.installments.size + 1)
   plan = planning.make(register, groups)
-  enclosures.check(register, groups, plan)
+  enclosed = enclosures.check(register, groups, plan)
   items = delivery.lay_out(register.prefix, plan.entries)
   log = private_log.lines(register, plan)
   prove every group in groups {
@@ -55,9 +60,13 @@ pub fn make(register: Register, groups: [Group]) -> Proposal {
 
   // The log has each row's decision, hashes and numbers, so any change gives another code.
   approval = documents.digest_of(name + private_log.to_csv(log)).first_bytes(12)
-  Proposal { name, plan, items, log, approval }
+  Proposal { name, plan, enclosures: enclosed, items, log, approval }
 }
 
 pub fn Proposal.has_blocked_groups(self) -> Bool {
   @plan.verdicts.any(verdict => verdict.outcome is :blocked)
+}
+
+pub fn Proposal.changes_what_is_held(self, register: Register) -> Bool {
+  @plan.held != register.held or @enclosures != enclosures.remembered(register)
 }

@@ -25,10 +25,7 @@ fn compare_with_model(sheets: [List<ModelRow>]) {
   var register = Register("P", 1), expected = Model {}
   for rows in sheets {
     fates = expected.issue(rows)
-    proposal = make(
-      register,
-      groups_of(rows.map(row => row.line())),
-    ) catch enclosures.Enclosure(_) {
+    proposal = make(register, groups_of(rows.map(row => row.line()))) catch Enclosure(_) {
       expect fates is none
       continue
     }
@@ -36,7 +33,7 @@ fn compare_with_model(sheets: [List<ModelRow>]) {
     expect results_of(proposal) == fates.map(all => all.map(((row, fate)) => describe(row, fate)))
 
     if not proposal.plan.entries.is_empty() { register.add(proposal.plan.entries, "") }
-    register.set_held(proposal.plan.held)
+    register.set_held(proposal.plan.held, proposal.enclosures)
     expect register.next_page() == expected.next_page
     expect register.held.map(each => (each.id, each.original.path))
       == expected.blocked.map(row => ("{row.id}", row.file.path()))

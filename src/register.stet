@@ -1,6 +1,6 @@
 // The case's permanent record of what has been issued.
 import json { Json }
-import ./documents { Document }
+import ./documents { Document, Enclosure }
 import ./numbering { Entry, NextPage, Page, page_after, runs_from }
 
 // What comes before each page number. It's a part of file names.
@@ -27,6 +27,8 @@ pub type Register {
   // The documents of blocked groups. Their decisions still count, or a sheet that left one out
   // could release the file that it withholds.
   pub readonly held: List<Document> = [],
+  // What's inside the containers among them. A register from before this was saved has none.
+  pub readonly enclosures: List<Enclosure>? = none,
 }
   // Each installment starts right after the one before.
   claim every at, installment in @installments {
@@ -67,7 +69,10 @@ pub fn Register.add(edit self, take entries: List<Entry>, approval: Str) {
   @installments.push(Installment { first_page: @next_page(), approval, entries })
 }
 
-pub fn Register.set_held(edit self, documents: [Document]) { @held = documents }
+pub fn Register.set_held(edit self, documents: [Document], take enclosures: List<Enclosure>) {
+  @held = documents
+  @enclosures = enclosures
+}
 
 // No number is given to two documents, whether in one installment or in two.
 pub proof fn numbers_are_never_reused(register: Register, a: Int, i: Int, b: Int, j: Int) {

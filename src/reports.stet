@@ -29,7 +29,7 @@ pub fn preview(register: Register, proposal: Proposal) -> Text {
   log = "Private log, not for handover\n{log_table(proposal.log)}\n{tally(proposal.plan)}"
   how = "run `stager issue` with --approve {proposal.approval}"
   if proposal.plan.entries.is_empty() {
-    if proposal.plan.held == register.held { return "{log}There's nothing to issue.\n" }
+    if not proposal.changes_what_is_held(register) { return "{log}There's nothing to issue.\n" }
     return "{log}There's nothing to issue. To record which rows are blocked, {how}\n"
   }
 
