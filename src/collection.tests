@@ -39,3 +39,11 @@ test "a file is known by all of its bytes, and not just by its head" {
   contents = "{"x".repeat(each(0, 65_535, 300_000))}end"
   expect inspected("a.txt", contents).digest == documents.digest_of(contents)
 }
+
+test "a message needn't be multipart to have its attachment inside it" {
+  expect inspected("m.eml", "From: ann\nContent-Type: application/pdf\n\nU0VDUkVU").is_container
+}
+
+test "a PDF can have its attachment inside it" {
+  expect inspected("a.pdf", "%PDF-1.7\n<</Type/EmbeddedFile>>stream\nSECRET").is_container
+}
