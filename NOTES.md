@@ -36,7 +36,8 @@
   one lists the same file, at the same path, under the same id. In all other ways, an id only has
   meaning in its sheet.
 - It's a mistake for a sheet to give two page counts to identical files that go out.
-- An archive or an Outlook file is known by its extension or, if that isn't a well-known one, by its
-  first bytes. A message with over 64 KB of headers is taken to have its attachments inside it.
+- Text, PDF and Office files are searched to their end for signs of an attached file (the lists are
+  in src/containers.stet). A PNG, JPEG, GIF or TIFF picture has none. An archive, an Outlook file, a
+  .ppt or any other binary format is taken to have its attachments inside it, whatever its name.
 - If a blocked message or archive has a kept-back file inside it, a sheet is refused if it would hand
   over that message or a copy. A wrong parent is corrected by a sheet that lists both rows again.

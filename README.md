@@ -49,8 +49,9 @@ For the next installment, use a new sheet or add to the old one. A delivery may 
   blacked-out versions differ, here or in an earlier installment, or if a blacked-out version is
   identical to an original that's kept back. Every group with such a file is blocked and takes no
   numbers. The other groups go ahead.
-- **Containers.** A multipart e-mail, an Outlook file or an archive has its attachments inside it. It
-  can't be released while one of them is kept back, so withhold it or give it a blacked-out version.
+- **Containers.** An e-mail, an archive, a PDF or an Office file may have its attachments inside it.
+  If it does, or its format can't be searched, it can't be released while one of them is kept back.
+  So withhold it, or give it a blacked-out version that leaves the attachment out.
 - **Contents aren't changed.** Nothing is stamped on the pages, no metadata is removed, and neither
   page counts nor the blacking-out are checked against the files.
 

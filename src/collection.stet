@@ -133,17 +133,13 @@ fn check_page_counts(rows: [Row], sources: Map<Text, Source>) {
 fn inspect(files: io.Folder, path: Str) -> Source {
   claim if succeeds { result.path == path }
 
-  var hash = sha256.Sha256.new(), head = List<u8>()
+  var hash = sha256.Sha256.new(), search = containers.Search(path)
   files.open(path).read_with(chunk => {
     hash.add(chunk)
-    head.extend(chunk.first_items(containers.head_size - head.size))
+    search.add(chunk)
   })
 
-  Source {
-    path,
-    digest: codec.hex(hash.digest()),
-    is_container: containers.is_container(path, head),
-  }
+  Source { path, digest: codec.hex(hash.digest()), is_container: search.is_container() }
 }
 
 // Passes a file's bytes to `add`, and then fails unless they're the ones that were approved.

@@ -1,4 +1,4 @@
-// The sizes here are written out, so that they don't shrink with `containers.head_size`.
+// The sizes here are written out, so that they don't shrink with `containers.window_size`.
 import system { FakeDisk }
 
 with Fs, Disk, FileInfo, FileControl = FakeDisk.new()

@@ -2,6 +2,17 @@ import codec
 
 fn from_hex(digits: Str) -> List<u8> { codec.from_hex(digits) else panic("the sample is in hex") }
 
+fn is_container(path: Str, contents: [u8]) -> Bool {
+  var search = Search(path)
+  search.add(contents)
+  search.is_container()
+}
+
+expect is_container("mail/Offer.MSG", "") and is_container("all.zip", "")
+expect is_container("1", "From: a\r\nContent-Type: Multipart/Mixed;\r\n Boundary=x\r\n\r\n")
+expect not is_container("offer.eml", "From: a\r\nContent-Type: text/plain\r\n\r\nHello")
+expect not is_container("offer.pdf", "%PDF-1.7")
+
 test "an archive or an Outlook file is recognized by its extension" {
   extension = each("7z", "gz", "mbox", "msg", "ost", "pst", "rar", "tar", "tgz", "zip")
   expect is_container("a.{extension}", "")
@@ -28,4 +39,14 @@ test "Word files and other files with unknown names aren't containers" {
   expect not is_container("a.docx", from_hex("504b03041400"))
   expect not is_container("a.doc", from_hex("d0cf11e0a1b11ae1"))
   expect not is_container("0001", each("", "PK", "%PDF-1.7"))
+}
+
+test "a marker is found wherever the chunks are cut" {
+  before: Size = each(65_510..65_540)
+  contents = "%PDF-{"\u{0}".repeat(before)}/EmbeddedFile{" ".repeat(70_000)}"
+  var search = Search("a"), plain = Search("a")
+  size: Size = each(3, 4_096, 65_536)
+  for chunk in contents.bytes.chunks(size) { search.add(chunk) }
+  for chunk in contents.replace("/", " ").bytes.chunks(size) { plain.add(chunk) }
+  expect search.is_container() and not plain.is_container()
 }
