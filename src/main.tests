@@ -133,6 +133,13 @@ test "a preview shows the delivery and the private log, and issues nothing" with
   })
 }
 
+test "one long reason doesn't lengthen the preview's other lines" with scenarios {
+  with_case(() => {
+    write_sheet(first_sheet.replace("privileged", "privileged ".repeat(100)))
+    expect run_preview().stdout.lines().count(line => line.size > 100) == 1
+  })
+}
+
 test "a preview exits with 1 if a group is blocked" with scenarios {
   with_case(() => {
     write_sheet("A,,advice.doc,1,withhold,,\nB,,advice copy.doc,1,release,,")
