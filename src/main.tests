@@ -140,6 +140,23 @@ test "one long reason doesn't lengthen the preview's other lines" with scenarios
   })
 }
 
+test "a long cell is shown whole, and only lengthens the lines that show it" with scenarios {
+  with_case(() => {
+    long = "long/".repeat(40) + "name"
+    write_file("docs/{long}", "a new letter")
+    row = each(
+      "{long},M1,memo.pdf,1,release,,\nC,{long},memo.pdf,1,release,,",
+      "B,M1,{long},1,release,,",
+      "B,M1,memo.pdf,1,release,,{long}",
+    )
+
+    write_sheet("{first_sheet}\n{row}\n{each("", "D,,offer.txt,2,withhold,,")}")
+    output = run_preview().stdout + run_issue().stdout + status()
+    expect output.contains(long)
+    expect output.lines().all(line => line.contains(long) or line.size < long.size)
+  })
+}
+
 test "a preview exits with 1 if a group is blocked" with scenarios {
   with_case(() => {
     write_sheet("A,,advice.doc,1,withhold,,\nB,,advice copy.doc,1,release,,")
