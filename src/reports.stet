@@ -18,7 +18,7 @@ pub fn status(register: Register) -> Text {
   if not register.held.is_empty() {
     rows: List<List<Text>> =
       register.held.map(each => ["", each.id, each.decision.word(), each.original.path])
-    text.add("Blocked, and not yet mended:\n{unicode.format_table(rows, [])}")
+    text.add("Blocked, and not yet mended:\n{in_columns(rows)}")
   }
 
   next = names.installment(register.installments.size + 1)
@@ -60,7 +60,7 @@ fn delivery_table(items: [Item]) -> Text {
     ]
   })
 
-  unicode.format_table(rows, [])
+  in_columns(rows)
 }
 
 fn log_table(log: [private_log.Line]) -> Text {
@@ -75,7 +75,31 @@ fn log_table(log: [private_log.Line]) -> Text {
     rows.push(["", line.id, line.parent, line.decision, line.reason, line.outcome.name, details])
   }
 
-  unicode.format_table(rows, [])
+  in_columns(rows)
+}
+
+const max_column_width = 60
+
+// A row that would make a column too wide is laid out by itself, or every line would be as long.
+fn in_columns(rows: [List<Text>]) -> Text {
+  aligned = unicode.format_table(rows.filter(row => fits_columns(row)), [])
+  lines = aligned.lines()
+  var text = "", next_line = 0
+  for row in rows {
+    if fits_columns(row) {
+      text.add("{lines[next_line]}\n")
+      next_line += 1
+    } else {
+      text.add(unicode.format_table([row], []))
+    }
+  }
+
+  text
+}
+
+// The last cell may be any width, since it isn't padded.
+fn fits_columns(row: [Text]) -> Bool {
+  row[..row.size - 1].all(cell => unicode.display_width(cell) <= max_column_width)
 }
 
 fn tally(plan: Plan) -> Text {
