@@ -20,6 +20,7 @@ const archive_signatures: List<List<u8>> = [
   [0xfd, '7', 'z', 'X', 'Z'],  // xz
   [0x28, 0xb5, 0x2f, 0xfd],    // zstd
   ole_signature,               // an Outlook message
+  [0x78, 0x9f, 0x3e, 0x22],    // winmail.dat
   ['!', 'B', 'D', 'N'],        // an Outlook mailbox
 ]
 

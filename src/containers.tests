@@ -28,6 +28,7 @@ test "if its name says nothing, it's recognized by its first bytes" {
     "fd377a585a00",
     "28b52ffd24",
     "d0cf11e0a1b11ae1",
+    "789f3e22",
     "2142444e",
     "{"00".repeat(257)}757374617200",
   )
