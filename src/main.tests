@@ -180,6 +180,21 @@ test "each file that's missing or outside the documents' folder is reported" wit
   })
 }
 
+test "a file whose name has a space at one end is never taken for another" with scenarios {
+  with_case(() => {
+    name = each(" memo.pdf", "memo.pdf ")
+    write_sheet(
+      each("A,,{name},1,release,,", "A,,{name},1,withhold,,", "A,,offer.txt,1,redact,{name},")
+    )
+    expect run_preview().exit_code == 0  // So far, it's just a stray space.
+
+    write_file("docs/{name}", "another memo")
+    expect run_preview() == refusal(
+      "the sheet can't be used:\n  line 2: rename \"{name}\", which begins or ends with a space"
+    )
+  })
+}
+
 test "an issue copies out the approved versions, and keeps the log apart" with scenarios {
   with_case(() => {
     expect run_issue() == CommandResult {
