@@ -60,6 +60,7 @@ pub fn read_groups(sheet_path: Path, files: io.Folder) -> List<Group> {
 
   rows = sheet.parse(io.read_text(sheet_path))
   gathered = families.gather(rows)
+  check_padded_names(rows, files)
   sources = inspect_all(rows, files)
   check_page_counts(rows, sources)
   groups = gathered.map(family => Group.of(family, sources))
@@ -107,6 +108,20 @@ fn inspect_all(rows: [Row], files: io.Folder) -> Map<Text, Source> {
 
   if not mistakes.is_empty() { fail Invalid { mistakes } }
   sources
+}
+
+// Spaces around a path are dropped, so a file that really has them would be taken for another.
+fn check_padded_names(rows: [Row], files: io.Folder) {
+  var mistakes = List<Mistake>()
+  for row in rows {
+    for path in row.untrimmed_paths {
+      if not files.exists(path) { continue }
+      message = "rename \"{path}\", which begins or ends with a space"
+      mistakes.push(Mistake { line: row.line, message })
+    }
+  }
+
+  if not mistakes.is_empty() { fail Invalid { mistakes } }
 }
 
 // If identical files have two counts then one is wrong, and it would fix the numbers for good.

@@ -13,6 +13,7 @@ pub data Row {
   pages: PageCount,
   choice: Choice,
   reason: Text,
+  untrimmed_paths: List<Text> = [],  // Any of its paths that had spaces around them, as written.
 }
 
 pub data Mistake { line: Int, message: Text }
@@ -66,6 +67,7 @@ fn read_row(reader: csv.Reader) -> Row {
     pages: read_pages(reader),
     choice: read_choice(reader),
     reason: cell(reader, "reason"),
+    untrimmed_paths: ["file", "redacted_file"].filter_map(column => padded_cell(reader, column)),
   }
 }
 
@@ -96,6 +98,11 @@ fn read_choice(reader: csv.Reader) -> Choice {
 
 // A column that the sheet may leave out reads as empty.
 fn cell(reader: csv.Reader, column: Str) -> Text { (reader.get(column) else "").trim() }
+
+fn padded_cell(reader: csv.Reader, column: Str) -> Text? {
+  value = try reader.get(column)
+  if value.is_blank() or value == value.trim() { none } else { value }
+}
 
 fn filled_cell(reader: csv.Reader, column: Str) -> Text {
   value = cell(reader, column)
