@@ -58,6 +58,12 @@ pub fn read_groups(sheet_path: Path, files: io.Folder) -> List<Group> {
     }
   }
 
+  claim if succeeds {
+    last families.gather returned gathered
+      and result.size == gathered.size
+      and every at, family in gathered { documents.marks_containers(result[at], family) }
+  }
+
   rows = sheet.parse(io.read_text(sheet_path))
   gathered = families.gather(rows)
   check_padded_names(rows, files)

@@ -98,6 +98,13 @@ spec fn has_restricted_below(id: Str, family: [Row], start: Int) -> Bool {
   }
 }
 
+pub spec fn marks_containers(group: Group, family: [Row]) -> Bool {
+  every document in group.documents {
+    document.encloses_restricted
+      == (document.original.is_container and has_restricted_below(document.id, family, 0))
+  }
+}
+
 // `family` comes from `families.gather`, and `sources` has every file that it names.
 pub fn Group.of(family: [Row], sources: Map<Text, Source>) -> Group {
   proved require every path, source in sources { source.path == path }
@@ -109,10 +116,7 @@ pub fn Group.of(family: [Row], sources: Map<Text, Source>) -> Group {
       and if document.decision is :redact(version) { sources.get(version.path) == version }
   }
 
-  claim every document in result.documents {
-    document.encloses_restricted
-      == (document.original.is_container and has_restricted_below(document.id, family, 0))
-  }
+  claim marks_containers(result, family)
 
   enclosing = ids_above_restricted(family)
   documents = family.map(row => Document {

@@ -42,6 +42,11 @@ pub fn make(register: Register, groups: [Group]) -> Proposal {
     }
   }
 
+  // No plan gets past the check for what's inside containers.
+  claim if succeeds {
+    enclosures.check(register, groups, result.plan) returns kept and result.enclosures == kept
+  }
+
   // A plan is never refused if nothing is blocked, either before it or by it.
   claim if register.held.is_empty()
       and planning.make(register, groups) returns plan
