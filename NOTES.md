@@ -6,11 +6,20 @@
   so is the reverse. Handing over a withheld document after a court order would need a new feature.
 - **Should the numbers be printed on the pages?** For now they're only in the file names and the
   index. Files are copied byte for byte, and the sheet's page counts are trusted.
-- **May a message be released as it is when one of its attachments isn't?** A multipart e-mail, an
-  Outlook file or an archive has its attachments inside it, so the placeholder would hide nothing.
-  For now that's a conflict, which a blacked-out version of the message mends. Attachments embedded
-  in other formats, such as a PDF or a Word file, aren't noticed. Nor is one whose row was deleted
-  before `issue` recorded the block, since a preview remembers nothing.
+- **May a message be released as it is when one of its attachments isn't?** If the attachment is inside
+  it, the placeholder would hide nothing. For now that's a conflict if the file shows signs of one, or
+  can't be searched. Quoted text, a picture on a page, base64 in JSON or XML, and whatever is left in
+  a blacked-out version aren't noticed. It would be safer, but more work, to ask for a blacked-out
+  version of every such message.
+- **Should a sheet be believed when it moves an attachment?** For now, one that lists a blocked
+  container again, and its withheld attachment with another parent or none, releases the container.
+  Otherwise a wrong parent could never be corrected.
+- **Should a preview remember what it blocked?** For now only `issue` does. So if a withheld row is
+  deleted after just a preview, its container or an identical file can go out.
+- **Should a page count be compared with an earlier installment's?** For now it isn't, so a file that
+  took one number can later take five. A refusal would force the team to repeat a wrong count.
+- **Should the last number be kept outside the case too?** If an old register is restored, and all the
+  later deliveries and logs are gone, their numbers are issued again. `issue` could ask for the first.
 
 ## Rules that must always hold
 1. A page number that has been issued never changes, and is never given to another page.

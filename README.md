@@ -22,7 +22,8 @@ Describe the documents in a review sheet, a UTF-8 CSV file such as this `sheet.c
 | `redacted_file` | the blacked-out version, for `redact` only. The column may be left out |
 | `reason` | a note for the private log. The column may be left out |
 
-Other columns are ignored. With those files in the folder `docs`:
+Other columns are ignored, but no two may have the same name. With those files in the folder
+`docs`:
 
     stager init case --prefix ACME    # once. --start N sets the first page number
     stager preview case sheet.csv docs
@@ -70,7 +71,8 @@ register as it was read. They end where a file is passed to be copied, or a regi
 - **Blocking.** A group is blocked just when one of its documents conflicts with one in the sheet, in
   an earlier installment, or in a blocked row that hasn't been mended. A released container conflicts
   with itself if a row below it is withheld or blacked out. The rows that are remembered are just
-  those blocked now, and those blocked earlier that the sheet doesn't list again.
+  those blocked now, and those blocked earlier that the sheet doesn't list again. What such a row
+  keeps back only goes out if the sheet releases the file at that row's own path.
 - **Repeats.** Any other group is dropped just when its fingerprint is in the register, or is that of
   a group that's included before it. An installment is all the rest, each whole and in order, and the
   register gets their fingerprints.
@@ -85,7 +87,8 @@ register as it was read. They end where a file is passed to be copied, or a regi
 **Checked on every run:**
 - Each copy's bytes have the hash that was approved.
 - A register's numbering is sound when it's read, and the case has no later delivery or log.
-- No container goes out if a blocked group's rows put a kept-back file inside it.
+- No container goes out if a blocked group's rows put a kept-back file inside it, unless a later
+  sheet lists both rows and says otherwise.
 
 **Only tested:**
 - Those checks themselves, reading the sheet, accepting a valid one, hashing and recognizing containers.
