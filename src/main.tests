@@ -408,6 +408,110 @@ test "a blocked message isn't released by deleting its attachment's row" with sc
   })
 }
 
+fn offer_email(price: Str) -> Text {
+  """
+    Subject: Offer
+    MIME-Version: 1.0
+    Content-Type: multipart/mixed; boundary=b
+
+    --b
+    Content-Type: text/plain
+
+    We can go to {price}.
+    --b
+    Content-Type: application/pdf
+    Content-Disposition: attachment; filename=advice.pdf
+    Content-Transfer-Encoding: base64
+
+    JVBERi0xLjQKT3VyIGFkdmljZSBpcyB0byBzZXR0bGUuCg==
+    --b--
+
+    """
+}
+
+// The case has an e-mail, its attachment, and two blacked-out versions. Only the .txt leaves it
+// out.
+fn with_email_case(scene: fn()) {
+  scenarios.run(main, autostart: false, () => {
+    write_file("docs/m.eml", offer_email("90"))
+    write_file("docs/m-black.eml", offer_email("XX"))
+    write_file("docs/m-black.txt", "Subject: Offer\n\nWe can go to XX.\n")
+    write_file("docs/advice.pdf", "%PDF-1.4\nOur advice is to settle.\n")
+    expect run_command("init case --prefix ACME").exit_code == 0
+    scene()
+  })
+}
+
+const blacked_out_email = "M,,m.eml,1,redact,m-black.eml,"
+const email_as_text = "M,,m.eml,1,redact,m-black.txt,"
+const withheld_advice = "A,M,advice.pdf,3,withhold,,"
+
+const advice_is_inside = "m-black.eml (M) has advice.pdf (A) inside it, which is kept back. "
+  + "List that with each copy of it, or keep it back too"
+
+test "a blacked-out message doesn't go out with a withheld attachment still inside it"
+    with scenarios {
+  with_email_case(() => {
+    write_sheet("{blacked_out_email}\n{withheld_advice}")
+    expect run_preview() == CommandResult {
+      exit_code: 1,
+      stdout: """
+        Private log, not for handover
+          id  parent  decision  reason  outcome  details
+          M           redact            blocked  conflict: m-black.eml (M) is handed over, but m-black.eml (M) has a withheld or blacked-out attachment inside it
+          A   M       withhold          blocked  blocked with its group
+
+        Groups: 0 included, 0 repeated, 1 blocked.
+        There's nothing to issue. To record which rows are blocked, run `stager issue` with --approve 94ad5e04d570
+
+        """,
+    }
+
+    expect run_issue() == CommandResult {
+      exit_code: 1,
+      stdout: "Groups: 0 included, 0 repeated, 1 blocked.\nThere's nothing to issue.\n",
+    }
+
+    write_sheet(blacked_out_email)
+    expect run_preview() == refusal(advice_is_inside)
+
+    write_sheet("{email_as_text}\n{withheld_advice}")
+    expect run_preview() == CommandResult {
+      stdout: """
+        Delivery VOL001: ACME-0000001 to ACME-0000002, 2 documents, 2 pages
+          ACME-0000001/ACME-0000001.txt  copy of m-black.txt
+          ACME-0000001/ACME-0000002.txt  generated
+          index.csv                      generated
+
+        Private log, not for handover
+          id  parent  decision  reason  outcome   details
+          M           redact            included  ACME-0000001 to ACME-0000001
+          A   M       withhold          included  ACME-0000002 to ACME-0000002
+
+        Groups: 1 included, 0 repeated, 0 blocked.
+        To issue VOL001, run `stager issue` with --approve 071b7771994e
+
+        """,
+    }
+  })
+}
+
+test "a blocked version stays refused once its row has been mended with another" with scenarios {
+  with_email_case(() => {
+    write_sheet("{blacked_out_email}\n{withheld_advice}")
+    expect run_issue().exit_code == 1
+    mended = "{email_as_text}\n{withheld_advice}"
+    if each(false, true) {
+      write_sheet(mended)
+      expect run_issue().exit_code == 0
+    }
+
+    write_file("docs/copy.eml", offer_email("XX"))
+    write_sheet("{mended}\nN,,copy.eml,1,release,,")
+    expect run_preview() == refusal(advice_is_inside)
+  })
+}
+
 test "identical files that go out have to have the same page count" with scenarios {
   with_case(() => {
     write_sheet("A,,memo.pdf,1,release,,\nB,,prices.xls,2,redact,memo copy.pdf,")
