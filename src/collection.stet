@@ -37,6 +37,15 @@ pub spec fn rows_allow(rows: [Row], file: Source) -> Bool {
   }
 }
 
+// If the file is a container, nothing is kept back below any row that hands it over.
+pub spec fn carries_nothing_kept_back(gathered: [List<Row>], file: Source) -> Bool {
+  not file.is_container or every family in gathered {
+    every row in family {
+      if approves(row, file) { not documents.has_restricted_below(row.id, family, 0) }
+    }
+  }
+}
+
 spec fn approves(row: Row, file: Source) -> Bool {
   match row.choice {
     :release => row.file == file.path

@@ -88,7 +88,7 @@ pub spec fn matches_family(group: Group, family: [Row]) -> Bool {
 }
 
 // From `start` on, a row that isn't released is attached to `id`, or to one of its attachments.
-spec fn has_restricted_below(id: Str, family: [Row], start: Int) -> Bool {
+pub spec fn has_restricted_below(id: Str, family: [Row], start: Int) -> Bool {
   decreases max(family.size - start, 0)
 
   any at in max(start, 0)..family.size {

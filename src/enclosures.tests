@@ -102,6 +102,30 @@ test "whichever of its rows are listed in between, a withheld file's container n
   }
 }
 
+// No sheet here releases x, or lists it outside a container that the sheet lists too.
+test "nor does a blacked-out version, under its own row or any other" {
+  original = each("m", "m.zip")
+  top: (Str, Str) = ("M", "{original},1,redact,v.zip")
+  (middle, mended_middle) = each(
+    ("a,1,release,", "a,1,release,"),
+    ("a.zip,1,release,", "a.zip,1,withhold,"),
+    ("a,1,redact,w.zip", "a,1,release,"),
+  )
+
+  secret: (Str, Str) = ("B", "x,1,withhold,")
+  whole = chains([top, ("A", middle), secret]).last() else panic("there's a sheet with every row")
+  sheets = chains([top, ("A", middle), secret])
+    + chains([("M", "{original},1,redact,printout"), ("A", mended_middle), secret])
+
+  second = sheets[each(0..sheets.size)]
+  for third in sheets {
+    for last in ["M,,{top.1}", "N,,v.bin,1,release,", "N,,n,1,redact,v.zip"] {
+      found = outcome([whole, second, third, [last]])
+      expect found == "" or found.starts_with("refused")
+    }
+  }
+}
+
 test "a conflicting file is found through containers inside containers" {
   first: List<Text> = [archive, "A,M,a.zip,1,release,", "B,A,x,1,release,", "C,,x,1,withhold,"]
   expect outcome([first, [archive]]) == "refused: B is in M"

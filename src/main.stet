@@ -5,6 +5,7 @@ import printf
 import ./case_folder
 import ./collection
 import ./documents { Enclosure }
+import ./families
 import ./names
 import ./numbering { Page }
 import ./proposal { Proposal }
@@ -43,6 +44,11 @@ const exit_failed: u8 = 2
 // version. It hasn't the hash of any file that a row withholds or blacks out.
 claim before collection.copy_out(_, file, _) {
   last sheet.parse returned rows and collection.rows_allow(rows, file)
+}
+
+// Whether it's released or blacked out, it isn't a container with a kept-back row below its own.
+claim before collection.copy_out(_, file, _) {
+  last families.gather returned gathered and collection.carries_nothing_kept_back(gathered, file)
 }
 
 // Nor does it go against the register that was read from the case's folder.

@@ -681,6 +681,7 @@ test "a group that's blocked, refused, mended, repeated and extended agrees with
     :delete(2),
     :add([Sketch { file: :d, parent: 1 }]),
     :decide(0, :blacked(:y)),
+    :decide(0, :blacked(:c)),
     :turn_over,
     :add([Sketch { file: :e, parent: 2 }, Sketch { file: :b }]),
     :decide(0, :out),

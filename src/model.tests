@@ -90,8 +90,13 @@ pub fn ModelRow.handed_over(self) -> File? {
   }
 }
 
+// Those of its original and its blacked-out version that have its attachments inside them.
+fn ModelRow.containers(self) -> List<File> {
+  [@file, @handed_over() else @file].filter(file => file.is_container())
+}
+
 fn ModelRow.keeps_back(self, file: File?) -> Bool {
-  file == @file and (@ruled is not :out or @encloses)
+  (file == @file and @ruled is not :out) or (@encloses and @containers().any(each => file == each))
 }
 
 fn is_at_odds(one: ModelRow, other: ModelRow) -> Bool {
@@ -113,9 +118,31 @@ fn lists(rows: [ModelRow], wanted: ModelRow) -> Bool {
   rows.any(row => row.id == wanted.id and row.file == wanted.file)
 }
 
-fn container_of(row: ModelRow, rows: [ModelRow]) -> ModelRow? {
-  parent = try rows.first_where(other => row.parent == other.id)
-  if parent.file.is_container() { parent } else { container_of(parent, rows) }
+// Returns the rows that it's attached to at any depth, nearest first.
+fn rows_above(row: ModelRow, rows: [ModelRow]) -> List<ModelRow> {
+  parent = rows.first_where(other => row.parent == other.id) else return []
+  [parent] + rows_above(parent, rows)
+}
+
+// The nearest row above it that has a container, and the nearest whose original is one.
+fn containers_of(row: ModelRow, rows: [ModelRow]) -> List<ModelRow> {
+  above = rows_above(row, rows)
+  var found: List<ModelRow> = above.filter(each => not each.containers().is_empty()).first_items(1)
+  if above.first_where(each => each.file.is_container()) is some(outer) { found.push_unique(outer) }
+  found
+}
+
+fn ModelRow.container_version(self) -> File? {
+  if @ruled is :blacked(version) and version.is_container() { version } else { none }
+}
+
+// The sheet lists both rows, and takes the inner one out or has the outer one's files judged again.
+fn is_settled(outer: ModelRow, inner: ModelRow, rows: [ModelRow]) -> Bool {
+  now = rows.first_where(row => lists([row], outer)) else return false
+  if not lists(rows, inner) { return false }
+  outer.container_version() is none
+    or now.ruled == outer.ruled
+    or not lists(family_of(now, rows), inner)
 }
 
 pub type Fate = blocked | repeated | issued(folder: Int, first: Int, last: Int)
@@ -132,8 +159,7 @@ pub data Model {
 pub fn Model.issue(edit self, sheet: [ModelRow]) -> List<(ModelRow, Fate)>? {
   rows = sheet.map(row => ModelRow {
     ..row,
-    encloses: row.file.is_container()
-      and family_of(row, sheet)[1..].any(inner => inner.ruled is not :out),
+    encloses: family_of(row, sheet)[1..].any(inner => inner.ruled is not :out),
   })
 
   left_out = @blocked.filter(held => not lists(rows, held))
@@ -143,8 +169,8 @@ pub fn Model.issue(edit self, sheet: [ModelRow]) -> List<(ModelRow, Fate)>? {
     rows.filter(row => row.parent is none).flat_map(top => next.issue_family(top, rows, decided))
 
   (sent, blocked) = (next.issued[@issued.size..], next.blocked[left_out.size..])
-  next.inside.retain(((outer, inner)) => not (lists(rows, outer) and lists(rows, inner)))
-  next.inside.append(blocked.filter_map(row => container_of(row, rows).map(outer => (outer, row))))
+  next.inside.retain(((outer, inner)) => not is_settled(outer, inner, rows))
+  next.inside.append(blocked.flat_map(row => containers_of(row, rows).map(outer => (outer, row))))
   for row in sent {
     file = row.handed_over() else continue
     if files_in(file, next.inside).any(inner => decided.any(other => other.keeps_back(inner))) {
@@ -152,7 +178,12 @@ pub fn Model.issue(edit self, sheet: [ModelRow]) -> List<(ModelRow, Fate)>? {
     }
   }
 
-  next.inside = next.inside.filter(((outer, _)) => lists(next.blocked, outer))
+  next.inside = next.inside.filter(((outer, _)) => {
+    lists(next.blocked, outer)
+      or (outer.container_version() is some(version)
+        and not sent.any(row => row.handed_over() == version))
+  })
+
   self = next
   fates
 }
@@ -161,7 +192,10 @@ fn files_in(container: File, inside: [(ModelRow, ModelRow)]) -> List<File> {
   var found = List<File>()
   for _ in File.all {
     for (outer, inner) in inside {
-      if outer.file == container or found.has(outer.file) { found.push_unique(inner.file) }
+      if found.has(outer.file)
+          or outer.containers().any(file => file == container or found.has(file)) {
+        found.push_unique(inner.file)
+      }
     }
   }
 

@@ -68,6 +68,30 @@ test "any three small edits to a blocked container's rows agree with it" {
   }
 }
 
+test "any three small edits to a blocked blacked-out version's rows agree with it" {
+  sheet = edited([], :add([
+    Sketch { file: each(:b, :z), unusual: :blacked(:y), rarity: 3 },
+    Sketch { file: :a, parent: 0 },
+    Sketch { file: :d, parent: 1 },
+  ]))
+
+  var changes: List<Edit> = [
+    :add([Sketch { file: :y }]),
+    :decide(0, :blacked(:c)),
+    :decide(1, :blacked(:z)),
+    :decide(0, :back),
+  ]
+
+  for row in [u8(0), 1, 2] {
+    changes.append([:delete(row), :detach(row), :decide(row, :out)])
+  }
+
+  first = changes[each(0..changes.size)]
+  for second in changes {
+    for third in changes { compare_with_model(series(sheet, [first, second, third])) }
+  }
+}
+
 test "a change to any row gives another code, even if the row is repeated or blocked" {
   lines: List<Text> = [
     "M,,m,2,release,", "A,M,a,3,redact,r", "B,M,b,4,withhold,", "N,,n,1,release,",
