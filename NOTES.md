@@ -8,8 +8,8 @@
   index. Files are copied byte for byte, and the sheet's page counts are trusted.
 - **May a message be released as it is when one of its attachments isn't?** If the attachment is inside
   it, the placeholder would hide nothing. For now that's a conflict if the file shows signs of one, or
-  can't be searched. Quoted text, a picture on a page, base64 in JSON or XML, and whatever is left in
-  a blacked-out version aren't noticed. It would be safer, but more work, to ask for a blacked-out
+  can't be searched. Quoted text, a picture on a page, and base64 in JSON or XML aren't
+  noticed. It would be safer, but more work, to ask for a blacked-out
   version of every such message.
 - **Should a sheet be believed when it moves an attachment?** For now, one that lists a blocked
   container again, and its withheld attachment with another parent or none, releases the container.
@@ -30,6 +30,9 @@
    the whole of it repeats a group that went out.
 6. A delivery shows none of the team's file names, ids or reasons.
 7. What's issued is what was previewed, and it's issued whole or not at all, even after a crash.
+8. No container goes out, whether released or blacked out, while the sheet keeps back something
+   attached below it.
+9. A case from an earlier release still opens, and what it has issued stays as it is.
 
 ## Other rules
 - A withheld document takes one page number, however long it is. Its placeholder gives no reason. A
@@ -48,5 +51,8 @@
 - Text, PDF and Office files are searched to their end for signs of an attached file (the lists are
   in src/containers.stet). A PNG, JPEG, GIF or TIFF picture has none. An archive, an Outlook file, a
   .ppt or any other binary format is taken to have its attachments inside it, whatever its name.
-- If a blocked message or archive has a kept-back file inside it, a sheet is refused if it would hand
-  over that message or a copy. A wrong parent is corrected by a sheet that lists both rows again.
+- If a blocked message, archive or blacked-out version has a kept-back file inside it, a sheet is
+  refused if it would hand over that container or a copy. That holds for a version even after its row
+  has been mended with another. A wrong parent is corrected by a sheet that lists both rows again.
+- A group that was issued with a kept-back file inside a container keeps its numbers, but is blocked
+  if a sheet lists it again.

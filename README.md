@@ -51,8 +51,10 @@ For the next installment, use a new sheet or add to the old one. A delivery may 
   identical to an original that's kept back. Every group with such a file is blocked and takes no
   numbers. The other groups go ahead.
 - **Containers.** An e-mail, an archive, a PDF or an Office file may have its attachments inside it.
-  If it does, or its format can't be searched, it can't be released while one of them is kept back.
-  So withhold it, or give it a blacked-out version that leaves the attachment out.
+  If it does, or its format can't be searched, it can't go out while one of them is kept back. That
+  goes for a blacked-out version just as for an original. So withhold it, or give it a blacked-out
+  version in plain text or as a printed PDF. The search only goes by signs of an attached file, so
+  contents that are quoted, pictured or otherwise encoded aren't noticed.
 - **Contents aren't changed.** Nothing is stamped on the pages, no metadata is removed, and neither
   page counts nor the blacking-out are checked against the files.
 
@@ -69,17 +71,19 @@ register as it was read. They end where a file is passed to be copied, or a regi
 - **Groups.** Every row is in a group, with its own files, pages and decision, and the groups have
   nothing else. A group holds all the attachments of its documents, at any depth.
 - **Blocking.** A group is blocked just when one of its documents conflicts with one in the sheet, in
-  an earlier installment, or in a blocked row that hasn't been mended. A released container conflicts
-  with itself if a row below it is withheld or blacked out. The rows that are remembered are just
-  those blocked now, and those blocked earlier that the sheet doesn't list again. What such a row
-  keeps back only goes out if the sheet releases the file at that row's own path.
+  an earlier installment, or in a blocked row that hasn't been mended. A container, whether released
+  or a blacked-out version, conflicts with itself if a row below it is withheld or blacked out. The
+  rows that are remembered are just those blocked now, and those blocked earlier that the sheet
+  doesn't list again. An original that such a row keeps back only goes out if the sheet releases the
+  file at that row's own path.
 - **Repeats.** Any other group is dropped just when its fingerprint is in the register, or is that of
   a group that's included before it. An installment is all the rest, each whole and in order, and the
   register gets their fingerprints.
 - **Files.** Each file that `issue` copies is one that a row releases or names as a blacked-out
   version. None has the hash of an original that's withheld or blacked out in the sheet, in an earlier
-  installment, or in a blocked row that hasn't been mended. The layout has a placeholder for each
-  withheld document, and the approved version of every other.
+  installment, or in a blocked row that hasn't been mended. None is a container with a withheld or
+  blacked-out row below its own. The layout has a placeholder for each withheld document, and the
+  approved version of every other.
 - **Issuing.** `issue` only saves the plan whose code it was given, and doesn't succeed without saving
   it. It stages every copy before it saves the register, and moves them into deliveries/ only after
   that. A preview stages nothing, and doesn't save the register.

@@ -68,6 +68,12 @@ pub fn read_groups(sheet_path: Path, files: io.Folder) -> List<Group> {
   }
 
   claim if succeeds {
+    last families.gather returned gathered and every file: Source {
+      if groups_allow(result, file) { carries_nothing_kept_back(gathered, file) }
+    }
+  }
+
+  claim if succeeds {
     last families.gather returned gathered
       and result.size == gathered.size
       and every at, family in gathered { documents.marks_containers(result[at], family) }

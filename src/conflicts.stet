@@ -1,5 +1,5 @@
 // Finds identical files whose decisions conflict.
-import ./documents { Decision, Digest, Document }
+import ./documents { Decision, Digest, Document, keeps_back }
 
 pub type Origin = this_sheet | installment(Int) | held
 
@@ -24,9 +24,7 @@ spec fn is_same_decision(a: Decision, b: Decision) -> Bool {
 
 // The version that `a` hands over is a file that `b` keeps back.
 pub spec fn exposes(a: Document, b: Document) -> Bool {
-  (b.decision is not :release or b.encloses_restricted)
-    and a.approved() is some(file)
-    and file.digest == b.original.digest
+  a.approved() is some(file) and keeps_back(b, file.digest)
 }
 
 pub spec fn disagree(a: Document, b: Document) -> Bool {
@@ -92,6 +90,11 @@ fn rulings_of(reviewed: Reviewed) -> List<Ruling> {
     ]
     :release => [ruling_on(original, :goes_out, reviewed)]
     :withhold => [ruling_on(original, :withheld, reviewed)]
+    :redact(version) if reviewed.document.encloses_restricted and version.is_container => [
+      ruling_on(original, :replaced_by(version.digest), reviewed),
+      ruling_on(version, :goes_out, reviewed),
+      ruling_on(version, :encloses_restricted, reviewed),
+    ]
     :redact(version) => [
       ruling_on(original, :replaced_by(version.digest), reviewed),
       ruling_on(version, :goes_out, reviewed),

@@ -43,9 +43,18 @@ test "a container can't be released with an attachment that's kept back inside i
   ]) == "M N"
 }
 
-test "a container can go out if its attachments do, or as a blacked-out version" {
+test "a container can go out if its attachments do, or as a version that isn't one" {
   expect contested([
     "M,,m,1,release,", "A,M,a.zip,1,release,", "B,A,b,1,release,", "C,M,c,1,withhold,",
   ]) == ""
-  expect contested(["M,,m.zip,1,redact,r.zip", "A,M,a,1,withhold,"]) == ""
+  expect contested(["M,,m.zip,1,redact,r.pdf", "A,M,a,1,withhold,"]) == ""
+}
+
+test "a blacked-out version that's a container is judged as a released one is" {
+  top = "M,,{each("m", "m.zip")},1,redact,r.zip"
+  copied = each("N,,r,1,release,", "N,,n,1,redact,r")
+  expect contested([top, "A,M,a,1,release,", "B,A,b,1,release,", copied]) == ""
+
+  decision = each("withhold,", "redact,s")
+  expect contested([top, "A,M,a,1,release,", "B,A,b,1,{decision}", copied]) == "M N"
 }

@@ -16,7 +16,7 @@ pub data Document {
   decision: Decision,
   pages: PageCount,
   reason: Text,
-  // The original has inside it an attachment that's withheld or blacked out.
+  // It has a container, and an attachment that's withheld or blacked out is inside that.
   encloses_restricted: Bool = false,
 }
 
@@ -24,7 +24,7 @@ pub data Document {
 // originals are identical and nested in the same way.
 pub data Group { documents: List<Document>, fingerprint: Digest }
 
-// By the rows of a blocked group, `container` has `attachment` inside it.
+// By the rows of a blocked group, `container` has `attachment` inside each of its containers.
 pub data Enclosure { container: Document, attachment: Document }
 
 // Returns the decision as the sheet spells it.
@@ -45,20 +45,38 @@ pub fn Document.approved(self) -> Source? {
   }
 }
 
+// Returns the blacked-out version, if there is one and it's a container.
+pub fn Document.container_version(self) -> Source? {
+  if @decision is :redact(version) and version.is_container { version } else { none }
+}
+
+// The original or the blacked-out version has the document's attachments inside it.
+pub fn Document.has_container(self) -> Bool {
+  @original.is_container or @container_version() is not none
+}
+
+// The document's row says that no file with this hash may go out.
+pub spec fn keeps_back(document: Document, file: Digest) -> Bool {
+  (file == document.original.digest
+      and (document.decision is not :release or document.encloses_restricted))
+    or (document.encloses_restricted
+      and document.decision is :redact(version)
+      and version.is_container
+      and file == version.digest)
+}
+
 pub spec fn is_approved(file: Source, document: Document) -> Bool {
   (document.decision is :release and file == document.original)
     or document.decision == :redact(file)
 }
 
-// The file is some document's approved version, and none keeps an identical original back.
+// The file is some document's approved version, and none keeps an identical file back.
 pub spec fn groups_allow(groups: [Group], file: Source) -> Bool {
   (any group in groups {
     any document in group.documents { is_approved(file, document) }
   })
     and every group in groups {
-      every document in group.documents {
-        document.decision is :release or document.original.digest != file.digest
-      }
+      every document in group.documents { not keeps_back(document, file.digest) }
     }
 }
 
@@ -101,7 +119,9 @@ pub spec fn has_restricted_below(id: Str, family: [Row], start: Int) -> Bool {
 pub spec fn marks_containers(group: Group, family: [Row]) -> Bool {
   every document in group.documents {
     document.encloses_restricted
-      == (document.original.is_container and has_restricted_below(document.id, family, 0))
+      == (has_restricted_below(document.id, family, 0)
+        and (document.original.is_container
+          or (document.decision is :redact(version) and version.is_container)))
   }
 }
 
@@ -119,7 +139,16 @@ pub fn Group.of(family: [Row], sources: Map<Text, Source>) -> Group {
   claim marks_containers(result, family)
 
   enclosing = ids_above_restricted(family)
-  documents = family.map(row => Document {
+  documents = family.map(row => {
+    document = document_for(row, sources)
+    Document { ..document, encloses_restricted: enclosing.has(row.id) and document.has_container() }
+  })
+
+  Group { fingerprint: fingerprint_of(documents), documents }
+}
+
+fn document_for(row: Row, sources: Map<Text, Source>) -> Document {
+  Document {
     id: row.id,
     parent: row.parent,
     original: source_at(sources, row.file),
@@ -130,10 +159,7 @@ pub fn Group.of(family: [Row], sources: Map<Text, Source>) -> Group {
     },
     pages: row.pages,
     reason: row.reason,
-    encloses_restricted: enclosing.has(row.id) and source_at(sources, row.file).is_container,
-  })
-
-  Group { fingerprint: fingerprint_of(documents), documents }
+  }
 }
 
 // Returns the ids that have an attachment, at any depth, that isn't released as it is.

@@ -1,39 +1,66 @@
 // A container still has its attachments inside it when a sheet stops listing them. This remembers
 // what's inside a blocked one, and refuses a plan that would get round the block in that way.
-import ./documents { Digest, Document, Enclosure, Group }
+import ./documents { Digest, Document, Enclosure, Group, Source }
+import ./outline { Outline }
 import ./planning { Plan, row_key }
 import ./register { Register }
 
+// `file`, which is one of `container`'s, has a kept-back attachment inside it.
+pub data Hidden { file: Source, container: Document, attachment: Document }
+
+pub spec fn remembers_no_block(register: Register) -> Bool {
+  register.held.is_empty() and (register.enclosures is none or register.enclosures == [])
+}
+
 // Returns what the register is to remember once `plan`, made from it and `groups`, is issued.
 pub fn check(register: Register, groups: [Group], plan: Plan) -> List<Enclosure> {
-  claim if register.held.is_empty() and plan.held.is_empty() { never fails }
+  claim if remembers_no_block(register) and plan.held.is_empty() { never fails }
 
-  if register.held.is_empty() and plan.held.is_empty() { return [] }
+  earlier = remembered(register)
+  if earlier.is_empty() and plan.held.is_empty() { return [] }
 
-  // A wrong parent can only be corrected by a sheet that lists both rows.
-  listed = Set.of(groups.flat_map(group => group.documents.map(row_key)))
-  standing = remembered(register).filter(each => {
-    not (listed.has(row_key(each.container)) and listed.has(row_key(each.attachment)))
-  })
-
+  listed = Outline(groups.flat_map(group => group.documents))
+  standing = earlier.filter(each => not is_settled(each, listed))
   known = standing + among(planning.blocked_documents(plan.verdicts))
   hidden = kept_back_inside(known, files_kept_back(register, plan))
-  for entry in plan.entries {
-    file = entry.document.approved() else continue
-    if hidden.get(file.digest) is some(found) { fail found }
+  handed_over = plan.entries.filter_map(entry => entry.document.approved()?.digest)
+  for file in handed_over {
+    if hidden.get(file) is some(found) { fail found }
   }
 
-  // A container that's no longer blocked has had its own decision issued, for good.
-  held = Set.of(plan.held.map(row_key))
-  known.filter(each => held.has(row_key(each.container)))
+  // An original that's no longer blocked has had its own decision issued, for good. But nothing
+  // else keeps back a blacked-out version that its row has stopped naming.
+  (held, gone) = (Set.of(plan.held.map(row_key)), Set.of(handed_over))
+  known.filter(each => {
+    held.has(row_key(each.container))
+      or (each.container.container_version() is some(version) and not gone.has(version.digest))
+  })
+}
+
+// A sheet that lists both rows either corrects a wrong parent, or has the container judged again.
+// That leaves out a blacked-out version that it no longer names.
+fn is_settled(enclosure: Enclosure, listed: Outline) -> Bool {
+  if listed.separates(enclosure) { return true }
+  container = listed.find(enclosure.container) else return false
+  if listed.find(enclosure.attachment) is none { return false }
+  version = enclosure.container.container_version() else return true
+  container.container_version()?.digest == version.digest
 }
 
 pub fn remembered(register: Register) -> List<Enclosure> {
   register.enclosures else among(register.held)
 }
 
-// Pairs each document with the nearest container above it. Parents come before their attachments.
+// Pairs each document with the nearest original above it that's a container, and with any nearer
+// blacked-out version that's one. A version can be replaced, so it can't stand for the original.
 fn among(documents: [Document]) -> List<Enclosure> {
+  in_versions = pair_with_nearest(documents, each => each.has_container())
+    .filter(each => not each.container.original.is_container)
+  pair_with_nearest(documents, each => each.original.is_container) + in_versions
+}
+
+// Parents come before their attachments.
+fn pair_with_nearest(documents: [Document], is_container: fn(Document) -> Bool) -> List<Enclosure> {
   var found = List<Enclosure>(), nearest_container = Map<Text, Int>()
   for at, document in documents {
     if document.parent is none { nearest_container = Map() }  // Another sheet's ids may recur.
@@ -42,42 +69,59 @@ fn among(documents: [Document]) -> List<Enclosure> {
       nearest_container[document.id] = above
     }
 
-    if document.original.is_container { nearest_container[document.id] = at }
+    if is_container(document) { nearest_container[document.id] = at }
   }
 
   found
 }
 
 // Finds a kept-back attachment for each container that has one, however deep inside it.
-fn kept_back_inside(known: [Enclosure], kept_back: Set<Digest>) -> Map<Digest, Enclosure> {
-  around = known.group_by(each => each.attachment.original.digest)
-  var found = Map<Digest, Enclosure>()
+fn kept_back_inside(known: [Enclosure], kept_back: Set<Digest>) -> Map<Digest, Hidden> {
+  var around = known.group_by(each => each.attachment.original.digest)
+  var found = Map<Digest, Hidden>()
   var waiting = known.filter(each => kept_back.has(each.attachment.original.digest))
   while waiting.pop() is some(inner) {
-    file = inner.container.original.digest
-    if found.has(file) { continue }
-    found[file] = inner
-    outers = around.get(file) else continue
-    waiting.append(outers.map(outer => Enclosure { ..outer, attachment: inner.attachment }))
+    (container, attachment) = (inner.container, inner.attachment)
+
+    // Even if the original isn't a container, whatever holds it holds its attachments too.
+    for file in original_and_container_version(container) {
+      if file.is_container and not found.has(file.digest) {
+        found[file.digest] = Hidden { file, container, attachment }
+      }
+
+      outers = around.swap_remove(file.digest) else continue
+      waiting.append(outers.map(outer => Enclosure { ..outer, attachment }))
+    }
   }
 
   found
 }
 
 fn files_kept_back(register: Register, plan: Plan) -> Set<Digest> {
-  var files = Set.of(plan.held.filter_map(file_kept_back))
-  for verdict in plan.verdicts {
-    files.extend(verdict.group.documents.filter_map(file_kept_back))
-  }
+  var files = Set.of(plan.held.flat_map(kept_back_by))
+  for verdict in plan.verdicts { files.extend(verdict.group.documents.flat_map(kept_back_by)) }
 
   for installment in register.installments {
-    files.extend(installment.entries.filter_map(entry => file_kept_back(entry.document)))
+    files.extend(installment.entries.flat_map(entry => kept_back_by(entry.document)))
   }
 
   files
 }
 
-fn file_kept_back(document: Document) -> Digest? {
-  if document.decision is :release and not document.encloses_restricted { return none }
-  document.original.digest
+fn kept_back_by(document: Document) -> List<Digest> {
+  claim every file: Digest { result.has(file) == documents.keeps_back(document, file) }
+
+  if document.encloses_restricted {
+    return original_and_container_version(document).map(file => file.digest)
+  }
+
+  if document.decision is :release { [] } else { [document.original.digest] }
+}
+
+fn original_and_container_version(document: Document) -> List<Source> {
+  if document.container_version() is some(version) {
+    [document.original, version]
+  } else {
+    [document.original]
+  }
 }

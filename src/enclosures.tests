@@ -126,6 +126,35 @@ test "nor does a blacked-out version, under its own row or any other" {
   }
 }
 
+const with_version: List<Text> = ["M,,m,1,redact,v.zip", "A,M,x,1,withhold,"]
+
+test "a blocked version goes out once its attachment is released, or moved" {
+  attachment = each("A,M,x,1,release,", "A,,x,1,withhold,")
+  expect outcome([with_version, [with_version[0], attachment]]) == "M A"
+}
+
+test "a wrong parent can still be corrected after a version has been replaced" {
+  (mended, copied) = ("M,,m,1,redact,printout", "N,,v.zip,1,release,")
+  expect outcome([with_version, [mended, with_version[1]], [copied]]) == "refused: A is in M"
+  expect outcome([with_version, [mended, with_version[1]], [mended, "A,,x,1,withhold,", copied]])
+    == "M A N"
+}
+
+test "the original that isn't a container can go out in place of a version that is" {
+  expect outcome([with_version, ["M,,m,1,release,"]]) == "M"
+}
+
+test "a container that has a copy of a blocked version inside it is refused" {
+  outer = "N,,n.zip,1,release,"
+  expect outcome([with_version + [outer, "C,N,v.zip,1,release,"], [outer]]).starts_with("refused")
+}
+
+test "moving an attachment out of a version doesn't take it out of the original above" {
+  first: List<Text> = [archive, "A,M,a,1,redact,v.zip", "B,A,x,1,withhold,"]
+  expect outcome([first, ["A,,a,1,release,", "B,,x,1,withhold,"], [archive]])
+    == "refused: B is in M"
+}
+
 test "a conflicting file is found through containers inside containers" {
   first: List<Text> = [archive, "A,M,a.zip,1,release,", "B,A,x,1,release,", "C,,x,1,withhold,"]
   expect outcome([first, [archive]]) == "refused: B is in M"

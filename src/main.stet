@@ -4,7 +4,7 @@ import io
 import printf
 import ./case_folder
 import ./collection
-import ./documents { Enclosure }
+import ./enclosures { Hidden }
 import ./families
 import ./names
 import ./numbering { Page }
@@ -153,9 +153,9 @@ fn list_mistakes(invalid: sheet.Invalid) -> Text {
   "the sheet can't be used:\n{lines.join("\n")}"
 }
 
-fn explain_enclosure(found: Enclosure) -> Text {
+fn explain_hidden(found: Hidden) -> Text {
   (container, attachment) = (found.container, found.attachment)
-  "{container.original.path} ({container.id}) has {attachment.original.path} ({attachment.id}) "
+  "{found.file.path} ({container.id}) has {attachment.original.path} ({attachment.id}) "
     + "inside it, which is kept back. List that with each copy of it, or keep it back too"
 }
 
@@ -165,7 +165,7 @@ fn main() -> u8 {
     message: Text = match failure {
       io.Error(e) => e.unquoted()
       sheet.Invalid(invalid) => list_mistakes(invalid)
-      Enclosure(found) => explain_enclosure(found)
+      Hidden(found) => explain_hidden(found)
       numbering.OutOfNumbers(_) => "the page numbers would pass {numbering.max_page}"
       Refusal(:not_as_previewed) =>
         "that isn't the code for what would be issued now. Preview it again"

@@ -36,6 +36,10 @@ pub spec fn is_known(document: Document, register: Register, groups: [Group]) ->
     }
 }
 
+spec fn exposes_original(a: Document, b: Document) -> Bool {
+  exposes(a, b) and a.approved() is some(file) and file.digest == b.original.digest
+}
+
 spec fn is_released(path: Str, groups: [Group]) -> Bool {
   any group in groups {
     any each in group.documents { each.original.path == path and each.decision is :release }
@@ -58,11 +62,12 @@ pub fn make(register: Register, groups: [Group]) -> Plan {
     }
   }
 
-  // What a blocked row keeps back is only handed over if the sheet releases that very file.
+  // An original that a blocked row keeps back is only handed over if the sheet releases that very
+  // file.
   claim if succeeds {
     every entry in result.entries {
       every blocked in register.held {
-        if exposes(entry.document, blocked) { is_released(blocked.original.path, groups) }
+        if exposes_original(entry.document, blocked) { is_released(blocked.original.path, groups) }
       }
     }
   }
@@ -159,7 +164,7 @@ proof fn mending_releases(entries: [Entry], register: Register, groups: [Group])
 
   claim every entry in entries {
     every blocked in register.held {
-      if exposes(entry.document, blocked) { is_released(blocked.original.path, groups) }
+      if exposes_original(entry.document, blocked) { is_released(blocked.original.path, groups) }
     }
   }
 

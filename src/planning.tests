@@ -46,6 +46,15 @@ test "a decision can't go against an earlier installment's" {
   expect planned([message, ["O,,o,1,release,"], [line]]) == "N blocked"
 }
 
+test "a version that an older release issued with its attachment inside doesn't go out again" {
+  groups = groups_of(["M,,m.zip,1,redact,v.zip", "A,M,a,1,withhold,"])
+  var register = Register("ACME", 1)
+  register.add(numbering.number(1, groups), "code")
+  plan = make(register, groups_of(["N,,v,1,release,", "O,,o,1,release,"]))
+  expect plan.verdicts.map(each => each.outcome) == [:blocked, :included]
+  expect plan.entries[0].first_page == 3
+}
+
 test "an empty sheet gives an empty plan" { expect planned([[]]) == "" }
 
 const conflicting: List<Text> = ["A,,x,1,withhold,", "B,,x,1,release,", "C,B,y,1,withhold,"]

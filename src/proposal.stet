@@ -1,6 +1,6 @@
 // Everything that issuing a sheet would write. A preview shows it, and an issue carries it out.
 import ./delivery { Item, stands_for }
-import ./documents { Document, Enclosure, Group, groups_allow, Source }
+import ./documents { Document, Enclosure, Group, groups_allow, keeps_back, Source }
 import ./enclosures
 import ./names
 import ./planning { is_known, Plan }
@@ -19,9 +19,7 @@ pub type Proposal {
 // The sheet approves this file, and no decision that counts keeps an identical one back.
 pub spec fn may_go_out(file: Source, register: Register, groups: [Group]) -> Bool {
   groups_allow(groups, file) and every other: Document {
-    if is_known(other, register, groups) and other.original.digest == file.digest {
-      other.decision is :release and not other.encloses_restricted
-    }
+    if is_known(other, register, groups) { not keeps_back(other, file.digest) }
   }
 }
 
@@ -47,8 +45,8 @@ pub fn make(register: Register, groups: [Group]) -> Proposal {
     enclosures.check(register, groups, result.plan) returns kept and result.enclosures == kept
   }
 
-  // A plan is never refused if nothing is blocked, either before it or by it.
-  claim if register.held.is_empty()
+  // A plan is never refused if it blocks nothing, and no earlier block is remembered.
+  claim if enclosures.remembers_no_block(register)
       and planning.make(register, groups) returns plan
       and plan.held.is_empty() {
     never fails

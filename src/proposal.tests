@@ -25,7 +25,7 @@ fn compare_with_model(sheets: [List<ModelRow>]) {
   var register = Register("P", 1), expected = Model {}
   for rows in sheets {
     fates = expected.issue(rows)
-    proposal = make(register, groups_of(rows.map(row => row.line()))) catch Enclosure(_) {
+    proposal = make(register, groups_of(rows.map(row => row.line()))) catch enclosures.Hidden(_) {
       expect fates is none
       continue
     }

@@ -27,7 +27,8 @@ pub type Register {
   // The documents of blocked groups. Their decisions still count, or a sheet that left one out
   // could release the file that it withholds.
   pub readonly held: List<Document> = [],
-  // What's inside the containers among them. A register from before this was saved has none.
+  // What's inside the containers among them, and inside blacked-out versions that were blocked and
+  // haven't gone out. A register from before this was saved has none.
   pub readonly enclosures: List<Enclosure>? = none,
 }
   // Each installment starts right after the one before.
