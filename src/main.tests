@@ -75,6 +75,27 @@ test "a bad prefix or first page starts no case" with scenarios {
   })
 }
 
+test "a prefix of more than 64 characters is refused, and nothing is made" with scenarios {
+  with_case(() => {
+    result = run_command("init other --prefix {"A".repeat(each(65, 250))}")
+    expect result.exit_code == 2 and result.stdout == "" and result.stderr.contains("64")
+    expect not scenarios.main_host()
+      .edit_disk((edit disk) => { disk.files.any((path, _) => path.contains("other")) })
+  })
+}
+
+test "a case that already has a longer prefix still opens, and can be issued" with scenarios {
+  with_case(() => {
+    prefix = "A".repeat(100)
+    write_file(
+      register_file,
+      `{"prefix":"P","first_page":1,"installments":[]}`.replace("P", prefix),
+    )
+    expect run_issue().exit_code == 0
+    expect status().ends_with("Next is VOL002, from {prefix}-0000008.\n")
+  })
+}
+
 test "a case can't be started again, even if its register is lost" with scenarios {
   with_case(() => {
     expect run_command("init case --prefix Q") == refusal(case_folder.Problem.case_exists.message)
