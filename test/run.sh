@@ -76,3 +76,19 @@ expect_exit 0 "$PROGRAM" preview case sheet.csv docs
 approval=$(sed -n 's/.*--approve //p' out)
 expect_exit 0 "$PROGRAM" issue case sheet.csv docs --approve "$approval"
 cmp docs/memo.txt case/deliveries/VOL002/ACME-0000007/ACME-0000007.txt
+
+# Any case that init starts can be issued on a real disk, even with the longest numbers and
+# extension. If it won't start one, it makes nothing.
+cp docs/memo.txt docs/memo.numbers
+printf 'id,parent,file,pages,decision\nA,,memo.numbers,1,release\n' > one.csv
+for size in 1 64 65 128 231 232 250 255 256 5000; do
+  prefix=$(printf "%${size}s" '' | tr ' ' A)
+  if "$PROGRAM" init "case$size" --prefix "$prefix" --start 999999999999999 > out 2> err; then
+    expect_exit 0 "$PROGRAM" preview "case$size" one.csv docs
+    approval=$(sed -n 's/.*--approve //p' out)
+    expect_exit 0 "$PROGRAM" issue "case$size" one.csv docs --approve "$approval"
+  else
+    [ "$size" -gt 64 ]
+    [ ! -e "case$size" ]
+  fi
+done
