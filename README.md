@@ -30,6 +30,8 @@ Other columns are ignored, but no two may have the same name. With those files i
     stager issue case sheet.csv docs --approve CODE
     stager status case
 
+A prefix has at most 64 characters.
+
 The preview shows the delivery and the private log, and ends with the CODE. That only works while the
 sheet and its files stay as they were. `issue` then makes:
 

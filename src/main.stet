@@ -22,9 +22,12 @@ type Command =
   | issue(case: cli.File, sheet: cli.File, documents: cli.File, Issue)  // issue what was previewed
   | status(case: cli.File)  // list the installments, and the next page number
 
+// A file's name has to have room for it. An existing case may have a longer one.
+type NewPrefix = Prefix where it.size <= 64, "must be at most 64 characters"
+
 data Init {
-  prefix: Prefix,   // what comes before each page number, such as ACME
-  start: Page = 1,  // the first page number
+  prefix: NewPrefix,  // what comes before each page number, such as ACME
+  start: Page = 1,    // the first page number
 }
 
 data Issue {
