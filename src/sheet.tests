@@ -43,6 +43,11 @@ test "a missing column is named" {
   expect mistakes_in("").size == 5
 }
 
+test "two columns called Notes are ignored" {
+  expect parse("id,parent,file,pages,decision,Notes,Notes\nN,,n.txt,1,release,x,y\n")
+    == parse("id,parent,file,pages,decision\nN,,n.txt,1,release\n")
+}
+
 test "every bad row is reported" {
   rows = [
     ",,a,1,release,,",
