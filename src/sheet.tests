@@ -48,6 +48,35 @@ test "two columns called Notes are ignored" {
     == parse("id,parent,file,pages,decision\nN,,n.txt,1,release\n")
 }
 
+type FewColumns = List<(u8, u8)> where it.size <= 8
+
+test "no other columns change what's read, wherever they are" (others: FewColumns) {
+  names = ["Notes", "notes", " NOTES ", "", " ", "Author", "ids", "\"a,b\""]
+  row = "A,M,a.pdf,3,redact,r.pdf,why"
+  var headings: List<Text> = header.trim().split(',').map(name => "{name}")
+  var cells: List<Text> = row.split(',').map(value => "{value}")
+  for (name, place) in others {
+    at = Int(place) % (cells.size + 1)
+    headings.insert(at, names[Int(name) % names.size])
+    cells.insert(at, "withhold")
+  }
+
+  expect parse("{headings.join(",")}\n{cells.join(",")}") == parse(header + row)
+}
+
+test "a column that's read can't be repeated, however it's spelled" {
+  name = each("id", "parent", "file", "pages", "decision", "redacted_file", "reason")
+  again = each("{name}", " {name.upper_ascii()} ", "{name},{name}")
+  expect mistakes_in("{header.trim()},{again}\n")
+    == ["1: there's more than one column called {name}"]
+}
+
+test "a row has to have a cell for each column, even for those that are ignored" {
+  row = each("A,,a,1,release", "A,,a,1,release,x,y", "A,,a,1,release,x,y,z", ",,")
+  expect mistakes_in("id,parent,file,pages,decision,Notes\n\n{row}")
+    == ["3: {csv.ErrorKind.wrong_cell_count.message()}"]
+}
+
 test "every bad row is reported" {
   rows = [
     ",,a,1,release,,",
