@@ -22,8 +22,8 @@ Describe the documents in a review sheet, a UTF-8 CSV file such as this `sheet.c
 | `redacted_file` | the blacked-out version, for `redact` only. The column may be left out |
 | `reason` | a note for the private log. The column may be left out |
 
-Other columns are ignored, but no two may have the same name. With those files in the folder
-`docs`:
+None of these seven may be repeated. Other columns are ignored, whatever they're called. With those
+files in the folder `docs`:
 
     stager init case --prefix ACME    # once. --start N sets the first page number
     stager preview case sheet.csv docs

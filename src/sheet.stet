@@ -22,6 +22,12 @@ pub data Mistake { line: Int, message: Text }
 pub data Invalid { mistakes: List<Mistake> }
 
 const required_columns: List<Text> = ["id", "parent", "file", "pages", "decision"]
+const optional_columns: List<Text> = ["redacted_file", "reason"]
+
+// A row of the CSV file, with a value for each column's name.
+type Cells { line: Int, names: [Text], values: [Text] }
+
+fn Cells.get(self, column: Str) -> Str? { @values[try @names.find_where(name => name == column)] }
 
 pub fn parse(text: Str) -> List<Row> {
   read_rows(text) catch csv.ParseError(e) {
@@ -34,18 +40,16 @@ pub fn Row.files(self) -> List<Text> {
 }
 
 fn read_rows(text: Str) -> List<Row> {
-  var reader = csv.named_reader(text, ',')
-  reader.rename_columns(name => name.trim().lower_ascii())
-
-  var mistakes = required_columns
-    .filter(name => not reader.names.has(name))
-    .map(name => Mistake { line: 1, message: "there's no column called {name}" })
-  if not mistakes.is_empty() { fail Invalid { mistakes } }
-
-  var rows = List<Row>()
+  var reader = csv.reader(text, ',')  // A `named_reader` would refuse any repeated name.
+  names = read_header(edit reader)
+  var rows = List<Row>(), mistakes = List<Mistake>()
   while reader.next() {
+    if reader.row.size != names.size {
+      fail csv.ParseError { line: reader.line, kind: :wrong_cell_count }
+    }
+
     if reader.row.all(value => value.is_blank()) { continue }
-    row = read_row(reader) catch mistake {
+    row = read_row(Cells { line: reader.line, names, values: reader.row }) catch mistake {
       mistakes.push(mistake)
       continue
     }
@@ -57,59 +61,79 @@ fn read_rows(text: Str) -> List<Row> {
   rows
 }
 
-fn read_row(reader: csv.Reader) -> Row {
-  parent = cell(reader, "parent")
+fn read_header(edit reader: csv.Reader) -> List<Text> {
+  names: List<Text> = if reader.next() {
+    reader.row.map(name => name.trim().lower_ascii())
+  } else {
+    []
+  }
+
+  missing = required_columns
+    .filter(column => not names.has(column))
+    .map(column => Mistake { line: 1, message: "there's no column called {column}" })
+  repeated = (required_columns + optional_columns)
+    .filter(column => names.count(name => name == column) > 1)
+    .map(column => Mistake {
+      line: reader.line,
+      message: "there's more than one column called {column}",
+    })
+
+  mistakes = missing + repeated
+  if not mistakes.is_empty() { fail Invalid { mistakes } }
+  names
+}
+
+fn read_row(cells: Cells) -> Row {
+  parent = cell(cells, "parent")
   Row {
-    line: reader.line,
-    id: filled_cell(reader, "id"),
+    line: cells.line,
+    id: filled_cell(cells, "id"),
     parent: if parent.is_empty() { none } else { parent },
-    file: filled_cell(reader, "file"),
-    pages: read_pages(reader),
-    choice: read_choice(reader),
-    reason: cell(reader, "reason"),
-    untrimmed_paths: ["file", "redacted_file"].filter_map(column => padded_cell(reader, column)),
+    file: filled_cell(cells, "file"),
+    pages: read_pages(cells),
+    choice: read_choice(cells),
+    reason: cell(cells, "reason"),
+    untrimmed_paths: ["file", "redacted_file"].filter_map(column => padded_cell(cells, column)),
   }
 }
 
-fn read_pages(reader: csv.Reader) -> PageCount {
-  text = filled_cell(reader, "pages")
+fn read_pages(cells: Cells) -> PageCount {
+  text = filled_cell(cells, "pages")
   if text.to_int() is some(number) and PageCount.of(number) is some(pages) { return pages }
-  fail mistake_at(reader, "pages must be a whole number from 1 up, not \"{text}\"")
+  fail mistake_at(cells, "pages must be a whole number from 1 up, not \"{text}\"")
 }
 
-fn read_choice(reader: csv.Reader) -> Choice {
-  decision = filled_cell(reader, "decision")
+fn read_choice(cells: Cells) -> Choice {
+  decision = filled_cell(cells, "decision")
   choice: Choice = match decision.lower_ascii() {
     "release" => :release
     "withhold" => :withhold
-    "redact" => return :redact(filled_cell(reader, "redacted_file"))
+    "redact" => return :redact(filled_cell(cells, "redacted_file"))
     else => {
-      fail mistake_at(reader, "decision must be release, withhold or redact, not \"{decision}\"")
+      fail mistake_at(cells, "decision must be release, withhold or redact, not \"{decision}\"")
     }
   }
 
   // Whoever made a blacked-out version may have forgotten to change the decision.
-  if not cell(reader, "redacted_file").is_empty() {
-    fail mistake_at(reader, "there's a redacted_file, but the decision is {decision}")
+  if not cell(cells, "redacted_file").is_empty() {
+    fail mistake_at(cells, "there's a redacted_file, but the decision is {decision}")
   }
 
   choice
 }
 
 // A column that the sheet may leave out reads as empty.
-fn cell(reader: csv.Reader, column: Str) -> Text { (reader.get(column) else "").trim() }
+fn cell(cells: Cells, column: Str) -> Text { (cells.get(column) else "").trim() }
 
-fn padded_cell(reader: csv.Reader, column: Str) -> Text? {
-  value = try reader.get(column)
+fn padded_cell(cells: Cells, column: Str) -> Text? {
+  value = try cells.get(column)
   if value.is_blank() or value == value.trim() { none } else { value }
 }
 
-fn filled_cell(reader: csv.Reader, column: Str) -> Text {
-  value = cell(reader, column)
-  if value.is_empty() { fail mistake_at(reader, "{column} is empty") }
+fn filled_cell(cells: Cells, column: Str) -> Text {
+  value = cell(cells, column)
+  if value.is_empty() { fail mistake_at(cells, "{column} is empty") }
   value
 }
 
-fn mistake_at(reader: csv.Reader, message: Str) -> Mistake {
-  Mistake { line: reader.line, message }
-}
+fn mistake_at(cells: Cells, message: Str) -> Mistake { Mistake { line: cells.line, message } }
