@@ -1,25 +1,7 @@
 # Notes
 
 ## Open questions
-- **May a decision change once it has been issued?** The spec is silent. For now it may not: a file
-  that was withheld in one installment and is marked for release in a later one is a conflict, and
-  so is the reverse. Handing over a withheld document after a court order would need a new feature.
-- **Should the numbers be printed on the pages?** For now they're only in the file names and the
-  index. Files are copied byte for byte, and the sheet's page counts are trusted.
-- **May a message be released as it is when one of its attachments isn't?** If the attachment is inside
-  it, the placeholder would hide nothing. For now that's a conflict if the file shows signs of one, or
-  can't be searched. Quoted text, a picture on a page, and base64 in JSON or XML aren't
-  noticed. It would be safer, but more work, to ask for a blacked-out
-  version of every such message.
-- **Should a sheet be believed when it moves an attachment?** For now, one that lists a blocked
-  container again, and its withheld attachment with another parent or none, releases the container.
-  Otherwise a wrong parent could never be corrected.
-- **Should a preview remember what it blocked?** For now only `issue` does. So if a withheld row is
-  deleted after just a preview, its container or an identical file can go out.
-- **Should a page count be compared with an earlier installment's?** For now it isn't, so a file that
-  took one number can later take five. A refusal would force the team to repeat a wrong count.
-- **Should the last number be kept outside the case too?** If an old register is restored, and all the
-  later deliveries and logs are gone, their numbers are issued again. `issue` could ask for the first.
+None.
 
 ## Rules that must always hold
 1. A page number that has been issued never changes, and is never given to another page.
@@ -33,8 +15,11 @@
 8. No container goes out, whether released or blacked out, while the sheet keeps back something
    attached below it.
 9. A case from an earlier release still opens, and what it has issued stays as it is.
+10. A warning never changes what's issued.
 
 ## Other rules
+- A decision can't change once it has been issued: another one for the same file is a conflict.
+- A preview records nothing, so a block only counts against later sheets once `issue` has been run.
 - A withheld document takes one page number, however long it is. Its placeholder gives no reason. A
   group that's wholly withheld still goes out, as placeholders.
 - A delivered file keeps its extension only if it's a well-known one (src/names.stet). Any other
@@ -47,12 +32,17 @@
 - `issue` remembers the rows of blocked groups, and their decisions count against later sheets until
   one lists the same file, at the same path, under the same id. In all other ways, an id only has
   meaning in its sheet.
-- It's a mistake for a sheet to give two page counts to identical files that go out.
+- It's a mistake for a sheet to give two page counts to identical files that go out. A count that
+  differs from the latest delivered copy's is allowed, with a warning.
 - Text, PDF and Office files are searched to their end for signs of an attached file (the lists are
   in src/containers.stet). A PNG, JPEG, GIF or TIFF picture has none. An archive, an Outlook file, a
   .ppt or any other binary format is taken to have its attachments inside it, whatever its name.
 - If a blocked message, archive or blacked-out version has a kept-back file inside it, a sheet is
   refused if it would hand over that container or a copy. That holds for a version even after its row
   has been mended with another. A wrong parent is corrected by a sheet that lists both rows again.
+- That correction gets a warning, whatever the attachment's decision. The warning names the nearest
+  container that it was in, and, if that was only a blacked-out version, the nearest original too.
+- The preview's warnings come just before `Groups:`: moved attachments, then page counts, each in
+  the order of the log, and then how to mend a row. `issue` doesn't print them.
 - A group that was issued with a kept-back file inside a container keeps its numbers, but is blocked
   if a sheet lists it again.

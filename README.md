@@ -60,6 +60,9 @@ For the next installment, use a new sheet or add to the old one. A delivery may 
 - **Contents aren't changed.** Nothing is stamped on the pages, no metadata is removed, and neither
   page counts nor the blacking-out are checked against the files.
 
+If you restore the register from a backup, check the next page number, which `status` shows, against
+the last handover. An old register is only noticed while a later delivery or log is in the case.
+
 It exits with 0 if all went well, 1 if it did its work but some groups are blocked, and 2 after an
 error. If `issue` fails or is interrupted, `status` shows whether the installment was issued.
 
