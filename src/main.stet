@@ -12,6 +12,7 @@ import ./proposal { Proposal }
 import ./register { extends, Prefix, Register }
 import ./reports
 import ./sheet
+import ./warnings
 
 // Stages legal documents for handover, with permanent page numbers.
 data Options { command: Command }
@@ -134,6 +135,9 @@ fn issue(case_path: Path, sheet_path: Path, documents: Path, approval: Str) -> u
   }
 
   claim if succeeds { case_folder.save_register returned _ }
+
+  // So no warning can change what's issued, or what's printed about it.
+  claim warnings.lines never called
 
   var case = case_folder.open(case_path)
   if case.register.issued_with(approval) is some(number) {

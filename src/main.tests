@@ -533,6 +533,37 @@ test "a blocked version stays refused once its row has been mended with another"
   })
 }
 
+test "a preview warns of an attachment that's taken out of its container, and an issue doesn't"
+    with scenarios {
+  with_email_case(() => {
+    write_sheet("M,,m.eml,1,release,,\n{withheld_advice}")
+    expect run_issue().exit_code == 1
+    write_sheet("M,,m.eml,1,release,,\nA,,advice.pdf,3,withhold,,")
+    expect run_preview() == CommandResult {
+      stdout: """
+        Delivery VOL001: ACME-0000001 to ACME-0000002, 2 documents, 2 pages
+          ACME-0000001/ACME-0000001.eml  copy of m.eml
+          ACME-0000002/ACME-0000002.txt  generated
+          index.csv                      generated
+
+        Private log, not for handover
+          id  parent  decision  reason  outcome   details
+          M           release           included  ACME-0000001 to ACME-0000001
+          A           withhold          included  ACME-0000002 to ACME-0000002
+
+        Warning: an earlier sheet had advice.pdf (A) inside m.eml (M), and this one doesn't. Check that it isn't there.
+        Groups: 2 included, 0 repeated, 0 blocked.
+        To issue VOL001, run `stager issue` with --approve 1d00d80ce391
+
+        """,
+    }
+
+    issued = run_issue()
+    expect issued.exit_code == 0 and issued.stdout.starts_with("Groups: 2 included")
+    expect scenarios.count_files_containing("Warning") == 0
+  })
+}
+
 test "identical files that go out have to have the same page count" with scenarios {
   with_case(() => {
     write_sheet("A,,memo.pdf,1,release,,\nB,,prices.xls,2,redact,memo copy.pdf,")

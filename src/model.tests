@@ -188,6 +188,24 @@ pub fn Model.issue(edit self, sheet: [ModelRow]) -> List<(ModelRow, Fate)>? {
   fates
 }
 
+// Returns each attachment and blocked container that the sheet lists apart.
+pub fn Model.moved_by(self, sheet: [ModelRow]) -> Set<Text> {
+  Set.of(
+    @inside
+      .filter(
+        ((outer, inner)) => lists(sheet, outer)
+          and lists(sheet, inner)
+          and not lists(family_of(outer, sheet), inner)
+      )
+      .map(
+        ((
+          outer,
+          inner,
+        )) => "{inner.file.path()} ({inner.id}) inside {outer.file.path()} ({outer.id})"
+      )
+  )
+}
+
 fn files_in(container: File, inside: [(ModelRow, ModelRow)]) -> List<File> {
   var found = List<File>()
   for _ in File.all {

@@ -1,6 +1,7 @@
 // Compares whole series of installments with the model. main.tests does so through the commands.
 import ./model { Edit, edited, Fate, File, Model, ModelRow, nested_sheet, page, Sketch }
 import ./samples { groups_of }
+import ./warnings
 
 fn describe(row: ModelRow, fate: Fate) -> Text {
   match fate {
@@ -24,6 +25,7 @@ fn results_of(proposal: Proposal) -> List<Text> {
 fn compare_with_model(sheets: [List<ModelRow>]) {
   var register = Register("P", 1), expected = Model {}
   for rows in sheets {
+    moved = expected.moved_by(rows)
     fates = expected.issue(rows)
     proposal = make(register, groups_of(rows.map(row => row.line()))) catch enclosures.Hidden(_) {
       expect fates is none
@@ -31,6 +33,10 @@ fn compare_with_model(sheets: [List<ModelRow>]) {
     }
 
     expect results_of(proposal) == fates.map(all => all.map(((row, fate)) => describe(row, fate)))
+
+    warned = warnings.lines(register, proposal.plan)
+      .filter_map(line => line.strip_prefix("Warning: an earlier sheet had ")?.cut(',').0)
+    expect warned.map(each => copy each).sorted() == moved.keys().sorted()
 
     if not proposal.plan.entries.is_empty() { register.add(proposal.plan.entries, "") }
     register.set_held(proposal.plan.held, proposal.enclosures)

@@ -8,6 +8,7 @@ import ./planning { Outcome, Plan }
 import ./private_log
 import ./proposal { Proposal }
 import ./register { Register }
+import ./warnings
 
 pub fn status(register: Register) -> Text {
   var text = ""
@@ -26,7 +27,8 @@ pub fn status(register: Register) -> Text {
 }
 
 pub fn preview(register: Register, proposal: Proposal) -> Text {
-  log = "Private log, not for handover\n{log_table(proposal.log)}\n{tally(proposal.plan)}"
+  warned = warnings.lines(register, proposal.plan).map(line => "{line}\n").join("")
+  log = "Private log, not for handover\n{log_table(proposal.log)}\n{warned}{tally(proposal.plan)}"
   how = "run `stager issue` with --approve {proposal.approval}"
   if proposal.plan.entries.is_empty() {
     if not proposal.changes_what_is_held(register) { return "{log}There's nothing to issue.\n" }

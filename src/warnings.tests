@@ -1,0 +1,62 @@
+import ./proposal
+import ./samples { groups_of }
+
+// Issues each sheet in turn, and returns what the last one's preview pointed out.
+fn warned(sheets: [List<Text>]) -> List<Text> {
+  var register = Register("P", 1), found = List<Text>()
+  for sheet in sheets {
+    proposed = proposal.make(register, groups_of(sheet))
+    found = lines(register, proposed.plan)
+    if not proposed.plan.entries.is_empty() { register.add(proposed.plan.entries, "code") }
+    register.set_held(proposed.plan.held, proposed.enclosures)
+  }
+
+  found
+}
+
+fn moved(attachment: Str, container: Str) -> Text {
+  "Warning: an earlier sheet had {attachment} inside {container}, and this one doesn't. "
+    + "Check that it isn't there."
+}
+
+const archive = "M,,m.zip,1,release,"
+const blocked: List<Text> = [archive, "A,M,a,1,release,", "B,M,x,1,withhold,"]
+
+test "an attachment that's moved out of a blocked container is pointed out, once" {
+  second: List<Text> = [
+    archive,
+    "A,M,a,1,release,",
+    "N,,n,1,release,",
+    "B,{each("", "N")},x,1,withhold,",
+  ]
+  expect warned([blocked, second]) == [moved("x (B)", "m.zip (M)")]
+  expect warned([blocked, second, second]) == []
+}
+
+test "one that's still below it, at any depth, or isn't listed with it, is not" {
+  second: List<Text> = each(
+    blocked,
+    [archive, "A,M,a,1,release,", "C,A,c,1,release,", "B,C,x,1,release,"],
+    ["B,,x,1,withhold,"],
+    ["M,,m.zip,1,withhold,", "B,,x.copy,1,withhold,"],
+  )
+
+  expect warned([blocked, second]) == []
+}
+
+test "moved attachments are in the log's order, whatever their decisions" {
+  second: List<Text> = ["N,,n,1,release,", "A,,a,1,release,", "B,N,x,1,withhold,", archive]
+  expect warned([blocked, second]) == [moved("x (B)", "m.zip (M)"), moved("a (A)", "m.zip (M)")]
+}
+
+test "a blacked-out container is named by its row's file, however many versions it has had" {
+  first: List<Text> = ["M,,m,1,redact,v.zip", "B,M,x,1,withhold,"]
+  second: List<Text> = ["M,,m,1,redact,w.zip", "B,M,x,1,withhold,"]
+  expect warned([first, second, [second[0], "B,,x,1,withhold,"]]) == [moved("x (B)", "m (M)")]
+}
+
+test "an id can't start a line of its own" {
+  id = "\"B\nC\""
+  expect warned([[archive, "{id},M,x,1,withhold,"], [archive, "{id},,x,1,withhold,"]])
+    == [moved("x (B\u{fffd}C)", "m.zip (M)")]
+}
