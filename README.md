@@ -58,7 +58,8 @@ For the next installment, use a new sheet or add to the old one. A delivery may 
   version in plain text or as a printed PDF. The search only goes by signs of an attached file, so
   contents that are quoted, pictured or otherwise encoded aren't noticed.
 - **Warnings.** The preview warns you if a sheet no longer has an attachment below the blocked
-  container that it was in. The sheet is believed, and a warning changes nothing that's issued.
+  container that it was in, or if a file's page count differs from that of its latest delivered copy.
+  The sheet is believed, and a warning changes nothing that's issued.
 - **Contents aren't changed.** Nothing is stamped on the pages, no metadata is removed, and neither
   page counts nor the blacking-out are checked against the files.
 

@@ -573,6 +573,51 @@ test "identical files that go out have to have the same page count" with scenari
   })
 }
 
+test "a preview warns of a page count that differs from an earlier installment's" with scenarios {
+  with_email_case(() => {
+    write_file("docs/a.pdf", "%PDF-1.4\nPrices\n")
+    write_file("docs/b.pdf", "%PDF-1.4\nTerms\n")
+    write_file("docs/m.txt", "First note\n")
+    write_file("docs/n.txt", "Second note\n")
+    write_sheet("A,,a.pdf,3,release,,\nB,,b.pdf,4,release,,")
+    expect run_issue().exit_code == 0
+    write_sheet("M,,m.txt,1,release,,\nB,M,b.pdf,2,release,,")
+    issued = run_issue()
+    expect issued.exit_code == 0 and issued.stdout.starts_with("Groups: 1 included")
+
+    write_file(
+      "sheet.csv",
+      """
+        id,parent,file,pages,decision,Notes,Notes
+        N,,n.txt,1,release,x,y
+        A,N,a.pdf,5,release,x,y
+        B,N,b.pdf,2,release,x,y
+        """,
+    )
+
+    expect run_preview() == CommandResult {
+      stdout: """
+        Delivery VOL003: ACME-0000011 to ACME-0000018, 3 documents, 8 pages
+          ACME-0000011/ACME-0000011.txt  copy of n.txt
+          ACME-0000011/ACME-0000012.pdf  copy of a.pdf
+          ACME-0000011/ACME-0000017.pdf  copy of b.pdf
+          index.csv                      generated
+
+        Private log, not for handover
+          id  parent  decision  reason  outcome   details
+          N           release           included  ACME-0000011 to ACME-0000011
+          A   N       release           included  ACME-0000012 to ACME-0000016
+          B   N       release           included  ACME-0000017 to ACME-0000018
+
+        Warning: a.pdf (A) has a page count of 5, but an identical file had 3, from ACME-0000001.
+        Groups: 1 included, 0 repeated, 0 blocked.
+        To issue VOL003, run `stager issue` with --approve 528d16c2b96d
+
+        """,
+    }
+  })
+}
+
 test "a withheld file's page counts may differ, since they fix no numbers" with scenarios {
   with_case(() => {
     write_sheet("A,,advice.doc,1,withhold,,\nB,,advice copy.doc,2,withhold,,")

@@ -1,14 +1,17 @@
 // What a preview points out about a plan. None of it changes what's issued.
 import printf
-import ./documents { Document }
+import ./documents { Digest, Document }
 import ./enclosures
+import ./names
+import ./numbering { Page }
 import ./outline { Outline }
 import ./planning { Plan }
 import ./register { Register }
 
 // `plan` was made from `register`, and hasn't been added to it yet.
 pub fn lines(register: Register, plan: Plan) -> List<Text> {
-  moved_attachments(register, plan).map(line => printf.replace_control_chars(line))
+  found = moved_attachments(register, plan) + changed_page_counts(register, plan)
+  found.map(line => printf.replace_control_chars(line))
 }
 
 fn moved_attachments(register: Register, plan: Plan) -> List<Text> {
@@ -30,6 +33,32 @@ fn moved_attachments(register: Register, plan: Plan) -> List<Text> {
   }
 
   found.keys()
+}
+
+fn changed_page_counts(register: Register, plan: Plan) -> List<Text> {
+  latest = latest_copies(register)
+  plan.entries.filter_map(entry => {
+    row = entry.document
+    file = try row.approved()
+    earlier = try latest.get(file.digest)
+    if earlier.pages == row.pages { return none }
+    "Warning: {file.path} ({row.id}) has a page count of {row.pages}, but an identical file had "
+      + "{earlier.pages}, from {names.page(register.prefix, earlier.first_page)}."
+  })
+}
+
+data Delivered { first_page: Page, pages: Int }
+
+fn latest_copies(register: Register) -> Map<Digest, Delivered> {
+  var latest = Map<Digest, Delivered>()
+  for installment in register.installments {
+    for entry in installment.entries {
+      file = entry.document.approved() else continue
+      latest[file.digest] = Delivered { first_page: entry.first_page, pages: entry.document.pages }
+    }
+  }
+
+  latest
 }
 
 fn name_of(row: Document) -> Text { "{row.original.path} ({row.id})" }

@@ -60,3 +60,54 @@ test "an id can't start a line of its own" {
   expect warned([[archive, "{id},M,x,1,withhold,"], [archive, "{id},,x,1,withhold,"]])
     == [moved("x (B\u{fffd}C)", "m.zip (M)")]
 }
+
+fn recounted(file: Str, now: Int, was: Int, first_page: Int) -> Text {
+  "Warning: {file} has a page count of {now}, but an identical file had {was}, "
+    + "from P-{first_page.zero_pad(7)}."
+}
+
+// A new message that has this attachment.
+fn attached(message: Str, rest: Str) -> List<Text> {
+  ["{message},,{message},1,release,", "A,{message},{rest}"]
+}
+
+test "a page count is compared with the latest copy that was delivered" {
+  (first, second, third) = (each(3, 5), each(3, 5), each(3, 5, 7))
+  expect warned([
+    attached("m", "a,{first},release,"),
+    attached("n", "a,{second},release,") + ["B,n,a,{second},release,"],
+    ["O,,o,1,release,"],
+    attached("p", "a.pdf,{third},release,"),
+  ])
+    == if third == second {
+      []
+    } else {
+      [recounted("a.pdf (A)", third, second, 3 + first + second)]
+    }
+}
+
+test "it's the file that's handed over whose count is compared" {
+  first = each("A,,a,3,redact,r", "A,,r,3,release,")
+  second = each("b,5,redact,r.pdf", "r.pdf,5,release,")
+  expect warned([[first], attached("m", second)]) == [recounted("r.pdf (A)", 5, 3, 1)]
+}
+
+test "a row that's withheld, repeated or blocked has no count to warn of" {
+  expect warned([["A,,a,3,withhold,"], attached("m", "a,5,withhold,")]) == []
+  expect warned([["A,,a,3,release,"], ["A,,a,5,release,"]]) == []
+  expect warned([["A,,a,3,release,"], attached("m", "a,5,release,") + ["B,,m,1,withhold,"]]) == []
+}
+
+test "page counts come after moved attachments, with a line for each row" {
+  last: List<Text> = ["N,,n,1,release,", "C,N,d,2,release,", "D,N,c,2,release,", "E,N,d,2,release,"]
+  expect warned([
+    blocked + ["C,,c,1,release,", "D,,d,1,release,"],
+    last + [archive, "A,M,a,1,release,", "B,,x,1,withhold,"],
+  ])
+    == [
+      moved("x (B)", "m.zip (M)"),
+      recounted("d (C)", 2, 1, 2),
+      recounted("c (D)", 2, 1, 1),
+      recounted("d (E)", 2, 1, 2),
+    ]
+}
