@@ -52,6 +52,10 @@ For the next installment, use a new sheet or add to the old one. A delivery may 
   blacked-out versions differ, here or in an earlier installment, or if a blacked-out version is
   identical to an original that's kept back. Every group with such a file is blocked and takes no
   numbers. The other groups go ahead.
+- **Mending.** `issue` remembers a blocked group's rows, and `status` lists them. Their decisions
+  count until you issue a sheet that lists each again, with the same `id` and `file` and the right
+  decision. Changing a row's `file` doesn't mend it: list the old file under that id, and give the
+  new one another. If a file has moved or changed, first put it back as it was, at its old path.
 - **Containers.** An e-mail, an archive, a PDF or an Office file may have its attachments inside it.
   If it does, or its format can't be searched, it can't go out while one of them is kept back. That
   goes for a blacked-out version just as for an original. So withhold it, or give it a blacked-out
@@ -94,7 +98,8 @@ register as it was read. They end where a file is passed to be copied, or a regi
   approved version of every other.
 - **Issuing.** `issue` only saves the plan whose code it was given, and doesn't succeed without saving
   it. It stages every copy before it saves the register, and moves them into deliveries/ only after
-  that. A preview stages nothing, and doesn't save the register.
+  that. A preview stages nothing, and doesn't save the register. `issue` never works out the
+  preview's warnings.
 
 **Checked on every run:**
 - Each copy's bytes have the hash that was approved.
@@ -108,7 +113,7 @@ register as it was read. They end where a file is passed to be copied, or a regi
   fingerprint just when they repeat. Fingerprints are pinned by fixed values, and by a register that
   the first release saved.
 - The names, placeholders, index and log, that a delivery shows no id, file name or reason, what a
-  preview prints, and that a change gives another code.
+  preview prints, including its warnings, and that a change gives another code.
 - Writing to disk, and that `init` never replaces a case. That includes kills, power cuts, disk errors
   and two runs at once.
 

@@ -401,6 +401,39 @@ test "blocked rows are remembered, even if their sheet delivers nothing" with sc
   })
 }
 
+test "a preview says how to mend a row that was blocked earlier, and doing so frees its file"
+    with scenarios {
+  with_acme_case(() => {
+    write_file("docs/a.pdf", "%PDF-1.4\nPrices\n")
+    write_file("docs/b.pdf", "%PDF-1.4\nTerms\n")
+    write_sheet("1,,a.pdf,1,release,,\n2,,a.pdf,1,withhold,,")
+    expect run_issue().exit_code == 1
+    write_sheet("1,,a.pdf,1,release,,\n2,,b.pdf,1,withhold,,")
+    expect run_preview() == CommandResult {
+      exit_code: 1,
+      stdout: """
+        Delivery VOL001: ACME-0000001 to ACME-0000001, 1 document, 1 page
+          ACME-0000001/ACME-0000001.txt  generated
+          index.csv                      generated
+
+        Private log, not for handover
+          id  parent  decision  reason  outcome   details
+          1           release           blocked   conflict: a.pdf (2, blocked in an earlier sheet) is withheld, but a.pdf (1) is handed over
+          2           withhold          included  ACME-0000001 to ACME-0000001
+
+        To mend a row that was blocked in an earlier sheet, list it again with the same id and file.
+        Groups: 1 included, 0 repeated, 1 blocked.
+        To issue VOL001, run `stager issue` with --approve 81285697aa05
+
+        """,
+    }
+
+    expect run_issue().stdout.starts_with("Groups: 1 included, 0 repeated, 1 blocked.\n")
+    write_sheet("1,,a.pdf,1,release,,\n2,,a.pdf,1,release,,")
+    expect run_issue().exit_code == 0 and not status().contains("Blocked")
+  })
+}
+
 test "a message isn't released with a withheld attachment still inside it" with scenarios {
   with_case(() => {
     write_file(
@@ -450,9 +483,9 @@ fn offer_email(price: Str) -> Text {
     """
 }
 
-// The case has an e-mail, its attachment, and two blacked-out versions. Only the .txt leaves it
+// This case has an e-mail, its attachment, and two blacked-out versions. Only the .txt leaves it
 // out.
-fn with_email_case(scene: fn()) {
+fn with_acme_case(scene: fn()) {
   scenarios.run(main, autostart: false, () => {
     write_file("docs/m.eml", offer_email("90"))
     write_file("docs/m-black.eml", offer_email("XX"))
@@ -472,7 +505,7 @@ const advice_is_inside = "m-black.eml (M) has advice.pdf (A) inside it, which is
 
 test "a blacked-out message doesn't go out with a withheld attachment still inside it"
     with scenarios {
-  with_email_case(() => {
+  with_acme_case(() => {
     write_sheet("{blacked_out_email}\n{withheld_advice}")
     expect run_preview() == CommandResult {
       exit_code: 1,
@@ -518,7 +551,7 @@ test "a blacked-out message doesn't go out with a withheld attachment still insi
 }
 
 test "a blocked version stays refused once its row has been mended with another" with scenarios {
-  with_email_case(() => {
+  with_acme_case(() => {
     write_sheet("{blacked_out_email}\n{withheld_advice}")
     expect run_issue().exit_code == 1
     mended = "{email_as_text}\n{withheld_advice}"
@@ -535,7 +568,7 @@ test "a blocked version stays refused once its row has been mended with another"
 
 test "a preview warns of an attachment that's taken out of its container, and an issue doesn't"
     with scenarios {
-  with_email_case(() => {
+  with_acme_case(() => {
     write_sheet("M,,m.eml,1,release,,\n{withheld_advice}")
     expect run_issue().exit_code == 1
     write_sheet("M,,m.eml,1,release,,\nA,,advice.pdf,3,withhold,,")
@@ -574,7 +607,7 @@ test "identical files that go out have to have the same page count" with scenari
 }
 
 test "a preview warns of a page count that differs from an earlier installment's" with scenarios {
-  with_email_case(() => {
+  with_acme_case(() => {
     write_file("docs/a.pdf", "%PDF-1.4\nPrices\n")
     write_file("docs/b.pdf", "%PDF-1.4\nTerms\n")
     write_file("docs/m.txt", "First note\n")

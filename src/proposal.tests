@@ -34,8 +34,13 @@ fn compare_with_model(sheets: [List<ModelRow>]) {
 
     expect results_of(proposal) == fates.map(all => all.map(((row, fate)) => describe(row, fate)))
 
-    warned = warnings.lines(register, proposal.plan)
-      .filter_map(line => line.strip_prefix("Warning: an earlier sheet had ")?.cut(',').0)
+    pointed_out = warnings.lines(register, proposal.plan)
+    expect pointed_out.any(line => line.starts_with("To mend"))
+      == proposal.log.any(line => line.note.contains("blocked in an earlier sheet"))
+
+    warned = pointed_out.filter_map(
+      line => line.strip_prefix("Warning: an earlier sheet had ")?.cut(',').0
+    )
     expect warned.map(each => copy each).sorted() == moved.keys().sorted()
 
     if not proposal.plan.entries.is_empty() { register.add(proposal.plan.entries, "") }

@@ -1,5 +1,6 @@
 // What a preview points out about a plan. None of it changes what's issued.
 import printf
+import ./conflicts
 import ./documents { Digest, Document }
 import ./enclosures
 import ./names
@@ -10,7 +11,13 @@ import ./register { Register }
 
 // `plan` was made from `register`, and hasn't been added to it yet.
 pub fn lines(register: Register, plan: Plan) -> List<Text> {
-  found = moved_attachments(register, plan) + changed_page_counts(register, plan)
+  var found = moved_attachments(register, plan) + changed_page_counts(register, plan)
+  if cites_earlier_block(plan) {
+    found.push(
+      "To mend a row that was blocked in an earlier sheet, list it again with the same id and file."
+    )
+  }
+
   found.map(line => printf.replace_control_chars(line))
 }
 
@@ -59,6 +66,14 @@ fn latest_copies(register: Register) -> Map<Digest, Delivered> {
   }
 
   latest
+}
+
+// A row's details in the log give the two sides of its conflict.
+fn cites_earlier_block(plan: Plan) -> Bool {
+  plan.verdicts.any(verdict => verdict.group.documents.any(row => {
+    conflicts.conflict_over(plan.conflicts, row) is some(conflict)
+      and (conflict.one.origin is :held or conflict.other.origin is :held)
+  }))
 }
 
 fn name_of(row: Document) -> Text { "{row.original.path} ({row.id})" }

@@ -111,3 +111,20 @@ test "page counts come after moved attachments, with a line for each row" {
       recounted("d (E)", 2, 1, 2),
     ]
 }
+
+const how_to_mend =
+  "To mend a row that was blocked in an earlier sheet, list it again with the same id and file."
+
+const conflicting: List<Text> = ["1,,x,1,withhold,", "2,,x,1,release,"]
+
+test "how to mend a row is said once, after the warnings" {
+  last = attached("m", "c,2,release,") + ["3,,x,1,release,", "4,,x,1,release,"]
+  expect warned([conflicting + ["C,,c,1,release,"], last])
+    == [recounted("c (A)", 2, 1, 1), how_to_mend]
+}
+
+test "it isn't said if no row's details cite an earlier sheet's blocked row" {
+  expect warned([conflicting]) == [] and warned([conflicting, conflicting]) == []
+  expect warned([conflicting, ["3,,y,1,release,", "4,,y,1,withhold,"]]) == []
+  expect warned([["1,,x,1,withhold,"], ["\"2, blocked in an earlier sheet\",,x,1,release,"]]) == []
+}
