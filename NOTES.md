@@ -46,3 +46,5 @@ None.
   the order of the log, and then how to mend a row. `issue` doesn't print them.
 - A group that was issued with a kept-back file inside a container keeps its numbers, but is blocked
   if a sheet lists it again.
+- An earlier release only remembered what's inside a blocked row's version if its original is a
+  container too. Issuing a sheet that lists that group again records the rest.
