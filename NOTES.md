@@ -1,12 +1,18 @@
 # Notes
 
 ## Open questions
-None.
+- If two originals have both recalled the same blacked-out version, does releasing one free it? For
+  now it stays recalled until each is released or changed back to it.
+- Should a clawback also recall an earlier blacked-out container that had the file inside it, if that
+  version's original is released by then, and isn't a container? For now it isn't recalled, since no
+  change withdraws it, but it can't go out again.
 
 ## Rules that must always hold
-1. A page number that has been issued never changes, and is never given to another page.
+1. A page number that has been issued never changes, and is never given to another page, even if
+   its document is replaced or recalled.
 2. Each installment starts right after the one before, and no number is skipped.
-3. A file that's withheld, or the original of a blacked-out one, never goes into a delivery.
+3. A file that's withheld, or the original of a blacked-out one, never goes into a delivery while
+   that decision stands.
 4. If identical files have conflicting decisions, no group that contains one goes out.
 5. A message goes out together with all its attachments, or not at all. A group is dropped only if
    the whole of it repeats a group that went out.
@@ -16,9 +22,20 @@ None.
    attached below it.
 9. A case from an earlier release still opens, and what it has issued stays as it is.
 10. A warning never changes what's issued.
+11. An issued decision changes only by a row that names a current document, and then for every copy
+    in one installment, or not at all.
+12. A clawback lists every page under which the file ever went out, and that file never goes out
+    again without another change.
+13. A container that was blocked for what's inside it doesn't get out by being withheld alone and
+    then changed.
 
 ## Other rules
-- A decision can't change once it has been issued: another one for the same file is a conflict.
+- A `replaces` cell is checked even if it changes nothing. Spaces around it are dropped.
+- The row that asks for a change may be in any group, even a repeated or blocked one. The other
+  documents of a replaced group keep their decisions, unless rows change those too.
+- A group is only replaced for a recalled file if it handed that file over.
+- If a recalled version is also an original that's kept back, its conflict cites the recall.
+- A sheet that's refused records nothing, not even its blocked rows.
 - A preview records nothing, so a block only counts against later sheets once `issue` has been run.
 - A withheld document takes one page number, however long it is. Its placeholder gives no reason. A
   group that's wholly withheld still goes out, as placeholders.
@@ -39,12 +56,19 @@ None.
   .ppt or any other binary format is taken to have its attachments inside it, whatever its name.
 - If a blocked message, archive or blacked-out version has a kept-back file inside it, a sheet is
   refused if it would hand over that container or a copy. That holds for a version even after its row
-  has been mended with another. A wrong parent is corrected by a sheet that lists both rows again.
+  has been mended with another. It holds for an original for as long as that's kept back, and a
+  recalled version counts as kept back. A wrong parent is corrected by a sheet that lists both rows
+  again.
 - That correction gets a warning, whatever the attachment's decision. The warning names the nearest
   container that it was in, and, if that was only a blacked-out version, the nearest original too.
 - The preview's warnings come just before `Groups:`: moved attachments, then page counts, each in
   the order of the log, and then how to mend a row. `issue` doesn't print them.
 - A group that was issued with a kept-back file inside a container keeps its numbers, but is blocked
-  if a sheet lists it again.
+  if a sheet lists it again, unless that sheet changes the container or releases the file.
+- A container in a replaced group still has that group's attachments inside it, whatever it's called
+  now. A sheet that would hand it over is refused while an issued decision keeps one of them back.
 - An earlier release only remembered what's inside a blocked row's version if its original is a
   container too. Issuing a sheet that lists that group again records the rest.
+- An earlier release forgot what was inside a blocked container once it was issued as kept back. It's
+  taken to hold the blocked rows that have lost a parent with its id. Rows that were mended before
+  this release leave no trace.
