@@ -144,7 +144,7 @@ pub fn Group.of(family: [Row], sources: Map<Text, Source>) -> Group {
     Document { ..document, encloses_restricted: enclosing.has(row.id) and document.has_container() }
   })
 
-  Group { fingerprint: fingerprint_of(documents), documents }
+  Group { fingerprint: fingerprints_of(documents)[0], documents }
 }
 
 fn document_for(row: Row, sources: Map<Text, Source>) -> Document {
@@ -181,16 +181,18 @@ pub fn source_at(sources: Map<Text, Source>, path: Str) -> Source {
   sources.get(path) else panic("every file in the sheet has been read")
 }
 
-// Attachments are sorted by their own fingerprints, so that the sheet's order doesn't count.
-// Fingerprints are saved, so a change here would let every issued group go out again.
-fn fingerprint_of(documents: [Document]) -> Digest {
-  var attached = Map<Text, List<Digest>>()
+// Returns a fingerprint for each document, taken together with its attachments. Those are sorted by
+// their own fingerprints, so that the sheet's order doesn't count. A group's fingerprint is saved,
+// so a change here would let every issued group go out again.
+pub fn fingerprints_of(documents: [Document]) -> List<Digest> {
+  var attached = Map<Text, List<Digest>>(), found = List<Digest>()
   for document in reverse documents {
     attachments = (attached.swap_remove(document.id) else []).sorted()
     fingerprint = digest_of("{document.original.digest}({attachments.join(",")})")
-    parent = document.parent else return fingerprint
-    attached.get_or_insert(parent, []).push(fingerprint)
+    if document.parent is some(parent) { attached.get_or_insert(parent, []).push(fingerprint) }
+    found.push(fingerprint)
   }
 
-  panic("a group begins with a document that has no parent")
+  found.reverse()
+  found
 }
