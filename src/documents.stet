@@ -20,9 +20,12 @@ pub data Document {
   encloses_restricted: Bool = false,
 }
 
+// A row whose `replaces` cell is filled, with `page`.
+pub data Request { line: Int, page: Text, document: Document }
+
 // A message, followed by its nested attachments. Two groups have the same fingerprint if their
 // originals are identical and nested in the same way.
-pub data Group { documents: List<Document>, fingerprint: Digest }
+pub data Group { documents: List<Document>, fingerprint: Digest, requests: List<Request> }
 
 // By the rows of a blocked group, `container` has `attachment` inside each of its containers.
 pub data Enclosure { container: Document, attachment: Document }
@@ -33,6 +36,15 @@ pub fn Decision.word(self) -> Str {
     :release => "release"
     :withhold => "withhold"
     :redact(_) => "redact"
+  }
+}
+
+// Two different blacked-out versions are different decisions: each may show what the other hides.
+pub fn Decision.is_same_as(self, other: Decision) -> Bool {
+  if self is :redact(one) and other is :redact(two) {
+    one.digest == two.digest
+  } else {
+    self == other
   }
 }
 
@@ -144,7 +156,18 @@ pub fn Group.of(family: [Row], sources: Map<Text, Source>) -> Group {
     Document { ..document, encloses_restricted: enclosing.has(row.id) and document.has_container() }
   })
 
-  Group { fingerprint: fingerprints_of(documents)[0], documents }
+  requests = requests_in(family, documents)
+  Group { fingerprint: fingerprints_of(documents)[0], documents, requests }
+}
+
+fn requests_in(family: [Row], documents: [Document]) -> List<Request> {
+  var requests = List<Request>()
+  for at, row in family {
+    page = row.replaces else continue
+    requests.push(Request { line: row.line, page, document: documents[at] })
+  }
+
+  requests
 }
 
 fn document_for(row: Row, sources: Map<Text, Source>) -> Document {

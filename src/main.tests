@@ -773,7 +773,7 @@ fn compare_with_model(first: [ModelRow], changes: [Edit]) {
   var rows = copy first, case = Model {}, expected = Map<Text, Text>()
   for step in 0..=changes.size {
     if step > 0 { rows = edited(rows, changes[step - 1]) }
-    write_file("sheet.csv", samples.header + rows.map(row => row.line()).join("\n"))
+    write_file("sheet.csv", samples.sheet_of(rows.map(row => row.line())))
     fates = case.issue(rows)
     exit_code = match fates {
       none => 2

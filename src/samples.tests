@@ -3,8 +3,6 @@ import ./documents { Group, Source }
 import ./families
 import ./sheet
 
-pub const header = "id,parent,file,pages,decision,redacted_file\n"
-
 // A file's contents are its name up to the first dot, so a.pdf and a.txt are identical.
 pub fn source(path: Str) -> Source {
   Source {
@@ -14,9 +12,18 @@ pub fn source(path: Str) -> Source {
   }
 }
 
-// Each line is a row under `header`.
+// Each line is a row's first six cells. One that replaces a document ends as in " > P-0000001".
+pub fn sheet_of(lines: [Text]) -> Text {
+  rows = lines.map(line => {
+    (cells, replaces) = line.cut_text(" > ")
+    "{cells},{replaces else ""}"
+  })
+
+  "id,parent,file,pages,decision,redacted_file,replaces\n{rows.join("\n")}"
+}
+
 pub fn groups_of(lines: [Text]) -> List<Group> {
-  rows = sheet.parse(header + lines.join("\n"))
+  rows = sheet.parse(sheet_of(lines))
   sources = Map.of(rows.flat_map(row => row.files()), path => (path, source(path)))
   families.gather(rows).map(family => Group.of(family, sources))
 }

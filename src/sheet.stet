@@ -13,6 +13,7 @@ pub data Row {
   pages: PageCount,
   choice: Choice,
   reason: Text,
+  replaces: Text? = none,            // The first page of an issued document, as it was printed.
   untrimmed_paths: List<Text> = [],  // Any of its paths that had spaces around them, as written.
 }
 
@@ -22,7 +23,7 @@ pub data Mistake { line: Int, message: Text }
 pub data Invalid { mistakes: List<Mistake> }
 
 const required_columns: List<Text> = ["id", "parent", "file", "pages", "decision"]
-const optional_columns: List<Text> = ["redacted_file", "reason"]
+const optional_columns: List<Text> = ["redacted_file", "reason", "replaces"]
 
 // A row of the CSV file, with a value for each column's name.
 type Cells { line: Int, names: [Text], values: [Text] }
@@ -84,15 +85,15 @@ fn read_header(edit reader: csv.Reader) -> List<Text> {
 }
 
 fn read_row(cells: Cells) -> Row {
-  parent = cell(cells, "parent")
   Row {
     line: cells.line,
     id: filled_cell(cells, "id"),
-    parent: if parent.is_empty() { none } else { parent },
+    parent: optional_cell(cells, "parent"),
     file: filled_cell(cells, "file"),
     pages: read_pages(cells),
     choice: read_choice(cells),
     reason: cell(cells, "reason"),
+    replaces: optional_cell(cells, "replaces"),
     untrimmed_paths: ["file", "redacted_file"].filter_map(column => padded_cell(cells, column)),
   }
 }
@@ -124,6 +125,11 @@ fn read_choice(cells: Cells) -> Choice {
 
 // A column that the sheet may leave out reads as empty.
 fn cell(cells: Cells, column: Str) -> Text { (cells.get(column) else "").trim() }
+
+fn optional_cell(cells: Cells, column: Str) -> Text? {
+  value = cell(cells, column)
+  if value.is_empty() { none } else { value }
+}
 
 fn padded_cell(cells: Cells, column: Str) -> Text? {
   value = try cells.get(column)

@@ -38,6 +38,11 @@ test "a spreadsheet's export is read, whatever its case, spaces and other column
   ]
 }
 
+test "a row may name the document that it replaces" {
+  rows = parse("id,parent,file,pages,decision,Replaces\nA,,a,1,release, P-01 \nB,,b,1,release, ")
+  expect rows.map(row => row.replaces) == ["P-01", none]
+}
+
 test "a missing column is named" {
   expect mistakes_in("id,parnet,file,pages,decision\n") == ["1: there's no column called parent"]
   expect mistakes_in("").size == 5
@@ -65,9 +70,9 @@ test "no other columns change what's read, wherever they are" (others: FewColumn
 }
 
 test "a column that's read can't be repeated, however it's spelled" {
-  name = each("id", "parent", "file", "pages", "decision", "redacted_file", "reason")
+  name = each("id", "parent", "file", "pages", "decision", "redacted_file", "reason", "replaces")
   again = each("{name}", " {name.upper_ascii()} ", "{name},{name}")
-  expect mistakes_in("{header.trim()},{again}\n")
+  expect mistakes_in("{header.trim()},replaces,{again}\n")
     == ["1: there's more than one column called {name}"]
 }
 

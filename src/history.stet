@@ -1,0 +1,30 @@
+// The documents that a case has issued, and which of them are current.
+import ./documents { Digest }
+import ./numbering { Entry }
+import ./register { Register }
+
+pub data Issued { entry: Entry, installment: Int, is_current: Bool }
+
+// Returns them in page order. A group only goes out again to replace itself, so its latest issue is
+// the current one.
+pub fn of(register: Register) -> List<Issued> {
+  latest = latest_installments(register)
+  var issued = List<Issued>()
+  for at, installment in register.installments {
+    issued.append(installment.entries.map(entry => {
+      Issued { entry, installment: at + 1, is_current: latest.get(entry.group) == at }
+    }))
+  }
+
+  issued
+}
+
+// For each fingerprint, returns the position of the last installment that has it.
+fn latest_installments(register: Register) -> Map<Digest, Int> {
+  var latest = Map<Digest, Int>()
+  for at, installment in register.installments {
+    for entry in installment.entries { latest[entry.group] = at }
+  }
+
+  latest
+}
