@@ -22,17 +22,19 @@ pub fn check(register: Register, groups: [Group], plan: Plan) -> List<Enclosure>
   listed = Outline(groups.flat_map(group => group.documents))
   standing = earlier.filter(each => not is_settled(each, listed))
   known = standing + among(planning.blocked_documents(plan.verdicts))
-  hidden = kept_back_inside(known, files_kept_back(register, plan))
+  kept_back = files_kept_back(register, plan)
+  hidden = kept_back_inside(known, kept_back)
   handed_over = plan.entries.filter_map(entry => entry.document.approved()?.digest)
   for file in handed_over {
     if hidden.get(file) is some(found) { fail found }
   }
 
-  // An original that's no longer blocked has had its own decision issued, for good. But nothing
-  // else keeps back a blacked-out version that its row has stopped naming.
+  // A later sheet may release an original that's kept back now, and nothing else keeps back a
+  // blacked-out version that its row has stopped naming.
   (held, gone) = (Set.of(plan.held.map(row_key)), Set.of(handed_over))
   known.filter(each => {
     held.has(row_key(each.container))
+      or (each.container.original.is_container and kept_back.has(each.container.original.digest))
       or (each.container.container_version() is some(version) and not gone.has(version.digest))
   })
 }
@@ -48,7 +50,35 @@ fn is_settled(enclosure: Enclosure, listed: Outline) -> Bool {
 }
 
 pub fn remembered(register: Register) -> List<Enclosure> {
-  register.enclosures else among(register.held)
+  saved = register.enclosures else among(register.held)
+  if register.keeps_enclosures or register.held.is_empty() {
+    saved
+  } else {
+    saved + forgotten(register)
+  }
+}
+
+// An earlier release forgot what was inside a container once it was issued as kept back. Its row
+// was mended under the same id, which the attachments that are still blocked have as their parent.
+fn forgotten(register: Register) -> List<Enclosure> {
+  containers = register.installments
+    .flat_map(installment => installment.entries.map(entry => entry.document))
+    .filter(each => each.original.is_container and each.decision is not :release)
+    .group_by(each => each.id)
+
+  // For each id, the one above it that's no longer blocked, or else the top of its group.
+  var tops = Map<Text, Text>(), found = List<Enclosure>()
+  for row in register.held {
+    if row.parent is none { tops = Map() }  // Another sheet's ids may recur.
+    parent = row.parent else row.id
+    top: Text = tops.get(parent) else parent
+    tops[row.id] = top
+    if not tops.has(top) and containers.get(top) is some(around) {
+      found.append(around.map(container => Enclosure { container, attachment: row }))
+    }
+  }
+
+  found
 }
 
 // Pairs each document with the nearest original above it that's a container, and with any nearer

@@ -1,8 +1,14 @@
+import json
 import ./samples { groups_of }
 
 // Issues each sheet in turn. Returns the first refusal, or else the ids that the last one delivers.
 fn outcome(sheets: [List<Text>]) -> Text {
-  var register = Register("P", 1), delivered = ""
+  var register = Register("P", 1)
+  issue_all(edit register, sheets)
+}
+
+fn issue_all(edit register: Register, sheets: [List<Text>]) -> Text {
+  var delivered = ""
   for lines in sheets {
     groups = groups_of(lines)
     plan = planning.make(register, groups)
@@ -158,4 +164,40 @@ test "moving an attachment out of a version doesn't take it out of the original 
 test "a conflicting file is found through containers inside containers" {
   first: List<Text> = [archive, "A,M,a.zip,1,release,", "B,A,x,1,release,", "C,,x,1,withhold,"]
   expect outcome([first, [archive]]) == "refused: B is in M"
+}
+
+const withheld_alone: List<Text> = ["M,,m.zip,1,withhold,"]
+
+fn pairs_in(register: Register) -> List<Text> {
+  remembered(register).map(each => "{each.attachment.id} in {each.container.original.path}")
+}
+
+test "what's inside a blocked container is still remembered once it's kept back" {
+  var register = Register("P", 1)
+  alone: List<Text> = ["M,,m.zip,1,{each("withhold,", "redact,r")}"]
+  expect issue_all(edit register, [nested, alone, ["O,,o,1,release,"]]) == "O"
+  expect pairs_in(register) == ["A in m.zip", "B in m.zip"]
+}
+
+// Returns the register that the last release left after these sheets, if no container is blocked.
+fn from_last_release(sheets: [List<Text>]) -> Register {
+  var register = Register("P", 1)
+  _ = issue_all(edit register, sheets)
+  json.decode_saved<Register>(json.encode(register).cut_text(`"enclosures"`).0 + `"enclosures":[]}`)
+}
+
+test "what an earlier release forgot is found from the rows that are still blocked, and saved" {
+  var register = from_last_release([nested, withheld_alone])
+  expect pairs_in(register) == ["A in m.zip", "B in m.zip"]
+  expect issue_all(edit register, [["B,,x,1,withhold,"]]) == "B"
+  expect pairs_in(register) == ["A in m.zip", "B in m.zip"]
+}
+
+test "a blocked row isn't put in a container that only shares its parent's id" {
+  message: List<Text> = ["M,,n,1,release,", "A,M,x,1,release,", "B,M,x,1,withhold,"]
+  expect pairs_in(from_last_release([withheld_alone, message])) == []
+
+  var register = Register("P", 1)
+  expect issue_all(edit register, [withheld_alone, message, message[..1]]) == "M"
+  expect pairs_in(register) == []
 }

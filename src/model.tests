@@ -180,6 +180,7 @@ pub fn Model.issue(edit self, sheet: [ModelRow]) -> List<(ModelRow, Fate)>? {
 
   next.inside = next.inside.filter(((outer, _)) => {
     lists(next.blocked, outer)
+      or (outer.file.is_container() and decided.any(row => row.keeps_back(outer.file)))
       or (outer.container_version() is some(version)
         and not sent.any(row => row.handed_over() == version))
   })

@@ -27,9 +27,12 @@ pub type Register {
   // The documents of blocked groups. Their decisions still count, or a sheet that left one out
   // could release the file that it withholds.
   pub readonly held: List<Document> = [],
-  // What's inside the containers among them, and inside blacked-out versions that were blocked and
-  // haven't gone out. A register from before this was saved has none.
+  // What's inside the containers among them, and inside those that were blocked and haven't gone
+  // out. A register from before this was saved has none.
   pub readonly enclosures: List<Enclosure>? = none,
+  // This is false if the last release to save those left out originals that were issued as kept
+  // back.
+  pub readonly keeps_enclosures: Bool = false,
 }
   // Each installment starts right after the one before.
   claim every at, installment in @installments {
@@ -73,6 +76,7 @@ pub fn Register.add(edit self, take entries: List<Entry>, approval: Str) {
 pub fn Register.set_held(edit self, documents: [Document], take enclosures: List<Enclosure>) {
   @held = documents
   @enclosures = enclosures
+  @keeps_enclosures = true
 }
 
 // No number is given to two documents, whether in one installment or in two.
