@@ -1,13 +1,48 @@
-// Finds the rows that change an issued decision.
+// Finds the rows that change an issued decision, and what that means for the issued documents.
+import ./conflicts { Reviewed }
 import ./counterparts
 import ./documents { Digest, Document, Group }
 import ./history { Issued }
 import ./names
 import ./numbering { Entry, Page }
+import ./register { Register }
 import ./sheet { Invalid, Mistake }
 
+pub data Changes {
+  due: Set<Digest>,          // The fingerprints of the groups that have to go out again.
+  replaced: List<Entry>,     // Their current documents, in page order.
+  standing: List<Reviewed>,  // The issued decisions that still count.
+}
+
+pub fn find(register: Register, groups: [Group]) -> Changes {
+  issued = history.of(register)
+  rows = asked_for(register.prefix, issued, groups)
+  changed = Set.of(rows.map(row => row.original.digest))
+  current = issued.filter(each => each.is_current)
+  due = Set.of(
+    current
+      .filter(each => changed.has(each.entry.document.original.digest))
+      .map(each => each.entry.group)
+  )
+
+  Changes {
+    replaced: current.filter(each => due.has(each.entry.group)).map(each => each.entry),
+    standing: current
+      .filter(each => not changed.has(each.entry.document.original.digest))
+      .map(each => decision_of(each, due)),
+    due,
+  }
+}
+
+// A document that goes out again keeps its decision, but its new row says what it encloses.
+fn decision_of(issued: Issued, due: Set<Digest>) -> Reviewed {
+  var document = issued.entry.document
+  if due.has(issued.entry.group) { document.encloses_restricted = false }
+  Reviewed { document, origin: :installment(issued.installment) }
+}
+
 // Returns the rows that change a decision, or fails with every mistake in the `replaces` column.
-pub fn asked_for(prefix: Str, issued: [Issued], groups: [Group]) -> List<Document> {
+fn asked_for(prefix: Str, issued: [Issued], groups: [Group]) -> List<Document> {
   requests = groups.flat_map(group => group.requests)
   if requests.is_empty() { return [] }
 

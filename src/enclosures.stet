@@ -22,7 +22,7 @@ pub fn check(register: Register, groups: [Group], plan: Plan) -> List<Enclosure>
   listed = Outline(groups.flat_map(group => group.documents))
   standing = earlier.filter(each => not is_settled(each, listed))
   known = standing + among(planning.blocked_documents(plan.verdicts))
-  kept_back = files_kept_back(register, plan)
+  kept_back = files_kept_back(plan)
   hidden = kept_back_inside(known, kept_back)
   handed_over = plan.entries.filter_map(entry => entry.document.approved()?.digest)
   for file in handed_over {
@@ -127,14 +127,10 @@ fn kept_back_inside(known: [Enclosure], kept_back: Set<Digest>) -> Map<Digest, H
   found
 }
 
-fn files_kept_back(register: Register, plan: Plan) -> Set<Digest> {
+fn files_kept_back(plan: Plan) -> Set<Digest> {
   var files = Set.of(plan.held.flat_map(kept_back_by))
   for verdict in plan.verdicts { files.extend(verdict.group.documents.flat_map(kept_back_by)) }
-
-  for installment in register.installments {
-    files.extend(installment.entries.flat_map(entry => kept_back_by(entry.document)))
-  }
-
+  files.extend(plan.changes.standing.flat_map(each => kept_back_by(each.document)))
   files
 }
 

@@ -201,3 +201,19 @@ test "a blocked row isn't put in a container that only shares its parent's id" {
   expect issue_all(edit register, [withheld_alone, message, message[..1]]) == "M"
   expect pairs_in(register) == []
 }
+
+const changed_archive = "M,,m.zip,1,release, > P-0000001"
+
+test "a blocked container doesn't get out by being withheld alone and then changed" {
+  between: List<Text> = each([], ["B,,x,1,withhold,"], ["A,,a,1,release,", "B,A,x,1,withhold,"])
+  expect outcome([nested, withheld_alone, between, [changed_archive]]) == "refused: B is in M"
+
+  var register = from_last_release([nested, withheld_alone])
+  expect issue_all(edit register, [between, [changed_archive]]) == "refused: B is in M"
+}
+
+test "it does once its attachment is released, or moved" {
+  earlier: List<List<Text>> = [nested, withheld_alone, ["B,,x,1,withhold,"]]
+  expect outcome(earlier + [[changed_archive, "C,,x,1,release, > P-0000002"]]) == "M C"
+  expect outcome(earlier + [[changed_archive, "B,,x,1,withhold,"]]) == "M"
+}

@@ -8,6 +8,8 @@ import ./enclosures { Hidden }
 import ./families
 import ./names
 import ./numbering { Page }
+import ./planning { Unreplaced }
+import ./private_log
 import ./proposal { Proposal }
 import ./register { extends, Prefix, Register }
 import ./reports
@@ -160,6 +162,19 @@ fn list_mistakes(invalid: sheet.Invalid) -> Text {
   "the sheet can't be used:\n{lines.join("\n")}"
 }
 
+fn list_unreplaced(unreplaced: Unreplaced) -> Text {
+  var lines: List<Text> = [
+    "the sheet changes an issued decision, so these groups have to go out again:",
+  ]
+  for group in unreplaced.groups {
+    problem = if group.conflicts.is_empty() { "isn't in the sheet" } else { "is blocked" }
+    lines.push("  the group at {group.first_page} {problem}")
+    lines.append(group.conflicts.map(conflict => "    {private_log.explain(conflict)}"))
+  }
+
+  lines.map(line => printf.replace_control_chars(line)).join("\n")
+}
+
 fn explain_hidden(found: Hidden) -> Text {
   (container, attachment) = (found.container, found.attachment)
   "{found.file.path} ({container.id}) has {attachment.original.path} ({attachment.id}) "
@@ -172,6 +187,7 @@ fn main() -> u8 {
     message: Text = match failure {
       io.Error(e) => e.unquoted()
       sheet.Invalid(invalid) => list_mistakes(invalid)
+      Unreplaced(unreplaced) => list_unreplaced(unreplaced)
       Hidden(found) => explain_hidden(found)
       numbering.OutOfNumbers(_) => "the page numbers would pass {numbering.max_page}"
       Refusal(:not_as_previewed) =>

@@ -1,6 +1,9 @@
 // Decides which groups go into the next installment, and numbers them.
-import ./conflicts { Conflicts, Reviewed, disagree, exposes, is_contested }
+import ./changes { Changes }
+import ./conflicts { Conflict, Conflicts, Reviewed, disagree, exposes, is_contested }
+import ./counterparts { Replacement }
 import ./documents { Digest, Document, Group }
+import ./names
 import ./numbering { Entry, fingerprint_for_each, runs_from }
 import ./register { Register }
 
@@ -13,7 +16,14 @@ pub data Plan {
   conflicts: Conflicts,
   entries: List<Entry>,
   held: List<Document>,  // What the register holds once this plan has been issued.
+  changes: Changes,
+  replacements: List<Replacement>,  // In the order of the earlier pages.
 }
+
+// A group that has to go out again, and can't. If it has no conflicts, the sheet doesn't list it.
+pub data Stuck { first_page: Text, conflicts: List<Conflict> }
+
+pub data Unreplaced { groups: List<Stuck> }
 
 // A later sheet mends a blocked row by listing the same file under the same id. A copy at another
 // path won't do, since sheets may use the same ids for different rows.
@@ -27,13 +37,17 @@ spec fn is_restated(document: Document, groups: [Group]) -> Bool {
   }
 }
 
-// The document is in the sheet, was blocked earlier and hasn't been mended, or has been issued.
-pub spec fn is_known(document: Document, register: Register, groups: [Group]) -> Bool {
+// The document is in the sheet, or was blocked earlier and hasn't been mended.
+spec fn is_row(document: Document, register: Register, groups: [Group]) -> Bool {
   (any group in groups { group.documents.has(document) })
     or (register.held.has(document) and not is_restated(document, groups))
-    or any installment in register.installments {
-      any entry in installment.entries { entry.document == document }
-    }
+}
+
+// The document is such a row, or has been issued.
+pub spec fn is_known(document: Document, register: Register, groups: [Group]) -> Bool {
+  is_row(document, register, groups) or any installment in register.installments {
+    any entry in installment.entries { entry.document == document }
+  }
 }
 
 spec fn exposes_original(a: Document, b: Document) -> Bool {
@@ -139,8 +153,10 @@ pub fn make(register: Register, groups: [Group]) -> Plan {
       and runs_from(register.next_page(), result.entries)
   }
 
-  found = conflicts.find(decisions_that_count(register, groups))
-  verdicts = judge(groups, found, issued_fingerprints(register))
+  changed = changes.find(register, groups)
+  found = conflicts.find(changed.standing + rows_that_count(register, groups))
+  verdicts = judge(groups, found, issued_fingerprints(register).difference(changed.due))
+  check_replaced(register.prefix, changed.replaced, verdicts, found)
   entries = numbering.number(register.next_page(), groups_with(verdicts, :included))
   prove every entry in entries { entries.map(each => each.document).has(entry.document) }
   prove every entry in entries {
@@ -151,7 +167,35 @@ pub fn make(register: Register, groups: [Group]) -> Plan {
 
   proof mending_releases(entries, register, groups)
   held = still_held(register, groups) + blocked_documents(verdicts)
-  Plan { verdicts, conflicts: found, entries, held }
+  replacements = counterparts.pair(changed.replaced, entries)
+  Plan { verdicts, conflicts: found, entries, held, changes: changed, replacements }
+}
+
+// A decision changes for every copy at once, or not at all.
+fn check_replaced(prefix: Str, replaced: [Entry], verdicts: [Verdict], found: Conflicts) {
+  included = Set.of(verdicts.filter_map(verdict => {
+    if verdict.outcome is :included { verdict.group.fingerprint } else { none }
+  }))
+
+  left = replaced.filter(entry => not included.has(entry.group))
+  if not left.is_empty() {
+    fail Unreplaced { groups: stuck_groups(prefix, left, verdicts, found) }
+  }
+}
+
+fn stuck_groups(prefix: Str, left: [Entry], verdicts: [Verdict], found: Conflicts) -> List<Stuck> {
+  blocked = groups_with(verdicts, :blocked).group_by(group => group.fingerprint)
+  left.filter(entry => entry.document.parent is none).map(top => {
+    var cited: Conflicts = Map()
+    if blocked.get(top.group) is some(listings) {
+      for document in listings[0].documents {
+        conflict = conflicts.conflict_over(found, document) else continue
+        cited[conflict.one.file] = conflict
+      }
+    }
+
+    Stuck { first_page: names.page(prefix, top.first_page), conflicts: cited.values() }
+  })
 }
 
 // A blocked row that no longer counts has been restated, and the new row does count.
@@ -201,25 +245,17 @@ pub fn groups_with(verdicts: [Verdict], outcome: Outcome) -> List<Group> {
   verdicts.filter(verdict => verdict.outcome == outcome).map(verdict => verdict.group)
 }
 
-fn decisions_that_count(register: Register, groups: [Group]) -> List<Reviewed> {
+fn rows_that_count(register: Register, groups: [Group]) -> List<Reviewed> {
   claim every document: Document {
-    if is_known(document, register, groups) {
+    if is_row(document, register, groups) {
       any each in result { each.document == document }
     }
   }
 
-  claim every each in result { is_known(each.document, register, groups) }
+  claim every each in result { is_row(each.document, register, groups) }
 
-  var reviewed = List<Reviewed>()
-  for at, installment in register.installments {
-    reviewed.append(installment.entries.map(entry => {
-      Reviewed { document: entry.document, origin: :installment(at + 1) }
-    }))
-  }
-
-  reviewed.append(still_held(register, groups)
-    .map(document => Reviewed { document, origin: :held }))
-  reviewed + groups
+  held = still_held(register, groups).map(document => Reviewed { document, origin: :held })
+  held + groups
     .flat_map(group => group.documents)
     .map(document => Reviewed { document, origin: :this_sheet })
 }

@@ -74,3 +74,61 @@ test "a copy that takes over a blocked row's id doesn't mend that row" {
   first: List<Text> = ["1,,x.ann,1,withhold,", "2,,x.bob,1,release,"]
   expect planned([first, ["1,,x.bob,1,release,"]]) == "1 blocked"
 }
+
+const other_message: List<Text> = ["N,,n,1,release,", "B,N,a,9,withhold,"]
+const released: List<Text> = ["M,,m,2,release,", "A,M,a,9,release, > ACME-0000003"]
+
+test "a changed group's first listing goes out again, in the sheet's order" {
+  sheet: List<Text> = ["O,,o,1,release,", "1,,m.pdf,2,release,", "2,1,a.pdf,9,release,"]
+  expect planned([message, sheet + released])
+    == "O included, 1 included, M repeated, O 4-4, 1 5-6, 2 7-15"
+}
+
+test "from then on it's the new decision that counts, and the sheet can be used again" {
+  expect planned([message, released, released]) == "M repeated"
+  expect planned([message, released, ["B,,a,9,release,"]]) == "B included, B 15-23"
+  expect planned([message, released, message]) == "M blocked"
+}
+
+test "a change is refused unless every group with that original is listed as it was" {
+  other: List<Text> = each([], ["N,,n,1,release,", "B,,a,9,release,"])
+  expect planned([message, other_message, released + other]) fails Unreplaced {
+    groups: [Stuck { first_page: "ACME-0000004", conflicts: [] }],
+  }
+}
+
+test "or if one of them is blocked" {
+  sheet: List<Text> = each(
+    ["M,,m,2,withhold,", released[1]],
+    released + ["B,,a,9,withhold,"],
+    released + ["B,,a,9,redact,r > ACME-0000003"],
+  )
+
+  expect planned([message, sheet]) fails Unreplaced {
+    groups: [Stuck { first_page: "ACME-0000001", conflicts: [_] }],
+  }
+}
+
+test "a blocked row counts against a change until it's mended" {
+  blocked: List<Text> = ["B,,a,9,withhold,", "C,,a,9,release,"]
+  expect planned([message, blocked, released]) fails Unreplaced { .. }
+  expect planned([message, blocked, released + ["B,,a,9,release,"]])
+    == "M included, B included, M 4-5, A 6-14, B 15-23"
+}
+
+test "the row that asks for a change may be in a group that's blocked for something else" {
+  asking: List<Text> = ["N,,x,1,redact,x", "B,N,a,9,release, > ACME-0000003"]
+  expect planned([message, asking + [message[0], "A,M,a,9,release,"]])
+    == "N blocked, M included, M 4-5, A 6-14"
+}
+
+test "a version that an older release issued with its attachment inside is mended by a change" {
+  var register = Register("ACME", 1)
+  register.add(numbering.number(1, groups_of(["M,,m.zip,1,redact,v.zip", "A,M,a,1,withhold,"])), "")
+  sheet: List<Text> = each(
+    ["M,,m.zip,1,redact,v.zip", "A,M,a,1,release, > ACME-0000002"],
+    ["M,,m.zip,1,redact,w > ACME-0000001", "A,M,a,1,withhold,"],
+  )
+
+  expect make(register, groups_of(sheet)).entries.map(entry => entry.first_page) == [3, 4]
+}

@@ -1,6 +1,6 @@
 // The team's own record of an installment. It says what became of every row of the sheet, and why.
 import csv
-import ./conflicts { Conflicts, Ruling }
+import ./conflicts { Conflict, Conflicts, Ruling }
 import ./delivery
 import ./documents { Digest, Document }
 import ./names
@@ -31,6 +31,7 @@ Line is csv.Csv
 pub fn lines(register: Register, plan: Plan) -> List<Line> {
   paths = delivery.paths_of(register.prefix, plan.entries)
   starts = group_starts(register, plan)
+  replaced = Map.of(plan.replacements, each => (each.later.first_page, each.earlier.first_page))
   var log = List<Line>(), next_entry = 0
   for verdict in plan.verdicts {
     for document in verdict.group.documents {
@@ -40,6 +41,10 @@ pub fn lines(register: Register, plan: Plan) -> List<Line> {
           line.first_page = names.page(register.prefix, plan.entries[next_entry].first_page)
           line.last_page = names.page(register.prefix, plan.entries[next_entry].last_page)
           line.delivered_as = paths[next_entry]
+          if replaced.get(plan.entries[next_entry].first_page) is some(earlier) {
+            line.note = "replaces {names.page(register.prefix, earlier)}"
+          }
+
           next_entry += 1
         }
         :repeated => {
@@ -90,14 +95,17 @@ fn group_starts(register: Register, plan: Plan) -> Map<Digest, Page> {
   starts
 }
 
+// A group that goes out again takes the place of its earlier issue.
 fn add_starts(edit starts: Map<Digest, Page>, entries: [Entry]) {
-  for entry in entries {
-    if not starts.has(entry.group) { starts[entry.group] = entry.first_page }
-  }
+  for entry in reverse entries { starts[entry.group] = entry.first_page }
 }
 
 fn why_blocked(found: Conflicts, document: Document) -> Text {
   conflict = conflicts.conflict_over(found, document) else return "blocked with its group"
+  explain(conflict)
+}
+
+pub fn explain(conflict: Conflict) -> Text {
   "conflict: {describe(conflict.one)}, but {describe(conflict.other)}"
 }
 

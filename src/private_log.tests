@@ -50,3 +50,19 @@ test "a repeat is logged even if the register's copy of its group has no top doc
   expect lines(register, planning.make(register, groups))[0].note
     == "repeats the group at P-0000001"
 }
+
+test "a replacing row names its counterpart, and a repeat names the current group" {
+  log = log_of([
+    "1,,m,2,release,",
+    "2,1,a,9,release, > P-0000003",
+    "3,,m,2,release,",
+    "4,3,a,9,release,",
+  ])
+
+  expect log.map(line => line.note) == [
+    "replaces P-0000001",
+    "replaces P-0000003",
+    "repeats the group at P-0000004",
+    "repeats the group at P-0000004",
+  ]
+}

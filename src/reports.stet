@@ -68,16 +68,17 @@ fn delivery_table(items: [Item]) -> Text {
 fn log_table(log: [private_log.Line]) -> Text {
   var rows: List<List<Text>> = [["", "id", "parent", "decision", "reason", "outcome", "details"]]
   for line in log {
-    details = if line.outcome is :included {
-      "{line.first_page} to {line.last_page}"
-    } else {
-      line.note
-    }
-
+    details = details_of(line)
     rows.push(["", line.id, line.parent, line.decision, line.reason, line.outcome.name, details])
   }
 
   in_columns(rows)
+}
+
+fn details_of(line: private_log.Line) -> Text {
+  if line.outcome is not :included { return line.note }
+  pages = "{line.first_page} to {line.last_page}"
+  if line.note.is_empty() { pages } else { "{pages}, {line.note}" }
 }
 
 const max_column_width = 60
