@@ -101,7 +101,7 @@ pub fn Case.issue(edit self, proposal: Proposal, files: io.Folder) {
   stage(@folder, proposal, files)
 
   // allow(slow-guard): it runs once, and shows that the proposal continues this register.
-  @register.add(proposal.plan.entries, proposal.approval)
+  @register.add(proposal.plan.entries, proposal.approval, proposal.plan.changes.recalls)
   @register.set_held(proposal.plan.held, proposal.enclosures)
   {
     save_register(@folder, @register)

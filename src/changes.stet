@@ -1,37 +1,72 @@
 // Finds the rows that change an issued decision, and what that means for the issued documents.
-import ./conflicts { Reviewed }
+import ./conflicts { Reviewed, Ruling }
 import ./counterparts
 import ./documents { Digest, Document, Group }
 import ./history { Issued }
 import ./names
 import ./numbering { Entry, Page }
+import ./recalls { Versions }
 import ./register { Register }
 import ./sheet { Invalid, Mistake }
 
 pub data Changes {
-  due: Set<Digest>,          // The fingerprints of the groups that have to go out again.
-  replaced: List<Entry>,     // Their current documents, in page order.
+  due: Set<Digest>,  // The fingerprints of the groups that have to go out again.
+  replaced: List<Entry>,  // Their current documents, in page order.
   standing: List<Reviewed>,  // The issued decisions that still count.
+  recalls: List<Page>,  // The first page of each copy that's recalled now, in order.
+  recalled_versions: Map<Digest, Ruling>,  // Those that can't go out, whenever they were recalled.
 }
 
 pub fn find(register: Register, groups: [Group]) -> Changes {
   issued = history.of(register)
   rows = asked_for(register.prefix, issued, groups)
+  versions = recalls.versions_in(issued)
   changed = Set.of(rows.map(row => row.original.digest))
-  current = issued.filter(each => each.is_current)
-  due = Set.of(
-    current
-      .filter(each => changed.has(each.entry.document.original.digest))
-      .map(each => each.entry.group)
-  )
-
+  recalled = Set.of(rows.flat_map(row => recalls.files_recalled_by(row, versions)))
+  due = groups_due(issued, changed, recalled)
+  standing = standing_decisions(issued, changed, due)
   Changes {
-    replaced: current.filter(each => due.has(each.entry.group)).map(each => each.entry),
-    standing: current
-      .filter(each => not changed.has(each.entry.document.original.digest))
-      .map(each => decision_of(each, due)),
+    replaced: issued
+      .filter(each => each.is_current and due.has(each.entry.group))
+      .map(each => each.entry),
+    recalls: pages_to_recall(issued, recalled),
+    recalled_versions: recalls.rulings_on(withdrawn_versions(rows, standing, versions), issued),
     due,
+    standing,
   }
+}
+
+fn groups_due(issued: [Issued], changed: Set<Digest>, recalled: Set<Digest>) -> Set<Digest> {
+  affected = issued.filter(each => {
+    document = each.entry.document
+    each.is_current
+      and (changed.has(document.original.digest) or hands_over_any(document, recalled))
+  })
+
+  Set.of(affected.map(each => each.entry.group))
+}
+
+fn pages_to_recall(issued: [Issued], recalled: Set<Digest>) -> List<Page> {
+  issued
+    .filter(each => not each.is_recalled and hands_over_any(each.entry.document, recalled))
+    .map(each => each.entry.first_page)
+}
+
+fn hands_over_any(document: Document, files: Set<Digest>) -> Bool {
+  document.approved() is some(file) and files.has(file.digest)
+}
+
+fn withdrawn_versions(rows: [Document], standing: [Reviewed], versions: Versions) -> Set<Digest> {
+  Set.of(
+    rows.flat_map(row => recalls.versions_withdrawn_by(row, versions))
+      + standing.flat_map(each => recalls.versions_withdrawn_by(each.document, versions))
+  )
+}
+
+fn standing_decisions(issued: [Issued], changed: Set<Digest>, due: Set<Digest>) -> List<Reviewed> {
+  issued
+    .filter(each => each.is_current and not changed.has(each.entry.document.original.digest))
+    .map(each => decision_of(each, due))
 }
 
 // A document that goes out again keeps its decision, but its new row says what it encloses.

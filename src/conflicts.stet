@@ -8,7 +8,7 @@ pub data Reviewed { document: Document, origin: Origin }
 
 // What a decision means for one file. A redaction rules on two: the original is to be replaced, and
 // the blacked-out version goes out.
-pub type Stance = goes_out | withheld | encloses_restricted | replaced_by(Digest)
+pub type Stance = goes_out | withheld | encloses_restricted | replaced_by(Digest) | recalled
 
 pub data Ruling { file: Digest, path: Text, stance: Stance, id: Text, origin: Origin }
 
@@ -60,6 +60,15 @@ pub fn find(reviewed: [Reviewed]) -> Conflicts {
   }
 
   found
+}
+
+// Adds a conflict between each recalled version and the first of `rows` to hand it over.
+pub fn add_recalls(edit found: Conflicts, recalled: Map<Digest, Ruling>, rows: [Reviewed]) {
+  for row in reverse rows {
+    file = row.document.approved() else continue
+    recall = recalled.get(file.digest) else continue
+    found[file.digest] = Conflict { one: recall, other: ruling_on(file, :goes_out, row) }
+  }
 }
 
 spec fn clash(these: [Ruling], those: [Ruling]) -> Bool {

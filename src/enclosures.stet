@@ -131,6 +131,7 @@ fn files_kept_back(plan: Plan) -> Set<Digest> {
   var files = Set.of(plan.held.flat_map(kept_back_by))
   for verdict in plan.verdicts { files.extend(verdict.group.documents.flat_map(kept_back_by)) }
   files.extend(plan.changes.standing.flat_map(each => kept_back_by(each.document)))
+  files.extend(plan.changes.recalled_versions.keys())
   files
 }
 

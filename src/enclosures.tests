@@ -17,7 +17,7 @@ fn issue_all(edit register: Register, sheets: [List<Text>]) -> Text {
     }
 
     delivered = plan.entries.map(entry => entry.document.id).join(" ")
-    if not plan.entries.is_empty() { register.add(plan.entries, "code") }
+    if not plan.entries.is_empty() { register.add(plan.entries, "code", plan.changes.recalls) }
     register.set_held(plan.held, enclosed)
   }
 
@@ -216,4 +216,9 @@ test "it does once its attachment is released, or moved" {
   earlier: List<List<Text>> = [nested, withheld_alone, ["B,,x,1,withhold,"]]
   expect outcome(earlier + [[changed_archive, "C,,x,1,release, > P-0000002"]]) == "M C"
   expect outcome(earlier + [[changed_archive, "B,,x,1,withhold,"]]) == "M"
+}
+
+test "a container that's blocked for a recalled version doesn't go out without its row" {
+  recall: List<List<Text>> = [["T,,t,1,redact,v"], ["T,,t,1,withhold, > P-0000001"]]
+  expect outcome(recall + [[archive, "A,M,v,1,release,"], [archive]]) == "refused: A is in M"
 }

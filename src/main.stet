@@ -116,6 +116,7 @@ spec fn records(proposed: Proposal, was: Register, now: Register) -> Bool {
     } else {
       now.installments.size == was.installments.size + 1
         and now.installments[was.installments.size].entries == proposed.plan.entries
+        and now.installments[was.installments.size].recalls == proposed.plan.changes.recalls
     }
 }
 

@@ -154,7 +154,7 @@ pub fn make(register: Register, groups: [Group]) -> Plan {
   }
 
   changed = changes.find(register, groups)
-  found = conflicts.find(changed.standing + rows_that_count(register, groups))
+  found = conflicts_among(changed, rows_that_count(register, groups))
   verdicts = judge(groups, found, issued_fingerprints(register).difference(changed.due))
   check_replaced(register.prefix, changed.replaced, verdicts, found)
   entries = numbering.number(register.next_page(), groups_with(verdicts, :included))
@@ -169,6 +169,12 @@ pub fn make(register: Register, groups: [Group]) -> Plan {
   held = still_held(register, groups) + blocked_documents(verdicts)
   replacements = counterparts.pair(changed.replaced, entries)
   Plan { verdicts, conflicts: found, entries, held, changes: changed, replacements }
+}
+
+fn conflicts_among(changed: Changes, rows: [Reviewed]) -> Conflicts {
+  var found = conflicts.find(changed.standing + rows)
+  conflicts.add_recalls(edit found, changed.recalled_versions, rows)
+  found
 }
 
 // A decision changes for every copy at once, or not at all.

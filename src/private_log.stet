@@ -121,6 +121,7 @@ fn describe(ruling: Ruling) -> Text {
     :withheld => "is withheld"
     :encloses_restricted => "has a withheld or blacked-out attachment inside it"
     :replaced_by(version) => "is replaced by version {version.first_bytes(8)}"
+    :recalled => "is recalled"
   }
 
   "{ruling.path} ({place}) {stance}"

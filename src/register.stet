@@ -17,6 +17,7 @@ pub type Installment {
   pub readonly first_page: NextPage,
   pub readonly approval: Text,  // The code of the preview that it was issued from.
   pub readonly entries: List<Entry>,
+  pub readonly recalls: List<Page> = [],  // The first page of each earlier copy that it recalled.
 }
   claim @entries.size > 0 and runs_from(@first_page, @entries)
 
@@ -65,12 +66,15 @@ pub fn Register.issued_with(self, approval: Str) -> Int? {
   @installments.find_where(each => each.approval == approval).map(at => at + 1)
 }
 
-pub fn Register.add(edit self, take entries: List<Entry>, approval: Str) {
+pub fn Register.recalls(self) -> List<Page> { @installments.flat_map(each => each.recalls) }
+
+pub fn Register.add(edit self, take entries: List<Entry>, approval: Str, recalls: [Page] = []) {
   require entries.size > 0 and runs_from(@next_page(), entries)
   claim @installments.size == old @installments.size + 1
   claim @installments[@installments.size - 1].entries == old entries
+  claim @installments[@installments.size - 1].recalls == recalls
 
-  @installments.push(Installment { first_page: @next_page(), approval, entries })
+  @installments.push(Installment { first_page: @next_page(), approval, entries, recalls })
 }
 
 pub fn Register.set_held(edit self, documents: [Document], take enclosures: List<Enclosure>) {
