@@ -1,5 +1,5 @@
 // Everything that issuing a sheet would write. A preview shows it, and an issue carries it out.
-import ./delivery { Item, stands_for }
+import ./delivery { Item, Recall, stands_for }
 import ./documents { Document, Enclosure, Group, groups_allow, keeps_back, Source }
 import ./enclosures
 import ./names
@@ -11,6 +11,7 @@ pub type Proposal {
   pub readonly name: Text,
   pub readonly plan: Plan,
   pub readonly enclosures: List<Enclosure>,
+  pub readonly recalls: List<Recall>,
   pub readonly items: List<Item>,
   pub readonly log: List<private_log.Line>,
   pub readonly approval: Text,
@@ -27,10 +28,13 @@ pub fn make(register: Register, groups: [Group]) -> Proposal {
   // The plan is passed on as it was made, so all that `planning.make` claims holds of it.
   claim if succeeds { identical(result.plan, planning.make(register, groups)) }
 
-  // There's a file for each of the plan's entries, and the only other one is generated.
+  // There's a file for each of the plan's entries, and then the index. Any others are generated
+  // too, and are only there if something is replaced or recalled.
   claim if succeeds {
-    result.items.size == result.plan.entries.size + 1
-      and result.items[result.plan.entries.size].contents is :written(_)
+    result.items.size > result.plan.entries.size
+      and (result.items.size == result.plan.entries.size + 1)
+        == (result.plan.replacements.is_empty() and result.recalls.is_empty())
+      and (every item in result.items[result.plan.entries.size..] { item.contents is :written(_) })
       and every at, entry in result.plan.entries { stands_for(result.items[at], entry.document) }
   }
 
@@ -55,7 +59,9 @@ pub fn make(register: Register, groups: [Group]) -> Proposal {
   name = names.installment(register.installments.size + 1)
   plan = planning.make(register, groups)
   enclosed = enclosures.check(register, groups, plan)
+  recalls = delivery.recalls_at(register, plan.changes.recalls)
   items = delivery.lay_out(register.prefix, plan.entries)
+    + delivery.notices(register.prefix, plan.replacements, recalls)
   log = private_log.lines(register, plan)
   prove every group in groups {
     every each in group.documents { is_known(each, register, groups) }
@@ -63,7 +69,7 @@ pub fn make(register: Register, groups: [Group]) -> Proposal {
 
   // The log has each row's decision, hashes and numbers, so any change gives another code.
   approval = documents.digest_of(name + private_log.to_csv(log)).first_bytes(12)
-  Proposal { name, plan, enclosures: enclosed, items, log, approval }
+  Proposal { name, plan, enclosures: enclosed, recalls, items, log, approval }
 }
 
 pub fn Proposal.has_blocked_groups(self) -> Bool {

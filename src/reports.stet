@@ -1,7 +1,7 @@
 // What the commands print.
 import unicode
 import ./case_folder
-import ./delivery { Item }
+import ./delivery { Item, Recall }
 import ./names
 import ./numbering { Entry }
 import ./planning { Outcome, Plan }
@@ -16,6 +16,7 @@ pub fn status(register: Register) -> Text {
     text.add("{names.installment(at + 1)}: {extent(register.prefix, installment.entries)}\n")
   }
 
+  text.add(recall_lines(delivery.recalls_at(register, register.recalls())))
   if not register.held.is_empty() {
     rows: List<List<Text>> =
       register.held.map(each => ["", each.id, each.decision.word(), each.original.path])
@@ -28,7 +29,8 @@ pub fn status(register: Register) -> Text {
 
 pub fn preview(register: Register, proposal: Proposal) -> Text {
   warned = warnings.lines(register, proposal.plan).map(line => "{line}\n").join("")
-  log = "Private log, not for handover\n{log_table(proposal.log)}\n{warned}{tally(proposal.plan)}"
+  summary = recall_lines(proposal.recalls) + warned + tally(proposal.plan)
+  log = "Private log, not for handover\n{log_table(proposal.log)}\n{summary}"
   how = "run `stager issue` with --approve {proposal.approval}"
   if proposal.plan.entries.is_empty() {
     if not proposal.changes_what_is_held(register) { return "{log}There's nothing to issue.\n" }
@@ -46,11 +48,18 @@ pub fn preview(register: Register, proposal: Proposal) -> Text {
 pub fn issued(prefix: Str, proposal: Proposal) -> Text {
   if proposal.plan.entries.is_empty() { return "{tally(proposal.plan)}There's nothing to issue.\n" }
 
+  summary = recall_lines(proposal.recalls) + tally(proposal.plan)
   """
-    {tally(proposal.plan)}Issued {proposal.name}: {extent(prefix, proposal.plan.entries)}
+    {summary}Issued {proposal.name}: {extent(prefix, proposal.plan.entries)}
     Hand over {case_folder.delivery_path(proposal.name)}, and keep {case_folder.log_path(proposal.name)}.
 
     """
+}
+
+fn recall_lines(recalls: [Recall]) -> Text {
+  recalls
+    .map(each => "Recall: {each.first_page} to {each.last_page}, in {each.installment}.\n")
+    .join("")
 }
 
 fn delivery_table(items: [Item]) -> Text {
