@@ -12,6 +12,7 @@ import ./sheet { Invalid, Mistake }
 pub data Changes {
   due: Set<Digest>,  // The fingerprints of the groups that have to go out again.
   replaced: List<Entry>,  // Their current documents, in page order.
+  former: List<Document>,  // The documents of every group that's replaced, now or earlier.
   standing: List<Reviewed>,  // The issued decisions that still count.
   recalls: List<Page>,  // The first page of each copy that's recalled now, in order.
   recalled_versions: Map<Digest, Ruling>,  // Those that can't go out, whenever they were recalled.
@@ -29,6 +30,9 @@ pub fn find(register: Register, groups: [Group]) -> Changes {
     replaced: issued
       .filter(each => each.is_current and due.has(each.entry.group))
       .map(each => each.entry),
+    former: issued
+      .filter(each => not each.is_current or due.has(each.entry.group))
+      .map(each => each.entry.document),
     recalls: pages_to_recall(issued, recalled),
     recalled_versions: recalls.rulings_on(withdrawn_versions(rows, standing, versions), issued),
     due,

@@ -14,16 +14,20 @@ pub spec fn remembers_no_block(register: Register) -> Bool {
 
 // Returns what the register is to remember once `plan`, made from it and `groups`, is issued.
 pub fn check(register: Register, groups: [Group], plan: Plan) -> List<Enclosure> {
-  claim if remembers_no_block(register) and plan.held.is_empty() { never fails }
+  claim if remembers_no_block(register)
+      and plan.held.is_empty()
+      and plan.changes.former.is_empty() {
+    never fails
+  }
 
   earlier = remembered(register)
-  if earlier.is_empty() and plan.held.is_empty() { return [] }
+  if earlier.is_empty() and plan.held.is_empty() and plan.changes.former.is_empty() { return [] }
 
   listed = Outline(groups.flat_map(group => group.documents))
   standing = earlier.filter(each => not is_settled(each, listed))
   known = standing + among(planning.blocked_documents(plan.verdicts))
   kept_back = files_kept_back(plan)
-  hidden = kept_back_inside(known, kept_back)
+  hidden = kept_back_inside(known + in_replaced_groups(plan), kept_back)
   handed_over = plan.entries.filter_map(entry => entry.document.approved()?.digest)
   for file in handed_over {
     if hidden.get(file) is some(found) { fail found }
@@ -37,6 +41,15 @@ pub fn check(register: Register, groups: [Group], plan: Plan) -> List<Enclosure>
       or (each.container.original.is_container and kept_back.has(each.container.original.digest))
       or (each.container.container_version() is some(version) and not gone.has(version.digest))
   })
+}
+
+// Returns the containers of replaced groups that hold a file which is now issued as kept back. A
+// new listing may hide one, by dropping its version or by giving it a name that isn't a
+// container's.
+fn in_replaced_groups(plan: Plan) -> List<Enclosure> {
+  var kept_back = Set.of(plan.changes.standing.flat_map(each => kept_back_by(each.document)))
+  kept_back.extend(plan.entries.flat_map(entry => kept_back_by(entry.document)))
+  among(plan.changes.former).filter(each => kept_back.has(each.attachment.original.digest))
 }
 
 // A sheet that lists both rows either corrects a wrong parent, or has the container judged again.

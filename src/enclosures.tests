@@ -222,3 +222,29 @@ test "a container that's blocked for a recalled version doesn't go out without i
   recall: List<List<Text>> = [["T,,t,1,redact,v"], ["T,,t,1,withhold, > P-0000001"]]
   expect outcome(recall + [[archive, "A,M,v,1,release,"], [archive]]) == "refused: A is in M"
 }
+
+const with_attachment: List<Text> = [archive, "A,M,x,1,release,"]
+const clawback = "A,M,x,1,withhold, > P-0000002"
+
+test "an attachment is only clawed back if its released container is changed too" {
+  expect outcome([with_attachment, [archive, clawback]]) fails planning.Unreplaced { .. }
+  changed = "M,,m.zip,1,{each("withhold,", "redact,printout")} > P-0000001"
+  expect outcome([with_attachment, [changed, clawback]]) == "M A"
+}
+
+test "giving the container another name doesn't get round that, then or later" {
+  expect outcome([with_attachment, ["M,,m.docx,1,release,", clawback]]) == "refused: A is in M"
+  expect outcome([
+    with_attachment,
+    ["M,,m.docx,1,withhold, > P-0000001", clawback],
+    ["M,,m.docx,1,release, > P-0000003", clawback],
+  ]) == "refused: A is in M"
+}
+
+test "a version that had a clawed-back file inside it doesn't go out again" {
+  expect outcome([
+    ["M,,m,1,redact,v.zip", with_attachment[1]],
+    ["M,,m,1,release, > P-0000001", clawback],
+    ["N,,v.zip,1,release,"],
+  ]) == "refused: A is in M"
+}
