@@ -5,7 +5,9 @@ import server/scenarios {
   write_file,
 }
 import ./documents
-import ./model { Edit, edited, Fate, File, Model, ModelRow, nested_sheet, page, Sketch }
+import ./model {
+  Edit, edited, Fate, File, Model, ModelRow, nested_sheet, overlapping_sheet, page, Sketch,
+}
 import ./samples
 
 const register_file = "case/private/register.json"
@@ -1043,7 +1045,8 @@ fn compare_with_model(first: [ModelRow], changes: [Edit]) {
   var rows = copy first, case = Model {}, expected = Map<Text, Text>()
   for step in 0..=changes.size {
     if step > 0 { rows = edited(rows, changes[step - 1]) }
-    write_file("sheet.csv", samples.sheet_of(rows.map(row => row.line())))
+    write_file("sheet.csv", samples.sheet_of(case.lines(rows)))
+    volume = case.next_volume
     fates = case.issue(rows)
     exit_code = match fates {
       none => 2
@@ -1057,10 +1060,16 @@ fn compare_with_model(first: [ModelRow], changes: [Edit]) {
     }
 
     add_delivery(edit expected, fates else [])
+    for (name, text) in case.notices(volume) { expected["VOL{volume.zero_pad(3)}/{name}"] = text }
     expect delivered_files() == expected
 
     report = status()
     expect report.ends_with("from {page(case.next_page)}.\n")
+    expect report.lines().filter_map(line => line.strip_prefix("Recall: ")).map(line => "{line}")
+      == case.issued.filter(sent => sent.recalled_in is not none).map(sent => {
+        "{page(sent.first)} to {page(sent.last)}, in VOL{sent.volume.zero_pad(3)}."
+      })
+
     held = report.lines().filter(line => line.starts_with("  ")).map(line => line.words().list())
     expect held.map(words => "{words[0]} {words[2]}")
       == case.blocked.map(row => "{row.id} {row.file.path()}")
@@ -1085,5 +1094,19 @@ test "a group that's blocked, refused, mended, repeated and extended agrees with
     :turn_over,
     :add([Sketch { file: :e, parent: 2 }, Sketch { file: :b }]),
     :decide(0, :out),
+  ]))
+}
+
+test "decisions that are changed, refused and changed back agree with the model" with scenarios {
+  with_case(() => compare_with_model(overlapping_sheet(), [
+    :change(6, :out, none),
+    :change(1, :back, none),
+    :change(2, :blacked(:b), none),
+    :change(0, :back, none),
+    :change(3, :back, none),
+    :turn_over,
+    :change(5, :out, :earliest),
+    :change(5, :out, none),
+    :change(5, :back, none),
   ]))
 }

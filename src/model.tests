@@ -1,4 +1,5 @@
-// A slow model of a case, written from SPEC.md and NOTES.md. It uses none of the program's code.
+// A slow model of a case, written from SPEC.md, README.md and NOTES.md. It uses none of the
+// program's code.
 
 // With so few files, groups often repeat and conflict. y and z have their attachments inside them.
 pub type File = a | b | c | d | e | y | z
@@ -15,7 +16,17 @@ pub fn File.path(self) -> Text { "{@name}.{@extension()}" }
 // A row usually has its file's usual decision, or nearly everything would be blocked.
 pub data Sketch { file: File, parent: u8? = none, unusual: Ruled? = none, rarity: u8 = 0 }
 
-pub data ModelRow { id: Int, parent: Int?, file: File, ruled: Ruled, encloses: Bool = false }
+// What a `replaces` cell holds: the page of its file's latest or earliest issue, or any low one.
+pub type Cell = latest | earliest | low_page(u8)
+
+pub data ModelRow {
+  id: Int,
+  parent: Int?,
+  file: File,
+  ruled: Ruled,
+  encloses: Bool = false,
+  cell: Cell? = none,
+}
 
 fn row_from(sketch: Sketch, earlier: [ModelRow]) -> ModelRow {
   usual: Ruled = match sketch.file {
@@ -38,6 +49,7 @@ pub type Edit =
   | start_anew(List<Sketch>)
   | add(List<Sketch>)
   | decide(u8, Ruled)
+  | change(u8, Ruled, Cell?)  // For all the rows with that file. The cell is usually `latest`.
   | detach(u8)
   | delete(u8)
   | turn_over
@@ -50,6 +62,12 @@ pub fn edited(sheet: [ModelRow], change: Edit) -> List<ModelRow> {
     :turn_over => rows.reverse()
     _ if rows.is_empty() => {}
     :decide(at, ruled) => rows[Int(at) % sheet.size].ruled = ruled
+    :change(at, ruled, cell) => {
+      rows[Int(at) % sheet.size].cell = cell else Cell.latest
+      for edit row in rows {
+        if row.file == sheet[Int(at) % sheet.size].file { row.ruled = ruled }
+      }
+    }
     :detach(at) => rows[Int(at) % sheet.size].parent = none
     :delete(at) => {
       gone = family_of(sheet[Int(at) % sheet.size], sheet)
@@ -69,10 +87,23 @@ pub fn nested_sheet(innermost: File) -> List<ModelRow> {
   ]))
 }
 
+// Nothing here is blocked, and its groups share an attachment and a blacked-out version.
+pub fn overlapping_sheet() -> List<ModelRow> {
+  edited([], :add([
+    Sketch { file: :e },
+    Sketch { file: :a, parent: 0 },
+    Sketch { file: :z },
+    Sketch { file: :c },
+    Sketch { file: :a, parent: 2 },
+    Sketch { file: :a, parent: 0 },
+    Sketch { file: :d, parent: 5 },
+  ]))
+}
+
 // Identical files that go out have to have the same count.
 fn ModelRow.pages(self) -> Int { Int(@handed_over() else @file) + 2 }
 
-pub fn ModelRow.line(self) -> Text {
+fn ModelRow.line(self) -> Text {
   decision = match @ruled {
     :out => "release,"
     :back => "withhold,"
@@ -147,13 +178,116 @@ fn is_settled(outer: ModelRow, inner: ModelRow, rows: [ModelRow]) -> Bool {
 
 pub type Fate = blocked | repeated | issued(folder: Int, first: Int, last: Int)
 
+// A document that has gone out. `folder` is its group's first page.
+pub data Sent {
+  row: ModelRow,
+  volume: Int,
+  folder: Int,
+  first: Int,
+  last: Int,
+  replaced_by: Int? = none,  // A position in `Model.issued`.
+  recalled_in: Int? = none,  // A volume.
+}
+
 pub data Model {
   next_page: Int = 1,
-  issued: List<ModelRow> = [],
+  next_volume: Int = 1,
+  issued: List<Sent> = [],
   shapes: List<Text> = [],
   blocked: List<ModelRow> = [],
   inside: List<(ModelRow, ModelRow)> = [],  // A blocked container, and a row that's in it.
+  barred: List<(File, File)> = [],          // An original, and a version of it that's recalled.
 }
+
+fn Model.page_named_by(self, row: ModelRow) -> Int? {
+  copies = @issued.filter(sent => sent.row.file == row.file)
+  match try row.cell {
+    :latest => copies.last()?.first
+    :earliest => copies.first()?.first
+    :low_page(number) => Int(number) % 32
+  }
+}
+
+pub fn Model.lines(self, sheet: [ModelRow]) -> List<Text> {
+  sheet.map(row => row.line() + (@page_named_by(row).map(first => " > {page(first)}") else ""))
+}
+
+// Returns the rows that change a decision, or none if a cell is a mistake.
+fn Model.changes_in(self, rows: [ModelRow]) -> List<ModelRow>? {
+  var changes = List<ModelRow>()
+  for row in rows {
+    first = @page_named_by(row) else continue
+    named = try @issued.first_where(sent => sent.first == first and sent.row.file == row.file)
+    current = @issued.filter(sent => sent.replaced_by is none and sent.row.file == row.file)
+    if current.all(sent => sent.row.ruled == row.ruled) { continue }
+    if named.replaced_by is not none { return none }
+    changes.push(row)
+  }
+
+  changes
+}
+
+fn Model.recall(edit self, change: ModelRow) {
+  @barred.retain(((original, _)) => original != change.file)
+  if change.ruled is :out { return }
+
+  var files: List<File> = [change.file]
+  for sent in @issued {
+    :blacked(version) = sent.row.ruled else continue
+    if sent.row.file != change.file or sent.row.ruled == change.ruled { continue }
+    files.push(version)
+    @barred.push((change.file, version))
+  }
+
+  for edit sent in @issued {
+    if sent.recalled_in is none and files.any(file => sent.row.handed_over() == file) {
+      sent.recalled_in = @next_volume
+    }
+  }
+}
+
+fn Model.group_at(self, folder: Int) -> List<ModelRow> {
+  @issued.filter(sent => sent.folder == folder).map(sent => sent.row)
+}
+
+fn Model.shape_at(self, at: Int) -> Text {
+  shape_of(@issued[at].row, @group_at(@issued[at].folder))
+}
+
+fn Model.positions(self, is_wanted: fn(Sent) -> Bool) -> List<Int> {
+  List.filled_by(@issued.size, at => Int(at)).filter(at => is_wanted(@issued[at]))
+}
+
+fn Model.attached_to(self, at: Int) -> List<Int> {
+  @positions(sent => sent.folder == @issued[at].folder and sent.row.parent == @issued[at].row.id)
+}
+
+// Replaces each of `earlier` with the first of `later` that has its shape. Returns false if none
+// has.
+fn Model.replace_all(edit self, earlier: [Int], take later: List<Int>) -> Bool {
+  for at in earlier {
+    found = later.find_where(other => @shape_at(other) == @shape_at(at)) else return false
+    counterpart = later.remove(found)
+    @issued[at].replaced_by = counterpart
+    if not @replace_all(@attached_to(at), @attached_to(counterpart)) { return false }
+  }
+
+  true
+}
+
+// Each container in a replaced group, with a row in it whose file is now issued as kept back.
+fn Model.formerly_inside(self) -> List<(ModelRow, ModelRow)> {
+  current = @issued.filter(sent => sent.replaced_by is none)
+  @issued
+    .filter(
+      sent => sent.replaced_by is not none and current.any(now => now.row.keeps_back(sent.row.file))
+    )
+    .flat_map(
+      sent => containers_of(sent.row, @group_at(sent.folder)).map(outer => (outer, sent.row))
+    )
+}
+
+fn Model.is_barred(self, file: File?) -> Bool { @barred.any(((_, version)) => file == version) }
 
 // Returns what becomes of each row, or none if the sheet is refused.
 pub fn Model.issue(edit self, sheet: [ModelRow]) -> List<(ModelRow, Fate)>? {
@@ -162,19 +296,33 @@ pub fn Model.issue(edit self, sheet: [ModelRow]) -> List<(ModelRow, Fate)>? {
     encloses: family_of(row, sheet)[1..].any(inner => inner.ruled is not :out),
   })
 
+  changes = try @changes_in(rows)
+  changed = changes.map(row => row.file)
   left_out = @blocked.filter(held => not lists(rows, held))
-  decided = @issued + left_out + rows
   var next = Model { ..self, blocked: left_out }
+  for change in changes { next.recall(change) }
+
+  current = next.issued.filter(sent => sent.replaced_by is none)
+  affected = current.filter(sent => changed.has(sent.row.file) or sent.recalled_in is not none)
+  due = @positions(top => affected.any(sent => sent.folder == top.first))
+  next.shapes.retain(shape => not due.any(at => @shape_at(at) == shape))
+
+  decided = current.map(sent => sent.row).filter(row => not changed.has(row.file)) + left_out + rows
   fates =
     rows.filter(row => row.parent is none).flat_map(top => next.issue_family(top, rows, decided))
+  tops = next.positions(top => top.volume == @next_volume and top.row.parent is none)
+  if not next.replace_all(due, tops) { return none }
+  if not tops.is_empty() { next.next_volume += 1 }
 
-  (sent, blocked) = (next.issued[@issued.size..], next.blocked[left_out.size..])
+  sent = next.issued[@issued.size..].map(each => each.row)
+  blocked = next.blocked[left_out.size..]
   next.inside.retain(((outer, inner)) => not is_settled(outer, inner, rows))
   next.inside.append(blocked.flat_map(row => containers_of(row, rows).map(outer => (outer, row))))
+  inside = next.inside + next.formerly_inside()
   for row in sent {
     file = row.handed_over() else continue
-    if files_in(file, next.inside).any(inner => decided.any(other => other.keeps_back(inner))) {
-      return none
+    for inner in files_in(file, inside) {
+      if next.is_barred(inner) or decided.any(other => other.keeps_back(inner)) { return none }
     }
   }
 
@@ -228,7 +376,8 @@ fn Model.issue_family(
   decided: [ModelRow],
 ) -> List<(ModelRow, Fate)> {
   family = family_of(top, rows)
-  if family.any(row => decided.any(other => is_at_odds(row, other))) {
+  if family.any(row => @is_barred(row.handed_over()))
+      or family.any(row => decided.any(other => is_at_odds(row, other))) {
     @blocked.extend(family)
     return family.map(row => (row, Fate.blocked))
   }
@@ -236,13 +385,33 @@ fn Model.issue_family(
   if @shapes.has(shape_of(top, rows)) { return family.map(row => (row, Fate.repeated)) }
 
   @shapes.push(shape_of(top, rows))
-  @issued.extend(family)
   folder = @next_page
   family.map(row => {
     first = @next_page
     @next_page += if row.ruled is :back { 1 } else { row.pages() }
+    @issued.push(Sent { row, volume: @next_volume, folder, first, last: @next_page - 1 })
     (row, Fate.issued(folder, first, @next_page - 1))
   })
+}
+
+// Returns the name and contents of each file that follows a volume's index.
+pub fn Model.notices(self, volume: Int) -> List<(Text, Text)> {
+  var replaced = "old_first_page,old_last_page,new_first_page,new_last_page\r\n"
+  var recalled = "first_page,last_page,installment,file\r\n"
+  for sent in @issued {
+    pages = "{page(sent.first)},{page(sent.last)}"
+    if sent.replaced_by is some(at) and @issued[at].volume == volume {
+      replaced.add("{pages},{page(@issued[at].first)},{page(@issued[at].last)}\r\n")
+    }
+
+    if sent.recalled_in == volume and sent.row.handed_over() is some(file) {
+      path = "{page(sent.folder)}/{page(sent.first)}.{file.extension()}"
+      recalled.add("{pages},VOL{sent.volume.zero_pad(3)},{path}\r\n")
+    }
+  }
+
+  files: List<(Text, Text)> = [("replacements.csv", replaced), ("recalls.csv", recalled)]
+  files.filter(((_, contents)) => contents.lines().size > 1)
 }
 
 pub fn page(number: Int) -> Text { "P-{number.zero_pad(7)}" }

@@ -1,5 +1,8 @@
 // Compares whole series of installments with the model. main.tests does so through the commands.
-import ./model { Edit, edited, Fate, File, Model, ModelRow, nested_sheet, page, Sketch }
+import ./model {
+  Edit, edited, Fate, File, Model, ModelRow, nested_sheet, overlapping_sheet, page, Sketch,
+}
+import ./numbering
 import ./samples { groups_of }
 import ./warnings
 
@@ -26,13 +29,18 @@ fn compare_with_model(sheets: [List<ModelRow>]) {
   var register = Register("P", 1), expected = Model {}
   for rows in sheets {
     moved = expected.moved_by(rows)
+    groups = groups_of(expected.lines(rows))
     fates = expected.issue(rows)
-    proposal = make(register, groups_of(rows.map(row => row.line()))) catch enclosures.Hidden(_) {
-      expect fates is none
+    proposal = make(register, groups) catch failure {
+      expect fates is none and failure is not numbering.OutOfNumbers(_)
       continue
     }
 
     expect results_of(proposal) == fates.map(all => all.map(((row, fate)) => describe(row, fate)))
+
+    expect proposal.items[proposal.plan.entries.size + 1..]
+      == expected.notices(register.installments.size + 1)
+        .map(((path, text)) => Item { path, contents: :written(text) })
 
     pointed_out = warnings.lines(register, proposal.plan)
     expect pointed_out.any(line => line.starts_with("To mend"))
@@ -43,7 +51,10 @@ fn compare_with_model(sheets: [List<ModelRow>]) {
     )
     expect warned.map(each => copy each).sorted() == moved.keys().sorted()
 
-    if not proposal.plan.entries.is_empty() { register.add(proposal.plan.entries, "") }
+    if not proposal.plan.entries.is_empty() {
+      register.add(proposal.plan.entries, "", proposal.plan.changes.recalls)
+    }
+
     register.set_held(proposal.plan.held, proposal.enclosures)
     expect register.next_page() == expected.next_page
     expect register.held.map(each => (each.id, each.original.path))
@@ -69,6 +80,7 @@ test "any three small edits to a blocked container's rows agree with it" {
   var changes: List<Edit> = [:add([Sketch { file: :z }]), :add([Sketch { file: :d }])]
   for row in [u8(0), 1, 2] {
     changes.append([:delete(row), :detach(row), :decide(row, :out), :decide(row, :back)])
+    changes.push(:change(row, :out, none))
   }
 
   first = changes[each(0..changes.size)]
@@ -100,6 +112,33 @@ test "any three small edits to a blocked blacked-out version's rows agree with i
   first = changes[each(0..changes.size)]
   for second in changes {
     for third in changes { compare_with_model(series(sheet, [first, second, third])) }
+  }
+}
+
+test "a sheet whose issued decisions are edited agrees with it" (changes: List<Edit>) {
+  compare_with_model(series(overlapping_sheet(), changes))
+}
+
+test "any three changes to groups that share their files agree with it" {
+  set_time_limit(300s)
+  var changes: List<Edit> = [
+    :turn_over,
+    :delete(3),
+    :change(0, :blacked(:b), none),
+    :change(0, :blacked(:c), none),
+    :change(0, :back, :earliest),
+    :change(2, :blacked(:y), none),
+  ]
+
+  for row in [u8(0), 1, 2, 3] {
+    changes.append([:change(row, :out, none), :change(row, :back, none)])
+  }
+
+  first = changes[each(0..changes.size)]
+  for second in changes {
+    for third in changes {
+      compare_with_model(series(overlapping_sheet(), [first, second, third]))
+    }
   }
 }
 
