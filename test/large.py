@@ -1,6 +1,7 @@
 #!/usr/bin/env python3
 # Issues a large case in two installments with the built program, $PROGRAM, and checks every file
-# that's delivered. An argument sets the number of messages.
+# that's delivered. Then it claws back every blacked-out version. An argument sets the number of
+# messages.
 import csv
 import hashlib
 import os
@@ -25,9 +26,9 @@ def document(name, contents):
     return name
 
 
-def issue(rows):
+def issue(rows, *more_columns):
     with open("sheet.csv", "w", newline="") as sheet:
-        header = ["id", "parent", "file", "pages", "decision", "redacted_file"]
+        header = ["id", "parent", "file", "pages", "decision", "redacted_file", *more_columns]
         csv.writer(sheet).writerows([header, *rows])
     approval = stager("preview", "case", "sheet.csv", "docs").split()[-1]
     stager("issue", "case", "sheet.csv", "docs", "--approve", approval)
@@ -58,3 +59,18 @@ for delivery in sorted(Path("case/deliveries").iterdir()):
             assert hashlib.sha256(contents).hexdigest() == line["sha256"], line
 
 assert next_page == 1 + 9000 + 6 * MESSAGES
+
+versions = {f"A{n}": f"P-{9003 + 6 * n:07}" for n in range(MESSAGES)}
+for row in rows:
+    row[4:] = ["withhold", "", versions[row[0]]] if row[0] in versions else [*row[4:], ""]
+issue(rows, "replaces")
+
+clawback = Path("case/deliveries/VOL003")
+recalls = list(csv.DictReader((clawback / "recalls.csv").open()))
+assert [line["first_page"] for line in recalls] == list(versions.values())
+for n, line in enumerate(recalls):
+    assert Path("case/deliveries", line["installment"], line["file"]).read_text() == f"###### {n}"
+
+assert len(list(csv.DictReader((clawback / "replacements.csv").open()))) == 3 * MESSAGES
+assert stager("status", "case").count("Recall: ") == MESSAGES
+assert stager("preview", "case", "sheet.csv", "docs").endswith("There's nothing to issue.\n")
