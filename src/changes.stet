@@ -1,8 +1,8 @@
 // Finds the rows that change an issued decision, and what that means for the issued documents.
-import ./conflicts { Reviewed, Ruling }
+import ./conflicts { is_same_decision, Reviewed, Ruling }
 import ./counterparts
-import ./documents { Digest, Document, Group }
-import ./history { Issued }
+import ./documents { Digest, Document, Group, hands_over, Request }
+import ./history { is_current, is_issued, Issued }
 import ./names
 import ./numbering { Entry, Page }
 import ./recalls { Versions }
@@ -18,29 +18,233 @@ pub data Changes {
   recalled_versions: Map<Digest, Ruling>,  // Those that can't go out, whenever they were recalled.
 }
 
+// The request names this issued copy of its original, which has another decision.
+spec fn overturns(request: Request, entry: Entry, prefix: Str) -> Bool {
+  request.page == names.page(prefix, entry.first_page) and differs(request.document, entry.document)
+}
+
+spec fn differs(row: Document, issued: Document) -> Bool {
+  row.original.digest == issued.original.digest
+    and not is_same_decision(row.decision, issued.decision)
+}
+
+pub spec fn is_change(row: Document, register: Register, groups: [Group]) -> Bool {
+  opaque
+  any group in groups {
+    any request in group.requests {
+      request.document == row and any entry: Entry {
+        is_current(entry, register) and overturns(request, entry, register.prefix)
+      }
+    }
+  }
+}
+
+pub spec fn is_changed(original: Digest, register: Register, groups: [Group]) -> Bool {
+  any row: Document {
+    is_change(row, register, groups) and row.original.digest == original
+  }
+}
+
+// The document keeps its original back, and the file is some other version that was issued for it.
+spec fn withdraws(document: Document, file: Digest, register: Register) -> Bool {
+  document.decision is not :release and not hands_over(document, file) and any entry: Entry {
+    is_issued(entry, register)
+      and recalls.blacks_out(entry.document, document.original.digest, file)
+  }
+}
+
+spec fn is_recalled_now(file: Digest, register: Register, groups: [Group]) -> Bool {
+  opaque
+  any row: Document {
+    is_change(row, register, groups)
+      and row.decision is not :release
+      and (file == row.original.digest or withdraws(row, file, register))
+  }
+}
+
+spec fn is_taken_back(entry: Entry, register: Register, groups: [Group]) -> Bool {
+  entry.document.approved() is some(file) and is_recalled_now(file.digest, register, groups)
+}
+
+spec fn is_recalled_at(page: Page, register: Register, groups: [Group]) -> Bool {
+  not history.was_recalled(page, register) and any entry: Entry {
+    is_issued(entry, register)
+      and entry.first_page == page
+      and is_taken_back(entry, register, groups)
+  }
+}
+
+// The current group with this fingerprint has a changed original or a recalled file.
+pub spec fn is_due(fingerprint: Digest, register: Register, groups: [Group]) -> Bool {
+  opaque
+  any entry: Entry {
+    is_current(entry, register)
+      and entry.group == fingerprint
+      and (is_changed(entry.document.original.digest, register, groups)
+        or is_taken_back(entry, register, groups))
+  }
+}
+
+// The document is current, and the sheet doesn't change its decision.
+pub spec fn stands(document: Document, register: Register, groups: [Group]) -> Bool {
+  opaque
+  any entry: Entry {
+    is_current(entry, register)
+      and not is_changed(entry.document.original.digest, register, groups)
+      and document
+        == if is_due(entry.group, register, groups) {
+          Document { ..entry.document, encloses_restricted: false }
+        } else {
+          entry.document
+        }
+  }
+}
+
+pub spec fn are_standing(reviewed: [Reviewed], register: Register, groups: [Group]) -> Bool {
+  every document: Document {
+    stands(document, register, groups) == any each in reviewed { each.document == document }
+  }
+}
+
+pub spec fn is_recalled_version(file: Digest, register: Register, groups: [Group]) -> Bool {
+  opaque
+  any document: Document {
+    (is_change(document, register, groups) or stands(document, register, groups))
+      and withdraws(document, file, register)
+  }
+}
+
+// No group has gone out twice, and none is to.
+pub spec fn replaces_nothing(register: Register, groups: [Group]) -> Bool {
+  not history.has_replacements(register)
+    and every group: Digest { not is_due(group, register, groups) }
+}
+
 pub fn find(register: Register, groups: [Group]) -> Changes {
-  issued = history.of(register)
-  rows = asked_for(register.prefix, issued, groups)
-  versions = recalls.versions_in(issued)
-  changed = Set.of(rows.map(row => row.original.digest))
-  recalled = Set.of(rows.flat_map(row => recalls.files_recalled_by(row, versions)))
-  due = groups_due(issued, changed, recalled)
-  standing = standing_decisions(issued, changed, due)
+  claim if groups.all(group => group.requests.is_empty()) { succeeds }
+
+  claim if succeeds {
+    every group: Digest { result.due.has(group) == is_due(group, register, groups) }
+  }
+
+  claim if succeeds {
+    every entry: Entry {
+      result.replaced.has(entry)
+        == (is_current(entry, register) and is_due(entry.group, register, groups))
+    }
+  }
+
+  claim if succeeds { are_standing(result.standing, register, groups) }
+
+  // Every copy of a recalled file is recalled, even if it has been replaced, but only once.
+  claim if succeeds {
+    every page: Page {
+      result.recalls.has(page) == is_recalled_at(page, register, groups)
+    }
+  }
+
+  // After a clawback, the other side has no copy of the original that hasn't been recalled.
+  claim if succeeds {
+    every row: Document {
+      every entry: Entry {
+        if is_change(row, register, groups)
+            and row.decision is not :release
+            and is_issued(entry, register)
+            and hands_over(entry.document, row.original.digest) {
+          result.recalls.has(entry.first_page) or history.was_recalled(entry.first_page, register)
+        }
+      }
+    }
+  }
+
+  claim if succeeds {
+    every file: Digest {
+      result.recalled_versions.has(file) == is_recalled_version(file, register, groups)
+    }
+  }
+
+  claim if succeeds and replaces_nothing(register, groups) { result.former.is_empty() }
+
+  survey = Survey(register, groups)
+  standing = survey.standing()
   Changes {
-    replaced: issued
-      .filter(each => each.is_current and due.has(each.entry.group))
-      .map(each => each.entry),
-    former: issued
-      .filter(each => not each.is_current or due.has(each.entry.group))
-      .map(each => each.entry.document),
-    recalls: pages_to_recall(issued, recalled),
-    recalled_versions: recalls.rulings_on(withdrawn_versions(rows, standing, versions), issued),
-    due,
+    due: survey.due(),
+    replaced: survey.replaced(),
+    former: survey.former(),
+    recalls: survey.pages_to_recall(),
+    recalled_versions: survey.recalled_versions(standing),
     standing,
   }
 }
 
-fn groups_due(issued: [Issued], changed: Set<Digest>, recalled: Set<Digest>) -> Set<Digest> {
+// What a case has issued, and the rows of a sheet that change it.
+type Survey {
+  register: read Register,
+  groups: [Group],
+  issued: List<Issued>,
+  versions: Versions,
+  rows: List<Document>,
+}
+  claim history.lists(@issued, @register)
+  claim has_all_versions(@versions, @register)
+  claim every row: Document { @rows.has(row) == is_change(row, @register, @groups) }
+
+spec fn has_all_versions(versions: Versions, register: Register) -> Bool {
+  every document: Document {
+    every file: Digest {
+      withdraws(document, file, register) == recalls.is_withdrawn(file, document, versions)
+    }
+  }
+}
+
+fn Survey.new(register: Register, groups: [Group]) -> Survey {
+  claim if groups.all(group => group.requests.is_empty()) { succeeds }
+  claim if succeeds {
+    identical(result.register, register) and identical(result.groups, groups)
+  }
+
+  issued = history.of(register)
+  versions = recalls.versions_in(issued)
+  prove has_all_versions(versions, register)
+  rows = asked_for(register.prefix, issued, groups)
+  Survey { register, groups, issued, versions, rows }
+}
+
+fn Survey.changed_originals(self) -> Set<Digest> {
+  claim every file: Digest { result.has(file) == is_changed(file, @register, @groups) }
+
+  Set.of(@rows.map(row => row.original.digest))
+}
+
+fn Survey.recalled_files(self) -> Set<Digest> {
+  claim every file: Digest {
+    result.has(file) == is_recalled_now(file, @register, @groups)
+  }
+
+  Set.of(@rows.flat_map(row => recalls.files_recalled_by(row, @versions)))
+}
+
+fn Survey.due(self) -> Set<Digest> {
+  claim every group: Digest { result.has(group) == is_due(group, @register, @groups) }
+
+  (changed, recalled) = (@changed_originals(), @recalled_files())
+  prove every entry: Entry {
+    hands_over_any(entry.document, recalled) == is_taken_back(entry, @register, @groups)
+  }
+
+  groups_affected(@issued, changed, recalled)
+}
+
+fn groups_affected(issued: [Issued], changed: Set<Digest>, recalled: Set<Digest>) -> Set<Digest> {
+  claim every group: Digest {
+    result.has(group) == any each in issued {
+      each.is_current
+        and each.entry.group == group
+        and (changed.has(each.entry.document.original.digest)
+          or hands_over_any(each.entry.document, recalled))
+    }
+  }
+
   affected = issued.filter(each => {
     document = each.entry.document
     each.is_current
@@ -50,8 +254,29 @@ fn groups_due(issued: [Issued], changed: Set<Digest>, recalled: Set<Digest>) -> 
   Set.of(affected.map(each => each.entry.group))
 }
 
-fn pages_to_recall(issued: [Issued], recalled: Set<Digest>) -> List<Page> {
-  issued
+fn Survey.replaced(self) -> List<Entry> {
+  claim every entry: Entry {
+    result.has(entry) == (is_current(entry, @register) and is_due(entry.group, @register, @groups))
+  }
+
+  due = @due()
+  @issued.filter(each => each.is_current and due.has(each.entry.group)).map(each => each.entry)
+}
+
+fn Survey.former(self) -> List<Document> {
+  claim if replaces_nothing(@register, @groups) { result.is_empty() }
+
+  due = @due()
+  @issued
+    .filter(each => not each.is_current or due.has(each.entry.group))
+    .map(each => each.entry.document)
+}
+
+fn Survey.pages_to_recall(self) -> List<Page> {
+  claim every page: Page { result.has(page) == is_recalled_at(page, @register, @groups) }
+
+  recalled = @recalled_files()
+  @issued
     .filter(each => not each.is_recalled and hands_over_any(each.entry.document, recalled))
     .map(each => each.entry.first_page)
 }
@@ -60,15 +285,38 @@ fn hands_over_any(document: Document, files: Set<Digest>) -> Bool {
   document.approved() is some(file) and files.has(file.digest)
 }
 
+fn Survey.recalled_versions(self, standing: [Reviewed]) -> Map<Digest, Ruling> {
+  proved require are_standing(standing, @register, @groups)
+  claim every file: Digest {
+    result.has(file) == is_recalled_version(file, @register, @groups)
+  }
+
+  files = withdrawn_versions(@rows, standing, @versions)
+  prove every file: Digest {
+    files.has(file) == is_recalled_version(file, @register, @groups)
+  }
+
+  recalls.rulings_on(files, @issued)
+}
+
 fn withdrawn_versions(rows: [Document], standing: [Reviewed], versions: Versions) -> Set<Digest> {
+  claim every file: Digest {
+    result.has(file)
+      == ((any row in rows { recalls.is_withdrawn(file, row, versions) })
+        or any each in standing { recalls.is_withdrawn(file, each.document, versions) })
+  }
+
   Set.of(
     rows.flat_map(row => recalls.versions_withdrawn_by(row, versions))
       + standing.flat_map(each => recalls.versions_withdrawn_by(each.document, versions))
   )
 }
 
-fn standing_decisions(issued: [Issued], changed: Set<Digest>, due: Set<Digest>) -> List<Reviewed> {
-  issued
+fn Survey.standing(self) -> List<Reviewed> {
+  claim are_standing(result, @register, @groups)
+
+  (changed, due) = (@changed_originals(), @due())
+  @issued
     .filter(each => each.is_current and not changed.has(each.entry.document.original.digest))
     .map(each => decision_of(each, due))
 }
@@ -82,35 +330,95 @@ fn decision_of(issued: Issued, due: Set<Digest>) -> Reviewed {
 
 // Returns the rows that change a decision, or fails with every mistake in the `replaces` column.
 fn asked_for(prefix: Str, issued: [Issued], groups: [Group]) -> List<Document> {
-  requests = groups.flat_map(group => group.requests)
-  if requests.is_empty() { return [] }
-
-  by_page = Map.of(issued, each => (names.page(prefix, each.entry.first_page), each))
-  successors = successors_in(issued)
-  var changes = List<Document>(), mistakes = List<Mistake>()
-  for request in requests {
-    (line, page, row) = (request.line, request.page, request.document)
-    named = by_page.get(page) else {
-      message = "replaces must be the first page of an issued document, not \"{page}\""
-      mistakes.push(Mistake { line, message })
-      continue
-    }
-
-    if named.entry.document.original.digest != row.original.digest {
-      message = "{row.original.path} isn't identical to the original of {page}"
-      mistakes.push(Mistake { line, message })
-    } else if named.is_current {
-      if not row.decision.is_same_as(named.entry.document.decision) { changes.push(row) }
-    } else {
-      current = successors.get(named.entry.first_page) else panic("a replaced document is paired")
-      if row.decision.is_same_as(current.document.decision) { continue }
-      message = "{page} has been replaced, and is now {names.page(prefix, current.first_page)}"
-      mistakes.push(Mistake { line, message })
+  claim if groups.all(group => group.requests.is_empty()) { succeeds }
+  claim if succeeds {
+    every row: Document {
+      result.has(row) == any group in groups {
+        any request in group.requests {
+          request.document == row
+            and any each in issued { each.is_current and overturns(request, each.entry, prefix) }
+        }
+      }
     }
   }
 
-  if not mistakes.is_empty() { fail Invalid { mistakes } }
-  changes
+  requests = groups.flat_map(group => group.requests)
+  if requests.is_empty() { return [] }
+
+  check(prefix, issued, requests)
+  rows_that_overturn(prefix, issued.filter(each => each.is_current), requests)
+}
+
+fn rows_that_overturn(prefix: Str, current: [Issued], requests: [Request]) -> List<Document> {
+  claim every row: Document {
+    result.has(row) == any request in requests {
+      request.document == row and any each in current { overturns(request, each.entry, prefix) }
+    }
+  }
+
+  by_page = requests.group_by(request => request.page)
+  var rows = List<Document>()
+  for at, each in current {
+    invariant every row: Document {
+      rows.has(row) == any request in requests {
+        request.document == row
+          and any done in current[..at] { overturns(request, done.entry, prefix) }
+      }
+    }
+
+    page = names.page(prefix, each.entry.first_page)
+    naming = by_page.get(page) else continue
+    prove every request: Request {
+      naming.has(request) == (requests.has(request) and request.page == page)
+    }
+
+    rows.append(rows_that_differ(naming, each.entry.document))
+  }
+
+  rows
+}
+
+fn rows_that_differ(requests: [Request], issued: Document) -> List<Document> {
+  claim every row: Document {
+    result.has(row)
+      == (differs(row, issued) and any request in requests { request.document == row })
+  }
+
+  requests.map(request => request.document).filter(row => {
+    row.original.digest == issued.original.digest and not row.decision.is_same_as(issued.decision)
+  })
+}
+
+fn check(prefix: Str, issued: [Issued], requests: [Request]) {
+  by_page = Map.of(issued, each => (names.page(prefix, each.entry.first_page), each.entry))
+  successors = successors_in(issued)
+  mistakes = requests.filter_map(request => {
+    message = try mistake_in(request, prefix, by_page, successors)
+    Mistake { line: request.line, message }
+  })
+
+  if not mistakes.is_empty() {
+    fail Invalid { mistakes: mistakes.sorted_by(each => each.line) }
+  }
+}
+
+fn mistake_in(
+  request: Request,
+  prefix: Str,
+  by_page: Map<Text, Entry>,
+  successors: Map<Page, Entry>,
+) -> Text? {
+  (page, row) = (request.page, request.document)
+  named = by_page.get(page)
+    else return "replaces must be the first page of an issued document, not \"{page}\""
+
+  if named.document.original.digest != row.original.digest {
+    return "{row.original.path} isn't identical to the original of {page}"
+  }
+
+  current = try successors.get(named.first_page)
+  if row.decision.is_same_as(current.document.decision) { return none }
+  "{page} has been replaced, and is now {names.page(prefix, current.first_page)}"
 }
 
 // For the first page of each replaced document, returns its current counterpart.

@@ -10,10 +10,14 @@ import ./sheet { Invalid, Mistake, Row }
 pub data Changed { path: Text }
 
 // The groups have all the rows and no others, and each has all the attachments of its documents.
+// They only ask to replace what a row does.
 pub spec fn match_sheet(groups: [Group], rows: [Row]) -> Bool {
   (every row in rows {
     any group in groups { has_row(group, row) }
   })
+    and (every group in groups {
+      every request in group.requests { documents.is_from(request, group, rows) }
+    })
     and every group in groups {
       every document in group.documents {
         (any row in rows { matches_row(document, row) }) and every row in rows {

@@ -1,5 +1,5 @@
 // Finds identical files whose decisions conflict.
-import ./documents { Decision, Digest, Document, keeps_back }
+import ./documents { Decision, Digest, Document, hands_over, keeps_back }
 
 pub type Origin = this_sheet | installment(Int) | held
 
@@ -18,7 +18,7 @@ pub data Conflict { one: Ruling, other: Ruling }
 pub type Conflicts = Map<Digest, Conflict>
 
 // Two different blacked-out versions conflict too, since each may show what the other hides.
-spec fn is_same_decision(a: Decision, b: Decision) -> Bool {
+pub spec fn is_same_decision(a: Decision, b: Decision) -> Bool {
   if a is :redact(one) and b is :redact(other) { one.digest == other.digest } else { a == b }
 }
 
@@ -62,8 +62,34 @@ pub fn find(reviewed: [Reviewed]) -> Conflicts {
   found
 }
 
+// Only a row conflicts with a recall, since an issued copy of a recalled version is being replaced.
+pub fn find_with_recalls(
+  issued: [Reviewed],
+  take rows: List<Reviewed>,
+  recalled: Map<Digest, Ruling>,
+) -> Conflicts {
+  claim every one in old rows {
+    is_contested(result, one.document)
+      == ((one.document.approved() is some(file) and recalled.has(file.digest))
+        or (any other in issued { disagree(one.document, other.document) })
+        or any other in old rows { disagree(one.document, other.document) })
+  }
+
+  var reviewed = copy issued
+  reviewed.append(rows)
+  var found = find(reviewed)
+  add_recalls(edit found, recalled, reviewed[issued.size..])
+  found
+}
+
 // Adds a conflict between each recalled version and the first of `rows` to hand it over.
-pub fn add_recalls(edit found: Conflicts, recalled: Map<Digest, Ruling>, rows: [Reviewed]) {
+fn add_recalls(edit found: Conflicts, recalled: Map<Digest, Ruling>, rows: [Reviewed]) {
+  claim every file: Digest {
+    found.has(file)
+      == ((old found).has(file)
+        or (recalled.has(file) and any row in rows { hands_over(row.document, file) }))
+  }
+
   for row in reverse rows {
     file = row.document.approved() else continue
     recall = recalled.get(file.digest) else continue

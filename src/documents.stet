@@ -77,6 +77,11 @@ pub spec fn keeps_back(document: Document, file: Digest) -> Bool {
       and file == version.digest)
 }
 
+pub spec fn hands_over(document: Document, file: Digest) -> Bool {
+  (document.decision is :release and file == document.original.digest)
+    or (document.decision is :redact(version) and file == version.digest)
+}
+
 pub spec fn is_approved(file: Source, document: Document) -> Bool {
   (document.decision is :release and file == document.original)
     or document.decision == :redact(file)
@@ -114,7 +119,15 @@ pub spec fn matches_row(document: Document, row: Row) -> Bool {
 
 pub spec fn matches_family(group: Group, family: [Row]) -> Bool {
   group.documents.size == family.size
-    and every at, row in family { matches_row(group.documents[at], row) }
+    and (every at, row in family { matches_row(group.documents[at], row) })
+    and every request in group.requests { is_from(request, group, family) }
+}
+
+// One of the rows has that cell, and its document is in the group.
+pub spec fn is_from(request: Request, group: Group, rows: [Row]) -> Bool {
+  group.documents.has(request.document) and any row in rows {
+    row.replaces == request.page and matches_row(request.document, row)
+  }
 }
 
 // From `start` on, a row that isn't released is attached to `id`, or to one of its attachments.
@@ -161,6 +174,12 @@ pub fn Group.of(family: [Row], sources: Map<Text, Source>) -> Group {
 }
 
 fn requests_in(family: [Row], documents: [Document]) -> List<Request> {
+  claim every request in result {
+    any at, row in family {
+      row.replaces == request.page and documents.get(at) == request.document
+    }
+  }
+
   var requests = List<Request>()
   for at, row in family {
     page = row.replaces else continue

@@ -1,17 +1,69 @@
 // The documents that a case has issued, and which of them are current or recalled.
 import ./documents { Digest }
-import ./numbering { Entry }
-import ./register { Register }
+import ./numbering { Entry, Page }
+import ./register { Installment, Register }
 
 pub data Issued { entry: Entry, installment: Int, is_current: Bool, is_recalled: Bool }
 
-// Returns them in page order. A group only goes out again to replace itself, so its latest issue is
-// the current one.
+pub spec fn is_issued(entry: Entry, register: Register) -> Bool {
+  any installment in register.installments { installment.entries.has(entry) }
+}
+
+// A group only goes out again to replace itself, so its latest issue is the current one.
+pub spec fn is_current(entry: Entry, register: Register) -> Bool {
+  opaque
+  any at, installment in register.installments {
+    installment.entries.has(entry) and is_absent_after(at, entry.group, register.installments)
+  }
+}
+
+pub spec fn has_replacements(register: Register) -> Bool {
+  any at, installment in register.installments {
+    any entry in installment.entries { not is_absent_after(at, entry.group, register.installments) }
+  }
+}
+
+spec fn is_absent_after(at: Int, group: Digest, installments: [Installment]) -> Bool {
+  every later, installment in installments {
+    later <= at or not has_group(installment.entries, group)
+  }
+}
+
+spec fn has_group(entries: [Entry], group: Digest) -> Bool {
+  any entry in entries { entry.group == group }
+}
+
+pub spec fn was_recalled(page: Page, register: Register) -> Bool {
+  any installment in register.installments { installment.recalls.has(page) }
+}
+
+// The list has just the register's documents, and says rightly which are current or recalled.
+pub spec fn lists(issued: [Issued], register: Register) -> Bool {
+  (every entry: Entry {
+    is_issued(entry, register) == any each in issued { each.entry == entry }
+  })
+    and (every entry: Entry {
+      is_current(entry, register) == any each in issued { each.entry == entry and each.is_current }
+    })
+    and (has_replacements(register) or every each in issued { each.is_current })
+    and every each in issued {
+      each.is_recalled == was_recalled(each.entry.first_page, register)
+    }
+}
+
+// Returns them in page order.
 pub fn of(register: Register) -> List<Issued> {
+  claim lists(result, register)
+
   latest = latest_installments(register)
   recalled = Set.of(register.recalls())
+  prove every page: Page { recalled.has(page) == was_recalled(page, register) }
   var issued = List<Issued>()
   for at, installment in register.installments {
+    invariant every each: Issued {
+      issued.has(each) == (each.installment <= at and describes(each, register))
+    }
+
     issued.append(installment.entries.map(entry => {
       Issued {
         entry,
@@ -22,14 +74,68 @@ pub fn of(register: Register) -> List<Issued> {
     }))
   }
 
+  proof descriptions_list(issued, register)
   issued
+}
+
+spec fn describes(issued: Issued, register: Register) -> Bool {
+  1 <= issued.installment <= register.installments.size
+    and register.installments[issued.installment - 1].entries.has(issued.entry)
+    and issued.is_current
+      == is_absent_after(issued.installment - 1, issued.entry.group, register.installments)
+    and issued.is_recalled == was_recalled(issued.entry.first_page, register)
+}
+
+proof fn descriptions_list(issued: [Issued], register: Register) {
+  require every each: Issued { issued.has(each) == describes(each, register) }
+  claim lists(issued, register)
+
+  prove every each in issued { describes(each, register) }
+  prove every at, installment in register.installments {
+    every entry in installment.entries {
+      issued.has(Issued {
+        entry,
+        installment: at + 1,
+        is_current: is_absent_after(at, entry.group, register.installments),
+        is_recalled: was_recalled(entry.first_page, register),
+      })
+    }
+  }
 }
 
 // For each fingerprint, returns the position of the last installment that has it.
 fn latest_installments(register: Register) -> Map<Digest, Int> {
+  claim every at, installment in register.installments {
+    every entry in installment.entries {
+      (result.get(entry.group) == at) == is_absent_after(at, entry.group, register.installments)
+    }
+  }
+
   var latest = Map<Digest, Int>()
   for at, installment in register.installments {
-    for entry in installment.entries { latest[entry.group] = at }
+    invariant every group, position in latest {
+      0 <= position < at and has_group(register.installments[position].entries, group)
+    }
+
+    invariant every done in 0..at {
+      every entry in register.installments[done].entries {
+        latest.get(entry.group) is some(position) and position >= done
+      }
+    }
+
+    spec before = latest
+    for done, entry in installment.entries {
+      invariant every group: Digest {
+        latest.get(group)
+          == if has_group(installment.entries[..done], group) {
+            some(at)
+          } else {
+            before.get(group)
+          }
+      }
+
+      latest[entry.group] = at
+    }
   }
 
   latest

@@ -1,8 +1,9 @@
 // Decides which groups go into the next installment, and numbers them.
-import ./changes { Changes }
+import ./changes { Changes, is_changed, is_due, is_recalled_version }
 import ./conflicts { Conflict, Conflicts, Reviewed, disagree, exposes, is_contested }
 import ./counterparts { Replacement }
 import ./documents { Digest, Document, Group }
+import ./history { is_current }
 import ./names
 import ./numbering { Entry, fingerprint_for_each, runs_from }
 import ./register { Register }
@@ -43,11 +44,13 @@ spec fn is_row(document: Document, register: Register, groups: [Group]) -> Bool 
     or (register.held.has(document) and not is_restated(document, groups))
 }
 
-// The document is such a row, or has been issued.
+// The document is such a row, or has an issued decision that still stands.
 pub spec fn is_known(document: Document, register: Register, groups: [Group]) -> Bool {
-  is_row(document, register, groups) or any installment in register.installments {
-    any entry in installment.entries { entry.document == document }
-  }
+  is_row(document, register, groups) or changes.stands(document, register, groups)
+}
+
+pub spec fn hands_over_recalled(document: Document, register: Register, groups: [Group]) -> Bool {
+  document.approved() is some(file) and is_recalled_version(file.digest, register, groups)
 }
 
 spec fn exposes_original(a: Document, b: Document) -> Bool {
@@ -57,6 +60,15 @@ spec fn exposes_original(a: Document, b: Document) -> Bool {
 spec fn is_released(path: Str, groups: [Group]) -> Bool {
   any group in groups {
     any each in group.documents { each.original.path == path and each.decision is :release }
+  }
+}
+
+// Every current copy of its original has the same decision, unless a row changes that.
+spec fn keeps_or_changes(document: Document, register: Register, groups: [Group]) -> Bool {
+  is_changed(document.original.digest, register, groups) or every entry: Entry {
+    if is_current(entry, register) and entry.document.original.digest == document.original.digest {
+      conflicts.is_same_decision(document.decision, entry.document.decision)
+    }
   }
 }
 
@@ -99,12 +111,25 @@ pub fn make(register: Register, groups: [Group]) -> Plan {
     }
   }
 
-  // No group is blocked without such a disagreement.
+  // Nor does one that hands over a recalled version.
+  claim if succeeds {
+    every verdict in result.verdicts {
+      every document in verdict.group.documents {
+        if hands_over_recalled(document, register, groups) { verdict.outcome is :blocked }
+      }
+    }
+  }
+
+  claim if succeeds {
+    every entry in result.entries { not hands_over_recalled(entry.document, register, groups) }
+  }
+
+  // No group is blocked for any other reason.
   claim if succeeds {
     every verdict in result.verdicts {
       if verdict.outcome is :blocked {
         any document in verdict.group.documents {
-          any other: Document {
+          hands_over_recalled(document, register, groups) or any other: Document {
             is_known(other, register, groups) and disagree(document, other)
           }
         }
@@ -112,12 +137,14 @@ pub fn make(register: Register, groups: [Group]) -> Plan {
     }
   }
 
-  // Any other group is dropped just when the same one is in the register, or is included before it.
+  // Any other group is dropped just when the same one is in the register and isn't to be
+  // replaced, or is included before it.
   claim if succeeds {
     every at, verdict in result.verdicts {
       verdict.outcome is :blocked
         or (verdict.outcome is :repeated)
-          == (was_issued(verdict.group.fingerprint, register)
+          == ((was_issued(verdict.group.fingerprint, register)
+              and not is_due(verdict.group.fingerprint, register, groups))
             or includes(result.verdicts[..at], verdict.group.fingerprint))
     }
   }
@@ -153,32 +180,63 @@ pub fn make(register: Register, groups: [Group]) -> Plan {
       and runs_from(register.next_page(), result.entries)
   }
 
-  changed = changes.find(register, groups)
-  found = conflicts_among(changed, rows_that_count(register, groups))
-  verdicts = judge(groups, found, issued_fingerprints(register).difference(changed.due))
-  check_replaced(register.prefix, changed.replaced, verdicts, found)
-  entries = numbering.number(register.next_page(), groups_with(verdicts, :included))
-  prove every entry in entries { entries.map(each => each.document).has(entry.document) }
-  prove every entry in entries {
-    any verdict in verdicts {
-      verdict.outcome is :included and verdict.group.documents.has(entry.document)
+  // An issued decision only changes by a row that names a current document.
+  claim if succeeds {
+    every entry in result.entries { keeps_or_changes(entry.document, register, groups) }
+  }
+
+  // Then no group is left with the old decision, or with a recalled file.
+  claim if succeeds {
+    every group: Digest {
+      if is_due(group, register, groups) { includes(result.verdicts, group) }
     }
   }
 
+  // The changes are passed on as they were found, so all that `changes.find` claims holds of them.
+  claim if succeeds { identical(result.changes, changes.find(register, groups)) }
+
+  changed = changes.find(register, groups)
+  found = conflicts_among(changed, register, groups)
+  verdicts = judge(groups, found, issued_fingerprints(register).difference(changed.due))
+  check_replaced(register.prefix, changed.replaced, verdicts, found)
+  entries = numbering.number(register.next_page(), groups_with(verdicts, :included))
+  proof entries_are_included(entries, verdicts)
   proof mending_releases(entries, register, groups)
+  prove every entry in entries { keeps_or_changes(entry.document, register, groups) } by {
+    agreeing_keeps(entry.document, register, groups)
+  }
+
   held = still_held(register, groups) + blocked_documents(verdicts)
   replacements = counterparts.pair(changed.replaced, entries)
   Plan { verdicts, conflicts: found, entries, held, changes: changed, replacements }
 }
 
-fn conflicts_among(changed: Changes, rows: [Reviewed]) -> Conflicts {
-  var found = conflicts.find(changed.standing + rows)
-  conflicts.add_recalls(edit found, changed.recalled_versions, rows)
-  found
+fn conflicts_among(changed: Changes, register: Register, groups: [Group]) -> Conflicts {
+  proved require changes.are_standing(changed.standing, register, groups)
+  proved require every file: Digest {
+    changed.recalled_versions.has(file) == is_recalled_version(file, register, groups)
+  }
+
+  claim every group in groups {
+    every document in group.documents {
+      is_contested(result, document)
+        == (hands_over_recalled(document, register, groups) or any other: Document {
+          is_known(other, register, groups) and disagree(document, other)
+        })
+    }
+  }
+
+  conflicts.find_with_recalls(
+    changed.standing,
+    rows_that_count(register, groups),
+    changed.recalled_versions,
+  )
 }
 
 // A decision changes for every copy at once, or not at all.
 fn check_replaced(prefix: Str, replaced: [Entry], verdicts: [Verdict], found: Conflicts) {
+  claim succeeds == every entry in replaced { includes(verdicts, entry.group) }
+
   included = Set.of(verdicts.filter_map(verdict => {
     if verdict.outcome is :included { verdict.group.fingerprint } else { none }
   }))
@@ -202,6 +260,42 @@ fn stuck_groups(prefix: Str, left: [Entry], verdicts: [Verdict], found: Conflict
 
     Stuck { first_page: names.page(prefix, top.first_page), conflicts: cited.values() }
   })
+}
+
+proof fn entries_are_included(entries: [Entry], verdicts: [Verdict]) {
+  require entries.map(entry => entry.document)
+    == verdicts
+      .filter(verdict => verdict.outcome == :included)
+      .map(verdict => verdict.group)
+      .flat_map(group => group.documents)
+
+  claim every entry in entries {
+    any verdict in verdicts {
+      verdict.outcome is :included and verdict.group.documents.has(entry.document)
+    }
+  }
+
+  prove every entry in entries { entries.map(each => each.document).has(entry.document) }
+}
+
+proof fn agreeing_keeps(document: Document, register: Register, groups: [Group]) {
+  require every other: Document {
+    if is_known(other, register, groups) { not disagree(document, other) }
+  }
+
+  claim keeps_or_changes(document, register, groups)
+
+  prove every entry: Entry {
+    if is_current(entry, register)
+        and not is_changed(entry.document.original.digest, register, groups) {
+      changes.stands(entry.document, register, groups)
+        or changes.stands(
+          Document { ..entry.document, encloses_restricted: false },
+          register,
+          groups,
+        )
+    }
+  }
 }
 
 // A blocked row that no longer counts has been restated, and the new row does count.

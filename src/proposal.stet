@@ -1,4 +1,5 @@
 // Everything that issuing a sheet would write. A preview shows it, and an issue carries it out.
+import ./changes { is_recalled_version }
 import ./delivery { Item, Recall, stands_for }
 import ./documents { Document, Enclosure, Group, groups_allow, keeps_back, Source }
 import ./enclosures
@@ -17,11 +18,14 @@ pub type Proposal {
   pub readonly approval: Text,
 }
 
-// The sheet approves this file, and no decision that counts keeps an identical one back.
+// The sheet approves this file, it isn't a recalled version, and no decision that counts keeps an
+// identical one back.
 pub spec fn may_go_out(file: Source, register: Register, groups: [Group]) -> Bool {
-  groups_allow(groups, file) and every other: Document {
-    if is_known(other, register, groups) { not keeps_back(other, file.digest) }
-  }
+  groups_allow(groups, file)
+    and not is_recalled_version(file.digest, register, groups)
+    and every other: Document {
+      if is_known(other, register, groups) { not keeps_back(other, file.digest) }
+    }
 }
 
 pub fn make(register: Register, groups: [Group]) -> Proposal {
