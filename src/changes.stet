@@ -228,10 +228,6 @@ fn Survey.due(self) -> Set<Digest> {
   claim every group: Digest { result.has(group) == is_due(group, @register, @groups) }
 
   (changed, recalled) = (@changed_originals(), @recalled_files())
-  prove every entry: Entry {
-    hands_over_any(entry.document, recalled) == is_taken_back(entry, @register, @groups)
-  }
-
   groups_affected(@issued, changed, recalled)
 }
 
@@ -292,10 +288,6 @@ fn Survey.recalled_versions(self, standing: [Reviewed]) -> Map<Digest, Ruling> {
   }
 
   files = withdrawn_versions(@rows, standing, @versions)
-  prove every file: Digest {
-    files.has(file) == is_recalled_version(file, @register, @groups)
-  }
-
   recalls.rulings_on(files, @issued)
 }
 
@@ -368,10 +360,6 @@ fn rows_that_overturn(prefix: Str, current: [Issued], requests: [Request]) -> Li
 
     page = names.page(prefix, each.entry.first_page)
     naming = by_page.get(page) else continue
-    prove every request: Request {
-      naming.has(request) == (requests.has(request) and request.page == page)
-    }
-
     rows.append(rows_that_differ(naming, each.entry.document))
   }
 

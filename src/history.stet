@@ -90,7 +90,6 @@ proof fn descriptions_list(issued: [Issued], register: Register) {
   require every each: Issued { issued.has(each) == describes(each, register) }
   claim lists(issued, register)
 
-  prove every each in issued { describes(each, register) }
   prove every at, installment in register.installments {
     every entry in installment.entries {
       issued.has(Issued {

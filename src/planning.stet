@@ -284,18 +284,6 @@ proof fn agreeing_keeps(document: Document, register: Register, groups: [Group])
   }
 
   claim keeps_or_changes(document, register, groups)
-
-  prove every entry: Entry {
-    if is_current(entry, register)
-        and not is_changed(entry.document.original.digest, register, groups) {
-      changes.stands(entry.document, register, groups)
-        or changes.stands(
-          Document { ..entry.document, encloses_restricted: false },
-          register,
-          groups,
-        )
-    }
-  }
 }
 
 // A blocked row that no longer counts has been restated, and the new row does count.
