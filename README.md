@@ -21,8 +21,9 @@ Describe the documents in a review sheet, a UTF-8 CSV file such as this `sheet.c
 | `decision` | `release`, `withhold` or `redact` |
 | `redacted_file` | the blacked-out version, for `redact` only. The column may be left out |
 | `reason` | a note for the private log. The column may be left out |
+| `replaces` | to change an issued decision, that document's first page. The column may be left out |
 
-None of these seven may be repeated. Other columns are ignored, whatever they're called. With those
+None of these eight may be repeated. Other columns are ignored, whatever they're called. With those
 files in the folder `docs`:
 
     stager init case --prefix ACME    # once. --start N sets the first page number
@@ -49,9 +50,9 @@ For the next installment, use a new sheet or add to the old one. A delivery may 
   in this sheet or any installment, has identical originals nested in the same way. Otherwise it goes
   out whole, so a message that has gained an attachment goes out again under new numbers.
 - **Conflicts.** Files are identical if their bytes are. They conflict if their decisions or their
-  blacked-out versions differ, here or in an earlier installment, or if a blacked-out version is
-  identical to an original that's kept back. Every group with such a file is blocked and takes no
-  numbers. The other groups go ahead.
+  blacked-out versions differ, here or from a current issued document, or if a blacked-out version
+  is identical to an original that's kept back. A recalled version conflicts with any row that hands
+  it over. Every group with such a file is blocked and takes no numbers. The other groups go ahead.
 - **Mending.** `issue` remembers a blocked group's rows, and `status` lists them. Their decisions
   count until you issue a sheet that lists each again, with the same `id` and `file` and the right
   decision. Changing a row's `file` doesn't mend it: list the old file under that id, and give the
@@ -73,6 +74,53 @@ the last handover. An old register is only noticed while a later delivery or log
 It exits with 0 if all went well, 1 if it did its work but some groups are blocked, and 2 after an
 error. If `issue` fails or is interrupted, `status` shows whether the installment was issued.
 
+## Changing an issued decision
+Give the row its new decision, and put the issued document's first page in `replaces`, exactly as it
+was printed. That changes the decision for every copy of the original. Each group that has one, or
+that handed over a file which is now recalled, goes out again whole, under new numbers. So the sheet
+has to list them all, with identical originals nested in the same way, under any ids, paths and order.
+If one is missing or blocked, the sheet is refused, and the message gives the group's first page.
+
+**A later release.** A court orders the advice above released. Preview and issue this sheet:
+
+    id,parent,file,pages,decision,redacted_file,reason,replaces
+    M1,,offer.txt,2,release,,,
+    A1,M1,prices.pdf,3,redact,prices-redacted.pdf,trade secret,
+    A2,A1,advice.pdf,40,release,,court order,ACME-0000006
+
+VOL002 has the whole group again, with the advice at ACME-0000012. Its `replacements.csv` tells the
+other side which pages take the place of which, and the private log notes it for each row:
+
+    old_first_page,old_last_page,new_first_page,new_last_page
+    ACME-0000001,ACME-0000002,ACME-0000007,ACME-0000008
+    ACME-0000003,ACME-0000005,ACME-0000009,ACME-0000011
+    ACME-0000006,ACME-0000006,ACME-0000012,ACME-0000051
+
+**A clawback.** The prices then turn out to be privileged. Name their current page, and issue again:
+
+    id,parent,file,pages,decision,redacted_file,reason,replaces
+    M1,,offer.txt,2,release,,,
+    A1,M1,prices.pdf,3,withhold,,privileged,ACME-0000009
+    A2,A1,advice.pdf,40,release,,court order,ACME-0000006
+
+VOL003 has a placeholder for the prices, another `replacements.csv`, and a `recalls.csv` with every
+copy that ever went out. `preview`, `issue` and `status` print a `Recall:` line for each too.
+
+    first_page,last_page,installment,file
+    ACME-0000003,ACME-0000005,VOL001,ACME-0000001/ACME-0000003.pdf
+    ACME-0000009,ACME-0000011,VOL002,ACME-0000007/ACME-0000009.pdf
+
+- **Old cells.** A document is current until it's replaced, and a change has to name a current one.
+  If it doesn't, the message says which to name. A cell does nothing if its row has the current
+  decision, as A2's has in the last sheet, so a sheet can be used again.
+- **Recalls.** A change to `withhold` or `redact` recalls the original and all its earlier blacked-out
+  versions, except the one that's now approved. Each delivered copy is recalled once. A version stays
+  recalled until its original is released, or changed back to it. If it also went out for another
+  original, or by itself, change that row too.
+- **Containers and blocked rows** count as before. To claw back an attachment, change its released
+  container too, and mend any blocked row that has the old decision.
+- **Earlier deliveries and logs** stay as they are, and their numbers are never used again.
+
 ## How far it's checked
 The proofs begin with the sheet's parsed rows, each file's hash and whether it's a container, and the
 register as it was read. They end where a file is passed to be copied, or a register to be saved.
@@ -82,20 +130,26 @@ register as it was read. They end where a file is passed to be copied, or a regi
   two documents. A command that has read the register only saves one that keeps all its installments.
 - **Groups.** Every row is in a group, with its own files, pages and decision, and the groups have
   nothing else. A group holds all the attachments of its documents, at any depth.
-- **Blocking.** A group is blocked just when one of its documents conflicts with one in the sheet, in
-  an earlier installment, or in a blocked row that hasn't been mended. A container, whether released
-  or a blacked-out version, conflicts with itself if a row below it is withheld or blacked out. The
-  rows that are remembered are just those blocked now, and those blocked earlier that the sheet
-  doesn't list again. An original that such a row keeps back only goes out if the sheet releases the
-  file at that row's own path.
-- **Repeats.** Any other group is dropped just when its fingerprint is in the register, or is that of
-  a group that's included before it. An installment is all the rest, each whole and in order, and the
-  register gets their fingerprints.
+- **Blocking.** A group is blocked just when one of its documents conflicts with one in the sheet,
+  with a current one whose decision the sheet doesn't change, or with a blocked row that hasn't been
+  mended, or else hands over a recalled version. A container, whether released or a blacked-out
+  version, conflicts with itself if a row below it is withheld or blacked out. The rows that are
+  remembered are just those blocked now, and those blocked earlier that the sheet doesn't list again.
+  An original that such a row keeps back only goes out if the sheet releases the file at that row's
+  own path.
+- **Repeats.** Any other group is dropped just when its fingerprint is in the register and isn't to
+  be replaced, or is that of a group that's included before it. An installment is all the rest, each
+  whole and in order, and the register gets their fingerprints.
+- **Changes.** A document only goes out with another decision than a current copy's if a row changes
+  that by naming a current document. Then the installment has a group with the fingerprint of each
+  current one that has the original, or that handed over a recalled file.
+- **Recalls.** An installment recalls just the copies of the files that its changes take back, whether
+  current or replaced, that weren't recalled before. The register gets their first pages.
 - **Files.** Each file that `issue` copies is one that a row releases or names as a blacked-out
-  version. None has the hash of an original that's withheld or blacked out in the sheet, in an earlier
-  installment, or in a blocked row that hasn't been mended. None is a container with a withheld or
-  blacked-out row below its own. The layout has a placeholder for each withheld document, and the
-  approved version of every other.
+  version. None has the hash of a recalled version, or of an original that's withheld or blacked out
+  in the sheet, in a current document whose decision the sheet doesn't change, or in a blocked row
+  that hasn't been mended. None is a container with a withheld or blacked-out row below its own. The
+  layout has a placeholder for each withheld document, and the approved version of every other.
 - **Issuing.** `issue` only saves the plan whose code it was given, and doesn't succeed without saving
   it. It stages every copy before it saves the register, and moves them into deliveries/ only after
   that. A preview stages nothing, and doesn't save the register. `issue` never works out the
@@ -105,13 +159,17 @@ register as it was read. They end where a file is passed to be copied, or a regi
 - Each copy's bytes have the hash that was approved.
 - A register's numbering is sound when it's read, and the case has no later delivery or log.
 - No container goes out if a blocked group's rows put a kept-back file inside it, unless a later
-  sheet lists both rows and says otherwise.
+  sheet lists both rows and says otherwise. Nor does one whose replaced group had a file inside it
+  that's now issued as kept back.
 
 **Only tested:**
 - Those checks themselves, reading the sheet, accepting a valid one, hashing and recognizing containers.
 - That no row is gathered twice, the order within a group, and that two groups have the same
   fingerprint just when they repeat. Fingerprints are pinned by fixed values, and by a register that
   the first release saved.
+- Which `replaces` cells are mistakes, pairing each document with the one that it replaces, and what
+  replacements.csv, recalls.csv and the `Recall:` lines say. A clawed-back original stays kept back
+  because its new group has it too, which rests on the fingerprints.
 - The names, placeholders, index and log, that a delivery shows no id, file name or reason, what a
   preview prints, including its warnings, and that a change gives another code.
 - Writing to disk, and that `init` never replaces a case. That includes kills, power cuts, disk errors
@@ -119,4 +177,4 @@ register as it was read. They end where a file is passed to be copied, or a regi
 
 Series of sheets are compared with a simple model (src/model.tests), both directly and through the
 commands and the saved register, down to each delivered byte. A case of 99,000 small documents took
-about 4 seconds for each of its two installments.
+about 4 seconds for each of its two installments, and 7 for a clawback that replaced every group.
