@@ -241,6 +241,8 @@ fn groups_affected(issued: [Issued], changed: Set<Digest>, recalled: Set<Digest>
     }
   }
 
+  if changed.is_empty() and recalled.is_empty() { return Set() }
+
   affected = issued.filter(each => {
     document = each.entry.document
     each.is_current
@@ -272,6 +274,8 @@ fn Survey.pages_to_recall(self) -> List<Page> {
   claim every page: Page { result.has(page) == is_recalled_at(page, @register, @groups) }
 
   recalled = @recalled_files()
+  if recalled.is_empty() { return [] }
+
   @issued
     .filter(each => not each.is_recalled and hands_over_any(each.entry.document, recalled))
     .map(each => each.entry.first_page)

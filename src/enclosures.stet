@@ -47,6 +47,8 @@ pub fn check(register: Register, groups: [Group], plan: Plan) -> List<Enclosure>
 // new listing may hide one, by dropping its version or by giving it a name that isn't a
 // container's.
 fn in_replaced_groups(plan: Plan) -> List<Enclosure> {
+  if plan.changes.former.is_empty() { return [] }
+
   var kept_back = Set.of(plan.changes.standing.flat_map(each => kept_back_by(each.document)))
   kept_back.extend(plan.entries.flat_map(entry => kept_back_by(entry.document)))
   among(plan.changes.former).filter(each => kept_back.has(each.attachment.original.digest))

@@ -68,6 +68,8 @@ pub fn rulings_on(files: Set<Digest>, issued: [Issued]) -> Map<Digest, Ruling> {
       == (files.has(file) and any each in issued { hands_over(each.entry.document, file) })
   }
 
+  if files.is_empty() { return Map() }
+
   var rulings = Map<Digest, Ruling>()
   for each in issued {
     file = each.entry.document.approved() else continue
