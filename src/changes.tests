@@ -10,7 +10,7 @@ fn outcome(lines: [Text]) -> List<Text> {
   }
 
   register.add(numbering.number(7, groups_of(["N,,n,2,release,"])), "code")
-  changes = asked_for("P", history.of(register), groups_of(lines)) catch invalid {
+  changes = asked_for("P", history.of(register), groups_of(lines)) catch Invalid(invalid) {
     return invalid.mistakes.map(each => "{each.line}: {each.message}")
   }
 

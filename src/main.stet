@@ -4,6 +4,7 @@ import io
 import printf
 import ./case_folder
 import ./collection
+import ./counterparts
 import ./enclosures { Hidden }
 import ./families
 import ./names
@@ -203,6 +204,8 @@ fn main() -> u8 {
       }
       case_folder.Problem(problem) => problem.message
       case_folder.DamagedRegister(damage) => "the case's register is damaged: {damage.reason}"
+      counterparts.Mismatch(damage) =>
+        "the case's register is damaged: page {damage.page} doesn't fit its group"
     }
 
     io.print_error("stager: {message}")

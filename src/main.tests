@@ -974,6 +974,16 @@ test "a change that names a replaced document is told where it is now" with scen
   })
 }
 
+test "a change to a group that's damaged in the register is refused" with scenarios {
+  with_issued_case(() => {
+    (from, to, first) = each((`"id":"M"`, `"id":""`, 3), ("990ee050", "", 1))
+    write_file(register_file, register_before_changes.replace(from, to))
+    write_changes(court_order)
+    expect run_preview()
+      == refusal("the case's register is damaged: page {first} doesn't fit its group")
+  })
+}
+
 test "recalls come before any warning, and the status has them all in page order" with scenarios {
   with_issued_case(() => {
     write_changes("T,,terms.pdf,2,withhold,,ACME-0000011\nP,,prices.pdf,4,release,,")

@@ -2,8 +2,8 @@
 import ./model {
   Edit, edited, Fate, File, Model, ModelRow, nested_sheet, overlapping_sheet, page, Sketch,
 }
-import ./numbering
 import ./samples { groups_of }
+import ./sheet { Invalid }
 import ./warnings
 
 fn describe(row: ModelRow, fate: Fate) -> Text {
@@ -32,7 +32,8 @@ fn compare_with_model(sheets: [List<ModelRow>]) {
     groups = groups_of(expected.lines(rows))
     fates = expected.issue(rows)
     proposal = make(register, groups) catch failure {
-      expect fates is none and failure is not numbering.OutOfNumbers(_)
+      expect fates is none
+      expect failure is enclosures.Hidden(_) | planning.Unreplaced(_) | Invalid(_)
       continue
     }
 
