@@ -1,11 +1,11 @@
 # Notes
 
 ## Open questions
-- If two originals have both recalled the same blacked-out version, does releasing one free it? For
-  now it stays recalled until each is released or changed back to it.
-- Should a clawback also recall an earlier blacked-out container that had the file inside it, if that
-  version's original is released by then, and isn't a container? For now it isn't recalled, since no
-  change withdraws it, but it can't go out again.
+- What should a new party get in place of a delivery that has a file which has since been clawed
+  back? Rules 3 and 12 keep that file in, and rule 14 allows no altered delivery. So for now `rebuild`
+  refuses the whole installment, and its other groups can't be rebuilt either.
+- Should a blocked row stop a rebuild if the delivery only has a placeholder for its file? For now
+  rule 4 is taken at its word, so any conflict does, until the row is mended.
 
 ## Rules that must always hold
 1. A page number that has been issued never changes, and is never given to another page, even if
@@ -28,8 +28,13 @@
     again without another change.
 13. A container that was blocked for what's inside it doesn't get out by being withheld alone and
     then changed.
+14. A rebuilt delivery is byte for byte the one that was issued, or isn't made at all, even after a
+    crash. So an issued installment's names, placeholders and CSV files never change their form.
+15. Rebuilding takes no page numbers, and changes neither the register nor any log.
 
 ## Other rules
+- A rebuilt delivery goes out again, so rules 3, 4, 8 and 12 apply to it, by today's decisions.
+- A version that two originals have recalled stays recalled until both let it go.
 - A `replaces` cell is checked even if it changes nothing. Spaces around it are dropped.
 - The row that asks for a change may be in any group, even a repeated or blocked one. The other
   documents of a replaced group keep their decisions, unless rows change those too.
@@ -44,7 +49,8 @@
 - Page numbers have seven digits, and more when they need them, up to fifteen.
 - Any mistake in the sheet stops the whole run, as does a file that can't be read, even a withheld
   one. No link is followed inside the documents' folder or the case's.
-- Every command first finishes or discards an issue that was interrupted, and waits for other runs.
+- Every command first finishes or discards an issue that was interrupted, discards an interrupted
+  rebuild, and waits for other runs.
 - A case whose register is older than its deliveries or logs is refused.
 - `issue` remembers the rows of blocked groups, and their decisions count against later sheets until
   one lists the same file, at the same path, under the same id. In all other ways, an id only has

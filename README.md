@@ -117,6 +117,9 @@ copy that ever went out. `preview`, `issue` and `status` print a `Recall:` line 
   versions, except the one that's now approved. Each delivered copy is recalled once. A version stays
   recalled until its original is released, or changed back to it. If it also went out for another
   original, or by itself, change that row too.
+- **A limit of recalls.** A clawback doesn't recall an earlier blacked-out container that had the file
+  inside it, if that version's original has been released since, and isn't a container. That version
+  can't go out again, but you have to ask for it back by hand.
 - **Containers and blocked rows** count as before. To claw back an attachment, change its released
   container too, and mend any blocked row that has the old decision.
 - **Earlier deliveries and logs** stay as they are, and their numbers are never used again.
