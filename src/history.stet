@@ -102,6 +102,21 @@ proof fn descriptions_list(issued: [Issued], register: Register) {
   }
 }
 
+// Returns the documents that the installment at this position replaced, in page order. They're the
+// last issue before it of each of its groups.
+pub fn replaced_by(register: Register, at: Int) -> List<Entry> {
+  var groups = Set.of(register.installments[at].entries.map(entry => entry.group))
+  var replaced = List<Entry>()
+  for earlier in reverse register.installments[..at] {
+    found = earlier.entries.filter(entry => groups.has(entry.group))
+    for entry in found { _ = groups.swap_remove(entry.group) }
+    replaced.append(found)
+  }
+
+  replaced.sort_by_int(entry => entry.first_page)
+  replaced
+}
+
 // For each fingerprint, returns the position of the last installment that has it.
 fn latest_installments(register: Register) -> Map<Digest, Int> {
   claim every at, installment in register.installments {

@@ -2,6 +2,7 @@
 import ./model {
   Edit, edited, Fate, File, Model, ModelRow, nested_sheet, overlapping_sheet, page, Sketch,
 }
+import ./rebuilding
 import ./samples { groups_of }
 import ./sheet { Invalid }
 import ./warnings
@@ -26,7 +27,7 @@ fn results_of(proposal: Proposal) -> List<Text> {
 }
 
 fn compare_with_model(sheets: [List<ModelRow>]) {
-  var register = Register("P", 1), expected = Model {}
+  var register = Register("P", 1), expected = Model {}, delivered = List<List<Item>>()
   for rows in sheets {
     moved = expected.moved_by(rows)
     groups = groups_of(expected.lines(rows))
@@ -54,6 +55,7 @@ fn compare_with_model(sheets: [List<ModelRow>]) {
 
     if not proposal.plan.entries.is_empty() {
       register.add(proposal.plan.entries, "", proposal.plan.changes.recalls)
+      delivered.push(proposal.items)
     }
 
     register.set_held(proposal.plan.held, proposal.enclosures)
@@ -61,6 +63,8 @@ fn compare_with_model(sheets: [List<ModelRow>]) {
     expect register.held.map(each => (each.id, each.original.path))
       == expected.blocked.map(row => ("{row.id}", row.file.path()))
   }
+
+  for at, items in delivered { expect rebuilding.lay_out(register, at) == items }
 }
 
 fn series(first: [ModelRow], changes: [Edit]) -> List<List<ModelRow>> {
