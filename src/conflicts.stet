@@ -97,6 +97,16 @@ fn add_recalls(edit found: Conflicts, recalled: Map<Digest, Ruling>, rows: [Revi
   }
 }
 
+// Returns a ruling for each file that is recalled, or that a decision keeps back.
+pub fn keeping_back(reviewed: [Reviewed], recalled: Map<Digest, Ruling>) -> Map<Digest, Ruling> {
+  var found = copy recalled
+  for ruling in reviewed.flat_map(rulings_of) {
+    if ruling.stance is not :goes_out and not found.has(ruling.file) { found[ruling.file] = ruling }
+  }
+
+  found
+}
+
 spec fn clash(these: [Ruling], those: [Ruling]) -> Bool {
   any a in these {
     any b in those { a.file == b.file and a.stance != b.stance }
@@ -137,7 +147,7 @@ fn rulings_of(reviewed: Reviewed) -> List<Ruling> {
   }
 }
 
-fn ruling_on(file: documents.Source, take stance: Stance, by: Reviewed) -> Ruling {
+pub fn ruling_on(file: documents.Source, take stance: Stance, by: Reviewed) -> Ruling {
   Ruling { file: file.digest, path: file.path, stance, id: by.document.id, origin: by.origin }
 }
 

@@ -1,6 +1,7 @@
 // A container still has its attachments inside it when a sheet stops listing them. This remembers
 // what's inside a blocked one, and refuses a plan that would get round the block in that way.
 import ./documents { Digest, Document, Enclosure, Group, Source }
+import ./numbering { Entry }
 import ./outline { Outline }
 import ./planning { Plan, row_key }
 import ./register { Register }
@@ -43,6 +44,16 @@ pub fn check(register: Register, groups: [Group], plan: Plan) -> List<Enclosure>
   })
 }
 
+// Fails if one of these issued documents hands over a container with a kept-back file inside it, by
+// what any blocked or issued group says.
+pub fn check_issued(register: Register, entries: [Entry], kept_back: Set<Digest>) {
+  hidden = kept_back_inside(remembered(register) + among(register.documents()), kept_back)
+  for entry in entries {
+    file = entry.document.approved() else continue
+    if hidden.get(file.digest) is some(found) { fail found }
+  }
+}
+
 // Returns the containers of replaced groups that hold a file which is now issued as kept back. A
 // new listing may hide one, by dropping its version or by giving it a name that isn't a
 // container's.
@@ -76,8 +87,7 @@ pub fn remembered(register: Register) -> List<Enclosure> {
 // An earlier release forgot what was inside a container once it was issued as kept back. Its row
 // was mended under the same id, which the attachments that are still blocked have as their parent.
 fn forgotten(register: Register) -> List<Enclosure> {
-  containers = register.installments
-    .flat_map(installment => installment.entries.map(entry => entry.document))
+  containers = register.documents()
     .filter(each => each.original.is_container and each.decision is not :release)
     .group_by(each => each.id)
 

@@ -394,6 +394,31 @@ fn Model.issue_family(
   })
 }
 
+// A volume can go out again unless that breaks one of the rules 3, 4, 8 and 12.
+pub fn Model.can_rebuild(self, volume: Int) -> Bool {
+  decided = @issued.filter(sent => sent.replaced_by is none).map(sent => sent.row) + @blocked
+  inside = @inside + @issued.flat_map(sent => {
+    containers_of(sent.row, @group_at(sent.folder)).map(outer => (outer, sent.row))
+  })
+
+  for sent in @issued.filter(each => each.volume == volume) {
+    if is_disputed(sent.row.file, decided) { return false }
+    file = sent.row.handed_over() else continue
+    for shown in [file] + files_in(file, inside) {
+      if @is_barred(shown) or decided.any(row => row.keeps_back(shown)) { return false }
+    }
+  }
+
+  true
+}
+
+fn is_disputed(file: File, decided: [ModelRow]) -> Bool {
+  decided.any(one => decided.any(other => {
+    (one.file == file and other.file == file and one.ruled != other.ruled)
+      or (one.handed_over() == file and other.keeps_back(file))
+  }))
+}
+
 // Returns the name and contents of each file that follows a volume's index.
 pub fn Model.notices(self, volume: Int) -> List<(Text, Text)> {
   var replaced = "old_first_page,old_last_page,new_first_page,new_last_page\r\n"

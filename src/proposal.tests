@@ -64,7 +64,16 @@ fn compare_with_model(sheets: [List<ModelRow>]) {
       == expected.blocked.map(row => ("{row.id}", row.file.path()))
   }
 
-  for at, items in delivered { expect rebuilding.lay_out(register, at) == items }
+  for at, items in delivered {
+    expect rebuilding.lay_out(register, at) == items
+    rebuilt = rebuilding.make(register, at) catch failure {
+      expect not expected.can_rebuild(at + 1)
+      expect failure is rebuilding.Refusal(:barred(_)) | enclosures.Hidden(_)
+      continue
+    }
+
+    expect expected.can_rebuild(at + 1) and rebuilt.items == items
+  }
 }
 
 fn series(first: [ModelRow], changes: [Edit]) -> List<List<ModelRow>> {

@@ -66,6 +66,10 @@ pub fn Register.issued_with(self, approval: Str) -> Int? {
   @installments.find_where(each => each.approval == approval).map(at => at + 1)
 }
 
+pub fn Register.documents(self) -> List<Document> {
+  @installments.flat_map(installment => installment.entries.map(entry => entry.document))
+}
+
 pub fn Register.recalls(self) -> List<Page> { @installments.flat_map(each => each.recalls) }
 
 pub fn Register.add(edit self, take entries: List<Entry>, approval: Str, recalls: [Page] = []) {
