@@ -3,7 +3,7 @@
 //   deliveries/VOL001/        an installment
 //   private/VOL001-log.csv    its private log
 //   private/register.json     every number that has been issued
-//   private/staging/          an installment that's being written
+//   private/staging/          an installment that's being written or rebuilt
 import io
 import json
 import ./collection
@@ -11,12 +11,16 @@ import ./delivery { Item }
 import ./names
 import ./private_log
 import ./proposal { Proposal }
+import ./rebuilding { Rebuild }
 import ./register { Register, extends }
 
 const deliveries = "deliveries"
 const private = "private"
 const staging = "private/staging"
 const register_file = "private/register.json"
+
+// This isn't under the installment's name, or `open` would put a half-written one in place.
+const staged_rebuild = "private/staging/rebuild"
 
 pub table Problem | message: Str {
   no_case         | "there's no case in that folder. To start one, run `stager init`"
@@ -111,6 +115,27 @@ pub fn Case.issue(edit self, proposal: Proposal, files: io.Folder) {
   }
 }
 
+pub fn Case.has_delivery(self, name: Str) -> Bool { @folder.exists(delivery_path(name)) }
+
+// The delivery appears in one step, once every file is ready.
+pub fn Case.rebuild(self, rebuild: Rebuild, files: io.Folder) {
+  {
+    write_items(@folder, staged_rebuild, rebuild.items, files)
+    @folder.sync_tree(staging)
+  } catch failure {
+    discard_staging(@folder)
+    fail failure
+  }
+
+  deliver(@folder, staged_rebuild, rebuild.name)
+  discard_staging(@folder)
+}
+
+// If this fails, the next command to open the case does it, or says why it can't.
+fn discard_staging(folder: io.Folder) {
+  folder.remove_tree(staging) catch _ {}
+}
+
 // An item that's generated needs no copy.
 spec fn was_copied(item: Item) -> Bool {
   if item.contents is :copy_of(file) { collection.copy_out(source: file) returned _ } else { true }
@@ -134,8 +159,14 @@ fn stage(folder: io.Folder, proposal: Proposal, files: io.Folder) {
   }
 
   folder.make_folders(staging)
-  for item in proposal.items {
-    path = "{staging}/{proposal.name}/{item.path}"
+  write_items(folder, "{staging}/{proposal.name}", proposal.items, files)
+  folder.save("{staging}/{log_name(proposal.name)}", private_log.to_csv(proposal.log))
+  folder.sync_tree(staging)
+}
+
+fn write_items(folder: io.Folder, staged: Str, items: [Item], files: io.Folder) {
+  for item in items {
+    path = "{staged}/{item.path}"
     folder.make_folders(path.cut_last('/').0, durable: false)
     file = folder.create_new(path, none)
     match item.contents {
@@ -145,9 +176,6 @@ fn stage(folder: io.Folder, proposal: Proposal, files: io.Folder) {
 
     file.close()
   }
-
-  folder.save("{staging}/{log_name(proposal.name)}", private_log.to_csv(proposal.log))
-  folder.sync_tree(staging)
 }
 
 // Moves out whatever is still staged of this installment. Anything else was never issued.
@@ -157,12 +185,14 @@ fn put_in_place(folder: io.Folder, name: Str) {
   if folder.exists(staged_log) { folder.save(log_path(name), folder.read(staged_log)) }
 
   staged_delivery = "{staging}/{name}"
-  if folder.exists(staged_delivery) {
-    folder.make_folders(deliveries)  // The team may have moved it away.
-    folder.rename_new(staged_delivery, delivery_path(name))
-  }
+  if folder.exists(staged_delivery) { deliver(folder, staged_delivery, name) }
 
   folder.remove_tree(staging)
+}
+
+fn deliver(folder: io.Folder, staged: Str, name: Str) {
+  folder.make_folders(deliveries)  // The team may have moved it away.
+  folder.rename_new(staged, delivery_path(name))
 }
 
 fn load_register(folder: io.Folder) -> Register {

@@ -12,6 +12,7 @@ import ./numbering { Page }
 import ./planning { Unreplaced }
 import ./private_log
 import ./proposal { Proposal }
+import ./rebuilding { Barred }
 import ./register { extends, Prefix, Register }
 import ./reports
 import ./sheet
@@ -24,6 +25,7 @@ type Command =
   | init(case: cli.File, Init)  // start a case in the folder CASE
   | preview(case: cli.File, sheet: cli.File, documents: cli.File)  // show what SHEET would issue
   | issue(case: cli.File, sheet: cli.File, documents: cli.File, Issue)  // issue what was previewed
+  | rebuild(case: cli.File, installment: Text, documents: cli.File)  // make a delivery again
   | status(case: cli.File)  // list the installments, and the next page number
 
 // A file's name has to have room for it. An existing case may have a longer one.
@@ -42,7 +44,7 @@ Options is cli.Cli { command as "COMMAND" }
 Init is cli.Cli { prefix as "--prefix NAME", start as "--start N" }
 Issue is cli.Cli { approve as "--approve CODE" }
 
-type Refusal = not_as_previewed | already_issued(name: Text)
+type Refusal = not_as_previewed | already_issued(name: Text) | not_rebuilt(name: Text, reason: Text)
 
 const exit_blocked: u8 = 1
 const exit_failed: u8 = 2
@@ -78,6 +80,7 @@ claim never uses files except [
   case_folder.open,
   case_folder.Case.hold,
   case_folder.Case.issue,
+  case_folder.Case.rebuild,
 ]
 
 fn run(command: Command) -> u8 {
@@ -93,6 +96,7 @@ fn run(command: Command) -> u8 {
     :issue(case, sheet_file, documents, options) => {
       return issue(case.path(), sheet_file.path(), documents.path(), options.approve)
     }
+    :rebuild(case, name, documents) => rebuild(case.path(), name, documents.path())
     :status(case) => io.write_stdout(reports.status(case_folder.open(case.path()).register))
   }
 
@@ -158,6 +162,39 @@ fn issue(case_path: Path, sheet_path: Path, documents: Path, approval: Str) -> u
   if proposed.has_blocked_groups() { exit_blocked } else { 0 }
 }
 
+fn rebuild(case_path: Path, name: Str, documents: Path) {
+  case = case_folder.open(case_path)
+  at = rebuilding.find(case.register, name)
+    else fail Refusal.not_rebuilt(name, "no such installment has been issued")
+
+  if case.has_delivery(name) {
+    fail Refusal.not_rebuilt(name, "{case_folder.delivery_path(name)} is still there")
+  }
+
+  {
+    rebuilt = rebuilding.make(case.register, at)
+    case.rebuild(rebuilt, io.Folder.open_to_read(documents))
+    io.write_stdout(reports.rebuilt(case.register.prefix, rebuilt))
+  } catch failure {
+    reason: Text = match failure {
+      Barred(barred) => list_objections(barred)
+      Hidden(found) => explain_hidden(found)
+      collection.Changed(file) => "{file.path} has changed since it was issued"
+      else => fail failure
+    }
+
+    fail Refusal.not_rebuilt(name, reason)
+  }
+}
+
+fn list_objections(barred: Barred) -> Text {
+  lines = barred.objections.map(each => {
+    printf.replace_control_chars("  {each.first_page}: {private_log.explain(each.conflict)}")
+  })
+
+  "these documents can't go out now:\n{lines.join("\n")}"
+}
+
 fn list_mistakes(invalid: sheet.Invalid) -> Text {
   lines =
     invalid.mistakes.map(each => "  line {each.line}: {printf.replace_control_chars(each.message)}")
@@ -180,7 +217,7 @@ fn list_unreplaced(unreplaced: Unreplaced) -> Text {
 fn explain_hidden(found: Hidden) -> Text {
   (container, attachment) = (found.container, found.attachment)
   "{found.file.path} ({container.id}) has {attachment.original.path} ({attachment.id}) "
-    + "inside it, which is kept back. List that with each copy of it, or keep it back too"
+    + "inside it, which is kept back"
 }
 
 fn main() -> u8 {
@@ -190,11 +227,13 @@ fn main() -> u8 {
       io.Error(e) => e.unquoted()
       sheet.Invalid(invalid) => list_mistakes(invalid)
       Unreplaced(unreplaced) => list_unreplaced(unreplaced)
-      Hidden(found) => explain_hidden(found)
+      Hidden(found) =>
+        "{explain_hidden(found)}. List that with each copy of it, or keep it back too"
       numbering.OutOfNumbers(_) => "the page numbers would pass {numbering.max_page}"
       Refusal(:not_as_previewed) =>
         "that isn't the code for what would be issued now. Preview it again"
       Refusal(:already_issued(name)) => "that preview has already been issued, as {name}"
+      Refusal(:not_rebuilt(name, reason)) => "{name} can't be rebuilt: {reason}"
       collection.Changed(file) => "{file.path} changed while it was being issued. Preview it again"
       case_folder.Unfinished(issue) => {
         "{issue.reason.unquoted()}\n{issue.name} may have been issued. Mend that, and run `stager status`"

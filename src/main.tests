@@ -1006,14 +1006,123 @@ test "whatever fails, a clawback is issued whole or not at all" with scenarios {
   })
 }
 
+fn run_rebuild(name: Str, case: Str = "case") -> CommandResult {
+  run_command("rebuild {case} {name} docs")
+}
+
+// Makes the folder `bare` what the case would be once its deliveries had been moved away.
+fn copy_without_deliveries() {
+  for name, contents in files_below("case/private/") { write_file("bare/private/{name}", contents) }
+}
+
+// The last release before deliveries could be rebuilt saved this.
+const register_before_rebuilds: [u8] = embed "golden/before_rebuilds.json"
+
+// VOL002 releases the advice that VOL001 withheld, and VOL003's letter is lost. No delivery or log
+// is left, nor any original that's kept back.
+fn with_handed_over_case(scene: fn()) {
+  scenarios.run(main, autostart: false, () => {
+    write_file(register_file, register_before_rebuilds)
+    for folder in ["docs", "edited"] {
+      write_file("{folder}/offer.txt", "Our offer\n")
+      write_file("{folder}/mail/prices.pdf", "%PDF-1.4\nPrices\n")
+    }
+
+    write_file("docs/advice.pdf", "%PDF-1.4\nOur advice is to settle.\n")
+    write_file("docs/terms-1.pdf", "%PDF-1.4\nPay XX by May\n")
+    write_file("edited/advice.pdf", "%PDF-1.4\nOur advice is to appeal.\n")
+    scene()
+  })
+}
+
+test "an existing case's deliveries are rebuilt, or refused with the reason" with scenarios {
+  with_handed_over_case(() => {
+    expect run_rebuild("VOL001") == CommandResult {
+      stdout: "Rebuilt VOL001: ACME-0000001 to ACME-0000009, 5 documents, 9 pages\n"
+        + "Hand over deliveries/VOL001.\n",
+    }
+
+    expect run_rebuild("VOL001")
+      == refusal("VOL001 can't be rebuilt: deliveries/VOL001 is still there")
+    expect run_command("rebuild case VOL002 edited")
+      == refusal("VOL002 can't be rebuilt: advice.pdf has changed since it was issued")
+    expect delivered_files().size == 6 and scenarios.count_files_containing("appeal") == 1
+
+    expect run_rebuild("VOL002") == CommandResult {
+      stdout: "Rebuilt VOL002: ACME-0000010 to ACME-0000018, 3 documents, 9 pages\n"
+        + "Hand over deliveries/VOL002.\n",
+    }
+
+    expect run_rebuild("VOL003") == refusal("docs/letter.txt: no such file or folder")
+    expect status() == """
+      VOL001: ACME-0000001 to ACME-0000009, 5 documents, 9 pages
+      VOL002: ACME-0000010 to ACME-0000018, 3 documents, 9 pages
+      VOL003: ACME-0000019 to ACME-0000019, 1 document, 1 page
+      Next is VOL004, from ACME-0000020.
+
+      """
+    expect delivered_files().size == 11
+    expect files_below("case/private/").values() == [register_before_rebuilds.utf8_lossy()]
+  })
+}
+
+test "an installment has to be named exactly as the status has it" with scenarios {
+  with_handed_over_case(() => {
+    name = each("VOL004", "VOL000", "VOL1", "VOL0001", "VOL+01", "vol001", "VOL001/", "1")
+    expect run_rebuild(name)
+      == refusal("{name} can't be rebuilt: no such installment has been issued")
+    expect delivered_files().is_empty()
+  })
+}
+
+test "a rebuild replaces nothing that has the delivery's name" with scenarios {
+  with_handed_over_case(() => {
+    write_file("case/deliveries/VOL001{each("", "/letter.txt")}", "ours")
+    expect run_rebuild("VOL001")
+      == refusal("VOL001 can't be rebuilt: deliveries/VOL001 is still there")
+    expect delivered_files().values() == ["ours"]
+  })
+}
+
+test "a clawback is rebuilt, but not the deliveries that it recalls from" with scenarios {
+  with_issued_case(() => {
+    issue_changes(court_order)
+    issue_changes(clawback)
+    copy_without_deliveries()
+    withheld = "conflict: prices.pdf (P in VOL003) is withheld, but prices.pdf"
+    expect run_rebuild("VOL001", "bare") == refusal("""
+      VOL001 can't be rebuilt: these documents can't go out now:
+        ACME-0000003: {withheld} (P in VOL001) is handed over
+        ACME-0000008: {withheld} (Q in VOL001) is handed over
+        ACME-0000011: conflict: terms-1.pdf (T in VOL001) is recalled, but terms-1.pdf (T in VOL001) is handed over
+      """)
+
+    expect run_rebuild("VOL002", "bare").exit_code == 2
+    expect run_rebuild("VOL003", "bare").exit_code == 0
+    var expected = files_below("case/")
+    expected.retain((path, _) => not path.starts_with("deliveries/VOL002"))
+    expect files_below("bare/") == expected
+  })
+}
+
+test "a group that's damaged in the register isn't rebuilt" with scenarios {
+  with_handed_over_case(() => {
+    write_file(register_file, register_before_rebuilds.replace(`"id":"M"`, `"id":""`))
+    expect run_rebuild("VOL001")
+      == refusal("the case's register is damaged: page 3 doesn't fit its group")
+  })
+}
+
 fn contents_of(file: File) -> Text { "the text of {file.name}" }
 
-// Returns every file in deliveries/, by its path there.
-fn delivered_files() -> Map<Text, Text> {
+fn delivered_files() -> Map<Text, Text> { files_below("case/deliveries/") }
+
+// Returns every file in the folder, by its path there.
+fn files_below(folder: Str) -> Map<Text, Text> {
   scenarios.main_host().edit_disk((edit disk) => {
     var found = Map<Text, Text>()
     for path, contents in disk.files {
-      if path.cut_text("case/deliveries/").1 is some(name) { found[name] = contents.utf8_lossy() }
+      if path.cut_text(folder).1 is some(name) { found[name] = contents.utf8_lossy() }
     }
 
     found
@@ -1084,6 +1193,16 @@ fn compare_with_model(first: [ModelRow], changes: [Edit]) {
     expect held.map(words => "{words[0]} {words[2]}")
       == case.blocked.map(row => "{row.id} {row.file.path()}")
   }
+
+  copy_without_deliveries()
+  for volume in 1..case.next_volume {
+    (name, is_allowed) = ("VOL{volume.zero_pad(3)}", case.can_rebuild(volume))
+    expect run_rebuild(name, "bare").exit_code == if is_allowed { 0 } else { 2 }
+    if not is_allowed { expected.retain((path, _) => not path.starts_with(name)) }
+  }
+
+  expect files_below("bare/deliveries/") == expected
+  expect files_below("bare/private/") == files_below("case/private/")
 }
 
 type FewEdits = List<Edit> where it.size <= 6

@@ -68,7 +68,7 @@ fn compare_with_model(sheets: [List<ModelRow>]) {
     expect rebuilding.lay_out(register, at) == items
     rebuilt = rebuilding.make(register, at) catch failure {
       expect not expected.can_rebuild(at + 1)
-      expect failure is rebuilding.Refusal(:barred(_)) | enclosures.Hidden(_)
+      expect failure is rebuilding.Barred(_) | enclosures.Hidden(_)
       continue
     }
 

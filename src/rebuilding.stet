@@ -13,7 +13,7 @@ import ./register { Register }
 // A document of the delivery that today's decisions don't let out.
 pub data Objection { first_page: Text, conflict: Conflict }
 
-pub type Refusal = never_issued | barred(List<Objection>)
+pub data Barred { objections: List<Objection> }
 
 // An issued delivery that may go out again. Only `make` gives one.
 pub type Rebuild {
@@ -23,12 +23,12 @@ pub type Rebuild {
 }
 
 // Returns the position of the installment that has exactly this name.
-pub fn find(register: Register, name: Str) -> Int {
+pub fn find(register: Register, name: Str) -> Int? {
   for at in 0..register.installments.size {
     if names.installment(at + 1) == name { return at }
   }
 
-  fail Refusal.never_issued
+  none
 }
 
 // A rebuilt delivery is handed over like any other, so it's judged by today's decisions.
@@ -36,12 +36,22 @@ pub fn make(register: Register, at: Int) -> Rebuild {
   require 0 <= at < register.installments.size
 
   entries = register.installments[at].entries
+  check_parents(entries)
   today = changes.find(register, [])
   decided = today.standing + register.held.map(document => Reviewed { document, origin: :held })
   kept_back = conflicts.keeping_back(decided, today.recalled_versions)
   check_decisions(register, at, kept_back, conflicts.find(decided))
   enclosures.check_issued(register, entries, Set.of(kept_back.keys()))
   Rebuild { name: names.installment(at + 1), entries, items: lay_out(register, at) }
+}
+
+// The index gives each parent's page, which a damaged register may have lost.
+fn check_parents(entries: [Entry]) {
+  ids = Set.of(entries.map(entry => entry.document.id))
+  for entry in entries {
+    parent = entry.document.parent else continue
+    if not ids.has(parent) { fail counterparts.Mismatch { page: entry.first_page } }
+  }
 }
 
 fn check_decisions(register: Register, at: Int, kept_back: Map<Digest, Ruling>, found: Conflicts) {
@@ -51,7 +61,7 @@ fn check_decisions(register: Register, at: Int, kept_back: Map<Digest, Ruling>, 
     Objection { first_page: names.page(register.prefix, entry.first_page), conflict }
   })
 
-  if not objections.is_empty() { fail Refusal.barred(objections) }
+  if not objections.is_empty() { fail Barred { objections } }
 }
 
 // An old decision needn't be today's: a placeholder may go out again after its original's release.

@@ -14,7 +14,7 @@ fn outcome(sheets: [List<Text>]) -> Text {
 
   _ = make(register, 0) catch failure {
     return match failure {
-      Refusal(:barred(all)) => all.map(each => private_log.explain(each.conflict)).join("; ")
+      Barred(barred) => barred.objections.map(each => private_log.explain(each.conflict)).join("; ")
       enclosures.Hidden(found) => "{found.file.path} has {found.attachment.original.path}"
       else => "failed"
     }

@@ -7,6 +7,7 @@ import ./numbering { Entry }
 import ./planning { Outcome, Plan }
 import ./private_log
 import ./proposal { Proposal }
+import ./rebuilding { Rebuild }
 import ./register { Register }
 import ./warnings
 
@@ -52,6 +53,14 @@ pub fn issued(prefix: Str, proposal: Proposal) -> Text {
   """
     {summary}Issued {proposal.name}: {extent(prefix, proposal.plan.entries)}
     Hand over {case_folder.delivery_path(proposal.name)}, and keep {case_folder.log_path(proposal.name)}.
+
+    """
+}
+
+pub fn rebuilt(prefix: Str, rebuild: Rebuild) -> Text {
+  """
+    Rebuilt {rebuild.name}: {extent(prefix, rebuild.entries)}
+    Hand over {case_folder.delivery_path(rebuild.name)}.
 
     """
 }
