@@ -1113,6 +1113,57 @@ test "a group that's damaged in the register isn't rebuilt" with scenarios {
   })
 }
 
+// The case `bare` has two installments and no delivery. The last is the one that `open` would
+// finish.
+fn with_small_bare_case(scene: fn()) {
+  with_case(() => {
+    for rows in [
+      "N,,memo.pdf,1,release,,", "M,,offer.txt,2,release,,\nA,M,advice.doc,3,withhold,,",
+    ] {
+      write_sheet(rows)
+      expect run_issue().exit_code == 0
+    }
+
+    copy_without_deliveries()
+    scene()
+  })
+}
+
+test "whatever fails, a delivery is rebuilt whole or not at all" with scenarios {
+  set_time_limit(300s)
+  with_small_bare_case(() => {
+    check_all_or_nothing("rebuild bare VOL002 docs", ignored_files: ["bare/private/staging/"])
+  })
+}
+
+test "a rebuild and another run act as if one ran after the other" with scenarios {
+  set_time_limit(300s)
+  with_small_bare_case(() => {
+    write_sheet("P,,prices.xls,1,withhold,,")
+    first = "rebuild bare VOL001 docs"
+    second = each(first, "rebuild bare VOL002 docs", issue_command().replace("case", "bare"))
+    check_concurrent(first, second)
+  })
+}
+
+test "a file that changes during a rebuild isn't delivered" with scenarios {
+  set_time_limit(300s)
+  with_small_bare_case(() => {
+    operation = each(1..=120)
+    (result, swap) = sim.pause_at_file_operation(
+      operation,
+      1m,
+      () => run_rebuild("VOL001", "bare"),
+      _ => write_file("docs/memo.pdf", "SECRET"),
+    )
+
+    if operation == 120 { expect swap is none }  // So no operation was left out.
+
+    expect files_below("bare/deliveries/VOL001/")
+      == if result.exit_code == 0 { files_below("case/deliveries/VOL001/") } else { Map() }
+  })
+}
+
 fn contents_of(file: File) -> Text { "the text of {file.name}" }
 
 fn delivered_files() -> Map<Text, Text> { files_below("case/deliveries/") }
