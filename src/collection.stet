@@ -3,7 +3,7 @@ import codec
 import io
 import sha256
 import ./containers
-import ./documents { Digest, Group, groups_allow, matches_family, matches_row, Source }
+import ./documents { Digest, Document, Group, groups_allow, matches_family, matches_row, Source }
 import ./families
 import ./sheet { Invalid, Mistake, Row }
 
@@ -180,6 +180,22 @@ fn inspect(files: io.Folder, path: Str) -> Source {
   })
 
   Source { path, digest: codec.hex(hash.digest()), is_container: search.is_container() }
+}
+
+// An earlier release knew fewer kinds of container, so this searches the issued files that have
+// attachments again. It returns those that are containers, and weren't issued as such.
+pub fn missed_containers(files: io.Folder, issued: [Document]) -> Set<Digest> {
+  parents = Set.of(issued.filter_map(document => document.parent))
+  var missed = Set<Digest>()
+  for document in issued {
+    file = document.approved() else continue
+    if file.is_container or not parents.has(document.id) { continue }
+    found = inspect(files, file.path)
+    if found.digest != file.digest { fail Changed { path: file.path } }
+    if found.is_container { missed.add(file.digest) }
+  }
+
+  missed
 }
 
 // Passes a file's bytes to `add`, and then fails unless they're the ones that were approved.

@@ -45,9 +45,22 @@ pub fn check(register: Register, groups: [Group], plan: Plan) -> List<Enclosure>
 }
 
 // Fails if one of these issued documents hands over a container with a kept-back file inside it, by
-// what any blocked or issued group says.
-pub fn check_issued(register: Register, entries: [Entry], kept_back: Set<Digest>) {
-  hidden = kept_back_inside(remembered(register) + among(register.documents()), kept_back)
+// what any blocked or issued group says. `missed` has the containers that weren't issued as such.
+pub fn check_issued(
+  register: Register,
+  entries: [Entry],
+  kept_back: Set<Digest>,
+  missed: Set<Digest>,
+) {
+  var issued = register.documents()
+  for edit document in issued {
+    if missed.has(document.original.digest) { document.original.is_container = true }
+    if edit document.decision is :redact(version) and missed.has(version.digest) {
+      version.is_container = true
+    }
+  }
+
+  hidden = kept_back_inside(remembered(register) + among(issued), kept_back)
   for entry in entries {
     file = entry.document.approved() else continue
     if hidden.get(file.digest) is some(found) { fail found }

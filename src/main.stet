@@ -171,9 +171,12 @@ fn rebuild(case_path: Path, name: Str, documents: Path) {
     fail Refusal.not_rebuilt(name, "{case_folder.delivery_path(name)} is still there")
   }
 
+  files = io.Folder.open_to_read(documents)
+  issued = case.register.installments[at].entries.map(entry => entry.document)
   {
-    rebuilt = rebuilding.make(case.register, at)
-    case.rebuild(rebuilt, io.Folder.open_to_read(documents))
+    missed = collection.missed_containers(files, issued)
+    rebuilt = rebuilding.make(case.register, at, missed)
+    case.rebuild(rebuilt, files)
     io.write_stdout(reports.rebuilt(case.register.prefix, rebuilt))
   } catch failure {
     reason: Text = match failure {

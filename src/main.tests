@@ -1105,6 +1105,44 @@ test "a clawback is rebuilt, but not the deliveries that it recalls from" with s
   })
 }
 
+test "a container that an earlier release let out with a withheld file inside isn't rebuilt"
+    with scenarios {
+  with_acme_case(() => {
+    (row, name, price) =
+      each(("M,,m.eml,1,release,,", "m.eml", "90"), (blacked_out_email, "m-black.eml", "XX"))
+    attachment = each("withhold", "release")
+
+    // The register is made to have the e-mail's hash, and to say that it isn't a container.
+    write_file("docs/{name}", "plain")
+    write_sheet("{row}\nA,M,advice.pdf,3,{attachment},,")
+    expect run_issue().exit_code == 0
+    saved = read_file(register_file) else panic("the case has a register")
+    email = offer_email(price)
+    write_file("docs/{name}", email)
+    write_file(
+      "bare/private/register.json",
+      saved.replace(documents.digest_of("plain"), documents.digest_of(email)),
+    )
+
+    result = run_rebuild("VOL001", "bare")
+    if attachment == "release" {
+      expect result.exit_code == 0
+    } else {
+      expect result == refusal(
+        "VOL001 can't be rebuilt: {name} (M) has advice.pdf (A) inside it, which is kept back"
+      )
+    }
+  })
+}
+
+test "a case from the first release can be rebuilt, whatever else it has blocked" with scenarios {
+  with_case(() => {
+    write_file(register_file, first_release_register)
+    expect run_rebuild("VOL001").exit_code == 0 and delivered_files().size == 7
+    expect read_file(register_file) == first_release_register.utf8_lossy()
+  })
+}
+
 test "a group that's damaged in the register isn't rebuilt" with scenarios {
   with_handed_over_case(() => {
     write_file(register_file, register_before_rebuilds.replace(`"id":"M"`, `"id":""`))

@@ -66,7 +66,7 @@ fn compare_with_model(sheets: [List<ModelRow>]) {
 
   for at, items in delivered {
     expect rebuilding.lay_out(register, at) == items
-    rebuilt = rebuilding.make(register, at) catch failure {
+    rebuilt = rebuilding.make(register, at, Set()) catch failure {
       expect not expected.can_rebuild(at + 1)
       expect failure is rebuilding.Barred(_) | enclosures.Hidden(_)
       continue

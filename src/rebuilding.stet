@@ -31,8 +31,9 @@ pub fn find(register: Register, name: Str) -> Int? {
   none
 }
 
-// A rebuilt delivery is handed over like any other, so it's judged by today's decisions.
-pub fn make(register: Register, at: Int) -> Rebuild {
+// A rebuilt delivery is handed over like any other, so it's judged by today's decisions. `missed`
+// comes from `collection.missed_containers`.
+pub fn make(register: Register, at: Int, missed: Set<Digest>) -> Rebuild {
   require 0 <= at < register.installments.size
 
   entries = register.installments[at].entries
@@ -41,7 +42,7 @@ pub fn make(register: Register, at: Int) -> Rebuild {
   decided = today.standing + register.held.map(document => Reviewed { document, origin: :held })
   kept_back = conflicts.keeping_back(decided, today.recalled_versions)
   check_decisions(register, at, kept_back, conflicts.find(decided))
-  enclosures.check_issued(register, entries, Set.of(kept_back.keys()))
+  enclosures.check_issued(register, entries, Set.of(kept_back.keys()), missed)
   Rebuild { name: names.installment(at + 1), entries, items: lay_out(register, at) }
 }
 

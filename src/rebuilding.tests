@@ -12,7 +12,7 @@ fn outcome(sheets: [List<Text>]) -> Text {
     register.set_held(plan.held, proposed.enclosures)
   }
 
-  _ = make(register, 0) catch failure {
+  _ = make(register, 0, Set()) catch failure {
     return match failure {
       Barred(barred) => barred.objections.map(each => private_log.explain(each.conflict)).join("; ")
       enclosures.Hidden(found) => "{found.file.path} has {found.attachment.original.path}"
