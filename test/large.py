@@ -1,7 +1,7 @@
 #!/usr/bin/env python3
 # Issues a large case in two installments with the built program, $PROGRAM, and checks every file
-# that's delivered. Then it claws back every blacked-out version. An argument sets the number of
-# messages.
+# that's delivered. Then it claws back every blacked-out version, and rebuilds the deliveries. An
+# argument sets the number of messages.
 import csv
 import hashlib
 import os
@@ -13,10 +13,10 @@ from pathlib import Path
 MESSAGES = int(sys.argv[1]) if len(sys.argv) > 1 else 1000
 
 
-def stager(*arguments):
+def stager(*arguments, exit_code=0):
     start = time.monotonic()
     done = subprocess.run([os.environ["PROGRAM"], *arguments], capture_output=True, text=True)
-    assert done.returncode == 0, done.stderr
+    assert done.returncode == exit_code, done.stderr
     print(f"{arguments[0]}: {time.monotonic() - start:.1f} s")
     return done.stdout
 
@@ -32,6 +32,17 @@ def issue(rows, *more_columns):
         csv.writer(sheet).writerows([header, *rows])
     approval = stager("preview", "case", "sheet.csv", "docs").split()[-1]
     stager("issue", "case", "sheet.csv", "docs", "--approve", approval)
+
+
+def tree(folder):
+    return {path.relative_to(folder): path.is_dir() or path.read_bytes() for path in folder.rglob("*")}
+
+
+def check_rebuild(name):
+    delivery = Path("case/deliveries", name)
+    handed_over = delivery.rename(name)
+    stager("rebuild", "case", name, "docs")
+    assert tree(delivery) == tree(handed_over)
 
 
 os.mkdir("docs")
@@ -59,6 +70,7 @@ for delivery in sorted(Path("case/deliveries").iterdir()):
             assert hashlib.sha256(contents).hexdigest() == line["sha256"], line
 
 assert next_page == 1 + 9000 + 6 * MESSAGES
+check_rebuild("VOL001")
 
 versions = {f"A{n}": f"P-{9003 + 6 * n:07}" for n in range(MESSAGES)}
 for row in rows:
@@ -74,3 +86,8 @@ for n, line in enumerate(recalls):
 assert len(list(csv.DictReader((clawback / "replacements.csv").open()))) == 3 * MESSAGES
 assert stager("status", "case").count("Recall: ") == MESSAGES
 assert stager("preview", "case", "sheet.csv", "docs").endswith("There's nothing to issue.\n")
+
+check_rebuild("VOL003")
+Path("case/deliveries/VOL002").rename("VOL002")
+stager("rebuild", "case", "VOL002", "docs", exit_code=2)
+assert not Path("case/deliveries/VOL002").exists()

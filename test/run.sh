@@ -77,6 +77,17 @@ approval=$(sed -n 's/.*--approve //p' out)
 expect_exit 0 "$PROGRAM" issue case sheet.csv docs --approve "$approval"
 cmp docs/memo.txt case/deliveries/VOL002/ACME-0000007/ACME-0000007.txt
 
+# One that was moved is rebuilt as it was, with no kept-back original, but not through a link.
+rm docs/prices.txt docs/advice.txt
+mv docs/offer.txt docs/moved.txt
+ln -s moved.txt docs/offer.txt
+expect_exit 2 "$PROGRAM" rebuild case VOL001 docs
+expect_text err docs/offer.txt
+[ "$(ls -A case/deliveries)" = VOL002 ]
+mv docs/moved.txt docs/offer.txt
+expect_exit 0 "$PROGRAM" rebuild case VOL001 docs
+diff -r handed-over/VOL001 case/deliveries/VOL001
+
 # Any case that init starts can be issued on a real disk, even with the longest numbers and
 # extension. If it won't start one, it makes nothing.
 cp docs/memo.txt docs/memo.numbers
