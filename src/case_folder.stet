@@ -119,6 +119,24 @@ pub fn Case.has_delivery(self, name: Str) -> Bool { @folder.exists(delivery_path
 
 // The delivery appears in one step, once every file is ready.
 pub fn Case.rebuild(self, rebuild: Rebuild, files: io.Folder) {
+  claim before io.Folder.rename_new(_, _, _, _, _) {
+    io.Folder.sync_tree returned _ and every item in rebuild.items { was_copied(item) }
+  }
+
+  claim if succeeds { io.Folder.rename_new returned _ }
+
+  // It saves over no file, and a document can only get here through `copy_out`.
+  claim never uses files except [
+    collection.copy_out,
+    io.Folder.make_folders,
+    io.Folder.create_new,
+    io.File.add,
+    io.File.close,
+    io.Folder.sync_tree,
+    io.Folder.rename_new,
+    discard_staging,
+  ]
+
   {
     write_items(@folder, staged_rebuild, rebuild.items, files)
     @folder.sync_tree(staging)

@@ -99,12 +99,36 @@ fn add_recalls(edit found: Conflicts, recalled: Map<Digest, Ruling>, rows: [Revi
 
 // Returns a ruling for each file that is recalled, or that a decision keeps back.
 pub fn keeping_back(reviewed: [Reviewed], recalled: Map<Digest, Ruling>) -> Map<Digest, Ruling> {
+  claim every file: Digest {
+    result.has(file)
+      == (recalled.has(file) or any each in reviewed { keeps_back(each.document, file) })
+  }
+
+  rulings = reviewed.flat_map(rulings_of)
   var found = copy recalled
-  for ruling in reviewed.flat_map(rulings_of) {
+  for at, ruling in rulings {
+    invariant every file: Digest {
+      found.has(file) == (recalled.has(file) or rules_out(rulings[..at], file))
+    }
+
     if ruling.stance is not :goes_out and not found.has(ruling.file) { found[ruling.file] = ruling }
   }
 
+  prove every each in reviewed {
+    every file: Digest {
+      keeps_back(each.document, file) == rules_out(rulings_of(each), file)
+    }
+  }
+
+  prove every file: Digest {
+    rules_out(rulings, file) == any each in reviewed { rules_out(rulings_of(each), file) }
+  }
+
   found
+}
+
+spec fn rules_out(rulings: [Ruling], file: Digest) -> Bool {
+  any ruling in rulings { ruling.file == file and ruling.stance is not :goes_out }
 }
 
 spec fn clash(these: [Ruling], those: [Ruling]) -> Bool {

@@ -49,22 +49,35 @@ type Refusal = not_as_previewed | already_issued(name: Text) | not_rebuilt(name:
 const exit_blocked: u8 = 1
 const exit_failed: u8 = 2
 
-// Every file that's copied out is one that a row of the sheet releases, or names as a blacked-out
-// version. It hasn't the hash of any file that a row withholds or blacks out.
+// A run that reads no sheet only copies out files that have been issued, and aren't kept back now.
 claim before collection.copy_out(_, file, _) {
-  last sheet.parse returned rows and collection.rows_allow(rows, file)
+  if not sheet.parse called {
+    last case_folder.load_register returned saved and rebuilding.may_go_out_again(file, saved)
+  }
+}
+
+// In any other, every file that's copied out is one that a row of the sheet releases, or names as a
+// blacked-out version. It hasn't the hash of any file that a row withholds or blacks out.
+claim before collection.copy_out(_, file, _) {
+  if sheet.parse called {
+    last sheet.parse returned rows and collection.rows_allow(rows, file)
+  }
 }
 
 // Whether it's released or blacked out, it isn't a container with a kept-back row below its own.
 claim before collection.copy_out(_, file, _) {
-  last families.gather returned gathered and collection.carries_nothing_kept_back(gathered, file)
+  if sheet.parse called {
+    last families.gather returned gathered and collection.carries_nothing_kept_back(gathered, file)
+  }
 }
 
 // Nor does it go against the register that was read from the case's folder.
 claim before collection.copy_out(_, file, _) {
-  last case_folder.load_register returned saved
-    and last collection.read_groups returned groups
-    and proposal.may_go_out(file, saved, groups)
+  if sheet.parse called {
+    last case_folder.load_register returned saved
+      and last collection.read_groups returned groups
+      and proposal.may_go_out(file, saved, groups)
+  }
 }
 
 // A register that's saved keeps every installment of the one that was read, or else is a new
@@ -128,6 +141,9 @@ spec fn records(proposed: Proposal, was: Register, now: Register) -> Bool {
 fn issue(case_path: Path, sheet_path: Path, documents: Path, approval: Str) -> u8 {
   claim before case_folder.Case.issue(_, issued, _) { issued.approval == approval }
 
+  // So the rules above about a sheet's files cover every copy.
+  claim before collection.copy_out(_, _, _) { sheet.parse called }
+
   // The plan is made from the saved register and the whole sheet.
   claim before proposal.make(register, groups) {
     (last case_folder.load_register returned saved and register == saved)
@@ -163,6 +179,16 @@ fn issue(case_path: Path, sheet_path: Path, documents: Path, approval: Str) -> u
 }
 
 fn rebuild(case_path: Path, name: Str, documents: Path) {
+  claim case_folder.save_register never called and sheet.parse never called
+
+  // What's written is the named installment of the saved register.
+  claim before case_folder.Case.rebuild(_, rebuilt, _) { rebuilt.name == name }
+  claim before rebuilding.make(register, _, _) {
+    last case_folder.load_register returned saved and register == saved
+  }
+
+  claim if succeeds { case_folder.Case.rebuild returned _ }
+
   case = case_folder.open(case_path)
   at = rebuilding.find(case.register, name)
     else fail Refusal.not_rebuilt(name, "no such installment has been issued")

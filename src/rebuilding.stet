@@ -2,10 +2,10 @@
 import ./changes
 import ./conflicts { Conflict, Conflicts, Reviewed, Ruling }
 import ./counterparts
-import ./delivery { Item }
-import ./documents { Digest }
+import ./delivery { Item, stands_for }
+import ./documents { Digest, Document, is_approved, keeps_back, Source }
 import ./enclosures
-import ./history
+import ./history { is_current, is_issued }
 import ./names
 import ./numbering { Entry }
 import ./register { Register }
@@ -22,8 +22,28 @@ pub type Rebuild {
   pub readonly items: List<Item>,
 }
 
+// The file is a recalled version, or a current document or a blocked row keeps it back.
+spec fn is_kept_back(file: Digest, register: Register) -> Bool {
+  changes.is_recalled_version(file, register, [])
+    or (any entry: Entry {
+      is_current(entry, register) and keeps_back(entry.document, file)
+    })
+    or any row in register.held { keeps_back(row, file) }
+}
+
+// The file has been handed over before, and nothing keeps an identical one back today.
+pub spec fn may_go_out_again(file: Source, register: Register) -> Bool {
+  (any entry: Entry {
+    is_issued(entry, register) and is_approved(file, entry.document)
+  }) and not is_kept_back(file.digest, register)
+}
+
 // Returns the position of the installment that has exactly this name.
 pub fn find(register: Register, name: Str) -> Int? {
+  claim if result is some(at) {
+    0 <= at < register.installments.size and names.installment(at + 1) == name
+  }
+
   for at in 0..register.installments.size {
     if names.installment(at + 1) == name { return at }
   }
@@ -35,15 +55,44 @@ pub fn find(register: Register, name: Str) -> Int? {
 // comes from `collection.missed_containers`.
 pub fn make(register: Register, at: Int, missed: Set<Digest>) -> Rebuild {
   require 0 <= at < register.installments.size
+  claim if succeeds {
+    result.name == names.installment(at + 1) and result.items == lay_out(register, at)
+  }
+
+  claim if succeeds {
+    every item in result.items {
+      if item.contents is :copy_of(file) { may_go_out_again(file, register) }
+    }
+  }
 
   entries = register.installments[at].entries
   check_parents(entries)
   today = changes.find(register, [])
-  decided = today.standing + register.held.map(document => Reviewed { document, origin: :held })
+  decided = with_blocked_rows(today.standing, register)
   kept_back = conflicts.keeping_back(decided, today.recalled_versions)
+  prove every file: Digest {
+    if is_kept_back(file, register) { kept_back.has(file) }
+  }
+
   check_decisions(register, at, kept_back, conflicts.find(decided))
   enclosures.check_issued(register, entries, Set.of(kept_back.keys()), missed)
   Rebuild { name: names.installment(at + 1), entries, items: lay_out(register, at) }
+}
+
+fn with_blocked_rows(standing: [Reviewed], register: Register) -> List<Reviewed> {
+  proved require changes.are_standing(standing, register, [])
+  claim every entry: Entry {
+    if is_current(entry, register) {
+      any each in result { each.document == entry.document }
+    }
+  }
+
+  claim every row in register.held {
+    any each in result { each.document == row }
+  }
+
+  proof changes.current_decisions_stand(register)
+  standing + register.held.map(document => Reviewed { document, origin: :held })
 }
 
 // The index gives each parent's page, which a damaged register may have lost.
@@ -56,6 +105,12 @@ fn check_parents(entries: [Entry]) {
 }
 
 fn check_decisions(register: Register, at: Int, kept_back: Map<Digest, Ruling>, found: Conflicts) {
+  claim if succeeds {
+    every entry in register.installments[at].entries {
+      if entry.document.approved() is some(file) { not kept_back.has(file.digest) }
+    }
+  }
+
   objections = register.installments[at].entries.filter_map(entry => {
     issued = Reviewed { document: entry.document, origin: :installment(at + 1) }
     conflict = try conflict_with(issued, kept_back, found)
@@ -77,6 +132,14 @@ fn conflict_with(issued: Reviewed, kept_back: Map<Digest, Ruling>, found: Confli
 // Returns the files that the installment at this position was issued with.
 pub fn lay_out(register: Register, at: Int) -> List<Item> {
   require 0 <= at < register.installments.size
+
+  // Each document has its file or placeholder, in order, and the rest are generated.
+  spec entries = register.installments[at].entries
+  claim if succeeds {
+    result.size > entries.size
+      and (every position, entry in entries { stands_for(result[position], entry.document) })
+      and every item in result[entries.size..] { item.contents is :written(_) }
+  }
 
   installment = register.installments[at]
   replacements = counterparts.pair(history.replaced_by(register, at), installment.entries)
