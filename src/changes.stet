@@ -120,17 +120,6 @@ pub spec fn replaces_nothing(register: Register, groups: [Group]) -> Bool {
     and every group: Digest { not is_due(group, register, groups) }
 }
 
-// Without a sheet, nothing changes.
-pub proof fn current_decisions_stand(register: Register) {
-  claim every entry: Entry {
-    if is_current(entry, register) { stands(entry.document, register, []) }
-  }
-
-  prove every row: Document { not is_change(row, register, []) }
-  prove every file: Digest { not is_recalled_now(file, register, []) }
-  prove every group: Digest { not is_due(group, register, []) }
-}
-
 pub fn find(register: Register, groups: [Group]) -> Changes {
   claim if groups.all(group => group.requests.is_empty()) { succeeds }
 

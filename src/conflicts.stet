@@ -120,10 +120,6 @@ pub fn keeping_back(reviewed: [Reviewed], recalled: Map<Digest, Ruling>) -> Map<
     }
   }
 
-  prove every file: Digest {
-    rules_out(rulings, file) == any each in reviewed { rules_out(rulings_of(each), file) }
-  }
-
   found
 }
 

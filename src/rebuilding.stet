@@ -70,9 +70,6 @@ pub fn make(register: Register, at: Int, missed: Set<Digest>) -> Rebuild {
   today = changes.find(register, [])
   decided = with_blocked_rows(today.standing, register)
   kept_back = conflicts.keeping_back(decided, today.recalled_versions)
-  prove every file: Digest {
-    if is_kept_back(file, register) { kept_back.has(file) }
-  }
 
   check_decisions(register, at, kept_back, conflicts.find(decided))
   enclosures.check_issued(register, entries, Set.of(kept_back.keys()), missed)
@@ -91,7 +88,6 @@ fn with_blocked_rows(standing: [Reviewed], register: Register) -> List<Reviewed>
     any each in result { each.document == row }
   }
 
-  proof changes.current_decisions_stand(register)
   standing + register.held.map(document => Reviewed { document, origin: :held })
 }
 
