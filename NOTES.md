@@ -6,6 +6,9 @@
   refuses the whole installment, and its other groups can't be rebuilt either.
 - Should a blocked row stop a rebuild if the delivery only has a placeholder for its file? For now
   rule 4 is taken at its word, so any conflict does, until the row is mended.
+- If a container was issued with its attachment released, and a blocked row now withholds that
+  attachment, should `issue` refuse a sheet that lists the container without it? It doesn't yet,
+  though rule 3 suggests that it should, and `rebuild` does.
 
 ## Rules that must always hold
 1. A page number that has been issued never changes, and is never given to another page, even if
@@ -34,6 +37,8 @@
 
 ## Other rules
 - A rebuilt delivery goes out again, so rules 3, 4, 8 and 12 apply to it, by today's decisions.
+- A rebuild searches each delivered file that has attachments again, in case an earlier release didn't
+  know it for a container.
 - A version that two originals have recalled stays recalled until both let it go.
 - A `replaces` cell is checked even if it changes nothing. Spaces around it are dropped.
 - The row that asks for a change may be in any group, even a repeated or blocked one. The other

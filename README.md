@@ -30,6 +30,7 @@ files in the folder `docs`:
     stager preview case sheet.csv docs
     stager issue case sheet.csv docs --approve CODE
     stager status case
+    stager rebuild case VOL001 docs   # makes a delivery again, once it has been moved away
 
 A prefix has at most 64 characters.
 
@@ -124,6 +125,27 @@ copy that ever went out. `preview`, `issue` and `status` print a `Recall:` line 
   container too, and mend any blocked row that has the old decision.
 - **Earlier deliveries and logs** stay as they are, and their numbers are never used again.
 
+## Rebuilding a delivery
+If a delivery has been moved out of the case, name it exactly as `status` does:
+
+    $ stager rebuild case VOL003 docs
+    Rebuilt VOL003: ACME-0000052 to ACME-0000094, 3 documents, 43 pages
+    Hand over deliveries/VOL003.
+
+The folder has the names and bytes that `issue` gave it, including the generated files. It needs no
+sheet or code, just the files that were copied, at the paths that they had in `docs` then. It takes no
+page numbers, and changes neither the register nor any log.
+
+It says why, exits with 2 and delivers nothing if:
+- no such installment has been issued, or its folder is still there.
+- one of those files is missing, or its bytes have changed.
+- **one of those files is now withheld, blacked out or recalled,** or is a container with such a file
+  inside it. So after the clawback above, VOL001 and VOL002 can't be rebuilt, unless another change
+  lets the blacked-out prices out again. A later release is no obstacle: the old placeholder is rebuilt.
+- a blocked row conflicts with today's decision on one of its documents. Mend the row first.
+
+After a crash or a disk error, the folder is either whole or not there.
+
 ## How far it's checked
 The proofs begin with the sheet's parsed rows, each file's hash and whether it's a container, and the
 register as it was read. They end where a file is passed to be copied, or a register to be saved.
@@ -157,6 +179,10 @@ register as it was read. They end where a file is passed to be copied, or a regi
   it. It stages every copy before it saves the register, and moves them into deliveries/ only after
   that. A preview stages nothing, and doesn't save the register. `issue` never works out the
   preview's warnings.
+- **Rebuilding.** The layout has a placeholder or the approved version for each document of the named
+  installment. No file that `rebuild` copies has the hash of a recalled version, or of an original
+  that a current document or a blocked row withholds or blacks out. Every copy is made and synced
+  before the folder is moved into place, and the register is never saved.
 
 **Checked on every run:**
 - Each copy's bytes have the hash that was approved.
@@ -164,6 +190,8 @@ register as it was read. They end where a file is passed to be copied, or a regi
 - No container goes out if a blocked group's rows put a kept-back file inside it, unless a later
   sheet lists both rows and says otherwise. Nor does one whose replaced group had a file inside it
   that's now issued as kept back.
+- No delivery is rebuilt if one of its documents is in a conflict, or if a blocked or issued group puts
+  a kept-back file inside one of its containers.
 
 **Only tested:**
 - Those checks themselves, reading the sheet, accepting a valid one, hashing and recognizing containers.
@@ -175,9 +203,12 @@ register as it was read. They end where a file is passed to be copied, or a regi
   because its new group has it too, which rests on the fingerprints.
 - The names, placeholders, index and log, that a delivery shows no id, file name or reason, what a
   preview prints, including its warnings, and that a change gives another code.
+- That a rebuilt delivery has the names and generated files that were issued, that a rebuild changes no
+  log, and that none is refused without cause.
 - Writing to disk, and that `init` never replaces a case. That includes kills, power cuts, disk errors
   and two runs at once.
 
 Series of sheets are compared with a simple model (src/model.tests), both directly and through the
 commands and the saved register, down to each delivered byte. A case of 99,000 small documents took
 about 4 seconds for each of its two installments, and 7 for a clawback that replaced every group.
+Rebuilding that clawback took 6.
