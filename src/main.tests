@@ -1285,7 +1285,7 @@ fn compare_with_model(first: [ModelRow], changes: [Edit]) {
 
   copy_without_deliveries()
   for volume in 1..case.next_volume {
-    (name, is_allowed) = ("VOL{volume.zero_pad(3)}", case.can_rebuild(volume))
+    (name, is_allowed) = ("VOL{volume.zero_pad(3)}", not case.barred_volumes().has(volume))
     expect run_rebuild(name, "bare").exit_code == if is_allowed { 0 } else { 2 }
     if not is_allowed { expected.retain((path, _) => not path.starts_with(name)) }
   }

@@ -394,22 +394,21 @@ fn Model.issue_family(
   })
 }
 
-// A volume can go out again unless that breaks one of the rules 3, 4, 8 and 12.
-pub fn Model.can_rebuild(self, volume: Int) -> Bool {
+// Returns the volumes that can't go out again without breaking one of the rules 3, 4, 8 and 12.
+pub fn Model.barred_volumes(self) -> Set<Int> {
   decided = @issued.filter(sent => sent.replaced_by is none).map(sent => sent.row) + @blocked
   inside = @inside + @issued.flat_map(sent => {
     containers_of(sent.row, @group_at(sent.folder)).map(outer => (outer, sent.row))
   })
 
-  for sent in @issued.filter(each => each.volume == volume) {
-    if is_disputed(sent.row.file, decided) { return false }
-    file = sent.row.handed_over() else continue
-    for shown in [file] + files_in(file, inside) {
-      if @is_barred(shown) or decided.any(row => row.keeps_back(shown)) { return false }
-    }
-  }
+  disputed = File.all.filter(file => is_disputed(file, decided))
+  secret = File.all.filter(file => @is_barred(file) or decided.any(row => row.keeps_back(file)))
+  revealing = secret + File.all.filter(file => files_in(file, inside).any(each => secret.has(each)))
+  stopped = @issued.filter(sent => {
+    disputed.has(sent.row.file) or revealing.any(file => sent.row.handed_over() == file)
+  })
 
-  true
+  Set.of(stopped.map(sent => sent.volume))
 }
 
 fn is_disputed(file: File, decided: [ModelRow]) -> Bool {

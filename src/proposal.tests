@@ -64,15 +64,16 @@ fn compare_with_model(sheets: [List<ModelRow>]) {
       == expected.blocked.map(row => ("{row.id}", row.file.path()))
   }
 
+  barred = expected.barred_volumes()
   for at, items in delivered {
     expect rebuilding.lay_out(register, at) == items
     rebuilt = rebuilding.make(register, at, Set()) catch failure {
-      expect not expected.can_rebuild(at + 1)
+      expect barred.has(at + 1)
       expect failure is rebuilding.Barred(_) | enclosures.Hidden(_)
       continue
     }
 
-    expect expected.can_rebuild(at + 1) and rebuilt.items == items
+    expect not barred.has(at + 1) and rebuilt.items == items
   }
 }
 
