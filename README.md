@@ -148,41 +148,47 @@ After a crash or a disk error, the folder is either whole or not there.
 
 ## How far it's checked
 The proofs begin with the sheet's parsed rows, each file's hash and whether it's a container, and the
-register as it was read. They end where a file is passed to be copied, or a register to be saved.
+register as it was read. They end where a file is passed to be copied, or a register to be saved. So
+a container that isn't recognized gets past every rule below, and [REVIEWS.md](REVIEWS.md) lists some.
+
+Here, a file is *kept back* if it's withheld, or is the original of a blacked-out one. A group's
+*fingerprint* is a hash of its originals and how they're nested.
 
 **Proved:**
 - **Numbers** run on with no gap, within an installment and from one to the next, and none belongs to
   two documents. A command that has read the register only saves one that keeps all its installments.
 - **Groups.** Every row is in a group, with its own files, pages and decision, and the groups have
   nothing else. A group holds all the attachments of its documents, at any depth.
-- **Blocking.** A group is blocked just when one of its documents conflicts with one in the sheet,
-  with a current one whose decision the sheet doesn't change, or with a blocked row that hasn't been
-  mended, or else hands over a recalled version. A container, whether released or a blacked-out
-  version, conflicts with itself if a row below it is withheld or blacked out. The rows that are
-  remembered are just those blocked now, and those blocked earlier that the sheet doesn't list again.
-  An original that such a row keeps back only goes out if the sheet releases the file at that row's
-  own path.
-- **Repeats.** Any other group is dropped just when its fingerprint is in the register and isn't to
-  be replaced, or is that of a group that's included before it. An installment is all the rest, each
-  whole and in order, and the register gets their fingerprints.
-- **Changes.** A document only goes out with another decision than a current copy's if a row changes
-  that by naming a current document. Then the installment has a group with the fingerprint of each
-  current one that has the original, or that handed over a recalled file.
-- **Recalls.** An installment recalls just the copies of the files that its changes take back, whether
-  current or replaced, that weren't recalled before. The register gets their first pages.
-- **Files.** Each file that `issue` copies is one that a row releases or names as a blacked-out
-  version. None has the hash of a recalled version, or of an original that's withheld or blacked out
-  in the sheet, in a current document whose decision the sheet doesn't change, or in a blocked row
-  that hasn't been mended. None is a container with a withheld or blacked-out row below its own. The
-  layout has a placeholder for each withheld document, and the approved version of every other.
-- **Issuing.** `issue` only saves the plan whose code it was given, and doesn't succeed without saving
-  it. It stages every copy before it saves the register, and moves them into deliveries/ only after
-  that. A preview stages nothing, and doesn't save the register. `issue` never works out the
-  preview's warnings.
+- **Blocking.** A group is blocked if, and only if, one of its documents:
+  - conflicts with a row of the sheet, with a current document whose decision the sheet doesn't
+    change, or with a blocked row that hasn't been mended.
+  - hands over a recalled version.
+  - hands over a container, and the sheet keeps back a row below it.
+- **Mending.** A blocked row is remembered until a sheet lists it again, and no other row is. If it
+  keeps an original back, that only goes out if the sheet releases the file at that row's own path.
+- **Repeats.** A group that isn't blocked is dropped if, and only if, its fingerprint has been issued
+  and isn't being replaced, or is that of a group included earlier in the sheet. The other groups make
+  up the installment, each whole and in order, and the register gets their fingerprints.
+- **Changes.** A document only goes out with another decision than its current copies have if a row
+  asks for that by naming one of them. Then every current group that has the original, or that handed
+  over a file which is now recalled, goes out again, as a group with the same fingerprint.
+- **Recalls.** A change recalls each issued copy of the files that it takes back, even a replaced copy,
+  unless that page was recalled before. It recalls nothing else, and the register records the pages.
+  A rebuild isn't recorded, so if one hands over a recalled page again, no later clawback lists it.
+- **Files.** The layout has a placeholder for each withheld document, and the approved version of every
+  other. `issue` only copies files that a row releases or names as a blacked-out version. It copies none
+  that is:
+  - identical to a recalled version.
+  - identical to an original that's kept back by the sheet, by a current document whose decision the
+    sheet doesn't change, or by a blocked row that hasn't been mended.
+  - a container with a kept-back row below its own in this sheet.
+- **Issuing.** `issue` only saves a plan that has the code it was given, and doesn't succeed without
+  saving it. It makes every copy before it saves the register. A preview copies nothing, and doesn't
+  save the register. `issue` never works out the preview's warnings.
 - **Rebuilding.** The layout has a placeholder or the approved version for each document of the named
-  installment. No file that `rebuild` copies has the hash of a recalled version, or of an original
-  that a current document or a blocked row withholds or blacks out. Every copy is made and synced
-  before the folder is moved into place, and the register is never saved.
+  installment. No file that `rebuild` copies is identical to a recalled version, or to an original that
+  a current document or a blocked row keeps back. Every copy is made before the folder is moved into
+  place, and the register is never saved.
 
 **Checked on every run:**
 - Each copy's bytes have the hash that was approved.
@@ -193,20 +199,25 @@ register as it was read. They end where a file is passed to be copied, or a regi
 - No delivery is rebuilt if one of its documents is in a conflict, or if a blocked or issued group puts
   a kept-back file inside one of its containers.
 
+**Not checked:** `issue` doesn't look at what a current issued group has inside a container. If a later
+sheet lists that container without its attachments, it can go out again though one is now kept back.
+So list a container's attachments below every copy of it.
+
 **Only tested:**
-- Those checks themselves, reading the sheet, accepting a valid one, hashing and recognizing containers.
+- The checks that are made on every run, reading the sheet, accepting a valid one, hashing and
+  recognizing containers.
 - That no row is gathered twice, the order within a group, and that two groups have the same
   fingerprint just when they repeat. Fingerprints are pinned by fixed values, and by a register that
   the first release saved.
 - Which `replaces` cells are mistakes, pairing each document with the one that it replaces, and what
-  replacements.csv, recalls.csv and the `Recall:` lines say. A clawed-back original stays kept back
-  because its new group has it too, which rests on the fingerprints.
+  replacements.csv, recalls.csv and the `Recall:` lines say. That a clawed-back original stays kept
+  back afterwards, since that rests on the fingerprints.
 - The names, placeholders, index and log, that a delivery shows no id, file name or reason, what a
   preview prints, including its warnings, and that a change gives another code.
 - That a rebuilt delivery has the names and generated files that were issued, that a rebuild changes no
   log, and that none is refused without cause.
-- Writing to disk, and that `init` never replaces a case. That includes kills, power cuts, disk errors
-  and two runs at once.
+- Writing to disk: that nothing shows in deliveries/ until it's whole, synced and in the register, and
+  that `init` never replaces a case. That includes kills, power cuts, disk errors and two runs at once.
 
 Series of sheets are compared with a simple model (src/model.tests), both directly and through the
 commands and the saved register, down to each delivered byte. A case of 99,000 small documents took
