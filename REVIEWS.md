@@ -86,3 +86,94 @@ All but the last are gaps that README.md or NOTES.md names. I saw each of them h
 - **Ditto marks swallow a row.** If two rows of a hand-typed sheet each have a bare `"` as their reason,
   that's valid CSV for one row with a long reason. The second row, a withheld attachment in my case,
   is lost, and its message is included without it. The only sign is the odd reason in the preview.
+
+## 2027-01-08, a second review, at 8ae4ff8
+The code is the same as above, so this looks where that review didn't. Tried with the built program:
+- 3,000 random series of ten sheets that leave attachments out, but never give a wrong parent. Each
+  delivery was checked against what the issued sheets had put inside its containers. None panicked, and
+  no clawback missed a copy of its original. The failures that I read were the two bugs below, and
+  bug 1 above.
+- A disk error, a full disk and a kill at each file-system call of `init`, `issue` and `rebuild`,
+  injected by `strace`, in 2,283 runs. No part of a delivery ever showed alone. After `status`, the
+  case was as before or as after a good run, apart from a hidden temporary file at times.
+- 100 cases from each of four earlier releases (2c4767f, 644e659, c54f4ff and 0fbd3d8). All opened, and
+  no old sheet was issued twice. Each delivery was rebuilt byte for byte, or refused for a blocked row.
+- A file that's cut, added to or swapped while it's being copied, the eighth digit and the last page
+  number, CR line endings, and terminal escapes in a cell.
+- Blocking and mending 40,000 rows, whether deep, wide or in many groups, 40,000 changes in one sheet,
+  and 1,010 installments. No preview and issue together took over 8 seconds.
+
+Power cuts still weren't tried. The cases below start as above, and use the same header.
+
+### Bugs, worst first
+Unlike bug 1 above, both involve a blocked group's rows, and `rebuild` doesn't refuse either.
+
+**4. A blocked e-mail goes out with its withheld attachment inside, once it's blacked out.** `m.eml` has
+`advice.txt` attached. `m-black.eml` is that e-mail with a word blacked out, and the same attachment.
+The first sheet is blocked, as it should be:
+
+    M,,m.eml,1,release,,,
+    A,M,advice.txt,1,withhold,,,
+
+The second mends just the row that had the conflict:
+
+    M,,m.eml,1,redact,m-black.eml,,
+
+- *Right:* it's refused, as it is if that row still says `release`. The case has recorded that A is
+  below M, and the program knows `m-black.eml` for a container. README.md says that a container can't
+  go out while an attachment is kept back, and "that goes for a blacked-out version just as for an
+  original". SPEC.md keeps withheld originals out of deliveries, as does rule 3.
+- *Seen:* `preview` and `issue` exit with 0, and there's no warning. The advice can be read from
+  `VOL001/P-0000001/P-0000001.eml`, while `status` lists it as withheld and blocked.
+- It's the same if the first sheet was blocked with one such version, and the second names another.
+- It also gets round rule 13. Issue `M,,m.eml,1,withhold,,,` as the second sheet, and
+  `M,,m.eml,1,redact,m-black.eml,,P-0000001` as the third. The advice goes out in VOL002.
+
+**5. Repeating an old row makes the case forget the withheld file inside an archive.** `b.zip` holds
+`advice.txt`. Issue these four sheets. The second is blocked, and the third has the first one's row
+again, as any sheet that's added to would:
+
+    Z,,b.zip,1,release,,,
+
+    Z,,b.zip,1,release,,,
+    A,Z,advice.txt,1,withhold,,,
+
+    Z,,b.zip,1,release,,,
+    N,,a.txt,1,release,,,
+
+    M,,fwd.txt,1,release,,,
+    Z,M,b.zip,1,release,,,
+
+- *Right:* the fourth is refused, and so is rebuilding VOL001. Both are, until the third is issued.
+  README.md says: "No container goes out if a blocked group's rows put a kept-back file inside it,
+  unless a later sheet lists both rows and says otherwise." No later sheet lists A.
+- *Seen:* the third drops Z as a repeat. Then `rebuild case VOL001 docs` and the fourth sheet both exit
+  with 0, and nothing gives a warning. The advice can be unzipped from the rebuilt VOL001, and from
+  `VOL003/P-0000003/P-0000004.zip`, while `status` lists it as withheld and blocked.
+- It also happens with no repeat. Block Z for another attachment, with A released. Mend all but A's row,
+  so that Z goes out. Then issue the fourth sheet with `A,,advice.txt,1,withhold,,,` added. One delivery
+  has both A's placeholder and the archive.
+
+### For the owner to decide
+I saw each of these happen.
+- **An old approval code overrides a newer `withhold`.** Preview `A,,advice.txt,1,release,,,`. A colleague
+  then issues the first sheet of bug 4. The old code still works: the advice goes out, and its blocked
+  row disappears. That counts as mending, but whoever approved it never saw the other decision.
+- **A refused clawback doesn't stop a rebuild.** If the sheet lacks one of the groups, nothing is
+  recorded, as NOTES.md says. So `rebuild` still hands the file over, with no warning.
+- **Two gaps that NOTES.md names for old cases let a withheld file out,** with no warning. Under
+  c54f4ff, block an archive, and then withhold it and its attachment in separate sheets. Today's program
+  lets it be changed to `release`. Under 644e659, block a text message whose blacked-out version is a
+  container. Today's issues that row alone.
+- **Ordinary text is taken for a container.** A letter with a line that starts "begin 2027 with", or a
+  note with "metadata: application/pdf", is blocked for having its withheld attachment "inside it". The
+  message doesn't say which words did it, and nothing overrules it.
+- **Two more attachments that the search doesn't notice:** a file inserted into a Word document as
+  `word/afchunk.txt`, and text from `uuencode -m`, which starts with `begin-base64`.
+- **A corrected page count is dropped silently.** Issue a file with 3 pages, and list it again with 30.
+  It's a repeat, with no warning. Your ticket only asked for one on included rows, but README.md
+  promises it for any file.
+- **`rebuild` can exit with 2 and leave the folder,** if a sync fails after the move. The folder is whole,
+  as README.md says, but the ticket says that none is left, and the message only names `private/staging`.
+- **A piped sheet can hang the case.** If the script that writes it calls `stager status` once `preview`
+  has started, each waits for the other, and neither says so.
