@@ -1202,6 +1202,115 @@ test "a file that changes during a rebuild isn't delivered" with scenarios {
   })
 }
 
+fn email_with_advice(price: Str) -> Text {
+  """
+    Subject: Offer
+    MIME-Version: 1.0
+    Content-Type: multipart/mixed; boundary=b
+
+    --b
+    Content-Type: text/plain
+
+    We can go to {price}.
+    --b
+    Content-Type: text/plain
+    Content-Disposition: attachment; filename=advice.txt
+
+    Our advice is to settle.
+    --b--
+
+    """
+}
+
+// In this new case, the archive and each e-mail have advice.txt inside them.
+fn with_advice_case(scene: fn()) {
+  scenarios.run(main, autostart: false, () => {
+    write_file("docs/advice.txt", "Our advice is to settle.\n")
+    write_file("docs/b.zip", "PK\u{3}\u{4}advice.txt\nOur advice is to settle.\n")
+    write_file("docs/m.eml", email_with_advice("90"))
+    write_file("docs/m-black.eml", email_with_advice("XX"))
+    write_file("docs/m-other.eml", email_with_advice("9X"))
+    write_file("docs/m-black.txt", "We can go to XX.\n")
+    write_file("docs/offer.txt", "We can go to 90.\n")
+    write_file("docs/fwd.txt", "See attached.\n")
+    write_file("docs/note.txt", "A note\n")
+    expect run_command("init case --prefix ACME").exit_code == 0
+    scene()
+  })
+}
+
+fn issue_blocked(rows: Str) {
+  write_changes(rows)
+  expect run_issue().exit_code == 1
+}
+
+fn has_advice(container: Str) -> Text {
+  "{container} has advice.txt (A) inside it, which is kept back"
+}
+
+// The sheet is refused for the advice that's in this container, and nothing is recorded.
+fn expect_advice_found(rows: Str, container: Str) {
+  before = files_below("case/")
+  write_changes(rows)
+  refused = refusal("{has_advice(container)}. List that with each copy of it, or keep it back too")
+  expect run_preview() == refused and run_issue() == refused
+  expect files_below("case/") == before
+}
+
+const advice_below_m = "A,M,advice.txt,1,withhold,,"
+
+test "a blocked e-mail doesn't go out by being blacked out, unless that's as plain text"
+    with scenarios {
+  with_advice_case(() => {
+    issue_blocked("M,,m.eml,1,release,,\n{advice_below_m}")
+    expect_advice_found("M,,m.eml,1,redact,m-black.eml,", "m-black.eml (M)")
+
+    write_changes("M,,m.eml,1,redact,m-black.txt,")
+    expect run_preview() == CommandResult {
+      stdout: """
+        Delivery VOL001: ACME-0000001 to ACME-0000001, 1 document, 1 page
+          ACME-0000001/ACME-0000001.txt  copy of m-black.txt
+          index.csv                      generated
+
+        Private log, not for handover
+          id  parent  decision  reason  outcome   details
+          M           redact            included  ACME-0000001 to ACME-0000001
+
+        Groups: 1 included, 0 repeated, 0 blocked.
+        To issue VOL001, run `stager issue` with --approve 45d172039337
+
+        """,
+    }
+  })
+}
+
+test "nor if another version was blocked first" with scenarios {
+  with_advice_case(() => {
+    original = each("m.eml", "offer.txt")
+    issue_blocked("M,,{original},1,redact,m-other.eml,\n{advice_below_m}")
+    expect_advice_found("M,,{original},1,redact,m-black.eml,", "m-black.eml (M)")
+  })
+}
+
+test "nor by being withheld alone, and then changed" with scenarios {
+  with_advice_case(() => {
+    issue_blocked("M,,m.eml,1,release,,\n{advice_below_m}")
+    issue_changes("M,,m.eml,1,withhold,,")
+    expect_advice_found("M,,m.eml,1,redact,m-black.eml,ACME-0000001", "m-black.eml (M)")
+  })
+}
+
+test "a version isn't rebuilt once a file inside its original is kept back" with scenarios {
+  with_advice_case(() => {
+    issue_changes("M,,m.eml,1,redact,m-black.eml,")
+    issue_blocked("M,,m.eml,1,release,,\n{advice_below_m}")
+    issue_changes("M,,m.eml,1,redact,m-black.eml,")
+    copy_without_deliveries()
+    expect run_rebuild("VOL001", "bare")
+      == refusal("VOL001 can't be rebuilt: {has_advice("m-black.eml (M)")}")
+  })
+}
+
 fn contents_of(file: File) -> Text { "the text of {file.name}" }
 
 fn delivered_files() -> Map<Text, Text> { files_below("case/deliveries/") }
