@@ -196,6 +196,7 @@ pub data Model {
   shapes: List<Text> = [],
   blocked: List<ModelRow> = [],
   inside: List<(ModelRow, ModelRow)> = [],  // A blocked container, and a row that's in it.
+  versions: List<(File, File)> = [],  // An original, and a container that was named as its version.
   barred: List<(File, File)> = [],          // An original, and a version of it that's recalled.
 }
 
@@ -301,6 +302,9 @@ pub fn Model.issue(edit self, sheet: [ModelRow]) -> List<(ModelRow, Fate)>? {
   left_out = @blocked.filter(held => not lists(rows, held))
   var next = Model { ..self, blocked: left_out }
   for change in changes { next.recall(change) }
+  for row in rows {
+    if row.container_version() is some(version) { next.versions.push_unique((row.file, version)) }
+  }
 
   current = next.issued.filter(sent => sent.replaced_by is none)
   affected = current.filter(sent => changed.has(sent.row.file) or sent.recalled_in is not none)
@@ -321,7 +325,7 @@ pub fn Model.issue(edit self, sheet: [ModelRow]) -> List<(ModelRow, Fate)>? {
   inside = next.inside + next.formerly_inside()
   for row in sent {
     file = row.handed_over() else continue
-    for inner in files_in(file, inside) {
+    for inner in next.files_in(file, inside) {
       if next.is_barred(inner) or decided.any(other => other.keeps_back(inner)) { return none }
     }
   }
@@ -355,12 +359,26 @@ pub fn Model.moved_by(self, sheet: [ModelRow]) -> Set<Text> {
   )
 }
 
-fn files_in(container: File, inside: [(ModelRow, ModelRow)]) -> List<File> {
+// A version holds whatever is inside its original, or inside another of its versions.
+fn Model.with_sources(self, take files: List<File>) -> List<File> {
+  for _ in @versions {
+    for (original, version) in @versions {
+      if files.has(version) and original.is_container() { files.push_unique(original) }
+      for (other_original, other) in @versions {
+        if files.has(version) and other_original == original { files.push_unique(other) }
+      }
+    }
+  }
+
+  files
+}
+
+fn Model.files_in(self, container: File, inside: [(ModelRow, ModelRow)]) -> List<File> {
   var found = List<File>()
   for _ in File.all {
+    opened = @with_sources(found + [container])
     for (outer, inner) in inside {
-      if found.has(outer.file)
-          or outer.containers().any(file => file == container or found.has(file)) {
+      if found.has(outer.file) or outer.containers().any(file => opened.has(file)) {
         found.push_unique(inner.file)
       }
     }
@@ -403,7 +421,7 @@ pub fn Model.barred_volumes(self) -> Set<Int> {
 
   disputed = File.all.filter(file => is_disputed(file, decided))
   secret = File.all.filter(file => @is_barred(file) or decided.any(row => row.keeps_back(file)))
-  revealing = secret + File.all.filter(file => files_in(file, inside).any(each => secret.has(each)))
+  revealing = secret + File.all.filter(file => @files_in(file, inside).any(each => secret.has(each)))
   stopped = @issued.filter(sent => {
     disputed.has(sent.row.file) or revealing.any(file => sent.row.handed_over() == file)
   })

@@ -1,6 +1,6 @@
 // Compares whole series of installments with the model. main.tests does so through the commands.
 import ./model {
-  Edit, edited, Fate, File, Model, ModelRow, nested_sheet, overlapping_sheet, page, Sketch,
+  Edit, edited, Fate, File, Model, ModelRow, nested_sheet, overlapping_sheet, page, Ruled, Sketch,
 }
 import ./rebuilding
 import ./samples { groups_of }
@@ -128,6 +128,40 @@ test "any three small edits to a blocked blacked-out version's rows agree with i
   for second in changes {
     for third in changes { compare_with_model(series(sheet, [first, second, third])) }
   }
+}
+
+// A group of one row, or of two if it has an attachment. The file d is usually withheld.
+fn group(file: File, ruled: Ruled, attachment: File? = none) -> List<Sketch> {
+  var sketches: List<Sketch> = [Sketch { file, unusual: ruled, rarity: 3 }]
+  if attachment is some(inner) { sketches.push(Sketch { file: inner, parent: 0 }) }
+  sketches
+}
+
+// Compares every series of so many of these sheets, which may repeat.
+fn compare_every_series(sheets: [List<ModelRow>], length: Int) {
+  var all: List<List<List<ModelRow>>> = [[sheets[each(0..sheets.size)]]]
+  for _ in 1..length {
+    all = all.flat_map(start => sheets.map(next => start + [next]))
+  }
+
+  for one in all { compare_with_model(one) }
+}
+
+test "any four sheets that name a message's versions, or list what's inside them, agree with it" {
+  set_time_limit(300s)
+  (original, other) = each((File.z, Ruled.out), (File.b, Ruled.blacked(:z)))
+  listings: List<List<Sketch>> = [
+    group(original, other, :d),
+    group(original, :blacked(:y), :d),
+    group(original, :blacked(:y)),
+    group(original, :blacked(:y)) + group(original, :back),
+    group(original, :blacked(:c)),
+    group(original, :back) + group(original, :back),
+    group(:y, :out),
+  ]
+
+  sheets = listings.map(sketches => edited([], :add(sketches)))
+  compare_every_series(sheets + [edited(sheets[2], :change(0, :blacked(:y), none))], 4)
 }
 
 test "a sheet whose issued decisions are edited agrees with it" (changes: List<Edit>) {
