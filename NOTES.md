@@ -29,8 +29,8 @@
     in one installment, or not at all.
 12. A clawback lists every page under which the file ever went out, and that file never goes out
     again without another change.
-13. A container that was blocked for what's inside it doesn't get out by being withheld alone and
-    then changed.
+13. A container that was blocked for what's inside it doesn't get out by being blacked out, or by
+    being withheld alone and then changed.
 14. A rebuilt delivery is byte for byte the one that was issued, or isn't made at all, even after a
     crash. So an issued installment's names, placeholders and CSV files never change their form.
 15. Rebuilding takes no page numbers, and changes neither the register nor any log.
@@ -70,7 +70,10 @@
   has been mended with another. It holds for an original for as long as that's kept back, and a
   recalled version counts as kept back. A wrong parent is corrected by a sheet that lists both rows
   again.
-- That correction gets a warning, whatever the attachment's decision. The warning names the nearest
+- A blacked-out version that's a container holds whatever is recorded inside its original, or inside
+  another of its versions. It counts as that original's version for good once a row that names it has
+  been issued or blocked. Nothing is recorded inside an original that isn't a container.
+- Correcting a wrong parent gets a warning, whatever the attachment's decision. The warning names the nearest
   container that it was in, and, if that was only a blacked-out version, the nearest original too.
 - The preview's warnings come just before `Groups:`: moved attachments, then page counts, each in
   the order of the log, and then how to mend a row. `issue` doesn't print them.

@@ -28,7 +28,8 @@ pub fn check(register: Register, groups: [Group], plan: Plan) -> List<Enclosure>
   standing = earlier.filter(each => not is_settled(each, listed))
   known = standing + among(planning.blocked_documents(plan.verdicts))
   kept_back = files_kept_back(plan)
-  hidden = kept_back_inside(known + in_replaced_groups(plan), kept_back)
+  named = register.documents() + blocked_rows(register) + groups.flat_map(group => group.documents)
+  hidden = kept_back_inside(known + in_replaced_groups(plan), named, kept_back)
   handed_over = plan.entries.filter_map(entry => entry.document.approved()?.digest)
   for file in handed_over {
     if hidden.get(file) is some(found) { fail found }
@@ -60,11 +61,17 @@ pub fn check_issued(
     }
   }
 
-  hidden = kept_back_inside(remembered(register) + among(issued), kept_back)
+  named = issued + blocked_rows(register)
+  hidden = kept_back_inside(remembered(register) + among(issued), named, kept_back)
   for entry in entries {
     file = entry.document.approved() else continue
     if hidden.get(file.digest) is some(found) { fail found }
   }
+}
+
+// Returns the rows of blocked groups whose files are still known, whether or not they're mended.
+fn blocked_rows(register: Register) -> List<Document> {
+  register.held + register.blocked_versions + remembered(register).map(each => each.container)
 }
 
 // Returns the containers of replaced groups that hold a file which is now issued as kept back. A
@@ -143,26 +150,63 @@ fn pair_with_nearest(documents: [Document], is_container: fn(Document) -> Bool) 
   found
 }
 
-// Finds a kept-back attachment for each container that has one, however deep inside it.
-fn kept_back_inside(known: [Enclosure], kept_back: Set<Digest>) -> Map<Digest, Hidden> {
+// Finds a kept-back attachment for each container that has one, however deep inside it. `named`
+// says which blacked-out versions each original has had.
+fn kept_back_inside(
+  known: [Enclosure],
+  named: [Document],
+  kept_back: Set<Digest>,
+) -> Map<Digest, Hidden> {
   var around = known.group_by(each => each.attachment.original.digest)
-  var found = Map<Digest, Hidden>()
-  var waiting = known.filter(each => kept_back.has(each.attachment.original.digest))
-  while waiting.pop() is some(inner) {
-    (container, attachment) = (inner.container, inner.attachment)
+  var versions = ContainerVersions(named), found = Map<Digest, Hidden>()
+  var waiting = known
+    .filter(each => kept_back.has(each.attachment.original.digest))
+    .flat_map(each => hidden_in(each.container, each.attachment))
+
+  while waiting.pop() is some(hidden) {
+    (file, attachment) = (hidden.file, hidden.attachment)
+    if file.is_container and not found.has(file.digest) { found[file.digest] = hidden }
 
     // Even if the original isn't a container, whatever holds it holds its attachments too.
-    for file in original_and_container_version(container) {
-      if file.is_container and not found.has(file.digest) {
-        found[file.digest] = Hidden { file, container, attachment }
-      }
-
-      outers = around.swap_remove(file.digest) else continue
-      waiting.append(outers.map(outer => Enclosure { ..outer, attachment }))
+    outers = around.swap_remove(file.digest) else []
+    waiting.append(outers.flat_map(outer => hidden_in(outer.container, attachment)))
+    for row in versions.take_related(file.digest) {
+      version = row.container_version() else continue
+      waiting.push(Hidden { file: version, container: row, attachment })
     }
   }
 
   found
+}
+
+fn hidden_in(container: Document, attachment: Document) -> List<Hidden> {
+  original_and_container_version(container).map(file => Hidden { file, container, attachment })
+}
+
+// The rows that name a blacked-out container, by their originals, and each such version's
+// originals.
+type ContainerVersions { rows: Map<Digest, List<Document>>, originals: Map<Digest, List<Digest>> }
+
+fn ContainerVersions.new(named: [Document]) -> ContainerVersions {
+  var versions = ContainerVersions { rows: Map(), originals: Map() }
+  for row in named {
+    version = row.container_version() else continue
+    versions.rows.get_or_insert(row.original.digest, []).push(row)
+    versions.originals.get_or_insert(version.digest, []).push(row.original.digest)
+  }
+
+  versions
+}
+
+// A version holds whatever its original does, or another of its versions. This returns the rows
+// whose versions hold what `file` does, and never returns a row twice.
+fn ContainerVersions.take_related(edit self, file: Digest) -> List<Document> {
+  var related = @rows.swap_remove(file) else []
+  for original in @originals.swap_remove(file) else [] {
+    related.append(@rows.swap_remove(original) else [])
+  }
+
+  related
 }
 
 fn files_kept_back(plan: Plan) -> Set<Digest> {

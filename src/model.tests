@@ -197,7 +197,7 @@ pub data Model {
   blocked: List<ModelRow> = [],
   inside: List<(ModelRow, ModelRow)> = [],  // A blocked container, and a row that's in it.
   versions: List<(File, File)> = [],  // An original, and a container that was named as its version.
-  barred: List<(File, File)> = [],          // An original, and a version of it that's recalled.
+  barred: List<(File, File)> = [],  // An original, and a version of it that's recalled.
 }
 
 fn Model.page_named_by(self, row: ModelRow) -> Int? {
@@ -421,7 +421,8 @@ pub fn Model.barred_volumes(self) -> Set<Int> {
 
   disputed = File.all.filter(file => is_disputed(file, decided))
   secret = File.all.filter(file => @is_barred(file) or decided.any(row => row.keeps_back(file)))
-  revealing = secret + File.all.filter(file => @files_in(file, inside).any(each => secret.has(each)))
+  revealing =
+    secret + File.all.filter(file => @files_in(file, inside).any(each => secret.has(each)))
   stopped = @issued.filter(sent => {
     disputed.has(sent.row.file) or revealing.any(file => sent.row.handed_over() == file)
   })

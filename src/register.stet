@@ -34,6 +34,8 @@ pub type Register {
   // This is false if the last release to save those left out originals that were issued as kept
   // back.
   pub readonly keeps_enclosures: Bool = false,
+  // A row for each blacked-out container that has been held before, even if it's been mended since.
+  pub readonly blocked_versions: List<Document> = [],
 }
   // Each installment starts right after the one before.
   claim every at, installment in @installments {
@@ -82,6 +84,11 @@ pub fn Register.add(edit self, take entries: List<Entry>, approval: Str, recalls
 }
 
 pub fn Register.set_held(edit self, documents: [Document], take enclosures: List<Enclosure>) {
+  with_versions = @blocked_versions + @held.filter(row => row.container_version() is not none)
+  @blocked_versions = with_versions
+    .group_by(row => (row.original.digest, row.approved()?.digest))
+    .map((_, rows) => rows[0])
+
   @held = documents
   @enclosures = enclosures
   @keeps_enclosures = true
