@@ -1311,6 +1311,62 @@ test "a version isn't rebuilt once a file inside its original is kept back" with
   })
 }
 
+const archive_with_advice = "Z,,b.zip,1,release,,\nA,Z,advice.txt,1,release,,"
+const forwarded_archive = "M,,fwd.txt,1,release,,\nZ,M,b.zip,1,release,,"
+const advice_alone = "A,,advice.txt,1,withhold,,"
+
+test "an issued archive doesn't go out again while a blocked row withholds a file inside it"
+    with scenarios {
+  with_advice_case(() => {
+    issue_changes(archive_with_advice)
+    expect_advice_found("{advice_alone}\n{forwarded_archive}", "b.zip (Z)")
+
+    issue_blocked(advice_alone)
+    expect_advice_found(forwarded_archive, "b.zip (Z)")
+
+    issue_changes("A,,advice.txt,1,release,,\n{forwarded_archive}")
+  })
+}
+
+test "no later sheet can take a file out of an issued archive" with scenarios {
+  with_advice_case(() => {
+    issue_changes(archive_with_advice)
+    expect_advice_found("Z,,b.zip,1,release,,\n{advice_alone}", "b.zip (Z)")
+  })
+}
+
+// Issues these sheets as a release that didn't know this e-mail for a container would have.
+fn issue_as_if_plain(name: Str, sheets: [Text]) {
+  email = read_file("docs/{name}") else panic("the case has that e-mail")
+  write_file("docs/{name}", "plain")
+  for rows in sheets { issue_changes(rows) }
+  saved = read_file(register_file) else panic("the case has a register")
+  write_file("docs/{name}", email)
+  write_file(register_file, saved.replace(documents.digest_of("plain"), documents.digest_of(email)))
+}
+
+fn forwarded_email(decision: Str) -> Text { "N,,fwd.txt,1,release,,\nM,N,m.eml,1,{decision}," }
+
+test "nor does a container that an earlier release issued with its attachment withheld"
+    with scenarios {
+  with_advice_case(() => {
+    (name, decision) = each(("m.eml", "release,"), ("m-black.eml", "redact,m-black.eml"))
+    issue_as_if_plain(name, ["M,,m.eml,1,{decision},\n{advice_below_m}"])
+    expect_advice_found(forwarded_email(decision), "{name} (M)")
+  })
+}
+
+test "nor is it rebuilt, in a delivery that has it without that attachment" with scenarios {
+  with_advice_case(() => {
+    (name, decision) = each(("m.eml", "release,"), ("m-black.eml", "redact,m-black.eml"))
+    whole = "M,,m.eml,1,{decision},\n{advice_below_m}"
+    issue_as_if_plain(name, [whole, forwarded_email(decision)])
+    copy_without_deliveries()
+    expect run_rebuild("VOL002", "bare")
+      == refusal("VOL002 can't be rebuilt: {has_advice("{name} (M)")}")
+  })
+}
+
 fn contents_of(file: File) -> Text { "the text of {file.name}" }
 
 fn delivered_files() -> Map<Text, Text> { files_below("case/deliveries/") }
