@@ -276,16 +276,11 @@ fn Model.replace_all(edit self, earlier: [Int], take later: List<Int>) -> Bool {
   true
 }
 
-// Each container in a replaced group, with a row in it whose file is now issued as kept back.
-fn Model.formerly_inside(self) -> List<(ModelRow, ModelRow)> {
-  current = @issued.filter(sent => sent.replaced_by is none)
-  @issued
-    .filter(
-      sent => sent.replaced_by is not none and current.any(now => now.row.keeps_back(sent.row.file))
-    )
-    .flat_map(
-      sent => containers_of(sent.row, @group_at(sent.folder)).map(outer => (outer, sent.row))
-    )
+// Each container of a blocked or issued group, with a row that's in it.
+fn Model.recorded_inside(self) -> List<(ModelRow, ModelRow)> {
+  @inside + @issued.flat_map(sent => {
+    containers_of(sent.row, @group_at(sent.folder)).map(outer => (outer, sent.row))
+  })
 }
 
 fn Model.is_barred(self, file: File?) -> Bool { @barred.any(((_, version)) => file == version) }
@@ -322,7 +317,7 @@ pub fn Model.issue(edit self, sheet: [ModelRow]) -> List<(ModelRow, Fate)>? {
   blocked = next.blocked[left_out.size..]
   next.inside.retain(((outer, inner)) => not is_settled(outer, inner, rows))
   next.inside.append(blocked.flat_map(row => containers_of(row, rows).map(outer => (outer, row))))
-  inside = next.inside + next.formerly_inside()
+  inside = next.recorded_inside()
   for row in sent {
     file = row.handed_over() else continue
     for inner in next.files_in(file, inside) {
@@ -415,10 +410,7 @@ fn Model.issue_family(
 // Returns the volumes that can't go out again without breaking one of the rules 3, 4, 8 and 12.
 pub fn Model.barred_volumes(self) -> Set<Int> {
   decided = @issued.filter(sent => sent.replaced_by is none).map(sent => sent.row) + @blocked
-  inside = @inside + @issued.flat_map(sent => {
-    containers_of(sent.row, @group_at(sent.folder)).map(outer => (outer, sent.row))
-  })
-
+  inside = @recorded_inside()
   disputed = File.all.filter(file => is_disputed(file, decided))
   secret = File.all.filter(file => @is_barred(file) or decided.any(row => row.keeps_back(file)))
   revealing =

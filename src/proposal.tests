@@ -164,6 +164,22 @@ test "any four sheets that name a message's versions, or list what's inside them
   compare_every_series(sheets + [edited(sheets[2], :change(0, :blacked(:y), none))], 4)
 }
 
+test "any four sheets that list containers with or without what's inside them agree with it" {
+  set_time_limit(300s)
+  outer = each(group(:z, :out, :y), group(:b, :blacked(:z), :y))
+  listings: List<List<Sketch>> = [
+    group(:y, :out, :a),
+    group(:y, :out, :a) + group(:a, :back),
+    group(:y, :out),
+    group(:c, :out, :y),
+    group(:a, :back),
+    outer,
+    outer.first_items(1),
+  ]
+
+  compare_every_series(listings.map(sketches => edited([], :add(sketches))), 4)
+}
+
 test "a sheet whose issued decisions are edited agrees with it" (changes: List<Edit>) {
   compare_with_model(series(overlapping_sheet(), changes))
 }
