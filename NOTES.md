@@ -6,9 +6,6 @@
   refuses the whole installment, and its other groups can't be rebuilt either.
 - Should a blocked row stop a rebuild if the delivery only has a placeholder for its file? For now
   rule 4 is taken at its word, so any conflict does, until the row is mended.
-- If a container was issued with its attachment released, and a blocked row now withholds that
-  attachment, should `issue` refuse a sheet that lists the container without it? It doesn't yet,
-  though rule 3 suggests that it should, and `rebuild` does.
 
 ## Rules that must always hold
 1. A page number that has been issued never changes, and is never given to another page, even if
@@ -34,11 +31,13 @@
 14. A rebuilt delivery is byte for byte the one that was issued, or isn't made at all, even after a
     crash. So an issued installment's names, placeholders and CSV files never change their form.
 15. Rebuilding takes no page numbers, and changes neither the register nor any log.
+16. Neither `issue` nor `rebuild` hands over a container while a file that the case has recorded inside
+    it is kept back, unless a blocked group's wrong parent has been corrected.
 
 ## Other rules
 - A rebuilt delivery goes out again, so rules 3, 4, 8 and 12 apply to it, by today's decisions.
-- A rebuild searches each delivered file that has attachments again, in case an earlier release didn't
-  know it for a container.
+- A rebuild searches each delivered file again if the case has attachments for it anywhere, in case an
+  earlier release didn't know it for a container.
 - A version that two originals have recalled stays recalled until both let it go.
 - A `replaces` cell is checked even if it changes nothing. Spaces around it are dropped.
 - The row that asks for a change may be in any group, even a repeated or blocked one. The other
@@ -79,8 +78,8 @@
   the order of the log, and then how to mend a row. `issue` doesn't print them.
 - A group that was issued with a kept-back file inside a container keeps its numbers, but is blocked
   if a sheet lists it again, unless that sheet changes the container or releases the file.
-- A container in a replaced group still has that group's attachments inside it, whatever it's called
-  now. A sheet that would hand it over is refused while an issued decision keeps one of them back.
+- What an issued group has inside a container stays there, whatever later sheets say or call it. If the
+  sheet or the register knows any copy of a file for a container, every copy counts as one.
 - An earlier release only remembered what's inside a blocked row's version if its original is a
   container too. Issuing a sheet that lists that group again records the rest.
 - An earlier release forgot what was inside a blocked container once it was issued as kept back. It's

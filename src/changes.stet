@@ -12,7 +12,6 @@ import ./sheet { Invalid, Mistake }
 pub data Changes {
   due: Set<Digest>,  // The fingerprints of the groups that have to go out again.
   replaced: List<Entry>,  // Their current documents, in page order.
-  former: List<Document>,  // The documents of every group that's replaced, now or earlier.
   standing: List<Reviewed>,  // The issued decisions that still count.
   recalls: List<Page>,  // The first page of each copy that's recalled now, in order.
   recalled_versions: Map<Digest, Ruling>,  // Those that can't go out, whenever they were recalled.
@@ -114,12 +113,6 @@ pub spec fn is_recalled_version(file: Digest, register: Register, groups: [Group
   }
 }
 
-// No group has gone out twice, and none is to.
-pub spec fn replaces_nothing(register: Register, groups: [Group]) -> Bool {
-  not history.has_replacements(register)
-    and every group: Digest { not is_due(group, register, groups) }
-}
-
 pub fn find(register: Register, groups: [Group]) -> Changes {
   claim if groups.all(group => group.requests.is_empty()) { succeeds }
 
@@ -163,14 +156,11 @@ pub fn find(register: Register, groups: [Group]) -> Changes {
     }
   }
 
-  claim if succeeds and replaces_nothing(register, groups) { result.former.is_empty() }
-
   survey = Survey(register, groups)
   standing = survey.standing()
   Changes {
     due: survey.due(),
     replaced: survey.replaced(),
-    former: survey.former(),
     recalls: survey.pages_to_recall(),
     recalled_versions: survey.recalled_versions(standing),
     standing,
@@ -259,15 +249,6 @@ fn Survey.replaced(self) -> List<Entry> {
 
   due = @due()
   @issued.filter(each => each.is_current and due.has(each.entry.group)).map(each => each.entry)
-}
-
-fn Survey.former(self) -> List<Document> {
-  claim if replaces_nothing(@register, @groups) { result.is_empty() }
-
-  due = @due()
-  @issued
-    .filter(each => not each.is_current or due.has(each.entry.group))
-    .map(each => each.entry.document)
 }
 
 fn Survey.pages_to_recall(self) -> List<Page> {

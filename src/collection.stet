@@ -182,14 +182,19 @@ fn inspect(files: io.Folder, path: Str) -> Source {
   Source { path, digest: codec.hex(hash.digest()), is_container: search.is_container() }
 }
 
-// An earlier release knew fewer kinds of container, so this searches the issued files that have
-// attachments again. It returns those that are containers, and weren't issued as such.
-pub fn missed_containers(files: io.Folder, issued: [Document]) -> Set<Digest> {
-  parents = Set.of(issued.filter_map(document => document.parent))
+// An earlier release knew fewer kinds of container, so this searches an issued file again if it or
+// its original is among `parents`. It returns those that are containers, and weren't issued as
+// such.
+pub fn missed_containers(
+  files: io.Folder,
+  issued: [Document],
+  parents: Set<Digest>,
+) -> Set<Digest> {
   var missed = Set<Digest>()
   for document in issued {
     file = document.approved() else continue
-    if file.is_container or not parents.has(document.id) { continue }
+    has_attachments = parents.has(file.digest) or parents.has(document.original.digest)
+    if file.is_container or not has_attachments { continue }
     found = inspect(files, file.path)
     if found.digest != file.digest { fail Changed { path: file.path } }
     if found.is_container { missed.add(file.digest) }

@@ -1,5 +1,5 @@
 // A container still has its attachments inside it when a sheet stops listing them. This remembers
-// what's inside a blocked one, and refuses a plan that would get round the block in that way.
+// what's inside a blocked one, and refuses to hand over any that has a kept-back file inside it.
 import ./documents { Digest, Document, Enclosure, Group, Source }
 import ./numbering { Entry }
 import ./outline { Outline }
@@ -9,31 +9,44 @@ import ./register { Register }
 // `file`, which is one of `container`'s, has a kept-back attachment inside it.
 pub data Hidden { file: Source, container: Document, attachment: Document }
 
-pub spec fn remembers_no_block(register: Register) -> Bool {
-  register.held.is_empty() and (register.enclosures is none or register.enclosures == [])
+spec fn has_as_container(document: Document, file: Digest) -> Bool {
+  (document.original.is_container and document.original.digest == file)
+    or (document.decision is :redact(version) and version.is_container and version.digest == file)
+}
+
+// The sheet or the register has found an identical file to be a container.
+pub spec fn is_known_container(file: Digest, register: Register, groups: [Group]) -> Bool {
+  any document: Document {
+    has_as_container(document, file)
+      and (is_recorded(document, register) or any group in groups { group.documents.has(document) })
+  }
+}
+
+spec fn is_recorded(document: Document, register: Register) -> Bool {
+  (any installment in register.installments {
+    any entry in installment.entries { entry.document == document }
+  })
+    or register.held.has(document)
+    or register.blocked_versions.has(document)
+    or (register.enclosures is some(saved) and any each in saved { each.container == document })
+}
+
+pub spec fn hands_over_container(plan: Plan, register: Register, groups: [Group]) -> Bool {
+  any entry in plan.entries {
+    entry.document.approved() is some(file) and is_known_container(file.digest, register, groups)
+  }
 }
 
 // Returns what the register is to remember once `plan`, made from it and `groups`, is issued.
 pub fn check(register: Register, groups: [Group], plan: Plan) -> List<Enclosure> {
-  claim if remembers_no_block(register)
-      and plan.held.is_empty()
-      and plan.changes.former.is_empty() {
-    never fails
-  }
+  claim if not hands_over_container(plan, register, groups) { never fails }
 
-  earlier = remembered(register)
-  if earlier.is_empty() and plan.held.is_empty() and plan.changes.former.is_empty() { return [] }
-
-  listed = Outline(groups.flat_map(group => group.documents))
-  standing = earlier.filter(each => not is_settled(each, listed))
-  known = standing + among(planning.blocked_documents(plan.verdicts))
+  rows = groups.flat_map(group => group.documents)
+  known = unsettled(remembered(register), rows) + among(planning.blocked_documents(plan.verdicts))
   kept_back = files_kept_back(plan)
-  named = register.documents() + blocked_rows(register) + groups.flat_map(group => group.documents)
-  hidden = kept_back_inside(known + in_replaced_groups(plan), named, kept_back)
+  check_entries(plan.entries, register, rows, known, kept_back, Set())
+
   handed_over = plan.entries.filter_map(entry => entry.document.approved()?.digest)
-  for file in handed_over {
-    if hidden.get(file) is some(found) { fail found }
-  }
 
   // A later sheet may release an original that's kept back now, and nothing else keeps back a
   // blacked-out version that its row has stopped naming.
@@ -45,44 +58,94 @@ pub fn check(register: Register, groups: [Group], plan: Plan) -> List<Enclosure>
   })
 }
 
-// Fails if one of these issued documents hands over a container with a kept-back file inside it, by
-// what any blocked or issued group says. `missed` has the containers that weren't issued as such.
+// Fails if one of these issued documents hands over a container with a kept-back file inside it.
+// `missed` has the containers that weren't issued as such.
 pub fn check_issued(
   register: Register,
   entries: [Entry],
   kept_back: Set<Digest>,
   missed: Set<Digest>,
 ) {
-  var issued = register.documents()
-  for edit document in issued {
-    if missed.has(document.original.digest) { document.original.is_container = true }
-    if edit document.decision is :redact(version) and missed.has(version.digest) {
-      version.is_container = true
-    }
-  }
+  check_entries(entries, register, [], remembered(register), kept_back, missed)
+}
 
-  named = issued + blocked_rows(register)
-  hidden = kept_back_inside(remembered(register) + among(issued), named, kept_back)
-  for entry in entries {
-    file = entry.document.approved() else continue
-    if hidden.get(file.digest) is some(found) { fail found }
+// An issue and a rebuild go by the same things: every issued group, the rows of any sheet, and what
+// `blocked` says of blocked groups.
+fn check_entries(
+  entries: [Entry],
+  register: Register,
+  rows: [Document],
+  blocked: [Enclosure],
+  kept_back: Set<Digest>,
+  missed: Set<Digest>,
+) {
+  (grouped, loose) = (register.documents() + rows, blocked_rows(register))
+  containers = missed.union(containers_among(grouped)).union(containers_among(loose))
+  handed_over = entries
+    .filter_map(entry => entry.document.approved()?.digest)
+    .filter(file => containers.has(file))
+  if handed_over.is_empty() { return }
+
+  marked = with_marks(grouped, containers)
+  named = marked + with_marks(loose, containers)
+  hidden = kept_back_inside(among(marked) + blocked, named, kept_back)
+  for file in handed_over {
+    if hidden.get(file) is some(found) { fail found }
   }
 }
 
 // Returns the rows of blocked groups whose files are still known, whether or not they're mended.
 fn blocked_rows(register: Register) -> List<Document> {
-  register.held + register.blocked_versions + remembered(register).map(each => each.container)
+  register.held
+    + register.blocked_versions
+    + (register.enclosures else []).map(each => each.container)
 }
 
-// Returns the containers of replaced groups that hold a file which is now issued as kept back. A
-// new listing may hide one, by dropping its version or by giving it a name that isn't a
-// container's.
-fn in_replaced_groups(plan: Plan) -> List<Enclosure> {
-  if plan.changes.former.is_empty() { return [] }
+fn containers_among(documents: [Document]) -> Set<Digest> {
+  claim every file: Digest {
+    result.has(file) == any document in documents { has_as_container(document, file) }
+  }
 
-  var kept_back = Set.of(plan.changes.standing.flat_map(each => kept_back_by(each.document)))
-  kept_back.extend(plan.entries.flat_map(entry => kept_back_by(entry.document)))
-  among(plan.changes.former).filter(each => kept_back.has(each.attachment.original.digest))
+  var files = Set<Digest>()
+  for document in documents {
+    if document.original.is_container { files.add(document.original.digest) }
+    if document.container_version() is some(version) { files.add(version.digest) }
+  }
+
+  files
+}
+
+// A file's name, or an earlier release, may have hidden that it's one of these containers.
+fn with_marks(take documents: List<Document>, containers: Set<Digest>) -> List<Document> {
+  for edit document in documents {
+    if containers.has(document.original.digest) { document.original.is_container = true }
+    if edit document.decision is :redact(version) and containers.has(version.digest) {
+      version.is_container = true
+    }
+  }
+
+  documents
+}
+
+// Returns the originals and versions that the case has recorded with attachments.
+pub fn files_with_attachments(register: Register) -> Set<Digest> {
+  var parents = remembered(register).map(each => each.container)
+  for installment in register.installments {
+    issued = installment.entries.map(entry => entry.document)
+    ids = Set.of(issued.filter_map(document => document.parent))
+    parents.append(issued.filter(document => ids.has(document.id)))
+  }
+
+  Set.of(
+    parents.map(each => each.original.digest) + parents.filter_map(each => each.approved()?.digest)
+  )
+}
+
+fn unsettled(earlier: [Enclosure], rows: [Document]) -> List<Enclosure> {
+  if earlier.is_empty() { return [] }
+
+  listed = Outline(rows)
+  earlier.filter(each => not is_settled(each, listed))
 }
 
 // A sheet that lists both rows either corrects a wrong parent, or has the container judged again.

@@ -17,12 +17,6 @@ pub spec fn is_current(entry: Entry, register: Register) -> Bool {
   }
 }
 
-pub spec fn has_replacements(register: Register) -> Bool {
-  any at, installment in register.installments {
-    any entry in installment.entries { not is_absent_after(at, entry.group, register.installments) }
-  }
-}
-
 spec fn is_absent_after(at: Int, group: Digest, installments: [Installment]) -> Bool {
   every later, installment in installments {
     later <= at or not has_group(installment.entries, group)
@@ -45,7 +39,6 @@ pub spec fn lists(issued: [Issued], register: Register) -> Bool {
     and (every entry: Entry {
       is_current(entry, register) == any each in issued { each.entry == entry and each.is_current }
     })
-    and (has_replacements(register) or every each in issued { each.is_current })
     and every each in issued {
       each.is_recalled == was_recalled(each.entry.first_page, register)
     }

@@ -200,7 +200,8 @@ fn rebuild(case_path: Path, name: Str, documents: Path) {
   files = io.Folder.open_to_read(documents)
   issued = case.register.installments[at].entries.map(entry => entry.document)
   {
-    missed = collection.missed_containers(files, issued)
+    parents = enclosures.files_with_attachments(case.register)
+    missed = collection.missed_containers(files, issued, parents)
     rebuilt = rebuilding.make(case.register, at, missed)
     case.rebuild(rebuilt, files)
     io.write_stdout(reports.rebuilt(case.register.prefix, rebuilt))

@@ -53,12 +53,9 @@ pub fn make(register: Register, groups: [Group]) -> Proposal {
     enclosures.check(register, groups, result.plan) returns kept and result.enclosures == kept
   }
 
-  // A plan is never refused if it blocks nothing, no earlier block is remembered, and no group has
-  // been replaced.
-  claim if enclosures.remembers_no_block(register)
-      and planning.make(register, groups) returns plan
-      and plan.held.is_empty()
-      and plan.changes.former.is_empty() {
+  // A plan is never refused if it hands over no container.
+  claim if planning.make(register, groups) returns plan
+      and not enclosures.hands_over_container(plan, register, groups) {
     never fails
   }
 
