@@ -1367,6 +1367,40 @@ test "nor is it rebuilt, in a delivery that has it without that attachment" with
   })
 }
 
+const archive_alone = "Z,,b.zip,1,release,,"
+
+test "repeating a blocked archive's row doesn't make the case forget what's inside it"
+    with scenarios {
+  with_advice_case(() => {
+    issue_changes(archive_alone)
+    issue_blocked("{archive_alone}\nA,Z,advice.txt,1,withhold,,")
+    write_changes("{archive_alone}\nN,,note.txt,1,release,,")
+    expect run_command("issue case sheet.csv docs --approve ab2e5e760251") == CommandResult {
+      stdout: """
+        Groups: 1 included, 1 repeated, 0 blocked.
+        Issued VOL002: ACME-0000002 to ACME-0000002, 1 document, 1 page
+        Hand over deliveries/VOL002, and keep private/VOL002-log.csv.
+
+        """,
+    }
+
+    expect_advice_found("M,,fwd.txt,1,release,,\nY,M,b.zip,1,release,,", "b.zip (Z)")
+    copy_without_deliveries()
+    expect run_rebuild("VOL001", "bare")
+      == refusal("VOL001 can't be rebuilt: {has_advice("b.zip (Z)")}")
+  })
+}
+
+test "nor does issuing it without the row of an attachment that's only withheld later"
+    with scenarios {
+  with_advice_case(() => {
+    archive = each(archive_alone, "Z,,offer.txt,1,redact,b.zip,")
+    issue_blocked("{archive}\nA,Z,advice.txt,1,release,,\nN,Z,note.txt,1,withhold,,")
+    issue_changes("{archive}\nN,Z,note.txt,1,release,,")
+    expect_advice_found("{advice_alone}\n{forwarded_archive}", "b.zip (Z)")
+  })
+}
+
 fn contents_of(file: File) -> Text { "the text of {file.name}" }
 
 fn delivered_files() -> Map<Text, Text> { files_below("case/deliveries/") }
