@@ -3,7 +3,7 @@
 import ./documents { Digest, Document, Enclosure, Group, Source }
 import ./numbering { Entry }
 import ./outline { Outline }
-import ./planning { Plan, row_key }
+import ./planning { is_restated, Plan, row_key }
 import ./register { Register }
 
 // `file`, which is one of `container`'s, has a kept-back attachment inside it.
@@ -40,6 +40,14 @@ pub spec fn hands_over_container(plan: Plan, register: Register, groups: [Group]
 // Returns what the register is to remember once `plan`, made from it and `groups`, is issued.
 pub fn check(register: Register, groups: [Group], plan: Plan) -> List<Enclosure> {
   claim if not hands_over_container(plan, register, groups) { never fails }
+
+  // Only a sheet that lists both rows makes the case forget that one was inside the other.
+  claim if succeeds {
+    every each in remembered(register) {
+      result.has(each)
+        or (is_restated(each.container, groups) and is_restated(each.attachment, groups))
+    }
+  }
 
   rows = groups.flat_map(group => group.documents)
   known = unsettled(remembered(register), rows) + among(planning.blocked_documents(plan.verdicts))

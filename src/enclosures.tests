@@ -166,6 +166,13 @@ test "a conflicting file is found through containers inside containers" {
   expect outcome([first, [archive]]) == "refused: B is in M"
 }
 
+test "nesting a file deeper, and taking it out of there, doesn't take it out of the container" {
+  secret = "B,M,x,1,withhold,"
+  deeper: List<Text> = [archive, "A,M,a.zip,1,release,", "B,A,x,1,withhold,"]
+  apart: List<Text> = ["A,,a.zip,1,release,", "B,,x,1,withhold,"]
+  expect outcome([[archive, secret], deeper, apart, [archive]]) == "refused: B is in M"
+}
+
 const withheld_alone: List<Text> = ["M,,m.zip,1,withhold,"]
 
 fn pairs_in(register: Register) -> List<Text> {

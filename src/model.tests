@@ -167,13 +167,13 @@ fn ModelRow.container_version(self) -> File? {
   if @ruled is :blacked(version) and version.is_container() { version } else { none }
 }
 
-// The sheet lists both rows, and takes the inner one out or has the outer one's files judged again.
+// The sheet lists both rows, and takes the inner one out or records just the same thing again.
 fn is_settled(outer: ModelRow, inner: ModelRow, rows: [ModelRow]) -> Bool {
   now = rows.first_where(row => lists([row], outer)) else return false
-  if not lists(rows, inner) { return false }
-  outer.container_version() is none
-    or now.ruled == outer.ruled
-    or not lists(family_of(now, rows), inner)
+  inner_now = rows.first_where(row => lists([row], inner)) else return false
+  if not lists(family_of(now, rows), inner) { return true }
+  lists(containers_of(inner_now, rows), outer)
+    and (outer.container_version() is none or now.ruled == outer.ruled)
 }
 
 pub type Fate = blocked | repeated | issued(folder: Int, first: Int, last: Int)
@@ -324,13 +324,6 @@ pub fn Model.issue(edit self, sheet: [ModelRow]) -> List<(ModelRow, Fate)>? {
       if next.is_barred(inner) or decided.any(other => other.keeps_back(inner)) { return none }
     }
   }
-
-  next.inside = next.inside.filter(((outer, _)) => {
-    lists(next.blocked, outer)
-      or (outer.file.is_container() and decided.any(row => row.keeps_back(outer.file)))
-      or (outer.container_version() is some(version)
-        and not sent.any(row => row.handed_over() == version))
-  })
 
   self = next
   fates

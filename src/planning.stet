@@ -28,7 +28,7 @@ pub data Unreplaced { groups: List<Stuck> }
 
 // A later sheet mends a blocked row by listing the same file under the same id. A copy at another
 // path won't do, since sheets may use the same ids for different rows.
-spec fn is_restated(document: Document, groups: [Group]) -> Bool {
+pub spec fn is_restated(document: Document, groups: [Group]) -> Bool {
   any group in groups {
     any each in group.documents {
       each.id == document.id
