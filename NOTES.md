@@ -64,11 +64,10 @@
 - Text, PDF and Office files are searched to their end for signs of an attached file (the lists are
   in src/containers.stet). A PNG, JPEG, GIF or TIFF picture has none. An archive, an Outlook file, a
   .ppt or any other binary format is taken to have its attachments inside it, whatever its name.
-- If a blocked message, archive or blacked-out version has a kept-back file inside it, a sheet is
-  refused if it would hand over that container or a copy. That holds for a version even after its row
-  has been mended with another. It holds for an original for as long as that's kept back, and a
-  recalled version counts as kept back. A wrong parent is corrected by a sheet that lists both rows
-  again.
+- What a blocked group puts inside a container is remembered, whatever the decisions, and whatever
+  then becomes of the container. A sheet is refused if it would hand over that container or a copy
+  while such a file is kept back, and a recalled version counts as kept back. A wrong parent is
+  corrected by a sheet that lists both rows again, with the attachment no longer below.
 - A blacked-out version that's a container holds whatever is recorded inside its original, or inside
   another of its versions. It counts as that original's version for good once a row that names it has
   been issued or blocked. Nothing is recorded inside an original that isn't a container.

@@ -3,7 +3,7 @@
 import ./documents { Digest, Document, Enclosure, Group, Source }
 import ./numbering { Entry }
 import ./outline { Outline }
-import ./planning { is_restated, Plan, row_key }
+import ./planning { is_restated, Plan, row_key, RowKey }
 import ./register { Register }
 
 // `file`, which is one of `container`'s, has a kept-back attachment inside it.
@@ -51,19 +51,8 @@ pub fn check(register: Register, groups: [Group], plan: Plan) -> List<Enclosure>
 
   rows = groups.flat_map(group => group.documents)
   known = unsettled(remembered(register), rows) + among(planning.blocked_documents(plan.verdicts))
-  kept_back = files_kept_back(plan)
-  check_entries(plan.entries, register, rows, known, kept_back, Set())
-
-  handed_over = plan.entries.filter_map(entry => entry.document.approved()?.digest)
-
-  // A later sheet may release an original that's kept back now, and nothing else keeps back a
-  // blacked-out version that its row has stopped naming.
-  (held, gone) = (Set.of(plan.held.map(row_key)), Set.of(handed_over))
-  known.filter(each => {
-    held.has(row_key(each.container))
-      or (each.container.original.is_container and kept_back.has(each.container.original.digest))
-      or (each.container.container_version() is some(version) and not gone.has(version.digest))
-  })
+  check_entries(plan.entries, register, rows, known, files_kept_back(plan), Set())
+  known
 }
 
 // Fails if one of these issued documents hands over a container with a kept-back file inside it.
@@ -149,21 +138,26 @@ pub fn files_with_attachments(register: Register) -> Set<Digest> {
   )
 }
 
+// Leaves out the wrong parents that the sheet corrects, and the pairs that it says again. Those are
+// recorded anew with their group, whether that's blocked or issued.
 fn unsettled(earlier: [Enclosure], rows: [Document]) -> List<Enclosure> {
   if earlier.is_empty() { return [] }
 
   listed = Outline(rows)
-  earlier.filter(each => not is_settled(each, listed))
+  paired = Set.of(among(rows).map(rows_of))
+  earlier.filter(each => {
+    not listed.separates(each) and not (paired.has(rows_of(each)) and keeps_version(each, listed))
+  })
 }
 
-// A sheet that lists both rows either corrects a wrong parent, or has the container judged again.
-// That leaves out a blacked-out version that it no longer names.
-fn is_settled(enclosure: Enclosure, listed: Outline) -> Bool {
-  if listed.separates(enclosure) { return true }
-  container = listed.find(enclosure.container) else return false
-  if listed.find(enclosure.attachment) is none { return false }
+fn rows_of(enclosure: Enclosure) -> (RowKey, RowKey) {
+  (row_key(enclosure.container), row_key(enclosure.attachment))
+}
+
+// The sheet still names the blacked-out container that the attachment was in, if there was one.
+fn keeps_version(enclosure: Enclosure, listed: Outline) -> Bool {
   version = enclosure.container.container_version() else return true
-  container.container_version()?.digest == version.digest
+  listed.find(enclosure.container)?.container_version()?.digest == version.digest
 }
 
 pub fn remembered(register: Register) -> List<Enclosure> {

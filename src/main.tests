@@ -1368,6 +1368,7 @@ test "nor is it rebuilt, in a delivery that has it without that attachment" with
 }
 
 const archive_alone = "Z,,b.zip,1,release,,"
+const forwarded_copy = "M,,fwd.txt,1,release,,\nY,M,b.zip,1,release,,"
 
 test "repeating a blocked archive's row doesn't make the case forget what's inside it"
     with scenarios {
@@ -1384,7 +1385,7 @@ test "repeating a blocked archive's row doesn't make the case forget what's insi
         """,
     }
 
-    expect_advice_found("M,,fwd.txt,1,release,,\nY,M,b.zip,1,release,,", "b.zip (Z)")
+    expect_advice_found(forwarded_copy, "b.zip (Z)")
     copy_without_deliveries()
     expect run_rebuild("VOL001", "bare")
       == refusal("VOL001 can't be rebuilt: {has_advice("b.zip (Z)")}")
@@ -1397,7 +1398,13 @@ test "nor does issuing it without the row of an attachment that's only withheld 
     archive = each(archive_alone, "Z,,offer.txt,1,redact,b.zip,")
     issue_blocked("{archive}\nA,Z,advice.txt,1,release,,\nN,Z,note.txt,1,withhold,,")
     issue_changes("{archive}\nN,Z,note.txt,1,release,,")
-    expect_advice_found("{advice_alone}\n{forwarded_archive}", "b.zip (Z)")
+    expect_advice_found("{advice_alone}\n{forwarded_copy}", "b.zip (Z)")
+
+    // With both of the blocked rows, it's a sheet that corrects a wrong parent.
+    write_changes("{advice_alone}\n{archive}")
+    corrected = run_preview()
+    expect corrected.exit_code == 0
+    expect corrected.stdout.contains("Warning: an earlier sheet had advice.txt (A) inside")
   })
 }
 

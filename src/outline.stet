@@ -1,17 +1,17 @@
 // Finds an earlier sheet's rows in this one, and says how they're nested now.
-import ./documents { Digest, Document, Enclosure }
-import ./planning { row_key }
+import ./documents { Document, Enclosure }
+import ./planning { row_key, RowKey }
 
 pub type Outline {
   documents: List<Document>,
-  positions: Map<(Text, Text, Digest), Int>,
+  positions: Map<RowKey, Int>,
   // For each id with attachments, the position of the last at any depth.
   last_below: Map<Text, Int>,
 }
 
 // Each document is followed by its attachments, and each of those by its own.
 pub fn Outline.new(take documents: List<Document>) -> Outline {
-  var positions = Map<(Text, Text, Digest), Int>(), last_below = Map<Text, Int>()
+  var positions = Map<RowKey, Int>(), last_below = Map<Text, Int>()
   for at, document in reverse documents {
     positions[row_key(document)] = at
     if document.parent is some(parent) and not last_below.has(parent) {

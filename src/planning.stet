@@ -325,7 +325,9 @@ pub fn still_held(register: Register, groups: [Group]) -> List<Document> {
   register.held.filter(document => not listed.has(row_key(document)))
 }
 
-pub fn row_key(document: Document) -> (Text, Text, Digest) {
+pub type RowKey = (Text, Text, Digest)
+
+pub fn row_key(document: Document) -> RowKey {
   (document.id, document.original.path, document.original.digest)
 }
 

@@ -28,8 +28,8 @@ pub type Register {
   // The documents of blocked groups. Their decisions still count, or a sheet that left one out
   // could release the file that it withholds.
   pub readonly held: List<Document> = [],
-  // What's inside the containers among them, and inside those that were blocked and haven't gone
-  // out. A register from before this was saved has none.
+  // What blocked groups have had inside their containers, even if they're mended now. A register
+  // from before this was saved has none.
   pub readonly enclosures: List<Enclosure>? = none,
   // This is false if the last release to save those left out originals that were issued as kept
   // back.
