@@ -1408,6 +1408,74 @@ test "nor does issuing it without the row of an attachment that's only withheld 
   })
 }
 
+const advice_clawback = "M,,offer.txt,1,release,,\nA,M,advice.txt,1,withhold,,ACME-0000004"
+
+// VOL001 has the advice below a blacked-out e-mail, and VOL002 below that e-mail's plain original.
+fn with_released_offer(scene: fn()) {
+  with_advice_case(() => {
+    issue_changes("M,,offer.txt,1,redact,m-black.eml,\nA,M,advice.txt,1,release,,")
+    issue_changes("M,,offer.txt,1,release,,ACME-0000001\nA,M,advice.txt,1,release,,")
+    scene()
+  })
+}
+
+test "a clawback recalls a blacked-out container that was issued above the file" with scenarios {
+  with_released_offer(() => {
+    recalls = """
+      Recall: ACME-0000001 to ACME-0000001, in VOL001.
+      Recall: ACME-0000002 to ACME-0000002, in VOL001.
+      Recall: ACME-0000004 to ACME-0000004, in VOL002.
+      """
+
+    write_changes(advice_clawback)
+    expect run_preview() == CommandResult {
+      stdout: """
+        Delivery VOL003: ACME-0000005 to ACME-0000006, 2 documents, 2 pages
+          ACME-0000005/ACME-0000005.txt  copy of offer.txt
+          ACME-0000005/ACME-0000006.txt  generated
+          index.csv                      generated
+          replacements.csv               generated
+          recalls.csv                    generated
+
+        Private log, not for handover
+          id  parent  decision  reason  outcome   details
+          M           release           included  ACME-0000005 to ACME-0000005, replaces ACME-0000003
+          A   M       withhold          included  ACME-0000006 to ACME-0000006, replaces ACME-0000004
+
+        {recalls}
+        Groups: 1 included, 0 repeated, 0 blocked.
+        To issue VOL003, run `stager issue` with --approve b68a44d99569
+
+        """,
+    }
+
+    expect run_issue().stdout.starts_with(recalls) and status().contains(recalls)
+    expect read_file("case/deliveries/VOL003/recalls.csv")
+      == """
+        first_page,last_page,installment,file
+        ACME-0000001,ACME-0000001,VOL001,ACME-0000001/ACME-0000001.eml
+        ACME-0000002,ACME-0000002,VOL001,ACME-0000001/ACME-0000002.txt
+        ACME-0000004,ACME-0000004,VOL002,ACME-0000003/ACME-0000004.txt
+
+        """.replace("\n", "\r\n")
+  })
+}
+
+test "that container is a recalled version until the file is released again" with scenarios {
+  with_released_offer(() => {
+    issue_changes(advice_clawback)
+    copied = "X,,m-black.eml,1,release,,"
+    write_changes(copied)
+    blocked = run_preview()
+    expect blocked.exit_code == 1
+    expect blocked.stdout.contains(
+      "conflict: m-black.eml (M in VOL001) is recalled, but m-black.eml (X) is handed over"
+    )
+
+    issue_changes("M,,offer.txt,1,release,,\nA,M,advice.txt,1,release,,ACME-0000006\n{copied}")
+  })
+}
+
 fn contents_of(file: File) -> Text { "the text of {file.name}" }
 
 fn delivered_files() -> Map<Text, Text> { files_below("case/deliveries/") }
