@@ -150,6 +150,25 @@ pub fn find(register: Register, groups: [Group]) -> Changes {
     }
   }
 
+  // Nor any copy of a blacked-out container that was issued above it, and that can't go out again.
+  claim if succeeds {
+    every row: Document {
+      every outer: Entry {
+        if is_change(row, register, groups)
+            and row.decision is not :release
+            and history.was_above(outer, row.original.digest, register)
+            and outer.document.container_version() is some(version) {
+          result.recalled_versions.has(version.digest) and every entry: Entry {
+            if is_issued(entry, register) and hands_over(entry.document, version.digest) {
+              result.recalls.has(entry.first_page)
+                or history.was_recalled(entry.first_page, register)
+            }
+          }
+        }
+      }
+    }
+  }
+
   claim if succeeds {
     every file: Digest {
       result.recalled_versions.has(file) == is_recalled_version(file, register, groups)

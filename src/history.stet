@@ -31,6 +31,26 @@ pub spec fn was_recalled(page: Page, register: Register) -> Bool {
   any installment in register.installments { installment.recalls.has(page) }
 }
 
+// From `start` on, a document with this original is attached to `id`, or to one of its attachments.
+pub spec fn has_below(id: Str, original: Digest, entries: [Entry], start: Int) -> Bool {
+  decreases max(entries.size - start, 0)
+
+  any at in max(start, 0)..entries.size {
+    entries[at].document.parent is some(parent)
+      and parent == id
+      and (entries[at].document.original.digest == original
+        or has_below(entries[at].document.id, original, entries, at + 1))
+  }
+}
+
+// The entry was issued with this original attached below it, at any depth.
+pub spec fn was_above(entry: Entry, original: Digest, register: Register) -> Bool {
+  opaque
+  any installment in register.installments {
+    installment.entries.has(entry) and has_below(entry.document.id, original, installment.entries, 0)
+  }
+}
+
 // The list has just the register's documents, and says rightly which are current or recalled.
 pub spec fn lists(issued: [Issued], register: Register) -> Bool {
   (every entry: Entry {

@@ -197,7 +197,7 @@ pub data Model {
   blocked: List<ModelRow> = [],
   inside: List<(ModelRow, ModelRow)> = [],  // A blocked container, and a row that's in it.
   versions: List<(File, File)> = [],  // An original, and a container that was named as its version.
-  barred: List<(File, File)> = [],  // An original, and a version of it that's recalled.
+  barred: List<(File, File)> = [],  // A kept-back file, and a version that it has recalled.
 }
 
 fn Model.page_named_by(self, row: ModelRow) -> Int? {
@@ -238,6 +238,14 @@ fn Model.recall(edit self, change: ModelRow) {
     if sent.row.file != change.file or sent.row.ruled == change.ruled { continue }
     files.push(version)
     @barred.push((change.file, version))
+  }
+
+  for sent in @issued.filter(each => each.row.file == change.file) {
+    for outer in rows_above(sent.row, @group_at(sent.folder)) {
+      version = outer.container_version() else continue
+      files.push(version)
+      @barred.push((change.file, version))
+    }
   }
 
   for edit sent in @issued {

@@ -207,6 +207,35 @@ test "any three changes to groups that share their files agree with it" {
   }
 }
 
+test "any three changes to a file and the blacked-out containers above it agree with it" {
+  set_time_limit(300s)
+  sheet = edited([], :add([
+    Sketch { file: :b, unusual: :blacked(:y), rarity: 3 },
+    Sketch { file: :c, parent: 0, unusual: :blacked(:z), rarity: 3 },
+    Sketch { file: :a, parent: 1 },
+  ]))
+
+  // Both messages are released, which leaves their versions with the other side.
+  released = edited(edited(sheet, :change(0, :out, none)), :change(1, :out, none))
+  changes: List<Edit> = [
+    :add([Sketch { file: :y }]),
+    :change(0, :blacked(:y), none),
+    :change(0, :out, none),
+    :change(1, :back, none),
+    :change(2, :out, none),
+    :change(2, :back, none),
+    :change(2, :blacked(:y), none),
+    :change(3, :back, none),
+  ]
+
+  first = changes[each(0..changes.size)]
+  for second in changes {
+    for third in changes {
+      compare_with_model([sheet] + series(released, [first, second, third]))
+    }
+  }
+}
+
 test "a change to any row gives another code, even if the row is repeated or blocked" {
   lines: List<Text> = [
     "M,,m,2,release,", "A,M,a,3,redact,r", "B,M,b,4,withhold,", "N,,n,1,release,",
