@@ -24,8 +24,8 @@
 10. A warning never changes what's issued.
 11. An issued decision changes only by a row that names a current document, and then for every copy
     in one installment, or not at all.
-12. A clawback lists every page under which the file ever went out, and that file never goes out
-    again without another change.
+12. A clawback lists every page under which the file ever went out, or a container that was issued
+    above it, and that file never goes out again without another change.
 13. A container that was blocked for what's inside it doesn't get out by being blacked out, or by
     being withheld alone and then changed.
 14. A rebuilt delivery is byte for byte the one that was issued, or isn't made at all, even after a
@@ -39,6 +39,8 @@
 - A rebuild searches each delivered file again if the case has attachments for it anywhere, in case an
   earlier release didn't know it for a container.
 - A version that two originals have recalled stays recalled until both let it go.
+- A container that an earlier release's clawback left out doesn't count as recalled. It's still refused
+  for what's inside it, and the next change that keeps that file back recalls it.
 - A `replaces` cell is checked even if it changes nothing. Spaces around it are dropped.
 - The row that asks for a change may be in any group, even a repeated or blocked one. The other
   documents of a replaced group keep their decisions, unless rows change those too.

@@ -52,12 +52,23 @@ spec fn withdraws(document: Document, file: Digest, register: Register) -> Bool 
   }
 }
 
+// The entry handed over this file as a blacked-out container, above the original that `document`
+// keeps back.
+spec fn carried(entry: Entry, file: Digest, document: Document, register: Register) -> Bool {
+  document.decision is not :release
+    and entry.document.container_version() is some(version)
+    and version.digest == file
+    and history.was_above(entry, document.original.digest, register)
+}
+
 spec fn is_recalled_now(file: Digest, register: Register, groups: [Group]) -> Bool {
   opaque
   any row: Document {
     is_change(row, register, groups)
       and row.decision is not :release
-      and (file == row.original.digest or withdraws(row, file, register))
+      and (file == row.original.digest
+        or withdraws(row, file, register)
+        or any entry: Entry { carried(entry, file, row, register) })
   }
 }
 
@@ -107,9 +118,22 @@ pub spec fn are_standing(reviewed: [Reviewed], register: Register, groups: [Grou
 
 pub spec fn is_recalled_version(file: Digest, register: Register, groups: [Group]) -> Bool {
   opaque
-  any document: Document {
+  (any document: Document {
     (is_change(document, register, groups) or stands(document, register, groups))
       and withdraws(document, file, register)
+  }) or is_recalled_container(file, register, groups)
+}
+
+// A container stays recalled while the file below it is kept back. An earlier release may have left
+// one unrecalled, and then it's only refused for what's inside it.
+spec fn is_recalled_container(file: Digest, register: Register, groups: [Group]) -> Bool {
+  any document: Document {
+    any entry: Entry {
+      carried(entry, file, document, register)
+        and (is_change(document, register, groups)
+          or (stands(document, register, groups)
+            and history.was_recalled(entry.first_page, register)))
+    }
   }
 }
 
@@ -230,7 +254,26 @@ fn Survey.recalled_files(self) -> Set<Digest> {
     result.has(file) == is_recalled_now(file, @register, @groups)
   }
 
-  Set.of(@rows.flat_map(row => recalls.files_recalled_by(row, @versions)))
+  files = Set.of(@rows.flat_map(row => recalls.files_recalled_by(row, @versions)))
+  files.union(versions_of(containers_above(@rows, @register)))
+}
+
+// Returns the blacked-out containers that were issued above an original that these keep back.
+fn containers_above(decided: [Document], register: Register) -> List<Entry> {
+  claim every entry: Entry {
+    result.has(entry)
+      == (entry.document.container_version() is some(version)
+        and any document in decided { carried(entry, version.digest, document, register) })
+  }
+
+  kept_back =
+    decided.filter(each => each.decision is not :release).map(each => each.original.digest)
+  if kept_back.is_empty() { return [] }
+  recalls.containers_above(Set.of(kept_back), register)
+}
+
+fn versions_of(entries: [Entry]) -> Set<Digest> {
+  Set.of(entries.filter_map(entry => entry.document.container_version()?.digest))
 }
 
 fn Survey.due(self) -> Set<Digest> {
@@ -291,8 +334,22 @@ fn Survey.recalled_versions(self, standing: [Reviewed]) -> Map<Digest, Ruling> {
     result.has(file) == is_recalled_version(file, @register, @groups)
   }
 
-  files = withdrawn_versions(@rows, standing, @versions)
+  files = withdrawn_versions(@rows, standing, @versions).union(@recalled_containers(standing))
   recalls.rulings_on(files, @issued)
+}
+
+fn Survey.recalled_containers(self, standing: [Reviewed]) -> Set<Digest> {
+  proved require are_standing(standing, @register, @groups)
+  claim every file: Digest {
+    result.has(file) == is_recalled_container(file, @register, @groups)
+  }
+
+  now = containers_above(@rows, @register)
+  pages = Set.of(@register.recalls())
+  if pages.is_empty() { return versions_of(now) }
+
+  earlier = containers_above(standing.map(each => each.document), @register)
+  versions_of(now + earlier.filter(entry => pages.has(entry.first_page)))
 }
 
 fn withdrawn_versions(rows: [Document], standing: [Reviewed], versions: Versions) -> Set<Digest> {

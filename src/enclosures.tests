@@ -248,10 +248,19 @@ test "giving the container another name doesn't get round that, then or later" {
   ]) == "refused: A is in M"
 }
 
+const version_above_x: List<Text> = ["M,,m,1,redact,v.zip", with_attachment[1]]
+const released_above_x: List<Text> = ["M,,m,1,release, > P-0000001", clawback]
+
 test "a version that had a clawed-back file inside it doesn't go out again" {
-  expect outcome([
-    ["M,,m,1,redact,v.zip", with_attachment[1]],
-    ["M,,m,1,release, > P-0000001", clawback],
-    ["N,,v.zip,1,release,"],
-  ]) == "refused: A is in M"
+  expect outcome([version_above_x, released_above_x, ["N,,v.zip,1,release,"]]) == ""
+}
+
+test "nor does one that an earlier release didn't recall, and a later change recalls it" {
+  var register = Register("P", 1)
+  _ = issue_all(edit register, [version_above_x])
+  register.add(numbering.number(3, groups_of(released_above_x)), "code", [2])
+  expect issue_all(edit register, [["N,,v.zip,1,release,"]]) == "refused: A is in M"
+
+  expect issue_all(edit register, [["M,,m,1,release,", "A,M,x,1,redact,r > P-0000004"]]) == "M A"
+  expect register.recalls() == [2, 1]
 }

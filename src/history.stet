@@ -47,7 +47,8 @@ pub spec fn has_below(id: Str, original: Digest, entries: [Entry], start: Int) -
 pub spec fn was_above(entry: Entry, original: Digest, register: Register) -> Bool {
   opaque
   any installment in register.installments {
-    installment.entries.has(entry) and has_below(entry.document.id, original, installment.entries, 0)
+    installment.entries.has(entry)
+      and has_below(entry.document.id, original, installment.entries, 0)
   }
 }
 

@@ -69,11 +69,11 @@ test "a container that went out alone isn't rebuilt once a file inside it is kep
   expect outcome([alone, alone + ["A,Z,a,1,release,"], ["B,,a,1,withhold,"]]) == "z.zip has a"
 }
 
-test "nor is a blacked-out container that a clawback didn't recall" {
+test "nor is a blacked-out container that went out alone, and then above a clawed-back file" {
   expect outcome([
     ["T,,t,1,redact,v.zip"],
     ["T,,t,1,redact,v.zip", "A,T,a,1,release,"],
     change("release,", 1) + ["U,,t,1,release,", "A,U,a,1,release,"],
     released + ["A,T,a,1,withhold, > P-0000006"],
-  ]) == "v.zip has a"
+  ]) == "conflict: v.zip (T in VOL001) is recalled, but v.zip (T in VOL001) is handed over"
 }

@@ -1,7 +1,9 @@
 // Works out which files a change takes back, and which blacked-out versions stay recalled.
 import ./conflicts { Ruling }
 import ./documents { Digest, Document, hands_over }
-import ./history { Issued }
+import ./history { has_below, Issued, was_above }
+import ./numbering { Entry }
+import ./register { Register }
 
 // For each original, the blacked-out versions that have ever been issued.
 pub type Versions = Map<Digest, Set<Digest>>
@@ -59,6 +61,42 @@ pub fn versions_withdrawn_by(document: Document, versions: Versions) -> List<Dig
   earlier = versions.get(document.original.digest) else return []
   earlier.keys()
     .filter(file => not (document.decision is :redact(version) and version.digest == file))
+}
+
+// Returns the blacked-out containers that were issued above one of these originals, at any depth.
+pub fn containers_above(originals: Set<Digest>, register: Register) -> List<Entry> {
+  claim every entry: Entry {
+    result.has(entry)
+      == (entry.document.container_version() is not none
+        and any original in originals { was_above(entry, original, register) })
+  }
+
+  register.installments.flat_map(installment => containers_among(installment.entries, originals))
+}
+
+fn containers_among(entries: [Entry], originals: Set<Digest>) -> List<Entry> {
+  claim every entry: Entry {
+    result.has(entry)
+      == (entries.has(entry)
+        and entry.document.container_version() is not none
+        and any original in originals { has_below(entry.document.id, original, entries, 0) })
+  }
+
+  var ids = Set<Text>()
+  for at, entry in reverse entries {
+    invariant every id: Text {
+      ids.has(id) == any original in originals { has_below(id, original, entries, at) }
+    }
+
+    parent = entry.document.parent else continue
+    if originals.has(entry.document.original.digest) or ids.has(entry.document.id) {
+      ids.add(parent)
+    }
+  }
+
+  entries.filter(
+    entry => ids.has(entry.document.id) and entry.document.container_version() is not none
+  )
 }
 
 // Returns a ruling for each of these recalled files, which cites its first delivered copy.
