@@ -1476,6 +1476,22 @@ test "that container is a recalled version until the file is released again" wit
   })
 }
 
+test "a recalled page isn't rebuilt, even once its file is released again" with scenarios {
+  with_advice_case(() => {
+    issue_changes("A,,note.txt,1,release,,")
+    issue_changes("A,,note.txt,1,withhold,,ACME-0000001")
+    issue_changes("A,,note.txt,1,release,,ACME-0000002")
+    copy_without_deliveries()
+    expect run_rebuild("VOL001", "bare") == refusal("""
+      VOL001 can't be rebuilt: these documents can't go out now:
+        ACME-0000001: this page has been recalled
+      """)
+
+    expect files_below("bare/deliveries/").is_empty()
+    expect run_rebuild(each("VOL002", "VOL003"), "bare").exit_code == 0
+  })
+}
+
 fn contents_of(file: File) -> Text { "the text of {file.name}" }
 
 fn delivered_files() -> Map<Text, Text> { files_below("case/deliveries/") }
