@@ -7,6 +7,7 @@ import ./collection
 import ./counterparts
 import ./enclosures { Hidden }
 import ./families
+import ./history
 import ./names
 import ./numbering { Page }
 import ./planning { Unreplaced }
@@ -78,6 +79,12 @@ claim before collection.copy_out(_, file, _) {
       and last collection.read_groups returned groups
       and proposal.may_go_out(file, saved, groups)
   }
+}
+
+// No delivery is rebuilt if one of its pages has ever been recalled.
+claim before case_folder.Case.rebuild(_, rebuilt, _) {
+  last case_folder.load_register returned saved
+    and every entry in rebuilt.entries { not history.was_recalled(entry.first_page, saved) }
 }
 
 // A register that's saved keeps every installment of the one that was read, or else is a new

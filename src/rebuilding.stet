@@ -59,6 +59,12 @@ pub fn make(register: Register, at: Int, missed: Set<Digest>) -> Rebuild {
     result.name == names.installment(at + 1) and result.items == lay_out(register, at)
   }
 
+  // A page is only recalled once, so nobody would ask for it back if it went out again.
+  claim if succeeds {
+    result.entries == register.installments[at].entries
+      and every entry in result.entries { not history.was_recalled(entry.first_page, register) }
+  }
+
   claim if succeeds {
     every item in result.items {
       if item.contents is :copy_of(file) { may_go_out_again(file, register) }
