@@ -1,11 +1,7 @@
 # Notes
 
 ## Open questions
-- What should a new party get in place of a delivery that has a file which has since been clawed
-  back? Rules 3 and 12 keep that file in, and rule 14 allows no altered delivery. So for now `rebuild`
-  refuses the whole installment, and its other groups can't be rebuilt either.
-- Should a blocked row stop a rebuild if the delivery only has a placeholder for its file? For now
-  rule 4 is taken at its word, so any conflict does, until the row is mended.
+None.
 
 ## Rules that must always hold
 1. A page number that has been issued never changes, and is never given to another page, even if
@@ -33,9 +29,11 @@
 15. Rebuilding takes no page numbers, and changes neither the register nor any log.
 16. Neither `issue` nor `rebuild` hands over a container while a file that the case has recorded inside
     it is kept back, unless a blocked group's wrong parent has been corrected.
+17. No recalled page goes out again, even once its file is released.
 
 ## Other rules
-- A rebuilt delivery goes out again, so rules 3, 4, 8 and 12 apply to it, by today's decisions.
+- A rebuilt delivery goes out again, so rules 3, 4, 8 and 12 apply to it, by today's decisions. One
+  document stops the whole installment, and a blocked row's conflict does even over a placeholder.
 - A rebuild searches each delivered file again if the case has attachments for it anywhere, in case an
   earlier release didn't know it for a container.
 - A version that two originals have recalled stays recalled until both let it go.

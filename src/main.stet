@@ -226,7 +226,7 @@ fn rebuild(case_path: Path, name: Str, documents: Path) {
 
 fn list_objections(barred: Barred) -> Text {
   lines = barred.objections.map(each => {
-    printf.replace_control_chars("  {each.first_page}: {private_log.explain(each.conflict)}")
+    printf.replace_control_chars("  {each.first_page}: {each.reason()}")
   })
 
   "these documents can't go out now:\n{lines.join("\n")}"

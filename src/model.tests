@@ -408,7 +408,8 @@ fn Model.issue_family(
   })
 }
 
-// Returns the volumes that can't go out again without breaking one of the rules 3, 4, 8, 12, 16 and 17.
+// Returns the volumes that can't go out again without breaking one of the rules 3, 4, 8, 12, 16
+// and 17.
 pub fn Model.barred_volumes(self) -> Set<Int> {
   decided = @issued.filter(sent => sent.replaced_by is none).map(sent => sent.row) + @blocked
   inside = @recorded_inside()
@@ -417,7 +418,9 @@ pub fn Model.barred_volumes(self) -> Set<Int> {
   revealing =
     secret + File.all.filter(file => @files_in(file, inside).any(each => secret.has(each)))
   stopped = @issued.filter(sent => {
-    sent.recalled_in is not none or disputed.has(sent.row.file) or revealing.any(file => sent.row.handed_over() == file)
+    sent.recalled_in is not none
+      or disputed.has(sent.row.file)
+      or revealing.any(file => sent.row.handed_over() == file)
   })
 
   Set.of(stopped.map(sent => sent.volume))

@@ -8,10 +8,15 @@ import ./enclosures
 import ./history { is_current, is_issued }
 import ./names
 import ./numbering { Entry }
+import ./private_log
 import ./register { Register }
 
-// A document of the delivery that today's decisions don't let out.
-pub data Objection { first_page: Text, conflict: Conflict }
+// A document of the delivery that can't go out. If it has no conflict, its page was once recalled.
+pub data Objection { first_page: Text, conflict: Conflict? }
+
+pub fn Objection.reason(self) -> Text {
+  @conflict.map(conflict => private_log.explain(conflict)) else "this page has been recalled"
+}
 
 pub data Barred { objections: List<Objection> }
 
@@ -109,13 +114,16 @@ fn check_parents(entries: [Entry]) {
 fn check_decisions(register: Register, at: Int, kept_back: Map<Digest, Ruling>, found: Conflicts) {
   claim if succeeds {
     every entry in register.installments[at].entries {
-      if entry.document.approved() is some(file) { not kept_back.has(file.digest) }
+      not history.was_recalled(entry.first_page, register)
+        and if entry.document.approved() is some(file) { not kept_back.has(file.digest) }
     }
   }
 
+  recalled = Set.of(register.recalls())
   objections = register.installments[at].entries.filter_map(entry => {
     issued = Reviewed { document: entry.document, origin: :installment(at + 1) }
-    conflict = try conflict_with(issued, kept_back, found)
+    conflict = conflict_with(issued, kept_back, found)
+    if conflict is none and not recalled.has(entry.first_page) { return none }
     Objection { first_page: names.page(register.prefix, entry.first_page), conflict }
   })
 

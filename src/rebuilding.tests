@@ -1,4 +1,3 @@
-import ./private_log
 import ./proposal
 import ./samples { groups_of }
 
@@ -14,7 +13,7 @@ fn outcome(sheets: [List<Text>]) -> Text {
 
   _ = make(register, 0, Set()) catch failure {
     return match failure {
-      Barred(barred) => barred.objections.map(each => private_log.explain(each.conflict)).join("; ")
+      Barred(barred) => barred.objections.map(each => each.reason()).join("; ")
       enclosures.Hidden(found) => "{found.file.path} has {found.attachment.original.path}"
       else => "failed"
     }
@@ -28,22 +27,23 @@ fn change(decision: Str, page: Int) -> List<Text> { ["T,,t,1,{decision} > P-{pag
 
 const released: List<Text> = ["T,,t,1,release,"]
 const blacked_out: List<Text> = ["T,,t,1,redact,v"]
+const recalled_page = "this page has been recalled"
 
 test "a later release doesn't stop the earlier delivery from being rebuilt" {
   expect outcome([["T,,t,1,{each("withhold,", "redact,v")}"], change("release,", 1)]) == "rebuilt"
 }
 
-test "a clawed-back original isn't rebuilt until it's released again" {
+test "a clawed-back original isn't rebuilt, even once it's released again" {
   sheets: List<List<Text>> = [released, change(each("withhold,", "redact,v"), 1)]
   expect outcome(sheets).starts_with("conflict: t (T in VOL002) is ")
-  expect outcome(sheets + [change("release,", 2)]) == "rebuilt"
+  expect outcome(sheets + [change("release,", 2)]) == recalled_page
 }
 
-test "nor is a recalled version, until its original is released or changed back to it" {
+test "nor is a recalled version, even once its original is released or changed back to it" {
   sheets: List<List<Text>> = [blacked_out, change(each("withhold,", "redact,w"), 1)]
   expect outcome(sheets)
     == "conflict: v (T in VOL001) is recalled, but v (T in VOL001) is handed over"
-  expect outcome(sheets + [change(each("release,", "redact,v"), 2)]) == "rebuilt"
+  expect outcome(sheets + [change(each("release,", "redact,v"), 2)]) == recalled_page
 }
 
 test "nor is a replaced version that has since been withheld, though it was never recalled" {
