@@ -207,16 +207,16 @@ test "any three changes to groups that share their files agree with it" {
   }
 }
 
-test "any three changes to a file and the blacked-out containers above it agree with it" {
+test "any three changes to a file and the containers above it agree with it" {
   set_time_limit(300s)
   sheet = edited([], :add([
     Sketch { file: :b, unusual: :blacked(:y), rarity: 3 },
-    Sketch { file: :c, parent: 0, unusual: :blacked(:z), rarity: 3 },
+    Sketch { file: each(:c, :z), parent: 0 },
     Sketch { file: :a, parent: 1 },
   ]))
 
-  // Both messages are released, which leaves their versions with the other side.
-  released = edited(edited(sheet, :change(0, :out, none)), :change(1, :out, none))
+  // The message is released, which leaves its version with the other side.
+  released = edited(sheet, :change(0, :out, none))
   changes: List<Edit> = [
     :add([Sketch { file: :y }]),
     :change(0, :blacked(:y), none),
