@@ -273,6 +273,12 @@ fn containers_above(decided: [Document], register: Register) -> List<Entry> {
 }
 
 fn versions_of(entries: [Entry]) -> Set<Digest> {
+  claim every file: Digest {
+    result.has(file) == any entry in entries {
+      entry.document.container_version() is some(version) and version.digest == file
+    }
+  }
+
   Set.of(entries.filter_map(entry => entry.document.container_version()?.digest))
 }
 
@@ -344,12 +350,25 @@ fn Survey.recalled_containers(self, standing: [Reviewed]) -> Set<Digest> {
     result.has(file) == is_recalled_container(file, @register, @groups)
   }
 
-  now = containers_above(@rows, @register)
-  pages = Set.of(@register.recalls())
-  if pages.is_empty() { return versions_of(now) }
+  versions_of(containers_above(@rows, @register)).union(still_recalled(standing, @register))
+}
 
-  earlier = containers_above(standing.map(each => each.document), @register)
-  versions_of(now + earlier.filter(entry => pages.has(entry.first_page)))
+fn still_recalled(standing: [Reviewed], register: Register) -> Set<Digest> {
+  claim every file: Digest {
+    result.has(file) == any each in standing {
+      any entry: Entry {
+        carried(entry, file, each.document, register)
+          and history.was_recalled(entry.first_page, register)
+      }
+    }
+  }
+
+  pages = Set.of(register.recalls())
+  prove every page: Page { pages.has(page) == history.was_recalled(page, register) }
+  if pages.is_empty() { return Set() }
+
+  above = containers_above(standing.map(each => each.document), register)
+  versions_of(above.filter(entry => pages.has(entry.first_page)))
 }
 
 fn withdrawn_versions(rows: [Document], standing: [Reviewed], versions: Versions) -> Set<Digest> {

@@ -15,10 +15,9 @@ spec fn has_as_container(document: Document, file: Digest) -> Bool {
 }
 
 // The sheet or the register has found an identical file to be a container.
-pub spec fn is_known_container(file: Digest, register: Register, groups: [Group]) -> Bool {
+spec fn is_known_container(file: Digest, register: Register, rows: [Document]) -> Bool {
   any document: Document {
-    has_as_container(document, file)
-      and (is_recorded(document, register) or any group in groups { group.documents.has(document) })
+    has_as_container(document, file) and (is_recorded(document, register) or rows.has(document))
   }
 }
 
@@ -33,8 +32,13 @@ spec fn is_recorded(document: Document, register: Register) -> Bool {
 
 pub spec fn hands_over_container(plan: Plan, register: Register, groups: [Group]) -> Bool {
   any entry in plan.entries {
-    entry.document.approved() is some(file) and is_known_container(file.digest, register, groups)
+    entry.document.approved() is some(file)
+      and is_known_container(file.digest, register, groups.flat_map(group => group.documents))
   }
+}
+
+spec fn is_listed(document: Document, rows: [Document]) -> Bool {
+  any row in rows { row_key(row) == row_key(document) }
 }
 
 // Returns what the register is to remember once `plan`, made from it and `groups`, is issued.
@@ -76,8 +80,17 @@ fn check_entries(
   kept_back: Set<Digest>,
   missed: Set<Digest>,
 ) {
+  claim if fails {
+    any entry in entries {
+      entry.document.approved() is some(file)
+        and (missed.has(file.digest) or is_known_container(file.digest, register, rows))
+    }
+  }
+
   (grouped, loose) = (register.documents() + rows, blocked_rows(register))
+  prove every document in grouped { is_recorded(document, register) or rows.has(document) }
   containers = missed.union(containers_among(grouped)).union(containers_among(loose))
+  prove every file in containers { missed.has(file) or is_known_container(file, register, rows) }
   handed_over = entries
     .filter_map(entry => entry.document.approved()?.digest)
     .filter(file => containers.has(file))
@@ -93,6 +106,8 @@ fn check_entries(
 
 // Returns the rows of blocked groups whose files are still known, whether or not they're mended.
 fn blocked_rows(register: Register) -> List<Document> {
+  claim every document in result { is_recorded(document, register) }
+
   register.held
     + register.blocked_versions
     + (register.enclosures else []).map(each => each.container)
@@ -141,6 +156,10 @@ pub fn files_with_attachments(register: Register) -> Set<Digest> {
 // Leaves out the wrong parents that the sheet corrects, and the pairs that it says again. Those are
 // recorded anew with their group, whether that's blocked or issued.
 fn unsettled(earlier: [Enclosure], rows: [Document]) -> List<Enclosure> {
+  claim every each in earlier {
+    result.has(each) or (is_listed(each.container, rows) and is_listed(each.attachment, rows))
+  }
+
   if earlier.is_empty() { return [] }
 
   listed = Outline(rows)
@@ -194,6 +213,10 @@ fn forgotten(register: Register) -> List<Enclosure> {
 // Pairs each document with the nearest original above it that's a container, and with any nearer
 // blacked-out version that's one. A version can be replaced, so it can't stand for the original.
 fn among(documents: [Document]) -> List<Enclosure> {
+  claim every each in result {
+    documents.has(each.container) and documents.has(each.attachment)
+  }
+
   in_versions = pair_with_nearest(documents, each => each.has_container())
     .filter(each => not each.container.original.is_container)
   pair_with_nearest(documents, each => each.original.is_container) + in_versions
@@ -201,6 +224,10 @@ fn among(documents: [Document]) -> List<Enclosure> {
 
 // Parents come before their attachments.
 fn pair_with_nearest(documents: [Document], is_container: fn(Document) -> Bool) -> List<Enclosure> {
+  claim every each in result {
+    documents.has(each.container) and documents.has(each.attachment)
+  }
+
   var found = List<Enclosure>(), nearest_container = Map<Text, Int>()
   for at, document in documents {
     if document.parent is none { nearest_container = Map() }  // Another sheet's ids may recur.

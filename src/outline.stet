@@ -11,6 +11,10 @@ pub type Outline {
 
 // Each document is followed by its attachments, and each of those by its own.
 pub fn Outline.new(take documents: List<Document>) -> Outline {
+  claim every key, _ in result.positions {
+    any row in old documents { row_key(row) == key }
+  }
+
   var positions = Map<RowKey, Int>(), last_below = Map<Text, Int>()
   for at, document in reverse documents {
     positions[row_key(document)] = at
