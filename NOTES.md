@@ -1,7 +1,9 @@
 # Notes
 
 ## Open questions
-None.
+- Should a container version hold the rows that were listed below its original, if that original isn't a
+  container? For now it doesn't, since nothing is recorded inside a plain message. So a plain message
+  that's blocked with a withheld attachment can go out alone, even as a blacked-out e-mail.
 
 ## Rules that must always hold
 1. A page number that has been issued never changes, and is never given to another page, even if
@@ -64,23 +66,17 @@ None.
 - Text, PDF and Office files are searched to their end for signs of an attached file (the lists are
   in src/containers.stet). A PNG, JPEG, GIF or TIFF picture has none. An archive, an Outlook file, a
   .ppt or any other binary format is taken to have its attachments inside it, whatever its name.
-- What a blocked group puts inside a container is remembered, whatever the decisions, and whatever
-  then becomes of the container. A sheet is refused if it would hand over that container or a copy
-  while such a file is kept back, and a recalled version counts as kept back. A wrong parent is
-  corrected by a sheet that lists both rows again, with the attachment no longer below.
-- A blacked-out version that's a container holds whatever is recorded inside its original, or inside
-  another of its versions. It counts as that original's version for good once a row that names it has
-  been issued or blocked. Nothing is recorded inside an original that isn't a container.
-- Correcting a wrong parent gets a warning, whatever the attachment's decision. The warning names the nearest
+- What a blocked group puts inside a container is remembered whatever the decisions, and even once the
+  container has gone out. A recalled version inside a container counts as kept back.
+- A file counts as an original's version for good, once a row that names it has been issued or blocked.
+- Correcting a wrong parent gets a warning, whatever the attachment's decision. It names the nearest
   container that it was in, and, if that was only a blacked-out version, the nearest original too.
 - The preview's warnings come just before `Groups:`: moved attachments, then page counts, each in
   the order of the log, and then how to mend a row. `issue` doesn't print them.
 - A group that was issued with a kept-back file inside a container keeps its numbers, but is blocked
   if a sheet lists it again, unless that sheet changes the container or releases the file.
-- What an issued group has inside a container stays there, whatever later sheets say or call it. If the
-  sheet or the register knows any copy of a file for a container, every copy counts as one.
-- An earlier release only remembered what's inside a blocked row's version if its original is a
-  container too. Issuing a sheet that lists that group again records the rest.
+- If the sheet or the register knows any copy of a file for a container, every copy holds the rows that
+  were listed below it, whatever it's called.
 - An earlier release forgot what was inside a blocked container once it was issued as kept back. It's
   taken to hold the blocked rows that have lost a parent with its id. Rows that were mended before
   this release leave no trace.

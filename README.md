@@ -61,11 +61,15 @@ For the next installment, use a new sheet or add to the old one. A delivery may 
 - **Containers.** An e-mail, an archive, a PDF or an Office file may have its attachments inside it.
   If it does, or its format can't be searched, it can't go out while one of them is kept back. That
   goes for a blacked-out version just as for an original. So withhold it, or give it a blacked-out
-  version in plain text or as a printed PDF. The search only goes by signs of an attached file, so
-  contents that are quoted, pictured or otherwise encoded aren't noticed.
+  version in plain text or as a printed PDF. The search has [limits](#limits).
+- **What's inside is remembered.** A sheet is refused if it would hand over a container while a file
+  that the case has recorded inside it is kept back, even if it doesn't list that file. What an issued
+  group has inside a container stays there for good. What a blocked group has stays there until a sheet
+  lists both rows again, with the attachment no longer below. A blacked-out version that's a container
+  holds whatever is recorded inside its original, or inside another of its versions.
 - **Warnings.** The preview warns you if a sheet no longer has an attachment below the blocked
-  container that it was in, or if a file's page count differs from that of its latest delivered copy.
-  The sheet is believed, and a warning changes nothing that's issued.
+  container that it was in, or if an included row's page count differs from that of its file's latest
+  delivered copy. The sheet is believed, and a warning changes nothing that's issued.
 - **Contents aren't changed.** Nothing is stamped on the pages, no metadata is removed, and neither
   page counts nor the blacking-out are checked against the files.
 
@@ -118,9 +122,8 @@ copy that ever went out. `preview`, `issue` and `status` print a `Recall:` line 
   versions, except the one that's now approved. Each delivered copy is recalled once. A version stays
   recalled until its original is released, or changed back to it. If it also went out for another
   original, or by itself, change that row too.
-- **A limit of recalls.** A clawback doesn't recall an earlier blacked-out container that had the file
-  inside it, if that version's original has been released since, and isn't a container. That version
-  can't go out again, but you have to ask for it back by hand.
+- **Blacked-out containers.** A clawback also recalls every copy of each one that was issued above the
+  file, at any depth. It's then a recalled version for as long as the file is kept back.
 - **Containers and blocked rows** count as before. To claw back an attachment, change its released
   container too, and mend any blocked row that has the old decision.
 - **Earlier deliveries and logs** stay as they are, and their numbers are never used again.
@@ -139,17 +142,61 @@ page numbers, and changes neither the register nor any log.
 It says why, exits with 2 and delivers nothing if:
 - no such installment has been issued, or its folder is still there.
 - one of those files is missing, or its bytes have changed.
+- **one of its pages has been recalled,** even if that file has been released again. So after the
+  clawback above, VOL001 and VOL002 can never be rebuilt.
 - **one of those files is now withheld, blacked out or recalled,** or is a container with such a file
-  inside it. So after the clawback above, VOL001 and VOL002 can't be rebuilt, unless another change
-  lets the blacked-out prices out again. A later release is no obstacle: the old placeholder is rebuilt.
-- a blocked row conflicts with today's decision on one of its documents. Mend the row first.
+  inside it. A later release is no obstacle: the old placeholder is rebuilt.
+- a blocked row conflicts with today's decision on one of its documents, even one that it only has a
+  placeholder for. Mend the row first.
 
 After a crash or a disk error, the folder is either whole or not there.
+
+## Limits
+Each of these can let a withheld file out, with no warning.
+- **A container that isn't recognized.** The search only goes by signs of an attached file, so contents
+  that are quoted, pictured or otherwise encoded aren't noticed. It's known to miss:
+  - an archive with an Office name, such as a zip file called `b.docx` or `b.xlsx`.
+  - a PDF with something before its header, such as a blank line or a byte-order mark.
+  - a file in a Word document's `word/media/`, or inserted into one as `word/afchunk.txt`.
+  - a calendar invitation's base64 `ATTACH`, a web page's `data:image` picture, and `uuencode -m` text.
+  - a one-part e-mail whose body is an inline, named text file.
+- **An attachment that was never listed below a container.** Nothing is recorded inside a plain
+  message. So if you later give one a version that's a container, list its attachments again.
+- **Ditto marks.** If two rows each have a bare `"` in a cell, CSV reads all that's between them as
+  that one cell, so the second row is lost. Check that the preview has every row.
+- **An old approval code** still works after someone else's blocked sheet has withheld one of its
+  files, under the same id and path. That counts as mending the row, so preview just before you issue.
+- **A clawback that's refused** records nothing, so `rebuild` still hands the file over.
+- **An old backup of the register** has none of the rows that were blocked since, nor what was inside
+  their containers. Checking the next page number doesn't show that.
+
+A clawback only recalls the containers that were issued above the file. If one went out alone, and only
+a blocked group put the file inside it, change its decision too.
+
+### Cases from earlier releases
+They still open, and their deliveries don't change. But an earlier release may have **forgotten:**
+- what was inside a blocked container, once its row was repeated or issued without those attachments,
+  or once it and they were withheld in separate sheets.
+- what was inside a blocked blacked-out version whose original isn't a container, or inside a blocked
+  file that it didn't know for a container.
+- that a file was a blacked-out version of another, if its row was blocked and then mended.
+
+So list each such container with all its attachments again, and issue that sheet. That records them,
+even if the group is blocked.
+
+It may also have **left unrecalled** these, which you have to ask for by hand:
+- a blacked-out container above a file that it clawed back. That can't go out again while the file is
+  kept back.
+- a recalled page that it rebuilt after the file was released again.
+- a container that it handed over with a withheld file inside.
+
+And a clawback today doesn't recall a blacked-out version that was only ever issued above the file by a
+release that didn't know it for a container.
 
 ## How far it's checked
 The proofs begin with the sheet's parsed rows, each file's hash and whether it's a container, and the
 register as it was read. They end where a file is passed to be copied, or a register to be saved. So
-a container that isn't recognized gets past every rule below, and [REVIEWS.md](REVIEWS.md) lists some.
+a container that isn't recognized gets past every rule below.
 
 Here, a file is *kept back* if it's withheld, or is the original of a blacked-out one. A group's
 *fingerprint* is a hash of its originals and how they're nested.
@@ -166,6 +213,8 @@ Here, a file is *kept back* if it's withheld, or is the original of a blacked-ou
   - hands over a container, and the sheet keeps back a row below it.
 - **Mending.** A blocked row is remembered until a sheet lists it again, and no other row is. If it
   keeps an original back, that only goes out if the sheet releases the file at that row's own path.
+- **Remembering.** What the case remembers inside a blocked container is only dropped by a sheet that
+  lists both rows. A sheet that hands over no container is never refused for what's inside one.
 - **Repeats.** A group that isn't blocked is dropped if, and only if, its fingerprint has been issued
   and isn't being replaced, or is that of a group included earlier in the sheet. The other groups make
   up the installment, each whole and in order, and the register gets their fingerprints.
@@ -174,7 +223,8 @@ Here, a file is *kept back* if it's withheld, or is the original of a blacked-ou
   over a file which is now recalled, goes out again, as a group with the same fingerprint.
 - **Recalls.** A change recalls each issued copy of the files that it takes back, even a replaced copy,
   unless that page was recalled before. It recalls nothing else, and the register records the pages.
-  A rebuild isn't recorded, so if one hands over a recalled page again, no later clawback lists it.
+  Those files include each blacked-out container that was issued above the changed one, at any depth,
+  and that stays a recalled version while an issued decision keeps the file back.
 - **Files.** The layout has a placeholder for each withheld document, and the approved version of every
   other. `issue` only copies files that a row releases or names as a blacked-out version. It copies none
   that is:
@@ -187,25 +237,22 @@ Here, a file is *kept back* if it's withheld, or is the original of a blacked-ou
   save the register. `issue` never works out the preview's warnings.
 - **Rebuilding.** The layout has a placeholder or the approved version for each document of the named
   installment. No file that `rebuild` copies is identical to a recalled version, or to an original that
-  a current document or a blocked row keeps back. Every copy is made before the folder is moved into
-  place, and the register is never saved.
+  a current document or a blocked row keeps back. No installment with a recalled page is rebuilt. Every
+  copy is made before the folder is moved into place, and the register is never saved.
 
 **Checked on every run:**
 - Each copy's bytes have the hash that was approved.
 - A register's numbering is sound when it's read, and the case has no later delivery or log.
-- No container goes out if a blocked group's rows put a kept-back file inside it, unless a later
-  sheet lists both rows and says otherwise. Nor does one whose replaced group had a file inside it
-  that's now issued as kept back.
-- No delivery is rebuilt if one of its documents is in a conflict, or if a blocked or issued group puts
-  a kept-back file inside one of its containers.
-
-**Not checked:** `issue` doesn't look at what a current issued group has inside a container. If a later
-sheet lists that container without its attachments, it can go out again though one is now kept back.
-So list a container's attachments below every copy of it.
+- Neither `issue` nor `rebuild` hands over a container while a file that the case has recorded inside it
+  is kept back, unless a blocked group's wrong parent has been corrected.
+- No delivery is rebuilt if one of its documents is in a conflict.
 
 **Only tested:**
 - The checks that are made on every run, reading the sheet, accepting a valid one, hashing and
   recognizing containers.
+- What's recorded inside which container or version, and that a sheet with both rows only drops that if
+  it parts them or records it again.
+- That a clawback recalls a released container above the file. That follows from its having to change.
 - That no row is gathered twice, the order within a group, and that two groups have the same
   fingerprint just when they repeat. Fingerprints are pinned by fixed values, and by a register that
   the first release saved.
@@ -220,6 +267,7 @@ So list a container's attachments below every copy of it.
   that `init` never replaces a case. That includes kills, power cuts, disk errors and two runs at once.
 
 Series of sheets are compared with a simple model (src/model.tests), both directly and through the
-commands and the saved register, down to each delivered byte. A case of 99,000 small documents took
-about 4 seconds for each of its two installments, and 7 for a clawback that replaced every group.
-Rebuilding that clawback took 6.
+commands and the saved register, down to each delivered byte. src/leaks.tests searches such series for
+a kept-back file that goes out, or that isn't recalled. A case of 99,000 small documents took about 4
+seconds for each of its two installments, and 7 for a clawback that replaced every group. Rebuilding
+that clawback took 6.

@@ -1,4 +1,6 @@
 # Reviews
+Bugs 1, 2, 4 and 5 below have been mended since, as has the recall of a blacked-out container. README.md
+gives the other findings that can let a withheld file out as limits.
 
 ## 2027-01-08, at 61c3270
 Tried with the built program:
