@@ -325,10 +325,9 @@ pub fn Model.issue(edit self, sheet: [ModelRow]) -> List<(ModelRow, Fate)>? {
   blocked = next.blocked[left_out.size..]
   next.inside.retain(((outer, inner)) => not is_settled(outer, inner, rows))
   next.inside.append(blocked.flat_map(row => containers_of(row, rows).map(outer => (outer, row))))
-  inside = next.recorded_inside()
-  for row in sent {
-    file = row.handed_over() else continue
-    for inner in next.files_in(file, inside) {
+  for file in File.all {
+    if not file.is_container() or not sent.any(row => row.handed_over() == file) { continue }
+    for inner in next.files_in(file, next.recorded_inside()) {
       if next.is_barred(inner) or decided.any(other => other.keeps_back(inner)) { return none }
     }
   }

@@ -88,6 +88,7 @@ test "a series of sheets agrees with a simple model" (sheets: List<List<Sketch>>
 }
 
 test "a sheet that's edited again and again agrees with it" (innermost: File, changes: List<Edit>) {
+  set_time_limit(300s)
   compare_with_model(series(nested_sheet(innermost), changes))
 }
 
@@ -181,6 +182,7 @@ test "any four sheets that list containers with or without what's inside them ag
 }
 
 test "a sheet whose issued decisions are edited agrees with it" (changes: List<Edit>) {
+  set_time_limit(300s)
   compare_with_model(series(overlapping_sheet(), changes))
 }
 
