@@ -407,8 +407,8 @@ fn Model.issue_family(
   })
 }
 
-// Returns the volumes that can't go out again without breaking one of the rules 3, 4, 8, 12, 16
-// and 17.
+// Returns the volumes that can't go out again without breaking one of the rules 3, 4, 8 and 12 in
+// NOTES.md.
 pub fn Model.barred_volumes(self) -> Set<Int> {
   decided = @issued.filter(sent => sent.replaced_by is none).map(sent => sent.row) + @blocked
   inside = @recorded_inside()
