@@ -170,7 +170,7 @@ fn check_page_counts(rows: [Row], sources: Map<Text, Source>) {
   if not mistakes.is_empty() { fail Invalid { mistakes } }
 }
 
-fn inspect(files: io.Folder, path: Str) -> Source {
+pub fn inspect(files: io.Folder, path: Str) -> Source {
   claim if succeeds { result.path == path }
 
   var hash = sha256.Sha256.new(), search = containers.Search(path)
@@ -180,27 +180,6 @@ fn inspect(files: io.Folder, path: Str) -> Source {
   })
 
   Source { path, digest: codec.hex(hash.digest()), is_container: search.is_container() }
-}
-
-// An earlier release knew fewer kinds of container, so this searches an issued file again if it or
-// its original is among `parents`. It returns those that are containers, and weren't issued as
-// such.
-pub fn missed_containers(
-  files: io.Folder,
-  issued: [Document],
-  parents: Set<Digest>,
-) -> Set<Digest> {
-  var missed = Set<Digest>()
-  for document in issued {
-    file = document.approved() else continue
-    has_attachments = parents.has(file.digest) or parents.has(document.original.digest)
-    if file.is_container or not has_attachments { continue }
-    found = inspect(files, file.path)
-    if found.digest != file.digest { fail Changed { path: file.path } }
-    if found.is_container { missed.add(file.digest) }
-  }
-
-  missed
 }
 
 // Passes a file's bytes to `add`, and then fails unless they're the ones that were approved.

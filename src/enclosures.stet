@@ -139,20 +139,6 @@ fn with_marks(take documents: List<Document>, containers: Set<Digest>) -> List<D
   documents
 }
 
-// Returns the originals and versions that the case has recorded with attachments.
-pub fn files_with_attachments(register: Register) -> Set<Digest> {
-  var parents = remembered(register).map(each => each.container)
-  for installment in register.installments {
-    issued = installment.entries.map(entry => entry.document)
-    ids = Set.of(issued.filter_map(document => document.parent))
-    parents.append(issued.filter(document => ids.has(document.id)))
-  }
-
-  Set.of(
-    parents.map(each => each.original.digest) + parents.filter_map(each => each.approved()?.digest)
-  )
-}
-
 // Leaves out the wrong parents that the sheet corrects, and the pairs that it says again. Those are
 // recorded anew with their group, whether that's blocked or issued.
 fn unsettled(earlier: [Enclosure], rows: [Document]) -> List<Enclosure> {

@@ -8,6 +8,7 @@ import ./counterparts
 import ./enclosures { Hidden }
 import ./families
 import ./history
+import ./missed_containers
 import ./names
 import ./numbering { Page }
 import ./planning { Unreplaced }
@@ -205,11 +206,8 @@ fn rebuild(case_path: Path, name: Str, documents: Path) {
   }
 
   files = io.Folder.open_to_read(documents)
-  issued = case.register.installments[at].entries.map(entry => entry.document)
   {
-    parents = enclosures.files_with_attachments(case.register)
-    missed = collection.missed_containers(files, issued, parents)
-    rebuilt = rebuilding.make(case.register, at, missed)
+    rebuilt = rebuilding.make(case.register, at, missed_containers.find(case.register, at, files))
     case.rebuild(rebuilt, files)
     io.write_stdout(reports.rebuilt(case.register.prefix, rebuilt))
   } catch failure {

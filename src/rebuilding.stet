@@ -57,7 +57,7 @@ pub fn find(register: Register, name: Str) -> Int? {
 }
 
 // A rebuilt delivery is handed over like any other, so it's judged by today's decisions. `missed`
-// comes from `collection.missed_containers`.
+// comes from `missed_containers.find`.
 pub fn make(register: Register, at: Int, missed: Set<Digest>) -> Rebuild {
   require 0 <= at < register.installments.size
   claim if succeeds {
