@@ -1,4 +1,7 @@
 import json
+import ./hidden_files { Hidden }
+import ./numbering
+import ./proposal
 import ./samples { groups_of }
 
 // Issues each sheet in turn. Returns the first refusal, or else the ids that the last one delivers.
@@ -10,15 +13,14 @@ fn outcome(sheets: [List<Text>]) -> Text {
 fn issue_all(edit register: Register, sheets: [List<Text>]) -> Text {
   var delivered = ""
   for lines in sheets {
-    groups = groups_of(lines)
-    plan = planning.make(register, groups)
-    enclosed = check(register, groups, plan) catch found {
+    proposed = proposal.make(register, groups_of(lines)) catch Hidden(found) {
       return "refused: {found.attachment.id} is in {found.container.id}"
     }
 
+    plan = proposed.plan
     delivered = plan.entries.map(entry => entry.document.id).join(" ")
     if not plan.entries.is_empty() { register.add(plan.entries, "code", plan.changes.recalls) }
-    register.set_held(plan.held, enclosed)
+    register.set_held(plan.held, proposed.enclosures)
   }
 
   delivered

@@ -5,8 +5,8 @@ import printf
 import ./case_folder
 import ./collection
 import ./counterparts
-import ./enclosures { Hidden }
 import ./families
+import ./hidden_files { Hidden }
 import ./history
 import ./missed_containers
 import ./names

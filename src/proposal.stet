@@ -3,6 +3,8 @@ import ./changes { is_recalled_version }
 import ./delivery { Item, Recall, stands_for }
 import ./documents { Document, Enclosure, Group, groups_allow, keeps_back, Source }
 import ./enclosures
+import ./hidden_files
+import ./inventory { Inventory, is_known_container }
 import ./names
 import ./planning { is_known, Plan }
 import ./private_log
@@ -28,6 +30,13 @@ pub spec fn may_go_out(file: Source, register: Register, groups: [Group]) -> Boo
     }
 }
 
+spec fn hands_over_container(plan: Plan, register: Register, groups: [Group]) -> Bool {
+  any entry in plan.entries {
+    entry.document.approved() is some(file)
+      and is_known_container(file.digest, register, groups.flat_map(group => group.documents))
+  }
+}
+
 pub fn make(register: Register, groups: [Group]) -> Proposal {
   // The plan is passed on as it was made, so all that `planning.make` claims holds of it.
   claim if succeeds { identical(result.plan, planning.make(register, groups)) }
@@ -48,20 +57,36 @@ pub fn make(register: Register, groups: [Group]) -> Proposal {
     }
   }
 
+  claim if succeeds {
+    result.enclosures == enclosures.to_remember(register, groups, result.plan)
+  }
+
   // No plan gets past the check for what's inside containers.
   claim if succeeds {
-    enclosures.check(register, groups, result.plan) returns kept and result.enclosures == kept
+    hidden_files.check(
+      result.plan.entries,
+      Inventory(register, groups),
+      result.enclosures,
+      hidden_files.files_kept_back(result.plan),
+    ) succeeds
   }
 
   // A plan is never refused if it hands over no container.
   claim if planning.make(register, groups) returns plan
-      and not enclosures.hands_over_container(plan, register, groups) {
+      and not hands_over_container(plan, register, groups) {
     never fails
   }
 
   name = names.installment(register.installments.size + 1)
   plan = planning.make(register, groups)
-  enclosed = enclosures.check(register, groups, plan)
+  remembered = enclosures.to_remember(register, groups, plan)
+  hidden_files.check(
+    plan.entries,
+    Inventory(register, groups),
+    remembered,
+    hidden_files.files_kept_back(plan),
+  )
+
   recalls = delivery.recalls_at(register, plan.changes.recalls)
   items = delivery.lay_out(register.prefix, plan.entries)
     + delivery.notices(register.prefix, plan.replacements, recalls)
@@ -72,7 +97,7 @@ pub fn make(register: Register, groups: [Group]) -> Proposal {
 
   // The log has each row's decision, hashes and numbers, so any change gives another code.
   approval = documents.digest_of(name + private_log.to_csv(log)).first_bytes(12)
-  Proposal { name, plan, enclosures: enclosed, recalls, items, log, approval }
+  Proposal { name, plan, enclosures: remembered, recalls, items, log, approval }
 }
 
 pub fn Proposal.has_blocked_groups(self) -> Bool {

@@ -34,7 +34,7 @@ fn compare_with_model(sheets: [List<ModelRow>]) {
     fates = expected.issue(rows)
     proposal = make(register, groups) catch failure {
       expect fates is none
-      expect failure is enclosures.Hidden(_) | planning.Unreplaced(_) | Invalid(_)
+      expect failure is hidden_files.Hidden(_) | planning.Unreplaced(_) | Invalid(_)
       continue
     }
 
@@ -69,7 +69,7 @@ fn compare_with_model(sheets: [List<ModelRow>]) {
     expect rebuilding.lay_out(register, at) == items
     rebuilt = rebuilding.make(register, at, Set()) catch failure {
       expect barred.has(at + 1)
-      expect failure is rebuilding.Barred(_) | enclosures.Hidden(_)
+      expect failure is rebuilding.Barred(_) | hidden_files.Hidden(_)
       continue
     }
 

@@ -5,7 +5,9 @@ import ./counterparts
 import ./delivery { Item, stands_for }
 import ./documents { Digest, Document, is_approved, keeps_back, Source }
 import ./enclosures
+import ./hidden_files
 import ./history { is_current, is_issued }
+import ./inventory { Inventory }
 import ./names
 import ./numbering { Entry }
 import ./private_log
@@ -83,7 +85,10 @@ pub fn make(register: Register, at: Int, missed: Set<Digest>) -> Rebuild {
   kept_back = conflicts.keeping_back(decided, today.recalled_versions)
 
   check_decisions(register, at, kept_back, conflicts.find(decided))
-  enclosures.check_issued(register, entries, Set.of(kept_back.keys()), missed)
+
+  var known = Inventory(register, [])
+  known.mark_containers(missed)
+  hidden_files.check(entries, known, enclosures.remembered(register), Set.of(kept_back.keys()))
   Rebuild { name: names.installment(at + 1), entries, items: lay_out(register, at) }
 }
 

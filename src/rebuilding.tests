@@ -14,7 +14,7 @@ fn outcome(sheets: [List<Text>]) -> Text {
   _ = make(register, 0, Set()) catch failure {
     return match failure {
       Barred(barred) => barred.objections.map(each => each.reason()).join("; ")
-      enclosures.Hidden(found) => "{found.file.path} has {found.attachment.original.path}"
+      hidden_files.Hidden(found) => "{found.file.path} has {found.attachment.original.path}"
       else => "failed"
     }
   }
