@@ -97,36 +97,6 @@ fn add_recalls(edit found: Conflicts, recalled: Map<Digest, Ruling>, rows: [Revi
   }
 }
 
-// Returns a ruling for each file that is recalled, or that a decision keeps back.
-pub fn keeping_back(reviewed: [Reviewed], recalled: Map<Digest, Ruling>) -> Map<Digest, Ruling> {
-  claim every file: Digest {
-    result.has(file)
-      == (recalled.has(file) or any each in reviewed { keeps_back(each.document, file) })
-  }
-
-  rulings = reviewed.flat_map(rulings_of)
-  var found = copy recalled
-  for at, ruling in rulings {
-    invariant every file: Digest {
-      found.has(file) == (recalled.has(file) or rules_out(rulings[..at], file))
-    }
-
-    if ruling.stance is not :goes_out and not found.has(ruling.file) { found[ruling.file] = ruling }
-  }
-
-  prove every each in reviewed {
-    every file: Digest {
-      keeps_back(each.document, file) == rules_out(rulings_of(each), file)
-    }
-  }
-
-  found
-}
-
-spec fn rules_out(rulings: [Ruling], file: Digest) -> Bool {
-  any ruling in rulings { ruling.file == file and ruling.stance is not :goes_out }
-}
-
 spec fn clash(these: [Ruling], those: [Ruling]) -> Bool {
   any a in these {
     any b in those { a.file == b.file and a.stance != b.stance }
@@ -146,7 +116,7 @@ pub fn conflict_over(conflicts: Conflicts, document: Document) -> read Conflict?
   conflicts.get(document.original.digest)
 }
 
-fn rulings_of(reviewed: Reviewed) -> List<Ruling> {
+pub fn rulings_of(reviewed: Reviewed) -> List<Ruling> {
   original = reviewed.document.original
   match reviewed.document.decision {
     :release if reviewed.document.encloses_restricted => [

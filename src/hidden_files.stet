@@ -2,15 +2,15 @@
 import ./documents { Digest, Document, Enclosure, Source }
 import ./enclosures
 import ./inventory { Inventory }
+import ./kept_back { KeptBack }
 import ./numbering { Entry }
-import ./planning { Plan }
 
 // `file`, which is one of `container`'s, has a kept-back attachment inside it.
 pub data Hidden { file: Source, container: Document, attachment: Document }
 
 // An issue and a rebuild go by the same things: the nesting of the groups that are `known`, and
 // what's `remembered` of blocked ones.
-pub fn check(entries: [Entry], known: Inventory, remembered: [Enclosure], kept_back: Set<Digest>) {
+pub fn check(entries: [Entry], known: Inventory, remembered: [Enclosure], kept_back: KeptBack) {
   claim if fails {
     any entry in entries {
       entry.document.approved() is some(file) and known.containers.has(file.digest)
@@ -29,11 +29,7 @@ pub fn check(entries: [Entry], known: Inventory, remembered: [Enclosure], kept_b
 }
 
 // Finds a kept-back attachment for each container that has one, however deep inside it.
-fn search(
-  known: Inventory,
-  remembered: [Enclosure],
-  kept_back: Set<Digest>,
-) -> Map<Digest, Hidden> {
+fn search(known: Inventory, remembered: [Enclosure], kept_back: KeptBack) -> Map<Digest, Hidden> {
   recorded = enclosures.among(known.whole_groups) + remembered
   var around = recorded.group_by(each => each.attachment.original.digest)
   var versions = ContainerVersions(known), found = Map<Digest, Hidden>()
@@ -58,7 +54,9 @@ fn search(
 }
 
 fn hidden_in(container: Document, attachment: Document) -> List<Hidden> {
-  original_and_container_version(container).map(file => Hidden { file, container, attachment })
+  var files: List<Source> = [container.original]
+  if container.container_version() is some(version) { files.push(version) }
+  files.map(file => Hidden { file, container, attachment })
 }
 
 // The rows that name a blacked-out container, by their originals, and each such version's
@@ -87,30 +85,4 @@ fn ContainerVersions.take_related(edit self, file: Digest) -> List<Document> {
   }
 
   related
-}
-
-pub fn files_kept_back(plan: Plan) -> Set<Digest> {
-  var files = Set.of(plan.held.flat_map(kept_back_by))
-  for verdict in plan.verdicts { files.extend(verdict.group.documents.flat_map(kept_back_by)) }
-  files.extend(plan.changes.standing.flat_map(each => kept_back_by(each.document)))
-  files.extend(plan.changes.recalled_versions.keys())
-  files
-}
-
-fn kept_back_by(document: Document) -> List<Digest> {
-  claim every file: Digest { result.has(file) == documents.keeps_back(document, file) }
-
-  if document.encloses_restricted {
-    return original_and_container_version(document).map(file => file.digest)
-  }
-
-  if document.decision is :release { [] } else { [document.original.digest] }
-}
-
-fn original_and_container_version(document: Document) -> List<Source> {
-  if document.container_version() is some(version) {
-    [document.original, version]
-  } else {
-    [document.original]
-  }
 }

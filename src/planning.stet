@@ -335,7 +335,8 @@ pub fn groups_with(verdicts: [Verdict], outcome: Outcome) -> List<Group> {
   verdicts.filter(verdict => verdict.outcome == outcome).map(verdict => verdict.group)
 }
 
-fn rows_that_count(register: Register, groups: [Group]) -> List<Reviewed> {
+// Returns the rows that are still blocked, and then the sheet's.
+pub fn rows_that_count(register: Register, groups: [Group]) -> List<Reviewed> {
   claim every document: Document {
     if is_row(document, register, groups) {
       any each in result { each.document == document }

@@ -1,10 +1,10 @@
 // Everything that issuing a sheet would write. A preview shows it, and an issue carries it out.
-import ./changes { is_recalled_version }
 import ./delivery { Item, Recall, stands_for }
-import ./documents { Document, Enclosure, Group, groups_allow, keeps_back, Source }
+import ./documents { Enclosure, Group, groups_allow, Source }
 import ./enclosures
 import ./hidden_files
 import ./inventory { Inventory, is_known_container }
+import ./kept_back { is_kept_back }
 import ./names
 import ./planning { is_known, Plan }
 import ./private_log
@@ -20,14 +20,9 @@ pub type Proposal {
   pub readonly approval: Text,
 }
 
-// The sheet approves this file, it isn't a recalled version, and no decision that counts keeps an
-// identical one back.
+// The sheet approves this file, and no identical one is kept back.
 pub spec fn may_go_out(file: Source, register: Register, groups: [Group]) -> Bool {
-  groups_allow(groups, file)
-    and not is_recalled_version(file.digest, register, groups)
-    and every other: Document {
-      if is_known(other, register, groups) { not keeps_back(other, file.digest) }
-    }
+  groups_allow(groups, file) and not is_kept_back(file.digest, register, groups)
 }
 
 spec fn hands_over_container(plan: Plan, register: Register, groups: [Group]) -> Bool {
@@ -67,7 +62,7 @@ pub fn make(register: Register, groups: [Group]) -> Proposal {
       result.plan.entries,
       Inventory(register, groups),
       result.enclosures,
-      hidden_files.files_kept_back(result.plan),
+      kept_back.find(register, groups, result.plan.changes),
     ) succeeds
   }
 
@@ -84,7 +79,7 @@ pub fn make(register: Register, groups: [Group]) -> Proposal {
     plan.entries,
     Inventory(register, groups),
     remembered,
-    hidden_files.files_kept_back(plan),
+    kept_back.find(register, groups, plan.changes),
   )
 
   recalls = delivery.recalls_at(register, plan.changes.recalls)

@@ -1,15 +1,17 @@
 // Lays out an issued delivery again from the register, and decides whether it may still go out.
 import ./changes
-import ./conflicts { Conflict, Conflicts, Reviewed, Ruling }
+import ./conflicts { Conflict, Conflicts, Reviewed }
 import ./counterparts
 import ./delivery { Item, stands_for }
-import ./documents { Digest, Document, is_approved, keeps_back, Source }
+import ./documents { Digest, is_approved, Source }
 import ./enclosures
 import ./hidden_files
-import ./history { is_current, is_issued }
+import ./history { is_issued }
 import ./inventory { Inventory }
+import ./kept_back { is_kept_back, KeptBack }
 import ./names
 import ./numbering { Entry }
+import ./planning
 import ./private_log
 import ./register { Register }
 
@@ -29,20 +31,11 @@ pub type Rebuild {
   pub readonly items: List<Item>,
 }
 
-// The file is a recalled version, or a current document or a blocked row keeps it back.
-spec fn is_kept_back(file: Digest, register: Register) -> Bool {
-  changes.is_recalled_version(file, register, [])
-    or (any entry: Entry {
-      is_current(entry, register) and keeps_back(entry.document, file)
-    })
-    or any row in register.held { keeps_back(row, file) }
-}
-
 // The file has been handed over before, and nothing keeps an identical one back today.
 pub spec fn may_go_out_again(file: Source, register: Register) -> Bool {
   (any entry: Entry {
     is_issued(entry, register) and is_approved(file, entry.document)
-  }) and not is_kept_back(file.digest, register)
+  }) and not is_kept_back(file.digest, register, [])
 }
 
 // Returns the position of the installment that has exactly this name.
@@ -81,30 +74,14 @@ pub fn make(register: Register, at: Int, missed: Set<Digest>) -> Rebuild {
   entries = register.installments[at].entries
   check_parents(entries)
   today = changes.find(register, [])
-  decided = with_blocked_rows(today.standing, register)
-  kept_back = conflicts.keeping_back(decided, today.recalled_versions)
-
-  check_decisions(register, at, kept_back, conflicts.find(decided))
+  kept = kept_back.find(register, [], today)
+  found = conflicts.find(today.standing + planning.rows_that_count(register, []))
+  check_decisions(register, at, kept, found)
 
   var known = Inventory(register, [])
   known.mark_containers(missed)
-  hidden_files.check(entries, known, enclosures.remembered(register), Set.of(kept_back.keys()))
+  hidden_files.check(entries, known, enclosures.remembered(register), kept)
   Rebuild { name: names.installment(at + 1), entries, items: lay_out(register, at) }
-}
-
-fn with_blocked_rows(standing: [Reviewed], register: Register) -> List<Reviewed> {
-  proved require changes.are_standing(standing, register, [])
-  claim every entry: Entry {
-    if is_current(entry, register) {
-      any each in result { each.document == entry.document }
-    }
-  }
-
-  claim every row in register.held {
-    any each in result { each.document == row }
-  }
-
-  standing + register.held.map(document => Reviewed { document, origin: :held })
 }
 
 // The index gives each parent's page, which a damaged register may have lost.
@@ -116,18 +93,18 @@ fn check_parents(entries: [Entry]) {
   }
 }
 
-fn check_decisions(register: Register, at: Int, kept_back: Map<Digest, Ruling>, found: Conflicts) {
+fn check_decisions(register: Register, at: Int, kept: KeptBack, found: Conflicts) {
   claim if succeeds {
     every entry in register.installments[at].entries {
       not history.was_recalled(entry.first_page, register)
-        and if entry.document.approved() is some(file) { not kept_back.has(file.digest) }
+        and if entry.document.approved() is some(file) { not kept.has(file.digest) }
     }
   }
 
   recalled = Set.of(register.recalls())
   objections = register.installments[at].entries.filter_map(entry => {
     issued = Reviewed { document: entry.document, origin: :installment(at + 1) }
-    conflict = conflict_with(issued, kept_back, found)
+    conflict = conflict_with(issued, kept, found)
     if conflict is none and not recalled.has(entry.first_page) { return none }
     Objection { first_page: names.page(register.prefix, entry.first_page), conflict }
   })
@@ -136,8 +113,8 @@ fn check_decisions(register: Register, at: Int, kept_back: Map<Digest, Ruling>, 
 }
 
 // An old decision needn't be today's: a placeholder may go out again after its original's release.
-fn conflict_with(issued: Reviewed, kept_back: Map<Digest, Ruling>, found: Conflicts) -> Conflict? {
-  if issued.document.approved() is some(file) and kept_back.get(file.digest) is some(ruling) {
+fn conflict_with(issued: Reviewed, kept: KeptBack, found: Conflicts) -> Conflict? {
+  if issued.document.approved() is some(file) and kept.get(file.digest) is some(ruling) {
     return Conflict { one: ruling, other: conflicts.ruling_on(file, :goes_out, issued) }
   }
 
