@@ -89,10 +89,10 @@ pub fn log_path(name: Str) -> Text { "{private}/{log_name(name)}" }
 fn log_name(name: Str) -> Text { "{name}-log.csv" }
 
 // Records the blocked rows of a sheet that has nothing to deliver.
-pub fn Case.hold(edit self, proposal: Proposal) {
+pub fn Case.record_blocked(edit self, proposal: Proposal) {
   claim before save_register(_, saved) { extends(old @register, saved) }
 
-  @register.set_held(proposal.plan.held, proposal.enclosures)
+  @register.record_blocked(proposal.plan.blocked_rows, proposal.enclosures)
   save_register(@folder, @register)
 }
 
@@ -106,7 +106,7 @@ pub fn Case.issue(edit self, proposal: Proposal, files: io.Folder) {
 
   // allow(slow-guard): it runs once, and shows that the proposal continues this register.
   @register.add(proposal.plan.entries, proposal.approval, proposal.plan.changes.recalls)
-  @register.set_held(proposal.plan.held, proposal.enclosures)
+  @register.record_blocked(proposal.plan.blocked_rows, proposal.enclosures)
   {
     save_register(@folder, @register)
     put_in_place(@folder, proposal.name)

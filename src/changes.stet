@@ -103,7 +103,7 @@ pub spec fn stands(document: Document, register: Register, groups: [Group]) -> B
       and not is_changed(entry.document.original.digest, register, groups)
       and document
         == if is_due(entry.group, register, groups) {
-          Document { ..entry.document, encloses_restricted: false }
+          Document { ..entry.document, encloses_kept_back: false }
         } else {
           entry.document
         }
@@ -266,10 +266,10 @@ fn containers_above(decided: [Document], register: Register) -> List<Entry> {
         and any document in decided { carried(entry, version.digest, document, register) })
   }
 
-  kept_back =
+  originals =
     decided.filter(each => each.decision is not :release).map(each => each.original.digest)
-  if kept_back.is_empty() { return [] }
-  recalls.containers_above(Set.of(kept_back), register)
+  if originals.is_empty() { return [] }
+  recalls.containers_above(Set.of(originals), register)
 }
 
 fn versions_of(entries: [Entry]) -> Set<Digest> {
@@ -396,7 +396,7 @@ fn Survey.standing(self) -> List<Reviewed> {
 // A document that goes out again keeps its decision, but its new row says what it encloses.
 fn decision_of(issued: Issued, due: Set<Digest>) -> Reviewed {
   var document = issued.entry.document
-  if due.has(issued.entry.group) { document.encloses_restricted = false }
+  if due.has(issued.entry.group) { document.encloses_kept_back = false }
   Reviewed { document, origin: :installment(issued.installment) }
 }
 

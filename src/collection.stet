@@ -45,7 +45,7 @@ pub spec fn rows_allow(rows: [Row], file: Source) -> Bool {
 pub spec fn carries_nothing_kept_back(gathered: [List<Row>], file: Source) -> Bool {
   not file.is_container or every family in gathered {
     every row in family {
-      if approves(row, file) { not documents.has_restricted_below(row.id, family, 0) }
+      if approves(row, file) { not documents.has_kept_back_below(row.id, family, 0) }
     }
   }
 }

@@ -1,14 +1,14 @@
 // Finds identical files whose decisions conflict.
 import ./documents { Decision, Digest, Document, hands_over, keeps_back }
 
-pub type Origin = this_sheet | installment(Int) | held
+pub type Origin = this_sheet | installment(Int) | blocked_earlier
 
 // A document whose decision counts, and where that decision was made.
 pub data Reviewed { document: Document, origin: Origin }
 
 // What a decision means for one file. A redaction rules on two: the original is to be replaced, and
 // the blacked-out version goes out.
-pub type Stance = goes_out | withheld | encloses_restricted | replaced_by(Digest) | recalled
+pub type Stance = goes_out | withheld | encloses_kept_back | replaced_by(Digest) | recalled
 
 pub data Ruling { file: Digest, path: Text, stance: Stance, id: Text, origin: Origin }
 
@@ -119,16 +119,16 @@ pub fn conflict_over(conflicts: Conflicts, document: Document) -> read Conflict?
 pub fn rulings_of(reviewed: Reviewed) -> List<Ruling> {
   original = reviewed.document.original
   match reviewed.document.decision {
-    :release if reviewed.document.encloses_restricted => [
+    :release if reviewed.document.encloses_kept_back => [
       ruling_on(original, :goes_out, reviewed),
-      ruling_on(original, :encloses_restricted, reviewed),
+      ruling_on(original, :encloses_kept_back, reviewed),
     ]
     :release => [ruling_on(original, :goes_out, reviewed)]
     :withhold => [ruling_on(original, :withheld, reviewed)]
-    :redact(version) if reviewed.document.encloses_restricted and version.is_container => [
+    :redact(version) if reviewed.document.encloses_kept_back and version.is_container => [
       ruling_on(original, :replaced_by(version.digest), reviewed),
       ruling_on(version, :goes_out, reviewed),
-      ruling_on(version, :encloses_restricted, reviewed),
+      ruling_on(version, :encloses_kept_back, reviewed),
     ]
     :redact(version) => [
       ruling_on(original, :replaced_by(version.digest), reviewed),

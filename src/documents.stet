@@ -1,5 +1,6 @@
 // Documents and their groups. A file is known by its contents, whatever the sheet calls it.
 import codec
+import json { Json }
 import sha256
 import ./sheet { PageCount, Row }
 
@@ -17,8 +18,10 @@ pub data Document {
   pages: PageCount,
   reason: Text,
   // It has a container, and an attachment that's withheld or blacked out is inside that.
-  encloses_restricted: Bool = false,
+  encloses_kept_back: Bool = false,
 }
+
+pub Document is Json { encloses_kept_back as "encloses_restricted" }
 
 // A row whose `replaces` cell is filled, with `page`.
 pub data Request { line: Int, page: Text, document: Document }
@@ -70,8 +73,8 @@ pub fn Document.has_container(self) -> Bool {
 // The document's row says that no file with this hash may go out.
 pub spec fn keeps_back(document: Document, file: Digest) -> Bool {
   (file == document.original.digest
-      and (document.decision is not :release or document.encloses_restricted))
-    or (document.encloses_restricted
+      and (document.decision is not :release or document.encloses_kept_back))
+    or (document.encloses_kept_back
       and document.decision is :redact(version)
       and version.is_container
       and file == version.digest)
@@ -131,20 +134,20 @@ pub spec fn is_from(request: Request, group: Group, rows: [Row]) -> Bool {
 }
 
 // From `start` on, a row that isn't released is attached to `id`, or to one of its attachments.
-pub spec fn has_restricted_below(id: Str, family: [Row], start: Int) -> Bool {
+pub spec fn has_kept_back_below(id: Str, family: [Row], start: Int) -> Bool {
   decreases max(family.size - start, 0)
 
   any at in max(start, 0)..family.size {
     family[at].parent is some(parent)
       and parent == id
-      and (family[at].choice is not :release or has_restricted_below(family[at].id, family, at + 1))
+      and (family[at].choice is not :release or has_kept_back_below(family[at].id, family, at + 1))
   }
 }
 
 pub spec fn marks_containers(group: Group, family: [Row]) -> Bool {
   every document in group.documents {
-    document.encloses_restricted
-      == (has_restricted_below(document.id, family, 0)
+    document.encloses_kept_back
+      == (has_kept_back_below(document.id, family, 0)
         and (document.original.is_container
           or (document.decision is :redact(version) and version.is_container)))
   }
@@ -163,10 +166,10 @@ pub fn Group.of(family: [Row], sources: Map<Text, Source>) -> Group {
 
   claim marks_containers(result, family)
 
-  enclosing = ids_above_restricted(family)
+  enclosing = ids_above_kept_back(family)
   documents = family.map(row => {
     document = document_for(row, sources)
-    Document { ..document, encloses_restricted: enclosing.has(row.id) and document.has_container() }
+    Document { ..document, encloses_kept_back: enclosing.has(row.id) and document.has_container() }
   })
 
   requests = requests_in(family, documents)
@@ -205,12 +208,12 @@ fn document_for(row: Row, sources: Map<Text, Source>) -> Document {
 }
 
 // Returns the ids that have an attachment, at any depth, that isn't released as it is.
-fn ids_above_restricted(family: [Row]) -> Set<Text> {
-  claim every id: Text { result.has(id) == has_restricted_below(id, family, 0) }
+fn ids_above_kept_back(family: [Row]) -> Set<Text> {
+  claim every id: Text { result.has(id) == has_kept_back_below(id, family, 0) }
 
   var ids = Set<Text>()
   for at, row in reverse family {
-    invariant every id: Text { ids.has(id) == has_restricted_below(id, family, at) }
+    invariant every id: Text { ids.has(id) == has_kept_back_below(id, family, at) }
 
     parent = row.parent else continue
     if row.choice is not :release or ids.has(row.id) { ids.add(parent) }

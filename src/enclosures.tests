@@ -20,7 +20,7 @@ fn issue_all(edit register: Register, sheets: [List<Text>]) -> Text {
     plan = proposed.plan
     delivered = plan.entries.map(entry => entry.document.id).join(" ")
     if not plan.entries.is_empty() { register.add(plan.entries, "code", plan.changes.recalls) }
-    register.set_held(plan.held, proposed.enclosures)
+    register.record_blocked(plan.blocked_rows, proposed.enclosures)
   }
 
   delivered

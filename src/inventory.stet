@@ -27,7 +27,7 @@ spec fn is_recorded(document: Document, register: Register) -> Bool {
   (any installment in register.installments {
     any entry in installment.entries { entry.document == document }
   })
-    or register.held.has(document)
+    or register.blocked_rows.has(document)
     or register.blocked_versions.has(document)
     or (register.enclosures is some(saved) and any each in saved { each.container == document })
 }
@@ -69,7 +69,7 @@ fn mark(edit document: Document, containers: Set<Digest>) {
 fn rows_once_blocked(register: Register) -> List<Document> {
   claim every document in result { is_recorded(document, register) }
 
-  register.held
+  register.blocked_rows
     + register.blocked_versions
     + (register.enclosures else []).map(each => each.container)
 }

@@ -25,7 +25,7 @@ pub proof fn without_a_sheet(file: Digest, register: Register) {
       or (any entry: Entry {
         is_current(entry, register) and keeps_back(entry.document, file)
       })
-      or any row in register.held { keeps_back(row, file) })
+      or any row in register.blocked_rows { keeps_back(row, file) })
 }
 
 // A recall is cited before an issued decision, and that before a row.

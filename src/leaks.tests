@@ -63,11 +63,11 @@ fn expect_no_leak(first: [ModelRow], changes: [Edit]) {
     recorded.append(nesting_in(listed, row => approved_files(row) + [row.original]))
     delivered.append(nesting_in(plan.entries.map(entry => entry.document), approved_files))
     if not plan.entries.is_empty() { register.add(plan.entries, "", plan.changes.recalls) }
-    register.set_held(plan.held, proposed.enclosures)
+    register.record_blocked(plan.blocked_rows, proposed.enclosures)
 
     issued = history.of(register)
     withheld = kept_back_by(issued.filter(each => each.is_current).map(each => each.entry.document))
-    secret = revealing(withheld + kept_back_by(register.held), recorded)
+    secret = revealing(withheld + kept_back_by(register.blocked_rows), recorded)
     expect not plan.entries.any(entry => hands_over_any(entry, secret))
 
     for at in 0..register.installments.size {

@@ -99,7 +99,7 @@ claim never uses files except [
   files.read,
   case_folder.create,
   case_folder.open,
-  case_folder.Case.hold,
+  case_folder.Case.record_blocked,
   case_folder.Case.issue,
   case_folder.Case.rebuild,
 ]
@@ -135,7 +135,7 @@ fn preview(case_path: Path, sheet_path: Path, documents: Path) -> u8 {
 }
 
 spec fn records(proposed: Proposal, was: Register, now: Register) -> Bool {
-  now.held == proposed.plan.held
+  now.blocked_rows == proposed.plan.blocked_rows
     and now.enclosures == proposed.enclosures
     and if proposed.plan.entries.is_empty() {
       now.installments == was.installments
@@ -180,7 +180,11 @@ fn issue(case_path: Path, sheet_path: Path, documents: Path, approval: Str) -> u
   proposed = proposal.make(case.register, collection.read_groups(sheet_path, files))
   if proposed.approval != approval { fail Refusal.not_as_previewed }
 
-  if proposed.plan.entries.is_empty() { case.hold(proposed) } else { case.issue(proposed, files) }
+  if proposed.plan.entries.is_empty() {
+    case.record_blocked(proposed)
+  } else {
+    case.issue(proposed, files)
+  }
 
   io.write_stdout(reports.issued(case.register.prefix, proposed))
   if proposed.has_blocked_groups() { exit_blocked } else { 0 }

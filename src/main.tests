@@ -1677,8 +1677,8 @@ fn compare_with_model(first: [ModelRow], changes: [Edit]) {
         "{page(sent.first)} to {page(sent.last)}, in VOL{sent.volume.zero_pad(3)}."
       })
 
-    held = report.lines().filter(line => line.starts_with("  ")).map(line => line.words().list())
-    expect held.map(words => "{words[0]} {words[2]}")
+    blocked = report.lines().filter(line => line.starts_with("  ")).map(line => line.words().list())
+    expect blocked.map(words => "{words[0]} {words[2]}")
       == case.blocked.map(row => "{row.id} {row.file.path()}")
   }
 

@@ -302,7 +302,7 @@ pub fn Model.issue(edit self, sheet: [ModelRow]) -> List<(ModelRow, Fate)>? {
 
   changes = try @changes_in(rows)
   changed = changes.map(row => row.file)
-  left_out = @blocked.filter(held => not lists(rows, held))
+  left_out = @blocked.filter(row => not lists(rows, row))
   var next = Model { ..self, blocked: left_out }
   for change in changes { next.recall(change) }
   for row in rows {

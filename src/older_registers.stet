@@ -4,11 +4,11 @@ import ./enclosures
 import ./register { Register }
 
 pub fn unsaved_enclosures(register: Register) -> List<Enclosure> {
-  if register.held.is_empty() { return [] }
+  if register.blocked_rows.is_empty() { return [] }
 
   // The first release saved none at all, but its blocked rows still say how they were nested.
   var found = List<Enclosure>()
-  if register.enclosures is none { found.append(enclosures.among(register.held)) }
+  if register.enclosures is none { found.append(enclosures.among(register.blocked_rows)) }
   if not register.keeps_enclosures { found.append(forgotten(register)) }
   found
 }
@@ -22,7 +22,7 @@ fn forgotten(register: Register) -> List<Enclosure> {
 
   // For each id, the one above it that's no longer blocked, or else the top of its group.
   var tops = Map<Text, Text>(), found = List<Enclosure>()
-  for row in register.held {
+  for row in register.blocked_rows {
     if row.parent is none { tops = Map() }  // Another sheet's ids may recur.
     parent = row.parent else row.id
     top: Text = tops.get(parent) else parent

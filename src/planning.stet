@@ -16,7 +16,7 @@ pub data Plan {
   verdicts: List<Verdict>,  // One for each group, in the sheet's order.
   conflicts: Conflicts,
   entries: List<Entry>,
-  held: List<Document>,  // What the register holds once this plan has been issued.
+  blocked_rows: List<Document>,  // Those that the register has once this plan has been issued.
   changes: Changes,
   replacements: List<Replacement>,  // In the order of the earlier pages.
 }
@@ -41,7 +41,7 @@ pub spec fn is_restated(document: Document, groups: [Group]) -> Bool {
 // The document is in the sheet, or was blocked earlier and hasn't been mended.
 spec fn is_row(document: Document, register: Register, groups: [Group]) -> Bool {
   (any group in groups { group.documents.has(document) })
-    or (register.held.has(document) and not is_restated(document, groups))
+    or (register.blocked_rows.has(document) and not is_restated(document, groups))
 }
 
 // The document is such a row, or has an issued decision that still stands.
@@ -92,7 +92,7 @@ pub fn make(register: Register, groups: [Group]) -> Plan {
   // file.
   claim if succeeds {
     every entry in result.entries {
-      every blocked in register.held {
+      every blocked in register.blocked_rows {
         if exposes_original(entry.document, blocked) { is_released(blocked.original.path, groups) }
       }
     }
@@ -149,11 +149,11 @@ pub fn make(register: Register, groups: [Group]) -> Plan {
     }
   }
 
-  // What's held is the rows that are blocked now, and those blocked earlier that aren't mended.
+  // The register gets the rows that are blocked now, and those blocked earlier that aren't mended.
   claim if succeeds {
     every document: Document {
-      result.held.has(document)
-        == ((register.held.has(document) and not is_restated(document, groups))
+      result.blocked_rows.has(document)
+        == ((register.blocked_rows.has(document) and not is_restated(document, groups))
           or any verdict in result.verdicts {
             verdict.outcome is :blocked and verdict.group.documents.has(document)
           })
@@ -206,9 +206,9 @@ pub fn make(register: Register, groups: [Group]) -> Plan {
     agreeing_keeps(entry.document, register, groups)
   }
 
-  held = still_held(register, groups) + blocked_documents(verdicts)
+  blocked_rows = still_blocked(register, groups) + blocked_documents(verdicts)
   replacements = counterparts.pair(changed.replaced, entries)
-  Plan { verdicts, conflicts: found, entries, held, changes: changed, replacements }
+  Plan { verdicts, conflicts: found, entries, blocked_rows, changes: changed, replacements }
 }
 
 fn conflicts_among(changed: Changes, register: Register, groups: [Group]) -> Conflicts {
@@ -295,7 +295,7 @@ proof fn mending_releases(entries: [Entry], register: Register, groups: [Group])
   }
 
   claim every entry in entries {
-    every blocked in register.held {
+    every blocked in register.blocked_rows {
       if exposes_original(entry.document, blocked) { is_released(blocked.original.path, groups) }
     }
   }
@@ -316,13 +316,14 @@ pub fn blocked_documents(verdicts: [Verdict]) -> List<Document> {
 }
 
 // Returns the documents that were blocked earlier, and that this sheet leaves out.
-pub fn still_held(register: Register, groups: [Group]) -> List<Document> {
+pub fn still_blocked(register: Register, groups: [Group]) -> List<Document> {
   claim every document: Document {
-    result.has(document) == (register.held.has(document) and not is_restated(document, groups))
+    result.has(document)
+      == (register.blocked_rows.has(document) and not is_restated(document, groups))
   }
 
   listed = Set.of(groups.flat_map(group => group.documents).map(row_key))
-  register.held.filter(document => not listed.has(row_key(document)))
+  register.blocked_rows.filter(document => not listed.has(row_key(document)))
 }
 
 pub type RowKey = (Text, Text, Digest)
@@ -345,8 +346,9 @@ pub fn rows_that_count(register: Register, groups: [Group]) -> List<Reviewed> {
 
   claim every each in result { is_row(each.document, register, groups) }
 
-  held = still_held(register, groups).map(document => Reviewed { document, origin: :held })
-  held + groups
+  earlier =
+    still_blocked(register, groups).map(document => Reviewed { document, origin: :blocked_earlier })
+  earlier + groups
     .flat_map(group => group.documents)
     .map(document => Reviewed { document, origin: :this_sheet })
 }

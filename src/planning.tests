@@ -9,7 +9,7 @@ fn planned(sheets: [List<Text>]) -> Text {
     pages = plan.entries.map(each => "{each.document.id} {each.first_page}-{each.last_page}")
     description = (outcomes + pages).join(", ")
     if not plan.entries.is_empty() { register.add(plan.entries, "code") }
-    register.set_held(plan.held, [])
+    register.record_blocked(plan.blocked_rows, [])
   }
 
   description

@@ -113,13 +113,13 @@ fn describe(ruling: Ruling) -> Text {
   place = match ruling.origin {
     :this_sheet => ruling.id
     :installment(number) => "{ruling.id} in {names.installment(number)}"
-    :held => "{ruling.id}, blocked in an earlier sheet"
+    :blocked_earlier => "{ruling.id}, blocked in an earlier sheet"
   }
 
   stance = match ruling.stance {
     :goes_out => "is handed over"
     :withheld => "is withheld"
-    :encloses_restricted => "has a withheld or blacked-out attachment inside it"
+    :encloses_kept_back => "has a withheld or blacked-out attachment inside it"
     :replaced_by(version) => "is replaced by version {version.first_bytes(8)}"
     :recalled => "is recalled"
   }

@@ -99,6 +99,6 @@ pub fn Proposal.has_blocked_groups(self) -> Bool {
   @plan.verdicts.any(verdict => verdict.outcome is :blocked)
 }
 
-pub fn Proposal.changes_what_is_held(self, register: Register) -> Bool {
-  @plan.held != register.held or @enclosures != enclosures.remembered(register)
+pub fn Proposal.changes_what_is_blocked(self, register: Register) -> Bool {
+  @plan.blocked_rows != register.blocked_rows or @enclosures != enclosures.remembered(register)
 }

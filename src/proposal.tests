@@ -58,9 +58,9 @@ fn compare_with_model(sheets: [List<ModelRow>]) {
       delivered.push(proposal.items)
     }
 
-    register.set_held(proposal.plan.held, proposal.enclosures)
+    register.record_blocked(proposal.plan.blocked_rows, proposal.enclosures)
     expect register.next_page() == expected.next_page
-    expect register.held.map(each => (each.id, each.original.path))
+    expect register.blocked_rows.map(each => (each.id, each.original.path))
       == expected.blocked.map(row => ("{row.id}", row.file.path()))
   }
 

@@ -8,7 +8,7 @@ fn outcome(sheets: [List<Text>]) -> Text {
     proposed = proposal.make(register, groups_of(lines))
     plan = proposed.plan
     if not plan.entries.is_empty() { register.add(plan.entries, "code", plan.changes.recalls) }
-    register.set_held(plan.held, proposed.enclosures)
+    register.record_blocked(plan.blocked_rows, proposed.enclosures)
   }
 
   _ = make(register, 0, Set()) catch failure {

@@ -19,7 +19,7 @@ fn outcome(sheets: [List<Text>]) -> Text {
     found = notes.filter(note => note.starts_with("conflict"))
       + plan.changes.recalls.map(page => "{page}")
     if not plan.entries.is_empty() { register.add(plan.entries, "code", plan.changes.recalls) }
-    register.set_held(plan.held, [])
+    register.record_blocked(plan.blocked_rows, [])
   }
 
   found.join(" ")

@@ -27,14 +27,14 @@ pub type Register {
   pub readonly installments: List<Installment>,
   // The documents of blocked groups. Their decisions still count, or a sheet that left one out
   // could release the file that it withholds.
-  pub readonly held: List<Document> = [],
+  pub readonly blocked_rows: List<Document> = [],
   // What blocked groups have had inside their containers, even if they're mended now. A register
   // from before this was saved has none.
   pub readonly enclosures: List<Enclosure>? = none,
   // This is false if the last release to save those left out originals that were issued as kept
   // back.
   pub readonly keeps_enclosures: Bool = false,
-  // A row for each blacked-out container that has been held before, even if it's been mended since.
+  // A row for each blacked-out container that was blocked before, even if it's been mended since.
   pub readonly blocked_versions: List<Document> = [],
 }
   // Each installment starts right after the one before.
@@ -45,7 +45,11 @@ pub type Register {
   claim every method { extends(old self, self) }
 
 pub Installment is Json
-pub Register is Json { is_saved = true }
+
+pub Register is Json {
+  is_saved = true
+  blocked_rows as "held"
+}
 
 pub spec fn extends(was: Register, now: Register) -> Bool {
   now.prefix == was.prefix
@@ -83,15 +87,25 @@ pub fn Register.add(edit self, take entries: List<Entry>, approval: Str, recalls
   @installments.push(Installment { first_page: @next_page(), approval, entries, recalls })
 }
 
-pub fn Register.set_held(edit self, documents: [Document], take enclosures: List<Enclosure>) {
-  with_versions = @blocked_versions + @held.filter(row => row.container_version() is not none)
+// Replaces the blocked rows, and what's remembered inside the containers of blocked groups.
+pub fn Register.record_blocked(edit self, rows: [Document], take enclosures: List<Enclosure>) {
+  @remember_blocked_versions()
+  @blocked_rows = rows
+  @enclosures = enclosures
+
+  // Those include what was recovered from an older register. That mustn't be done again, since it
+  // goes by ids, which later sheets may reuse.
+  @keeps_enclosures = true
+}
+
+// A version holds whatever its original does, and a row that's about to be mended may be the only
+// one to say whose version it is.
+fn Register.remember_blocked_versions(edit self) {
+  with_versions =
+    @blocked_versions + @blocked_rows.filter(row => row.container_version() is not none)
   @blocked_versions = with_versions
     .group_by(row => (row.original.digest, row.approved()?.digest))
     .map((_, rows) => rows[0])
-
-  @held = documents
-  @enclosures = enclosures
-  @keeps_enclosures = true
 }
 
 // No number is given to two documents, whether in one installment or in two.

@@ -20,6 +20,12 @@ test "a register reads back" {
     == with_two_installments()
 }
 
+const with_every_field: [u8] = embed "golden/mended_version.json"
+
+test "a register is saved with the field names that it has always had" {
+  expect json.encode(json.decode_saved<Register>(with_every_field)) == with_every_field.utf8_lossy()
+}
+
 test "a saved register with a gap, an overlap or a changed page count is refused" {
   (from, to) = each(
     (`"first_page":7`, `"first_page":8`),

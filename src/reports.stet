@@ -18,9 +18,9 @@ pub fn status(register: Register) -> Text {
   }
 
   text.add(recall_lines(delivery.recalls_at(register, register.recalls())))
-  if not register.held.is_empty() {
+  if not register.blocked_rows.is_empty() {
     rows: List<List<Text>> =
-      register.held.map(each => ["", each.id, each.decision.word(), each.original.path])
+      register.blocked_rows.map(each => ["", each.id, each.decision.word(), each.original.path])
     text.add("Blocked, and not yet mended:\n{in_columns(rows)}")
   }
 
@@ -34,7 +34,7 @@ pub fn preview(register: Register, proposal: Proposal) -> Text {
   log = "Private log, not for handover\n{log_table(proposal.log)}\n{summary}"
   how = "run `stager issue` with --approve {proposal.approval}"
   if proposal.plan.entries.is_empty() {
-    if not proposal.changes_what_is_held(register) { return "{log}There's nothing to issue.\n" }
+    if not proposal.changes_what_is_blocked(register) { return "{log}There's nothing to issue.\n" }
     return "{log}There's nothing to issue. To record which rows are blocked, {how}\n"
   }
 

@@ -72,7 +72,7 @@ fn latest_copies(register: Register) -> Map<Digest, Delivered> {
 fn cites_earlier_block(plan: Plan) -> Bool {
   plan.verdicts.any(verdict => verdict.group.documents.any(row => {
     conflicts.conflict_over(plan.conflicts, row) is some(conflict)
-      and (conflict.one.origin is :held or conflict.other.origin is :held)
+      and (conflict.one.origin is :blocked_earlier or conflict.other.origin is :blocked_earlier)
   }))
 }
 

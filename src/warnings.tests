@@ -8,7 +8,7 @@ fn warned(sheets: [List<Text>]) -> List<Text> {
     proposed = proposal.make(register, groups_of(sheet))
     found = lines(register, proposed.plan)
     if not proposed.plan.entries.is_empty() { register.add(proposed.plan.entries, "code") }
-    register.set_held(proposed.plan.held, proposed.enclosures)
+    register.record_blocked(proposed.plan.blocked_rows, proposed.enclosures)
   }
 
   found
