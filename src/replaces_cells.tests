@@ -1,4 +1,3 @@
-import ./register { Register }
 import ./samples { groups_of }
 
 // The file a has gone out at pages 2, 4 and 6, and is now blacked out as s.
@@ -10,7 +9,7 @@ fn outcome(lines: [Text]) -> List<Text> {
   }
 
   register.add(numbering.number(7, groups_of(["N,,n,2,release,"])), "code")
-  changes = asked_for("P", history.of(register), groups_of(lines)) catch Invalid(invalid) {
+  changes = changing_rows("P", history.of(register), groups_of(lines)) catch Invalid(invalid) {
     return invalid.mistakes.map(each => "{each.line}: {each.message}")
   }
 
