@@ -60,6 +60,10 @@ pub fn Document.approved(self) -> Source? {
   }
 }
 
+pub fn Document.hands_over_any(self, files: Set<Digest>) -> Bool {
+  @approved() is some(file) and files.has(file.digest)
+}
+
 // Returns the blacked-out version, if there is one and it's a container.
 pub fn Document.container_version(self) -> Source? {
   if @decision is :redact(version) and version.is_container { version } else { none }
