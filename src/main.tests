@@ -4,64 +4,26 @@ import server/scenarios {
   check_all_or_nothing, check_concurrent, CommandResult, read_file, remove_file, run_command,
   write_file,
 }
+import ./commands/fixtures {
+  advice_as_pdf, attach_advice_as_pdf, clawback, court_order, first_release_register, first_sheet,
+  issue_as_if_plain, offer_email, register_before_changes, with_containers, with_empty_case,
+  with_one_installment, with_plain_files,
+}
+import ./commands/helpers {
+  approval, copy_without_deliveries, delivered_files, files_below, issue_blocked_sheet,
+  issue_command, issue_sheet, refusal, register_file, run_issue, run_preview, run_rebuild, status,
+  write_sheet,
+}
 import ./documents
 import ./model {
   Edit, edited, Fate, File, Model, ModelRow, nested_sheet, overlapping_sheet, page, Sketch,
 }
 import ./samples
 
-const register_file = "case/private/register.json"
-
-const header = "id,parent,file,pages,decision,redacted_file,reason\n"
-
-const first_sheet = """
-  M1,,offer.txt,2,release,,
-  A1,M1,prices.xls,3,redact,prices-r.pdf,trade secret
-  A2,A1,advice.doc,40,withhold,,privileged
-  M2,,memo.pdf,1,release,,
-  M3,,memo copy.pdf,1,release,,
-  """
-
-const files: [(Str, Str); 7] = [
-  ("offer.txt", "the offer"),
-  ("prices.xls", "SECRET prices"),
-  ("prices-r.pdf", "###### prices"),
-  ("advice.doc", "SECRET advice"),
-  ("advice copy.doc", "SECRET advice"),
-  ("memo.pdf", "a memo"),
-  ("memo copy.pdf", "a memo"),
-]
-
-fn write_sheet(rows: Str) { write_file("sheet.csv", header + rows) }
-
-fn run_preview() -> CommandResult { run_command("preview case sheet.csv docs") }
-
-fn approval() -> Text {
-  (run_preview().stdout.cut_text("--approve ").1 else "none").trim()
-}
-
-fn issue_command() -> Text { "issue case sheet.csv docs --approve {approval()}" }
-
-fn run_issue() -> CommandResult { run_command(issue_command()) }
-
-fn status() -> Text { run_command("status case").stdout }
-
-// Runs a test's commands on a machine that has a new case, some documents and their sheet.
-fn with_case(scene: fn()) {
-  scenarios.run(main, autostart: false, () => {
-    for (name, contents) in files { write_file("docs/{name}", contents) }
-    write_sheet(first_sheet)
-    expect run_command("init case --prefix P").exit_code == 0
-    scene()
-  })
-}
-
-fn refusal(message: Str) -> CommandResult {
-  CommandResult { exit_code: 2, stderr: "stager: {message}\n" }
-}
+pub fn with_empty_machine(scene: fn()) { scenarios.run(main, autostart: false, scene) }
 
 test "a case starts at page 1, or where it's told to" with scenarios {
-  with_case(() => {
+  with_plain_files(() => {
     expect run_command("status case")
       == CommandResult { stdout: "Next is VOL001, from P-0000001.\n" }
     expect run_command("init other --prefix ACME --start 501").exit_code == 0
@@ -70,7 +32,7 @@ test "a case starts at page 1, or where it's told to" with scenarios {
 }
 
 test "a bad prefix or first page starts no case" with scenarios {
-  with_case(() => {
+  with_plain_files(() => {
     options = each("", "--prefix ../A", "--prefix A --start 0")
     expect run_command("init other {options}").exit_code == 2
     expect run_command("status other") == refusal(case_folder.Problem.no_case.message)
@@ -78,7 +40,7 @@ test "a bad prefix or first page starts no case" with scenarios {
 }
 
 test "a prefix of more than 64 characters is refused, and nothing is made" with scenarios {
-  with_case(() => {
+  with_plain_files(() => {
     result = run_command("init other --prefix {"A".repeat(each(65, 250))}")
     expect result.exit_code == 2 and result.stdout == "" and result.stderr.contains("64")
     expect not scenarios.main_host()
@@ -87,7 +49,7 @@ test "a prefix of more than 64 characters is refused, and nothing is made" with 
 }
 
 test "a case that already has a longer prefix still opens, and can be issued" with scenarios {
-  with_case(() => {
+  with_plain_files(() => {
     prefix = "A".repeat(100)
     write_file(
       register_file,
@@ -99,7 +61,7 @@ test "a case that already has a longer prefix still opens, and can be issued" wi
 }
 
 test "a case can't be started again, even if its register is lost" with scenarios {
-  with_case(() => {
+  with_plain_files(() => {
     expect run_command("init case --prefix Q") == refusal(case_folder.Problem.case_exists.message)
     remove_file(register_file)
     write_file("case/private/VOL001-log.csv", "")
@@ -108,7 +70,7 @@ test "a case can't be started again, even if its register is lost" with scenario
 }
 
 test "a case can't be started in a folder that has only deliveries left" with scenarios {
-  with_case(() => {
+  with_plain_files(() => {
     write_file("other/deliveries/VOL001/index.csv", "")
     expect run_command("init other --prefix P") == refusal(case_folder.Problem.case_exists.message)
   })
@@ -116,11 +78,11 @@ test "a case can't be started in a folder that has only deliveries left" with sc
 
 test "of two runs that start the same case at once, only one does" with scenarios {
   set_time_limit(300s)
-  with_case(() => check_concurrent("init other --prefix A", "init other --prefix B"))
+  with_plain_files(() => check_concurrent("init other --prefix A", "init other --prefix B"))
 }
 
 test "a damaged register is reported, and left as it is" with scenarios {
-  with_case(() => {
+  with_plain_files(() => {
     write_file(register_file, "\{")
     result = run_command("status case")
     expect result.exit_code == 2
@@ -130,7 +92,7 @@ test "a damaged register is reported, and left as it is" with scenarios {
 }
 
 test "a preview shows the delivery and the private log, and issues nothing" with scenarios {
-  with_case(() => {
+  with_plain_files(() => {
     saved = read_file(register_file)
     result = run_preview()
     expect result.exit_code == 0 and result.stdout.cut_text("--approve").0 == """
@@ -157,14 +119,14 @@ test "a preview shows the delivery and the private log, and issues nothing" with
 }
 
 test "one long reason doesn't lengthen the preview's other lines" with scenarios {
-  with_case(() => {
+  with_plain_files(() => {
     write_sheet(first_sheet.replace("privileged", "privileged ".repeat(100)))
     expect run_preview().stdout.lines().count(line => line.size > 100) == 1
   })
 }
 
 test "a long cell is shown whole, and only lengthens the lines that show it" with scenarios {
-  with_case(() => {
+  with_plain_files(() => {
     long = "long/".repeat(40) + "name"
     write_file("docs/{long}", "a new letter")
     row = each(
@@ -181,7 +143,7 @@ test "a long cell is shown whole, and only lengthens the lines that show it" wit
 }
 
 test "a preview exits with 1 if a group is blocked" with scenarios {
-  with_case(() => {
+  with_plain_files(() => {
     write_sheet("A,,advice.doc,1,withhold,,\nB,,advice copy.doc,1,release,,")
     result = run_preview()
     expect result.exit_code == 1
@@ -193,7 +155,7 @@ test "a preview exits with 1 if a group is blocked" with scenarios {
 }
 
 test "each file that's missing or outside the documents' folder is reported" with scenarios {
-  with_case(() => {
+  with_plain_files(() => {
     write_sheet("A,,gone.doc,1,withhold,,\nB,,memo.pdf,1,redact,../sheet.csv,")
     expect run_preview() == refusal("""
       the sheet can't be used:
@@ -204,7 +166,7 @@ test "each file that's missing or outside the documents' folder is reported" wit
 }
 
 test "a file whose name has a space at one end is never taken for another" with scenarios {
-  with_case(() => {
+  with_plain_files(() => {
     name = each(" memo.pdf", "memo.pdf ")
     write_sheet(
       each("A,,{name},1,release,,", "A,,{name},1,withhold,,", "A,,offer.txt,1,redact,{name},")
@@ -219,7 +181,7 @@ test "a file whose name has a space at one end is never taken for another" with 
 }
 
 test "an issue copies out the approved versions, and keeps the log apart" with scenarios {
-  with_case(() => {
+  with_plain_files(() => {
     expect run_issue() == CommandResult {
       stdout: """
         Groups: 2 included, 1 repeated, 0 blocked.
@@ -241,7 +203,7 @@ test "an issue copies out the approved versions, and keeps the log apart" with s
 
 test "the next installment continues the numbers, even if the last one's files are gone"
     with scenarios {
-  with_case(() => {
+  with_plain_files(() => {
     expect run_issue().exit_code == 0
     remove_file("case/deliveries/VOL001/index.csv")
     remove_file("case/private/VOL001-log.csv")
@@ -254,15 +216,14 @@ test "the next installment continues the numbers, even if the last one's files a
 
 test "nothing is issued if the sheet, a file or the case has changed since the preview"
     with scenarios {
-  with_case(() => {
+  with_plain_files(() => {
     command = issue_command()
     match each(0..4) {
       0 => write_sheet(first_sheet.replace("2,release", "2,withhold"))
       1 => write_file("docs/prices-r.pdf", "SECRET prices, badly blacked out")
       2 => write_file("docs/advice.doc", "other advice")
       else => {
-        write_sheet("N,,offer.txt,2,release,,")
-        expect run_issue().exit_code == 0
+        issue_sheet("N,,offer.txt,2,release,,")
         write_sheet(first_sheet)
       }
     }
@@ -275,7 +236,7 @@ test "nothing is issued if the sheet, a file or the case has changed since the p
 }
 
 test "a preview is issued only once" with scenarios {
-  with_case(() => {
+  with_plain_files(() => {
     command = issue_command()
     expect run_command(command).exit_code == 0
     expect run_command(command) == refusal("that preview has already been issued, as VOL001")
@@ -283,12 +244,10 @@ test "a preview is issued only once" with scenarios {
 }
 
 test "blocked groups take no numbers, and go out later once they're mended" with scenarios {
-  with_case(() => {
+  with_plain_files(() => {
     rest = "\nB,,advice.doc,1,withhold,,\nC,,memo.pdf,4,release,,"
-    write_sheet("A,,advice copy.doc,1,release,,{rest}")
-    expect run_issue().exit_code == 1
-    write_sheet("A,,advice copy.doc,1,withhold,,{rest}")
-    expect run_issue().exit_code == 0
+    issue_blocked_sheet("A,,advice copy.doc,1,release,,{rest}")
+    issue_sheet("A,,advice copy.doc,1,withhold,,{rest}")
     expect status() == """
       VOL001: P-0000001 to P-0000004, 1 document, 4 pages
       VOL002: P-0000005 to P-0000005, 1 document, 1 page
@@ -299,7 +258,7 @@ test "blocked groups take no numbers, and go out later once they're mended" with
 }
 
 test "a register from an old backup can't issue the same numbers again" with scenarios {
-  with_case(() => {
+  with_plain_files(() => {
     backup = read_file(register_file) else panic("the case has a register")
     expect run_issue().exit_code == 0
     write_file(register_file, backup)
@@ -310,7 +269,7 @@ test "a register from an old backup can't issue the same numbers again" with sce
 }
 
 test "an old register is refused if any later delivery or log is left" with scenarios {
-  with_case(() => {
+  with_plain_files(() => {
     (found, inside) = each(
       ("deliveries/VOL002", "/index.csv"),
       ("private/VOL001-log.csv", ""),
@@ -324,7 +283,7 @@ test "an old register is refused if any later delivery or log is left" with scen
 }
 
 test "the team's own files in a case aren't taken for a later installment's" with scenarios {
-  with_case(() => {
+  with_plain_files(() => {
     write_file("case/private/VOL002-sheet.csv", "")
     write_file("case/deliveries/VOL002-letter.pdf", "")
     expect run_issue().exit_code == 0
@@ -333,9 +292,8 @@ test "the team's own files in a case aren't taken for a later installment's" wit
 
 test "whatever fails, an installment is issued whole or not at all" with scenarios {
   set_time_limit(300s)
-  with_case(() => {
-    write_sheet("N,,memo.pdf,1,release,,")
-    expect run_issue().exit_code == 0
+  with_plain_files(() => {
+    issue_sheet("N,,memo.pdf,1,release,,")
     write_sheet("M,,offer.txt,2,release,,\nA,M,advice.doc,3,withhold,,")
     check_all_or_nothing(issue_command(), reads: ["status case"])
   })
@@ -343,21 +301,21 @@ test "whatever fails, an installment is issued whole or not at all" with scenari
 
 test "whatever fails, blocked rows are all remembered or none is" with scenarios {
   set_time_limit(300s)
-  with_case(() => {
+  with_plain_files(() => {
     write_sheet("A,,advice.doc,1,withhold,,\nB,,advice copy.doc,1,release,,")
     check_all_or_nothing(issue_command(), reads: ["status case"])
   })
 }
 
 test "whatever fails, a case can still be started" with scenarios {
-  with_case(() => check_all_or_nothing("init other --prefix Q", reads: ["status other"]))
+  with_plain_files(() => check_all_or_nothing("init other --prefix Q", reads: ["status other"]))
 }
 
 test "two runs at once act as if one ran after the other" with scenarios {
   set_time_limit(300s)
-  with_case(() => {
+  with_plain_files(() => {
     first = issue_command()
-    write_file("other.csv", "{header}N,,memo.pdf,1,release,,")
+    write_sheet("N,,memo.pdf,1,release,,", "other.csv")
     code = run_command("preview case other.csv docs").stdout.cut_last(' ').1 else ""
     second = each(
       "issue case other.csv docs --approve {code.trim()}",
@@ -372,7 +330,7 @@ test "two runs at once act as if one ran after the other" with scenarios {
 test "an original that's put in place of its approved version mid-issue isn't delivered"
     with scenarios {
   set_time_limit(300s)
-  with_case(() => {
+  with_plain_files(() => {
     write_sheet("A,,prices.xls,3,redact,prices-r.pdf,")
     command = issue_command()
     operation = each(1..=200)
@@ -392,10 +350,9 @@ test "an original that's put in place of its approved version mid-issue isn't de
 }
 
 test "blocked rows are remembered, even if their sheet delivers nothing" with scenarios {
-  with_case(() => {
+  with_plain_files(() => {
     other_row = each("", "C,,memo.pdf,1,release,,")
-    write_sheet("A,,advice.doc,1,withhold,,\nB,,advice copy.doc,1,release,,\n{other_row}")
-    expect run_issue().exit_code == 1
+    issue_blocked_sheet("A,,advice.doc,1,withhold,,\nB,,advice copy.doc,1,release,,\n{other_row}")
     expect status().contains("mended:\n  A  withhold  advice.doc\n  B  release   advice copy.doc\n")
 
     write_sheet("B,,advice copy.doc,1,release,,")
@@ -405,11 +362,10 @@ test "blocked rows are remembered, even if their sheet delivers nothing" with sc
 
 test "a preview says how to mend a row that was blocked earlier, and doing so frees its file"
     with scenarios {
-  with_acme_case(() => {
+  with_empty_case("ACME", () => {
     write_file("docs/a.pdf", "%PDF-1.4\nPrices\n")
     write_file("docs/b.pdf", "%PDF-1.4\nTerms\n")
-    write_sheet("1,,a.pdf,1,release,,\n2,,a.pdf,1,withhold,,")
-    expect run_issue().exit_code == 1
+    issue_blocked_sheet("1,,a.pdf,1,release,,\n2,,a.pdf,1,withhold,,")
     write_sheet("1,,a.pdf,1,release,,\n2,,b.pdf,1,withhold,,")
     expect run_preview() == CommandResult {
       exit_code: 1,
@@ -437,7 +393,7 @@ test "a preview says how to mend a row that was blocked earlier, and doing so fr
 }
 
 test "a message isn't released with a withheld attachment still inside it" with scenarios {
-  with_case(() => {
+  with_plain_files(() => {
     write_file(
       "docs/m.eml",
       "Content-Type: multipart/mixed; boundary=x\n\n--x\n\nSECRET advice\n--x--",
@@ -450,10 +406,9 @@ test "a message isn't released with a withheld attachment still inside it" with 
 }
 
 test "a blocked message isn't released by deleting its attachment's row" with scenarios {
-  with_case(() => {
+  with_plain_files(() => {
     write_file("docs/m.msg", "See this: SECRET advice")
-    write_sheet("M,,m.msg,1,release,,\nA,M,advice.doc,1,withhold,,")
-    expect run_issue().exit_code == 1
+    issue_blocked_sheet("M,,m.msg,1,release,,\nA,M,advice.doc,1,withhold,,")
 
     write_sheet("M,,m.msg,1,release,,")
     refused = refusal(
@@ -461,40 +416,6 @@ test "a blocked message isn't released by deleting its attachment's row" with sc
         + "or keep it back too"
     )
     expect run_preview() == refused and run_issue() == refused
-  })
-}
-
-fn offer_email(price: Str) -> Text {
-  """
-    Subject: Offer
-    MIME-Version: 1.0
-    Content-Type: multipart/mixed; boundary=b
-
-    --b
-    Content-Type: text/plain
-
-    We can go to {price}.
-    --b
-    Content-Type: application/pdf
-    Content-Disposition: attachment; filename=advice.pdf
-    Content-Transfer-Encoding: base64
-
-    JVBERi0xLjQKT3VyIGFkdmljZSBpcyB0byBzZXR0bGUuCg==
-    --b--
-
-    """
-}
-
-// This case has an e-mail, its attachment, and two blacked-out versions. Only the .txt leaves it
-// out.
-fn with_acme_case(scene: fn()) {
-  scenarios.run(main, autostart: false, () => {
-    write_file("docs/m.eml", offer_email("90"))
-    write_file("docs/m-black.eml", offer_email("XX"))
-    write_file("docs/m-black.txt", "Subject: Offer\n\nWe can go to XX.\n")
-    write_file("docs/advice.pdf", "%PDF-1.4\nOur advice is to settle.\n")
-    expect run_command("init case --prefix ACME").exit_code == 0
-    scene()
   })
 }
 
@@ -507,7 +428,8 @@ const advice_is_inside = "m-black.eml (M) has advice.pdf (A) inside it, which is
 
 test "a blacked-out message doesn't go out with a withheld attachment still inside it"
     with scenarios {
-  with_acme_case(() => {
+  with_containers(() => {
+    attach_advice_as_pdf()
     write_sheet("{blacked_out_email}\n{withheld_advice}")
     expect run_preview() == CommandResult {
       exit_code: 1,
@@ -553,16 +475,13 @@ test "a blacked-out message doesn't go out with a withheld attachment still insi
 }
 
 test "a blocked version stays refused once its row has been mended with another" with scenarios {
-  with_acme_case(() => {
-    write_sheet("{blacked_out_email}\n{withheld_advice}")
-    expect run_issue().exit_code == 1
+  with_containers(() => {
+    attach_advice_as_pdf()
+    issue_blocked_sheet("{blacked_out_email}\n{withheld_advice}")
     mended = "{email_as_text}\n{withheld_advice}"
-    if each(false, true) {
-      write_sheet(mended)
-      expect run_issue().exit_code == 0
-    }
+    if each(false, true) { issue_sheet(mended) }
 
-    write_file("docs/copy.eml", offer_email("XX"))
+    write_file("docs/copy.eml", offer_email("XX", advice_as_pdf))
     write_sheet("{mended}\nN,,copy.eml,1,release,,")
     expect run_preview() == refusal(advice_is_inside)
   })
@@ -570,9 +489,9 @@ test "a blocked version stays refused once its row has been mended with another"
 
 test "a preview warns of an attachment that's taken out of its container, and an issue doesn't"
     with scenarios {
-  with_acme_case(() => {
-    write_sheet("M,,m.eml,1,release,,\n{withheld_advice}")
-    expect run_issue().exit_code == 1
+  with_containers(() => {
+    attach_advice_as_pdf()
+    issue_blocked_sheet("M,,m.eml,1,release,,\n{withheld_advice}")
     write_sheet("M,,m.eml,1,release,,\nA,,advice.pdf,3,withhold,,")
     expect run_preview() == CommandResult {
       stdout: """
@@ -600,7 +519,7 @@ test "a preview warns of an attachment that's taken out of its container, and an
 }
 
 test "identical files that go out have to have the same page count" with scenarios {
-  with_case(() => {
+  with_plain_files(() => {
     write_sheet("A,,memo.pdf,1,release,,\nB,,prices.xls,2,redact,memo copy.pdf,")
     expect run_preview() == refusal(
       "the sheet can't be used:\n  line 3: pages is 2, but it's 1 for an identical file on line 2"
@@ -609,13 +528,12 @@ test "identical files that go out have to have the same page count" with scenari
 }
 
 test "a preview warns of a page count that differs from an earlier installment's" with scenarios {
-  with_acme_case(() => {
+  with_empty_case("ACME", () => {
     write_file("docs/a.pdf", "%PDF-1.4\nPrices\n")
     write_file("docs/b.pdf", "%PDF-1.4\nTerms\n")
     write_file("docs/m.txt", "First note\n")
     write_file("docs/n.txt", "Second note\n")
-    write_sheet("A,,a.pdf,3,release,,\nB,,b.pdf,4,release,,")
-    expect run_issue().exit_code == 0
+    issue_sheet("A,,a.pdf,3,release,,\nB,,b.pdf,4,release,,")
     write_sheet("M,,m.txt,1,release,,\nB,M,b.pdf,2,release,,")
     issued = run_issue()
     expect issued.exit_code == 0 and issued.stdout.starts_with("Groups: 1 included")
@@ -654,14 +572,14 @@ test "a preview warns of a page count that differs from an earlier installment's
 }
 
 test "a withheld file's page counts may differ, since they fix no numbers" with scenarios {
-  with_case(() => {
+  with_plain_files(() => {
     write_sheet("A,,advice.doc,1,withhold,,\nB,,advice copy.doc,2,withhold,,")
     expect run_preview().exit_code == 0
   })
 }
 
 test "no delivered file or name shows an id, a file's name or a reason" with scenarios {
-  with_case(() => {
+  with_plain_files(() => {
     for name in ["a.hush", "b.doc", "c.pdf", "d.xls"] {
       write_file("docs/hush/hush-{name}", name[..1])
     }
@@ -677,12 +595,9 @@ test "no delivered file or name shows an id, a file's name or a reason" with sce
   })
 }
 
-// The first release saved this. Don't make it again with a later one, or it would show nothing.
-const first_release_register: [u8] = embed "golden/register.json"
-
 test "a case from the first release keeps its numbers, its repeats and its blocked rows"
     with scenarios {
-  with_case(() => {
+  with_plain_files(() => {
     write_file(register_file, first_release_register)
     write_file("docs/draft.doc", "a draft")
     write_file("docs/new.pdf", "a new letter")
@@ -712,12 +627,11 @@ test "a case from the first release keeps its numbers, its repeats and its block
 }
 
 test "a case from the first release still knows what's inside its blocked archive" with scenarios {
-  with_case(() => {
+  with_plain_files(() => {
     write_file(register_file, first_release_register)
     if each(false, true) {
       write_file("docs/draft.doc", "a draft")
-      write_sheet("Y,,draft.doc,1,withhold,,")
-      expect run_issue().exit_code == 0
+      issue_sheet("Y,,draft.doc,1,withhold,,")
     }
 
     write_file("docs/bundle.zip", "a bundle")
@@ -726,57 +640,9 @@ test "a case from the first release still knows what's inside its blocked archiv
   })
 }
 
-// The last release before decisions could change saved this.
-const register_before_changes: [u8] = embed "golden/before_changes.json"
-
-// VOL001 has an offer with prices and withheld advice, a note with the same prices, and blacked-out
-// terms.
-fn with_issued_case(scene: fn()) {
-  scenarios.run(main, autostart: false, () => {
-    write_file(register_file, register_before_changes)
-    write_file("docs/offer.txt", "Our offer\n")
-    write_file("docs/prices.pdf", "%PDF-1.4\nPrices\n")
-    write_file("docs/advice.pdf", "%PDF-1.4\nOur advice is to settle.\n")
-    write_file("docs/note.txt", "See the prices\n")
-    write_file("docs/terms.pdf", "%PDF-1.4\nPay 90 by May\n")
-    write_file("docs/terms-1.pdf", "%PDF-1.4\nPay XX by May\n")
-    write_file("docs/terms-2.pdf", "%PDF-1.4\nPay XX by XXX\n")
-    write_file("docs/copy.pdf", "%PDF-1.4\nPay XX by May\n")
-    write_file("docs/letter.txt", "A new letter\n")
-    scene()
-  })
-}
-
-fn write_changes(rows: Str) {
-  write_file("sheet.csv", "id,parent,file,pages,decision,redacted_file,replaces\n{rows}")
-}
-
-const court_order = """
-  M,,offer.txt,2,release,,
-  P,M,prices.pdf,3,release,,
-  A,M,advice.pdf,4,release,,ACME-0000006
-  N,,note.txt,1,release,,
-  Q,N,prices.pdf,3,release,,
-  """
-
-const clawback = """
-  M,,offer.txt,2,release,,
-  A,M,advice.pdf,4,release,,ACME-0000006
-  P,M,prices.pdf,3,withhold,,ACME-0000015
-  L,,letter.txt,1,release,,
-  N2,,note.txt,1,release,,
-  Q2,N2,prices.pdf,3,withhold,,
-  T,,terms.pdf,2,redact,terms-2.pdf,ACME-0000011
-  """
-
-fn issue_changes(rows: Str) {
-  write_changes(rows)
-  expect run_issue().exit_code == 0
-}
-
 test "a withheld document is released later, with the rest of its group" with scenarios {
-  with_issued_case(() => {
-    write_changes(court_order)
+  with_one_installment(() => {
+    write_sheet(court_order)
     expect run_preview() == CommandResult {
       stdout: """
         Delivery VOL002: ACME-0000013 to ACME-0000021, 3 documents, 9 pages
@@ -812,9 +678,9 @@ test "a withheld document is released later, with the rest of its group" with sc
 }
 
 test "a clawback replaces each group, and recalls every copy" with scenarios {
-  with_issued_case(() => {
-    issue_changes(court_order)
-    write_changes(clawback)
+  with_one_installment(() => {
+    issue_sheet(court_order)
+    write_sheet(clawback)
     expect run_preview() == CommandResult {
       stdout: """
         Delivery VOL003: ACME-0000022 to ACME-0000033, 7 documents, 12 pages
@@ -902,10 +768,10 @@ test "a clawback replaces each group, and recalls every copy" with scenarios {
 
 test "a clawback's sheet can be used again, but not to hand over a recalled version"
     with scenarios {
-  with_issued_case(() => {
-    issue_changes(court_order)
-    issue_changes(clawback)
-    write_changes("{clawback}\nX,,copy.pdf,2,release,,")
+  with_one_installment(() => {
+    issue_sheet(court_order)
+    issue_sheet(clawback)
+    write_sheet("{clawback}\nX,,copy.pdf,2,release,,")
     expect run_preview() == CommandResult {
       exit_code: 1,
       stdout: """
@@ -932,8 +798,8 @@ test "a clawback's sheet can be used again, but not to hand over a recalled vers
 
 test "a change is refused with each group that's missing or blocked, and records nothing"
     with scenarios {
-  with_issued_case(() => {
-    issue_changes(court_order)
+  with_one_installment(() => {
+    issue_sheet(court_order)
     saved = read_file(register_file)
     short = clawback.lines()[..3].join("\n")
     missing = """
@@ -941,10 +807,10 @@ test "a change is refused with each group that's missing or blocked, and records
         the group at ACME-0000007 isn't in the sheet
       """
 
-    write_changes(short)
+    write_sheet(short)
     expect run_preview() == refusal(missing)
 
-    write_changes("{short}\nT,,terms.pdf,2,withhold,,ACME-0000011\nU,,terms.pdf,2,release,,")
+    write_sheet("{short}\nT,,terms.pdf,2,withhold,, > ACME-0000011\nU,,terms.pdf,2,release,,")
     refused = refusal("""
       {missing}
         the group at ACME-0000011 is blocked
@@ -957,13 +823,13 @@ test "a change is refused with each group that's missing or blocked, and records
 }
 
 test "a change that names a replaced document is told where it is now" with scenarios {
-  with_issued_case(() => {
-    issue_changes(court_order)
-    issue_changes(clawback)
-    write_changes("""
+  with_one_installment(() => {
+    issue_sheet(court_order)
+    issue_sheet(clawback)
+    write_sheet("""
       M,,offer.txt,2,release,,
       A,M,advice.pdf,4,release,,
-      P,M,prices.pdf,3,release,,ACME-0000003
+      P,M,prices.pdf,3,release,, > ACME-0000003
       N,,note.txt,1,release,,
       Q,N,prices.pdf,3,release,,
       """)
@@ -975,22 +841,22 @@ test "a change that names a replaced document is told where it is now" with scen
 }
 
 test "a change to a group that's damaged in the register is refused" with scenarios {
-  with_issued_case(() => {
+  with_one_installment(() => {
     (from, to, first) = each((`"id":"M"`, `"id":""`, 3), ("990ee050", "", 1))
     write_file(register_file, register_before_changes.replace(from, to))
-    write_changes(court_order)
+    write_sheet(court_order)
     expect run_preview()
       == refusal("the case's register is damaged: page {first} doesn't fit its group")
   })
 }
 
 test "recalls come before any warning, and the status has them all in page order" with scenarios {
-  with_issued_case(() => {
-    write_changes("T,,terms.pdf,2,withhold,,ACME-0000011\nP,,prices.pdf,4,release,,")
+  with_one_installment(() => {
+    write_sheet("T,,terms.pdf,2,withhold,, > ACME-0000011\nP,,prices.pdf,4,release,,")
     expect run_preview().stdout
       .contains("\n\nRecall: ACME-0000011 to ACME-0000012, in VOL001.\nWarning")
     expect run_issue().exit_code == 0
-    issue_changes("N,,note.txt,1,withhold,,ACME-0000007\nQ,N,prices.pdf,3,release,,")
+    issue_sheet("N,,note.txt,1,withhold,, > ACME-0000007\nQ,N,prices.pdf,3,release,,")
     expect status().lines().filter(line => line.starts_with("Recall")) == [
       "Recall: ACME-0000007 to ACME-0000007, in VOL001.",
       "Recall: ACME-0000011 to ACME-0000012, in VOL001.",
@@ -1000,19 +866,10 @@ test "recalls come before any warning, and the status has them all in page order
 
 test "whatever fails, a clawback is issued whole or not at all" with scenarios {
   set_time_limit(300s)
-  with_issued_case(() => {
-    write_changes("T,,terms.pdf,2,withhold,,ACME-0000011")
+  with_one_installment(() => {
+    write_sheet("T,,terms.pdf,2,withhold,, > ACME-0000011")
     check_all_or_nothing(issue_command(), reads: ["status case"])
   })
-}
-
-fn run_rebuild(name: Str, case: Str = "case") -> CommandResult {
-  run_command("rebuild {case} {name} docs")
-}
-
-// Makes the folder `bare` what the case would be once its deliveries had been moved away.
-fn copy_without_deliveries() {
-  for name, contents in files_below("case/private/") { write_file("bare/private/{name}", contents) }
 }
 
 // The last release before deliveries could be rebuilt saved this.
@@ -1020,8 +877,8 @@ const register_before_rebuilds: [u8] = embed "golden/before_rebuilds.json"
 
 // VOL002 releases the advice that VOL001 withheld, and VOL003's letter is lost. No delivery or log
 // is left, nor any original that's kept back.
-fn with_handed_over_case(scene: fn()) {
-  scenarios.run(main, autostart: false, () => {
+fn with_deliveries_moved_away(scene: fn()) {
+  with_empty_machine(() => {
     write_file(register_file, register_before_rebuilds)
     for folder in ["docs", "edited"] {
       write_file("{folder}/offer.txt", "Our offer\n")
@@ -1036,7 +893,7 @@ fn with_handed_over_case(scene: fn()) {
 }
 
 test "an existing case's deliveries are rebuilt, or refused with the reason" with scenarios {
-  with_handed_over_case(() => {
+  with_deliveries_moved_away(() => {
     expect run_rebuild("VOL001") == CommandResult {
       stdout: "Rebuilt VOL001: ACME-0000001 to ACME-0000009, 5 documents, 9 pages\n"
         + "Hand over deliveries/VOL001.\n",
@@ -1067,7 +924,7 @@ test "an existing case's deliveries are rebuilt, or refused with the reason" wit
 }
 
 test "an installment has to be named exactly as the status has it" with scenarios {
-  with_handed_over_case(() => {
+  with_deliveries_moved_away(() => {
     name = each("VOL004", "VOL000", "VOL1", "VOL0001", "VOL+01", "vol001", "VOL001/", "1")
     expect run_rebuild(name)
       == refusal("{name} can't be rebuilt: no such installment has been issued")
@@ -1076,7 +933,7 @@ test "an installment has to be named exactly as the status has it" with scenario
 }
 
 test "a rebuild replaces nothing that has the delivery's name" with scenarios {
-  with_handed_over_case(() => {
+  with_deliveries_moved_away(() => {
     write_file("case/deliveries/VOL001{each("", "/letter.txt")}", "ours")
     expect run_rebuild("VOL001")
       == refusal("VOL001 can't be rebuilt: deliveries/VOL001 is still there")
@@ -1085,9 +942,9 @@ test "a rebuild replaces nothing that has the delivery's name" with scenarios {
 }
 
 test "a clawback is rebuilt, but not the deliveries that it recalls from" with scenarios {
-  with_issued_case(() => {
-    issue_changes(court_order)
-    issue_changes(clawback)
+  with_one_installment(() => {
+    issue_sheet(court_order)
+    issue_sheet(clawback)
     copy_without_deliveries()
     withheld = "conflict: prices.pdf (P in VOL003) is withheld, but prices.pdf"
     expect run_rebuild("VOL001", "bare") == refusal("""
@@ -1107,22 +964,12 @@ test "a clawback is rebuilt, but not the deliveries that it recalls from" with s
 
 test "a container that an earlier release let out with a withheld file inside isn't rebuilt"
     with scenarios {
-  with_acme_case(() => {
-    (row, name, price) =
-      each(("M,,m.eml,1,release,,", "m.eml", "90"), (blacked_out_email, "m-black.eml", "XX"))
+  with_containers(() => {
+    attach_advice_as_pdf()
+    (name, decision) = each(("m.eml", "release,"), ("m-black.eml", "redact,m-black.eml"))
     attachment = each("withhold", "release")
-
-    // The register is made to have the e-mail's hash, and to say that it isn't a container.
-    write_file("docs/{name}", "plain")
-    write_sheet("{row}\nA,M,advice.pdf,3,{attachment},,")
-    expect run_issue().exit_code == 0
-    saved = read_file(register_file) else panic("the case has a register")
-    email = offer_email(price)
-    write_file("docs/{name}", email)
-    write_file(
-      "bare/private/register.json",
-      saved.replace(documents.digest_of("plain"), documents.digest_of(email)),
-    )
+    issue_as_if_plain(name, ["M,,m.eml,1,{decision},\nA,M,advice.pdf,3,{attachment},,"])
+    copy_without_deliveries()
 
     result = run_rebuild("VOL001", "bare")
     if attachment == "release" {
@@ -1136,7 +983,7 @@ test "a container that an earlier release let out with a withheld file inside is
 }
 
 test "a case from the first release can be rebuilt, whatever else it has blocked" with scenarios {
-  with_case(() => {
+  with_plain_files(() => {
     write_file(register_file, first_release_register)
     expect run_rebuild("VOL001").exit_code == 0 and delivered_files().size == 7
     expect read_file(register_file) == first_release_register.utf8_lossy()
@@ -1144,39 +991,33 @@ test "a case from the first release can be rebuilt, whatever else it has blocked
 }
 
 test "a group that's damaged in the register isn't rebuilt" with scenarios {
-  with_handed_over_case(() => {
+  with_deliveries_moved_away(() => {
     write_file(register_file, register_before_rebuilds.replace(`"id":"M"`, `"id":""`))
     expect run_rebuild("VOL001")
       == refusal("the case's register is damaged: page 3 doesn't fit its group")
   })
 }
 
-// The case `bare` has two installments and no delivery. The last is the one that `open` would
-// finish.
-fn with_small_bare_case(scene: fn()) {
-  with_case(() => {
-    for rows in [
-      "N,,memo.pdf,1,release,,", "M,,offer.txt,2,release,,\nA,M,advice.doc,3,withhold,,",
-    ] {
-      write_sheet(rows)
-      expect run_issue().exit_code == 0
-    }
-
-    copy_without_deliveries()
-    scene()
-  })
+// Leaves the case `bare` with two installments and no delivery. The last is the one that `open`
+// would finish.
+fn issue_two_and_move_them() {
+  issue_sheet("N,,memo.pdf,1,release,,")
+  issue_sheet("M,,offer.txt,2,release,,\nA,M,advice.doc,3,withhold,,")
+  copy_without_deliveries()
 }
 
 test "whatever fails, a delivery is rebuilt whole or not at all" with scenarios {
   set_time_limit(300s)
-  with_small_bare_case(() => {
+  with_plain_files(() => {
+    issue_two_and_move_them()
     check_all_or_nothing("rebuild bare VOL002 docs", ignored_files: ["bare/private/staging/"])
   })
 }
 
 test "a rebuild and another run act as if one ran after the other" with scenarios {
   set_time_limit(300s)
-  with_small_bare_case(() => {
+  with_plain_files(() => {
+    issue_two_and_move_them()
     write_sheet("P,,prices.xls,1,withhold,,")
     first = "rebuild bare VOL001 docs"
     second = each(first, "rebuild bare VOL002 docs", issue_command().replace("case", "bare"))
@@ -1186,7 +1027,8 @@ test "a rebuild and another run act as if one ran after the other" with scenario
 
 test "a file that changes during a rebuild isn't delivered" with scenarios {
   set_time_limit(300s)
-  with_small_bare_case(() => {
+  with_plain_files(() => {
+    issue_two_and_move_them()
     operation = each(1..=120)
     (result, swap) = sim.pause_at_file_operation(
       operation,
@@ -1202,48 +1044,6 @@ test "a file that changes during a rebuild isn't delivered" with scenarios {
   })
 }
 
-fn email_with_advice(price: Str) -> Text {
-  """
-    Subject: Offer
-    MIME-Version: 1.0
-    Content-Type: multipart/mixed; boundary=b
-
-    --b
-    Content-Type: text/plain
-
-    We can go to {price}.
-    --b
-    Content-Type: text/plain
-    Content-Disposition: attachment; filename=advice.txt
-
-    Our advice is to settle.
-    --b--
-
-    """
-}
-
-// In this new case, the archive and each e-mail have advice.txt inside them.
-fn with_advice_case(scene: fn()) {
-  scenarios.run(main, autostart: false, () => {
-    write_file("docs/advice.txt", "Our advice is to settle.\n")
-    write_file("docs/b.zip", "PK\u{3}\u{4}advice.txt\nOur advice is to settle.\n")
-    write_file("docs/m.eml", email_with_advice("90"))
-    write_file("docs/m-black.eml", email_with_advice("XX"))
-    write_file("docs/m-other.eml", email_with_advice("9X"))
-    write_file("docs/m-black.txt", "We can go to XX.\n")
-    write_file("docs/offer.txt", "We can go to 90.\n")
-    write_file("docs/fwd.txt", "See attached.\n")
-    write_file("docs/note.txt", "A note\n")
-    expect run_command("init case --prefix ACME").exit_code == 0
-    scene()
-  })
-}
-
-fn issue_blocked(rows: Str) {
-  write_changes(rows)
-  expect run_issue().exit_code == 1
-}
-
 fn has_advice(container: Str) -> Text {
   "{container} has advice.txt (A) inside it, which is kept back"
 }
@@ -1251,7 +1051,7 @@ fn has_advice(container: Str) -> Text {
 // The sheet is refused for the advice that's in this container, and nothing is recorded.
 fn expect_advice_found(rows: Str, container: Str) {
   before = files_below("case/")
-  write_changes(rows)
+  write_sheet(rows)
   refused = refusal("{has_advice(container)}. List that with each copy of it, or keep it back too")
   expect run_preview() == refused and run_issue() == refused
   expect files_below("case/") == before
@@ -1261,11 +1061,11 @@ const advice_below_m = "A,M,advice.txt,1,withhold,,"
 
 test "a blocked e-mail doesn't go out by being blacked out, unless that's as plain text"
     with scenarios {
-  with_advice_case(() => {
-    issue_blocked("M,,m.eml,1,release,,\n{advice_below_m}")
+  with_containers(() => {
+    issue_blocked_sheet("M,,m.eml,1,release,,\n{advice_below_m}")
     expect_advice_found("M,,m.eml,1,redact,m-black.eml,", "m-black.eml (M)")
 
-    write_changes("M,,m.eml,1,redact,m-black.txt,")
+    write_sheet("M,,m.eml,1,redact,m-black.txt,")
     expect run_preview() == CommandResult {
       stdout: """
         Delivery VOL001: ACME-0000001 to ACME-0000001, 1 document, 1 page
@@ -1285,26 +1085,26 @@ test "a blocked e-mail doesn't go out by being blacked out, unless that's as pla
 }
 
 test "nor if another version was blocked first" with scenarios {
-  with_advice_case(() => {
+  with_containers(() => {
     original = each("m.eml", "offer.txt")
-    issue_blocked("M,,{original},1,redact,m-other.eml,\n{advice_below_m}")
+    issue_blocked_sheet("M,,{original},1,redact,m-other.eml,\n{advice_below_m}")
     expect_advice_found("M,,{original},1,redact,m-black.eml,", "m-black.eml (M)")
   })
 }
 
 test "nor by being withheld alone, and then changed" with scenarios {
-  with_advice_case(() => {
-    issue_blocked("M,,m.eml,1,release,,\n{advice_below_m}")
-    issue_changes("M,,m.eml,1,withhold,,")
-    expect_advice_found("M,,m.eml,1,redact,m-black.eml,ACME-0000001", "m-black.eml (M)")
+  with_containers(() => {
+    issue_blocked_sheet("M,,m.eml,1,release,,\n{advice_below_m}")
+    issue_sheet("M,,m.eml,1,withhold,,")
+    expect_advice_found("M,,m.eml,1,redact,m-black.eml, > ACME-0000001", "m-black.eml (M)")
   })
 }
 
 test "a version isn't rebuilt once a file inside its original is kept back" with scenarios {
-  with_advice_case(() => {
-    issue_changes("M,,m.eml,1,redact,m-black.eml,")
-    issue_blocked("M,,m.eml,1,release,,\n{advice_below_m}")
-    issue_changes("M,,m.eml,1,redact,m-black.eml,")
+  with_containers(() => {
+    issue_sheet("M,,m.eml,1,redact,m-black.eml,")
+    issue_blocked_sheet("M,,m.eml,1,release,,\n{advice_below_m}")
+    issue_sheet("M,,m.eml,1,redact,m-black.eml,")
     copy_without_deliveries()
     expect run_rebuild("VOL001", "bare")
       == refusal("VOL001 can't be rebuilt: {has_advice("m-black.eml (M)")}")
@@ -1317,39 +1117,29 @@ const advice_alone = "A,,advice.txt,1,withhold,,"
 
 test "an issued archive doesn't go out again while a blocked row withholds a file inside it"
     with scenarios {
-  with_advice_case(() => {
-    issue_changes(archive_with_advice)
+  with_containers(() => {
+    issue_sheet(archive_with_advice)
     expect_advice_found("{advice_alone}\n{forwarded_archive}", "b.zip (Z)")
 
-    issue_blocked(advice_alone)
+    issue_blocked_sheet(advice_alone)
     expect_advice_found(forwarded_archive, "b.zip (Z)")
 
-    issue_changes("A,,advice.txt,1,release,,\n{forwarded_archive}")
+    issue_sheet("A,,advice.txt,1,release,,\n{forwarded_archive}")
   })
 }
 
 test "no later sheet can take a file out of an issued archive" with scenarios {
-  with_advice_case(() => {
-    issue_changes(archive_with_advice)
+  with_containers(() => {
+    issue_sheet(archive_with_advice)
     expect_advice_found("Z,,b.zip,1,release,,\n{advice_alone}", "b.zip (Z)")
   })
-}
-
-// Issues these sheets as a release that didn't know this e-mail for a container would have.
-fn issue_as_if_plain(name: Str, sheets: [Text]) {
-  email = read_file("docs/{name}") else panic("the case has that e-mail")
-  write_file("docs/{name}", "plain")
-  for rows in sheets { issue_changes(rows) }
-  saved = read_file(register_file) else panic("the case has a register")
-  write_file("docs/{name}", email)
-  write_file(register_file, saved.replace(documents.digest_of("plain"), documents.digest_of(email)))
 }
 
 fn forwarded_email(decision: Str) -> Text { "N,,fwd.txt,1,release,,\nM,N,m.eml,1,{decision}," }
 
 test "nor does a container that an earlier release issued with its attachment withheld"
     with scenarios {
-  with_advice_case(() => {
+  with_containers(() => {
     (name, decision) = each(("m.eml", "release,"), ("m-black.eml", "redact,m-black.eml"))
     issue_as_if_plain(name, ["M,,m.eml,1,{decision},\n{advice_below_m}"])
     expect_advice_found(forwarded_email(decision), "{name} (M)")
@@ -1357,7 +1147,7 @@ test "nor does a container that an earlier release issued with its attachment wi
 }
 
 test "nor is it rebuilt, in a delivery that has it without that attachment" with scenarios {
-  with_advice_case(() => {
+  with_containers(() => {
     (name, decision) = each(("m.eml", "release,"), ("m-black.eml", "redact,m-black.eml"))
     whole = "M,,m.eml,1,{decision},\n{advice_below_m}"
     issue_as_if_plain(name, [whole, forwarded_email(decision)])
@@ -1372,10 +1162,10 @@ const forwarded_copy = "M,,fwd.txt,1,release,,\nY,M,b.zip,1,release,,"
 
 test "repeating a blocked archive's row doesn't make the case forget what's inside it"
     with scenarios {
-  with_advice_case(() => {
-    issue_changes(archive_alone)
-    issue_blocked("{archive_alone}\nA,Z,advice.txt,1,withhold,,")
-    write_changes("{archive_alone}\nN,,note.txt,1,release,,")
+  with_containers(() => {
+    issue_sheet(archive_alone)
+    issue_blocked_sheet("{archive_alone}\nA,Z,advice.txt,1,withhold,,")
+    write_sheet("{archive_alone}\nN,,note.txt,1,release,,")
     expect run_command("issue case sheet.csv docs --approve ab2e5e760251") == CommandResult {
       stdout: """
         Groups: 1 included, 1 repeated, 0 blocked.
@@ -1394,40 +1184,38 @@ test "repeating a blocked archive's row doesn't make the case forget what's insi
 
 test "nor does issuing it without the row of an attachment that's only withheld later"
     with scenarios {
-  with_advice_case(() => {
+  with_containers(() => {
     archive = each(archive_alone, "Z,,offer.txt,1,redact,b.zip,")
-    issue_blocked("{archive}\nA,Z,advice.txt,1,release,,\nN,Z,note.txt,1,withhold,,")
-    issue_changes("{archive}\nN,Z,note.txt,1,release,,")
+    issue_blocked_sheet("{archive}\nA,Z,advice.txt,1,release,,\nN,Z,note.txt,1,withhold,,")
+    issue_sheet("{archive}\nN,Z,note.txt,1,release,,")
     expect_advice_found("{advice_alone}\n{forwarded_copy}", "b.zip (Z)")
 
     // With both of the blocked rows, it's a sheet that corrects a wrong parent.
-    write_changes("{advice_alone}\n{archive}")
+    write_sheet("{advice_alone}\n{archive}")
     corrected = run_preview()
     expect corrected.exit_code == 0
     expect corrected.stdout.contains("Warning: an earlier sheet had advice.txt (A) inside")
   })
 }
 
-const advice_clawback = "M,,offer.txt,1,release,,\nA,M,advice.txt,1,withhold,,ACME-0000004"
+const advice_clawback = "M,,offer.txt,1,release,,\nA,M,advice.txt,1,withhold,, > ACME-0000004"
 
 // VOL001 has the advice below a blacked-out e-mail, and VOL002 below that e-mail's plain original.
-fn with_released_offer(scene: fn()) {
-  with_advice_case(() => {
-    issue_changes("M,,offer.txt,1,redact,m-black.eml,\nA,M,advice.txt,1,release,,")
-    issue_changes("M,,offer.txt,1,release,,ACME-0000001\nA,M,advice.txt,1,release,,")
-    scene()
-  })
+fn black_out_offer_then_release_it() {
+  issue_sheet("M,,offer.txt,1,redact,m-black.eml,\nA,M,advice.txt,1,release,,")
+  issue_sheet("M,,offer.txt,1,release,, > ACME-0000001\nA,M,advice.txt,1,release,,")
 }
 
 test "a clawback recalls a blacked-out container that was issued above the file" with scenarios {
-  with_released_offer(() => {
+  with_containers(() => {
+    black_out_offer_then_release_it()
     recalls = """
       Recall: ACME-0000001 to ACME-0000001, in VOL001.
       Recall: ACME-0000002 to ACME-0000002, in VOL001.
       Recall: ACME-0000004 to ACME-0000004, in VOL002.
       """
 
-    write_changes(advice_clawback)
+    write_sheet(advice_clawback)
     expect run_preview() == CommandResult {
       stdout: """
         Delivery VOL003: ACME-0000005 to ACME-0000006, 2 documents, 2 pages
@@ -1462,25 +1250,26 @@ test "a clawback recalls a blacked-out container that was issued above the file"
 }
 
 test "that container is a recalled version until the file is released again" with scenarios {
-  with_released_offer(() => {
-    issue_changes(advice_clawback)
+  with_containers(() => {
+    black_out_offer_then_release_it()
+    issue_sheet(advice_clawback)
     copied = "X,,m-black.eml,1,release,,"
-    write_changes(copied)
+    write_sheet(copied)
     blocked = run_preview()
     expect blocked.exit_code == 1
     expect blocked.stdout.contains(
       "conflict: m-black.eml (M in VOL001) is recalled, but m-black.eml (X) is handed over"
     )
 
-    issue_changes("M,,offer.txt,1,release,,\nA,M,advice.txt,1,release,,ACME-0000006\n{copied}")
+    issue_sheet("M,,offer.txt,1,release,,\nA,M,advice.txt,1,release,, > ACME-0000006\n{copied}")
   })
 }
 
 test "a recalled page isn't rebuilt, even once its file is released again" with scenarios {
-  with_advice_case(() => {
-    issue_changes("A,,note.txt,1,release,,")
-    issue_changes("A,,note.txt,1,withhold,,ACME-0000001")
-    issue_changes("A,,note.txt,1,release,,ACME-0000002")
+  with_containers(() => {
+    issue_sheet("A,,note.txt,1,release,,")
+    issue_sheet("A,,note.txt,1,withhold,, > ACME-0000001")
+    issue_sheet("A,,note.txt,1,release,, > ACME-0000002")
     copy_without_deliveries()
     expect run_rebuild("VOL001", "bare") == refusal("""
       VOL001 can't be rebuilt: these documents can't go out now:
@@ -1493,7 +1282,7 @@ test "a recalled page isn't rebuilt, even once its file is released again" with 
 }
 
 test "a new case goes from init to status, with a repeat and a conflict on the way" with scenarios {
-  scenarios.run(main, autostart: false, () => {
+  with_empty_machine(() => {
     write_file("docs/offer.txt", "Our offer\n")
     write_file("docs/prices.pdf", "%PDF-1.4\nPay 90\n")
     write_file("docs/prices-black.pdf", "%PDF-1.4\nPay XX\n")
@@ -1573,7 +1362,7 @@ test "a new case goes from init to status, with a repeat and a conflict on the w
 const register_with_mended_version: [u8] = embed "golden/mended_version.json"
 
 test "a saved case knows a version's original, even once its blocked row is mended" with scenarios {
-  with_advice_case(() => {
+  with_containers(() => {
     write_file(register_file, register_with_mended_version)
     expect_advice_found("X,,m-black.eml,1,release,,", "m-black.eml (M)")
   })
@@ -1584,9 +1373,9 @@ const register_with_forgotten_enclosure: [u8] = embed "golden/forgotten_enclosur
 
 test "an e-mail isn't released with a blocked attachment that an earlier release forgot"
     with scenarios {
-  with_advice_case(() => {
+  with_containers(() => {
     write_file(register_file, register_with_forgotten_enclosure)
-    expect_advice_found("M,,m.eml,1,release,,ACME-0000001", "m.eml (M)")
+    expect_advice_found("M,,m.eml,1,release,, > ACME-0000001", "m.eml (M)")
   })
 }
 
@@ -1594,7 +1383,7 @@ test "an e-mail isn't released with a blocked attachment that an earlier release
 const register_with_missed_container: [u8] = embed "golden/missed_container.json"
 
 test "a rebuild finds the container that an older register doesn't mark" with scenarios {
-  with_advice_case(() => {
+  with_containers(() => {
     write_file(register_file, register_with_missed_container)
     remove_file("docs/advice.txt")
     expect run_rebuild("VOL001") == refusal("VOL001 can't be rebuilt: {has_advice("m.eml (M)")}")
@@ -1602,20 +1391,6 @@ test "a rebuild finds the container that an older register doesn't mark" with sc
 }
 
 fn contents_of(file: File) -> Text { "the text of {file.name}" }
-
-fn delivered_files() -> Map<Text, Text> { files_below("case/deliveries/") }
-
-// Returns every file in the folder, by its path there.
-fn files_below(folder: Str) -> Map<Text, Text> {
-  scenarios.main_host().edit_disk((edit disk) => {
-    var found = Map<Text, Text>()
-    for path, contents in disk.files {
-      if path.cut_text(folder).1 is some(name) { found[name] = contents.utf8_lossy() }
-    }
-
-    found
-  })
-}
 
 // Adds the files that the model expects in this installment, which may be none.
 fn add_delivery(edit expected: Map<Text, Text>, fates: [(ModelRow, Fate)]) {
@@ -1698,12 +1473,12 @@ type FewEdits = List<Edit> where it.size <= 6
 test "the commands deliver just what the model does" (innermost: File, changes: FewEdits)
     with scenarios {
   set_time_limit(300s)
-  with_case(() => compare_with_model(nested_sheet(innermost), changes))
+  with_plain_files(() => compare_with_model(nested_sheet(innermost), changes))
 }
 
 test "a group that's blocked, refused, mended, repeated and extended agrees with the model"
     with scenarios {
-  with_case(() => compare_with_model(nested_sheet(:d), [
+  with_plain_files(() => compare_with_model(nested_sheet(:d), [
     :delete(2),
     :add([Sketch { file: :d, parent: 1 }]),
     :decide(0, :blacked(:y)),
@@ -1715,7 +1490,7 @@ test "a group that's blocked, refused, mended, repeated and extended agrees with
 }
 
 test "decisions that are changed, refused and changed back agree with the model" with scenarios {
-  with_case(() => compare_with_model(overlapping_sheet(), [
+  with_plain_files(() => compare_with_model(overlapping_sheet(), [
     :change(6, :out, none),
     :change(1, :back, none),
     :change(2, :blacked(:b), none),

@@ -12,14 +12,17 @@ pub fn source(path: Str) -> Source {
   }
 }
 
-// Each line is a row's first six cells. One that replaces a document ends as in " > P-0000001".
-pub fn sheet_of(lines: [Text]) -> Text {
+// Each line has a cell for each column. One that replaces a document ends as in " > P-0000001".
+pub fn sheet_of(
+  lines: [Text],
+  columns: Str = "id,parent,file,pages,decision,redacted_file",
+) -> Text {
   rows = lines.map(line => {
     (cells, replaces) = line.cut_text(" > ")
     "{cells},{replaces else ""}"
   })
 
-  "id,parent,file,pages,decision,redacted_file,replaces\n{rows.join("\n")}"
+  "{columns},replaces\n{rows.join("\n")}"
 }
 
 pub fn groups_of(lines: [Text]) -> List<Group> {
