@@ -1,396 +1,25 @@
-// These tests run the real main on a simulated machine.
+// These tests, and those in commands/, run the real main on a simulated machine.
 import sim
 import server/scenarios {
   check_all_or_nothing, check_concurrent, CommandResult, read_file, remove_file, run_command,
   write_file,
-}
-import ./commands/fixtures {
-  advice_as_pdf, attach_advice_as_pdf, clawback, court_order, first_release_register, first_sheet,
-  issue_as_if_plain, offer_email, register_before_changes, with_containers, with_empty_case,
-  with_one_installment, with_plain_files,
-}
-import ./commands/helpers {
-  approval, copy_without_deliveries, delivered_files, files_below, issue_blocked_sheet,
-  issue_command, issue_sheet, refusal, register_file, run_issue, run_preview, run_rebuild, status,
-  write_sheet,
 }
 import ./documents
 import ./model {
   Edit, edited, Fate, File, Model, ModelRow, nested_sheet, overlapping_sheet, page, Sketch,
 }
 import ./samples
+import ./commands/fixtures {
+  advice_as_pdf, attach_advice_as_pdf, clawback, court_order, first_release_register,
+  issue_as_if_plain, offer_email, register_before_changes, with_containers, with_one_installment,
+  with_plain_files,
+}
+import ./commands/helpers {
+  copy_without_deliveries, delivered_files, files_below, issue_blocked_sheet, issue_command,
+  issue_sheet, refusal, register_file, run_issue, run_preview, run_rebuild, status, write_sheet,
+}
 
 pub fn with_empty_machine(scene: fn()) { scenarios.run(main, autostart: false, scene) }
-
-test "a case starts at page 1, or where it's told to" with scenarios {
-  with_plain_files(() => {
-    expect run_command("status case")
-      == CommandResult { stdout: "Next is VOL001, from P-0000001.\n" }
-    expect run_command("init other --prefix ACME --start 501").exit_code == 0
-    expect run_command("status other").stdout == "Next is VOL001, from ACME-0000501.\n"
-  })
-}
-
-test "a bad prefix or first page starts no case" with scenarios {
-  with_plain_files(() => {
-    options = each("", "--prefix ../A", "--prefix A --start 0")
-    expect run_command("init other {options}").exit_code == 2
-    expect run_command("status other") == refusal(case_folder.Problem.no_case.message)
-  })
-}
-
-test "a prefix of more than 64 characters is refused, and nothing is made" with scenarios {
-  with_plain_files(() => {
-    result = run_command("init other --prefix {"A".repeat(each(65, 250))}")
-    expect result.exit_code == 2 and result.stdout == "" and result.stderr.contains("64")
-    expect not scenarios.main_host()
-      .edit_disk((edit disk) => { disk.files.any((path, _) => path.contains("other")) })
-  })
-}
-
-test "a case that already has a longer prefix still opens, and can be issued" with scenarios {
-  with_plain_files(() => {
-    prefix = "A".repeat(100)
-    write_file(
-      register_file,
-      `{"prefix":"P","first_page":1,"installments":[]}`.replace("P", prefix),
-    )
-    expect run_issue().exit_code == 0
-    expect status().ends_with("Next is VOL002, from {prefix}-0000008.\n")
-  })
-}
-
-test "a case can't be started again, even if its register is lost" with scenarios {
-  with_plain_files(() => {
-    expect run_command("init case --prefix Q") == refusal(case_folder.Problem.case_exists.message)
-    remove_file(register_file)
-    write_file("case/private/VOL001-log.csv", "")
-    expect run_command("init case --prefix P") == refusal(case_folder.Problem.case_exists.message)
-  })
-}
-
-test "a case can't be started in a folder that has only deliveries left" with scenarios {
-  with_plain_files(() => {
-    write_file("other/deliveries/VOL001/index.csv", "")
-    expect run_command("init other --prefix P") == refusal(case_folder.Problem.case_exists.message)
-  })
-}
-
-test "of two runs that start the same case at once, only one does" with scenarios {
-  set_time_limit(300s)
-  with_plain_files(() => check_concurrent("init other --prefix A", "init other --prefix B"))
-}
-
-test "a damaged register is reported, and left as it is" with scenarios {
-  with_plain_files(() => {
-    write_file(register_file, "\{")
-    result = run_command("status case")
-    expect result.exit_code == 2
-      and result.stderr.starts_with("stager: the case's register is damaged")
-    expect read_file(register_file) == "\{"
-  })
-}
-
-test "a preview shows the delivery and the private log, and issues nothing" with scenarios {
-  with_plain_files(() => {
-    saved = read_file(register_file)
-    result = run_preview()
-    expect result.exit_code == 0 and result.stdout.cut_text("--approve").0 == """
-      Delivery VOL001: P-0000001 to P-0000007, 4 documents, 7 pages
-        P-0000001/P-0000001.txt  copy of offer.txt
-        P-0000001/P-0000003.pdf  copy of prices-r.pdf
-        P-0000001/P-0000006.txt  generated
-        P-0000007/P-0000007.pdf  copy of memo.pdf
-        index.csv                generated
-
-      Private log, not for handover
-        id  parent  decision  reason        outcome   details
-        M1          release                 included  P-0000001 to P-0000002
-        A1  M1      redact    trade secret  included  P-0000003 to P-0000005
-        A2  A1      withhold  privileged    included  P-0000006 to P-0000006
-        M2          release                 included  P-0000007 to P-0000007
-        M3          release                 repeated  repeats the group at P-0000007
-
-      Groups: 2 included, 1 repeated, 0 blocked.
-      To issue VOL001, run `stager issue` with\u{20}
-      """
-    expect read_file(register_file) == saved and run_preview() == result
-  })
-}
-
-test "one long reason doesn't lengthen the preview's other lines" with scenarios {
-  with_plain_files(() => {
-    write_sheet(first_sheet.replace("privileged", "privileged ".repeat(100)))
-    expect run_preview().stdout.lines().count(line => line.size > 100) == 1
-  })
-}
-
-test "a long cell is shown whole, and only lengthens the lines that show it" with scenarios {
-  with_plain_files(() => {
-    long = "long/".repeat(40) + "name"
-    write_file("docs/{long}", "a new letter")
-    row = each(
-      "{long},M1,memo.pdf,1,release,,\nC,{long},memo.pdf,1,release,,",
-      "B,M1,{long},1,release,,",
-      "B,M1,memo.pdf,1,release,,{long}",
-    )
-
-    write_sheet("{first_sheet}\n{row}\n{each("", "D,,offer.txt,2,withhold,,")}")
-    output = run_preview().stdout + run_issue().stdout + status()
-    expect output.contains(long)
-    expect output.lines().all(line => line.contains(long) or line.size < long.size)
-  })
-}
-
-test "a preview exits with 1 if a group is blocked" with scenarios {
-  with_plain_files(() => {
-    write_sheet("A,,advice.doc,1,withhold,,\nB,,advice copy.doc,1,release,,")
-    result = run_preview()
-    expect result.exit_code == 1
-    expect result.stdout.ends_with(
-      "0 included, 0 repeated, 2 blocked.\nThere's nothing to issue. To record which rows are "
-        + "blocked, run `stager issue` with --approve {approval()}\n"
-    )
-  })
-}
-
-test "each file that's missing or outside the documents' folder is reported" with scenarios {
-  with_plain_files(() => {
-    write_sheet("A,,gone.doc,1,withhold,,\nB,,memo.pdf,1,redact,../sheet.csv,")
-    expect run_preview() == refusal("""
-      the sheet can't be used:
-        line 2: docs/gone.doc: no such file or folder
-        line 3: docs/../sheet.csv (a path in a folder can't have . or .. as a name, an extra slash or a NUL): the path or the operation is invalid
-      """)
-  })
-}
-
-test "a file whose name has a space at one end is never taken for another" with scenarios {
-  with_plain_files(() => {
-    name = each(" memo.pdf", "memo.pdf ")
-    write_sheet(
-      each("A,,{name},1,release,,", "A,,{name},1,withhold,,", "A,,offer.txt,1,redact,{name},")
-    )
-    expect run_preview().exit_code == 0  // So far, it's just a stray space.
-
-    write_file("docs/{name}", "another memo")
-    expect run_preview() == refusal(
-      "the sheet can't be used:\n  line 2: rename \"{name}\", which begins or ends with a space"
-    )
-  })
-}
-
-test "an issue copies out the approved versions, and keeps the log apart" with scenarios {
-  with_plain_files(() => {
-    expect run_issue() == CommandResult {
-      stdout: """
-        Groups: 2 included, 1 repeated, 0 blocked.
-        Issued VOL001: P-0000001 to P-0000007, 4 documents, 7 pages
-        Hand over deliveries/VOL001, and keep private/VOL001-log.csv.
-
-        """,
-    }
-
-    group = "case/deliveries/VOL001/P-0000001"
-    expect read_file("{group}/P-0000001.txt") == "the offer"
-    expect read_file("{group}/P-0000003.pdf") == "###### prices"
-    expect read_file("{group}/P-0000006.txt") == "P-0000006\n\nThis document has been withheld.\n"
-    expect read_file("case/deliveries/VOL001/index.csv")?.lines().size == 5
-    expect scenarios.holds(read_file("case/private/VOL001-log.csv"), "privileged,40,advice.doc")
-    expect scenarios.count_files_containing("SECRET") == 3  // Just those in docs.
-  })
-}
-
-test "the next installment continues the numbers, even if the last one's files are gone"
-    with scenarios {
-  with_plain_files(() => {
-    expect run_issue().exit_code == 0
-    remove_file("case/deliveries/VOL001/index.csv")
-    remove_file("case/private/VOL001-log.csv")
-    write_file("docs/new.pdf", "a new letter")
-    write_sheet("N,,new.pdf,5,release,,\n{first_sheet}")
-    expect run_issue().stdout.contains("Issued VOL002: P-0000008 to P-0000012, 1 document")
-    expect read_file("case/deliveries/VOL002/P-0000008/P-0000008.pdf") == "a new letter"
-  })
-}
-
-test "nothing is issued if the sheet, a file or the case has changed since the preview"
-    with scenarios {
-  with_plain_files(() => {
-    command = issue_command()
-    match each(0..4) {
-      0 => write_sheet(first_sheet.replace("2,release", "2,withhold"))
-      1 => write_file("docs/prices-r.pdf", "SECRET prices, badly blacked out")
-      2 => write_file("docs/advice.doc", "other advice")
-      else => {
-        issue_sheet("N,,offer.txt,2,release,,")
-        write_sheet(first_sheet)
-      }
-    }
-
-    before = status()
-    expect run_command(command)
-      == refusal("that isn't the code for what would be issued now. Preview it again")
-    expect status() == before
-  })
-}
-
-test "a preview is issued only once" with scenarios {
-  with_plain_files(() => {
-    command = issue_command()
-    expect run_command(command).exit_code == 0
-    expect run_command(command) == refusal("that preview has already been issued, as VOL001")
-  })
-}
-
-test "blocked groups take no numbers, and go out later once they're mended" with scenarios {
-  with_plain_files(() => {
-    rest = "\nB,,advice.doc,1,withhold,,\nC,,memo.pdf,4,release,,"
-    issue_blocked_sheet("A,,advice copy.doc,1,release,,{rest}")
-    issue_sheet("A,,advice copy.doc,1,withhold,,{rest}")
-    expect status() == """
-      VOL001: P-0000001 to P-0000004, 1 document, 4 pages
-      VOL002: P-0000005 to P-0000005, 1 document, 1 page
-      Next is VOL003, from P-0000006.
-
-      """
-  })
-}
-
-test "a register from an old backup can't issue the same numbers again" with scenarios {
-  with_plain_files(() => {
-    backup = read_file(register_file) else panic("the case has a register")
-    expect run_issue().exit_code == 0
-    write_file(register_file, backup)
-    expect run_preview() == refusal(
-      "deliveries/VOL001 exists, but isn't in the case's register. Restore the latest register"
-    )
-  })
-}
-
-test "an old register is refused if any later delivery or log is left" with scenarios {
-  with_plain_files(() => {
-    (found, inside) = each(
-      ("deliveries/VOL002", "/index.csv"),
-      ("private/VOL001-log.csv", ""),
-      ("private/VOL1000-log.csv", ""),
-    )
-
-    write_file("case/{found}{inside}", "")
-    expect run_preview()
-      == refusal("{found} exists, but isn't in the case's register. Restore the latest register")
-  })
-}
-
-test "the team's own files in a case aren't taken for a later installment's" with scenarios {
-  with_plain_files(() => {
-    write_file("case/private/VOL002-sheet.csv", "")
-    write_file("case/deliveries/VOL002-letter.pdf", "")
-    expect run_issue().exit_code == 0
-  })
-}
-
-test "whatever fails, an installment is issued whole or not at all" with scenarios {
-  set_time_limit(300s)
-  with_plain_files(() => {
-    issue_sheet("N,,memo.pdf,1,release,,")
-    write_sheet("M,,offer.txt,2,release,,\nA,M,advice.doc,3,withhold,,")
-    check_all_or_nothing(issue_command(), reads: ["status case"])
-  })
-}
-
-test "whatever fails, blocked rows are all remembered or none is" with scenarios {
-  set_time_limit(300s)
-  with_plain_files(() => {
-    write_sheet("A,,advice.doc,1,withhold,,\nB,,advice copy.doc,1,release,,")
-    check_all_or_nothing(issue_command(), reads: ["status case"])
-  })
-}
-
-test "whatever fails, a case can still be started" with scenarios {
-  with_plain_files(() => check_all_or_nothing("init other --prefix Q", reads: ["status other"]))
-}
-
-test "two runs at once act as if one ran after the other" with scenarios {
-  set_time_limit(300s)
-  with_plain_files(() => {
-    first = issue_command()
-    write_sheet("N,,memo.pdf,1,release,,", "other.csv")
-    code = run_command("preview case other.csv docs").stdout.cut_last(' ').1 else ""
-    second = each(
-      "issue case other.csv docs --approve {code.trim()}",
-      first,
-      "preview case other.csv docs",
-    )
-
-    check_concurrent(first, second)
-  })
-}
-
-test "an original that's put in place of its approved version mid-issue isn't delivered"
-    with scenarios {
-  set_time_limit(300s)
-  with_plain_files(() => {
-    write_sheet("A,,prices.xls,3,redact,prices-r.pdf,")
-    command = issue_command()
-    operation = each(1..=200)
-    (result, swap) = sim.pause_at_file_operation(
-      operation,
-      1m,
-      () => run_command(command),
-      _ => write_file("docs/prices-r.pdf", "SECRET prices"),
-    )
-
-    if operation == 200 { expect swap is none }  // So no operation was left out.
-
-    delivered = read_file("case/deliveries/VOL001/P-0000001/P-0000001.pdf")
-    expect delivered == if result.exit_code == 0 { "###### prices" } else { none }
-    expect status().starts_with("VOL001") == (result.exit_code == 0)
-  })
-}
-
-test "blocked rows are remembered, even if their sheet delivers nothing" with scenarios {
-  with_plain_files(() => {
-    other_row = each("", "C,,memo.pdf,1,release,,")
-    issue_blocked_sheet("A,,advice.doc,1,withhold,,\nB,,advice copy.doc,1,release,,\n{other_row}")
-    expect status().contains("mended:\n  A  withhold  advice.doc\n  B  release   advice copy.doc\n")
-
-    write_sheet("B,,advice copy.doc,1,release,,")
-    expect run_preview().stdout.contains("advice.doc (A, blocked in an earlier sheet) is withheld")
-  })
-}
-
-test "a preview says how to mend a row that was blocked earlier, and doing so frees its file"
-    with scenarios {
-  with_empty_case("ACME", () => {
-    write_file("docs/a.pdf", "%PDF-1.4\nPrices\n")
-    write_file("docs/b.pdf", "%PDF-1.4\nTerms\n")
-    issue_blocked_sheet("1,,a.pdf,1,release,,\n2,,a.pdf,1,withhold,,")
-    write_sheet("1,,a.pdf,1,release,,\n2,,b.pdf,1,withhold,,")
-    expect run_preview() == CommandResult {
-      exit_code: 1,
-      stdout: """
-        Delivery VOL001: ACME-0000001 to ACME-0000001, 1 document, 1 page
-          ACME-0000001/ACME-0000001.txt  generated
-          index.csv                      generated
-
-        Private log, not for handover
-          id  parent  decision  reason  outcome   details
-          1           release           blocked   conflict: a.pdf (2, blocked in an earlier sheet) is withheld, but a.pdf (1) is handed over
-          2           withhold          included  ACME-0000001 to ACME-0000001
-
-        To mend a row that was blocked in an earlier sheet, list it again with the same id and file.
-        Groups: 1 included, 0 repeated, 1 blocked.
-        To issue VOL001, run `stager issue` with --approve 81285697aa05
-
-        """,
-    }
-
-    expect run_issue().stdout.starts_with("Groups: 1 included, 0 repeated, 1 blocked.\n")
-    write_sheet("1,,a.pdf,1,release,,\n2,,a.pdf,1,release,,")
-    expect run_issue().exit_code == 0 and not status().contains("Blocked")
-  })
-}
 
 test "a message isn't released with a withheld attachment still inside it" with scenarios {
   with_plain_files(() => {
@@ -515,114 +144,6 @@ test "a preview warns of an attachment that's taken out of its container, and an
     issued = run_issue()
     expect issued.exit_code == 0 and issued.stdout.starts_with("Groups: 2 included")
     expect scenarios.count_files_containing("Warning") == 0
-  })
-}
-
-test "identical files that go out have to have the same page count" with scenarios {
-  with_plain_files(() => {
-    write_sheet("A,,memo.pdf,1,release,,\nB,,prices.xls,2,redact,memo copy.pdf,")
-    expect run_preview() == refusal(
-      "the sheet can't be used:\n  line 3: pages is 2, but it's 1 for an identical file on line 2"
-    )
-  })
-}
-
-test "a preview warns of a page count that differs from an earlier installment's" with scenarios {
-  with_empty_case("ACME", () => {
-    write_file("docs/a.pdf", "%PDF-1.4\nPrices\n")
-    write_file("docs/b.pdf", "%PDF-1.4\nTerms\n")
-    write_file("docs/m.txt", "First note\n")
-    write_file("docs/n.txt", "Second note\n")
-    issue_sheet("A,,a.pdf,3,release,,\nB,,b.pdf,4,release,,")
-    write_sheet("M,,m.txt,1,release,,\nB,M,b.pdf,2,release,,")
-    issued = run_issue()
-    expect issued.exit_code == 0 and issued.stdout.starts_with("Groups: 1 included")
-
-    write_file(
-      "sheet.csv",
-      """
-        id,parent,file,pages,decision,Notes,Notes
-        N,,n.txt,1,release,x,y
-        A,N,a.pdf,5,release,x,y
-        B,N,b.pdf,2,release,x,y
-        """,
-    )
-
-    expect run_preview() == CommandResult {
-      stdout: """
-        Delivery VOL003: ACME-0000011 to ACME-0000018, 3 documents, 8 pages
-          ACME-0000011/ACME-0000011.txt  copy of n.txt
-          ACME-0000011/ACME-0000012.pdf  copy of a.pdf
-          ACME-0000011/ACME-0000017.pdf  copy of b.pdf
-          index.csv                      generated
-
-        Private log, not for handover
-          id  parent  decision  reason  outcome   details
-          N           release           included  ACME-0000011 to ACME-0000011
-          A   N       release           included  ACME-0000012 to ACME-0000016
-          B   N       release           included  ACME-0000017 to ACME-0000018
-
-        Warning: a.pdf (A) has a page count of 5, but an identical file had 3, from ACME-0000001.
-        Groups: 1 included, 0 repeated, 0 blocked.
-        To issue VOL003, run `stager issue` with --approve 528d16c2b96d
-
-        """,
-    }
-  })
-}
-
-test "a withheld file's page counts may differ, since they fix no numbers" with scenarios {
-  with_plain_files(() => {
-    write_sheet("A,,advice.doc,1,withhold,,\nB,,advice copy.doc,2,withhold,,")
-    expect run_preview().exit_code == 0
-  })
-}
-
-test "no delivered file or name shows an id, a file's name or a reason" with scenarios {
-  with_plain_files(() => {
-    for name in ["a.hush", "b.doc", "c.pdf", "d.xls"] {
-      write_file("docs/hush/hush-{name}", name[..1])
-    }
-
-    write_sheet("""
-      hush1,,hush/hush-a.hush,1,release,,hush
-      hush2,hush1,hush/hush-b.doc,1,redact,hush/hush-c.pdf,hush
-      hush3,hush2,hush/hush-d.xls,1,withhold,,hush
-      """)
-
-    expect run_issue().exit_code == 0 and delivered_files().size == 4
-    expect not delivered_files().any((path, contents) => "{path} {contents}".contains("hush"))
-  })
-}
-
-test "a case from the first release keeps its numbers, its repeats and its blocked rows"
-    with scenarios {
-  with_plain_files(() => {
-    write_file(register_file, first_release_register)
-    write_file("docs/draft.doc", "a draft")
-    write_file("docs/new.pdf", "a new letter")
-    write_sheet("""
-      1,,offer.txt,2,release,,
-      2,1,memo.pdf,1,release,,
-      3,1,prices.xls,3,redact,prices-r.pdf,
-      4,3,advice.doc,40,withhold,,
-      5,1,memo.pdf,1,release,,
-      6,,memo.pdf,1,release,,
-      7,,draft.doc,1,release,,
-      8,,new.pdf,2,release,,
-      """)
-
-    expect run_issue().stdout.starts_with("Groups: 1 included, 2 repeated, 1 blocked.\n")
-    expect status() == """
-      VOL001: P-0000001 to P-0000009, 6 documents, 9 pages
-      VOL002: P-0000010 to P-0000011, 1 document, 2 pages
-      Blocked, and not yet mended:
-        Z  release   bundle.zip
-        Y  withhold  draft.doc
-        7  release   draft.doc
-      Next is VOL003, from P-0000012.
-
-      """
   })
 }
 
