@@ -79,6 +79,14 @@ pub fn with_containers(scene: fn()) {
   })
 }
 
+pub fn has_advice(container: Str) -> Text {
+  "{container} has advice.txt (A) inside it, which is kept back"
+}
+
+pub const advice_below_m = "A,M,advice.txt,1,withhold,,"
+
+pub fn forwarded_email(decision: Str) -> Text { "N,,fwd.txt,1,release,,\nM,N,m.eml,1,{decision}," }
+
 pub const advice_as_pdf = """
   Content-Type: application/pdf
   Content-Disposition: attachment; filename=advice.pdf
