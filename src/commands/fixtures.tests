@@ -8,6 +8,7 @@ import ./helpers { issue_sheet, register_file, write_sheet }
 // Earlier releases saved these. Don't make them again with a later one, or they would show nothing.
 pub const first_release_register: [u8] = embed "../golden/register.json"
 pub const register_before_changes: [u8] = embed "../golden/before_changes.json"
+pub const register_before_rebuilds: [u8] = embed "../golden/before_rebuilds.json"
 
 pub fn with_empty_case(prefix: Str, scene: fn()) {
   with_empty_machine(() => {
@@ -150,3 +151,20 @@ pub const clawback = """
   Q2,N2,prices.pdf,3,withhold,,
   T,,terms.pdf,2,redact,terms-2.pdf, > ACME-0000011
   """
+
+// VOL002 releases the advice that VOL001 withheld, and VOL003's letter is lost. No delivery or log
+// is left, nor any original that's kept back.
+pub fn with_deliveries_moved_away(scene: fn()) {
+  with_empty_machine(() => {
+    write_file(register_file, register_before_rebuilds)
+    for folder in ["docs", "edited"] {
+      write_file("{folder}/offer.txt", "Our offer\n")
+      write_file("{folder}/mail/prices.pdf", "%PDF-1.4\nPrices\n")
+    }
+
+    write_file("docs/advice.pdf", "%PDF-1.4\nOur advice is to settle.\n")
+    write_file("docs/terms-1.pdf", "%PDF-1.4\nPay XX by May\n")
+    write_file("edited/advice.pdf", "%PDF-1.4\nOur advice is to appeal.\n")
+    scene()
+  })
+}
