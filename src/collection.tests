@@ -95,7 +95,7 @@ test "a file whose bytes can't be searched is a container, whatever it's called"
   }
 }
 
-test "a file of those kinds with no attachment, or a picture, isn't a container" {
+test "a searchable file with no attachment, or a picture, isn't a container" {
   for (name, start, _) in carriers() {
     expect not inspected(name, concat([start, "We begin 6 March.\n".repeat(9_000)])).is_container
   }

@@ -18,7 +18,7 @@ test "an archive or an Outlook file is recognized by its extension" {
   expect is_container("a.{extension}", "")
 }
 
-test "if its name says nothing, it's recognized by its first bytes" {
+test "an archive whose name says nothing is recognized by its first bytes" {
   head = each(
     "504b03041400",
     "377abcaf271c",

@@ -35,13 +35,13 @@ test "leaving out a kept-back attachment's row doesn't release its container" {
   expect outcome([nested, ["O,,o,1,release,"], nested[..each(1, 2)]]) == "refused: B is in M"
 }
 
-test "nor does leaving out an attachment that conflicts" {
+test "leaving out an attachment that conflicts doesn't release its container" {
   (attached, withheld) = ("A,M,x,1,release,", "B,,x,1,withhold,")
   expect outcome([[archive, attached, withheld], [archive]]) == "refused: A is in M"
   expect outcome([[withheld], [archive, attached], [archive]]) == "refused: A is in M"
 }
 
-test "nor does listing a copy of the container with no attachments" {
+test "listing a copy of a blocked container with no attachments doesn't release it" {
   copied = each("N,,m.bin,1,release,", "N,,n,1,redact,m.zip")
   expect outcome([[archive, "A,M,x,1,release,", "B,,x,1,withhold,", copied]])
     == "refused: A is in M"
@@ -74,7 +74,7 @@ test "a container stays refused after its attachments have gone out without it" 
   expect outcome([nested, printout, [archive]]) == "refused: B is in M"
 }
 
-test "or after the row between it and a kept-back attachment has" {
+test "a container stays refused after the row between it and a kept-back attachment has gone out" {
   expect outcome([nested, ["A,,a,1,release,"], [archive]]) == "refused: B is in M"
 }
 
@@ -111,7 +111,7 @@ test "whichever of its rows are listed in between, a withheld file's container n
 }
 
 // No sheet here releases x, or lists it outside a container that the sheet lists too.
-test "nor does a blacked-out version, under its own row or any other" {
+test "a version with a withheld file inside never goes out, under its own row or any other" {
   original = each("m", "m.zip")
   top: (Str, Str) = ("M", "{original},1,redact,v.zip")
   (middle, mended_middle) = each(
@@ -221,7 +221,7 @@ test "a blocked container doesn't get out by being withheld alone and then chang
   expect issue_all(edit register, [between, [changed_archive]]) == "refused: B is in M"
 }
 
-test "it does once its attachment is released, or moved" {
+test "a container that was withheld alone goes out once its attachment is released, or moved" {
   earlier: List<List<Text>> = [nested, withheld_alone, ["B,,x,1,withhold,"]]
   expect outcome(earlier + [[changed_archive, "C,,x,1,release, > P-0000002"]]) == "M C"
   expect outcome(earlier + [[changed_archive, "B,,x,1,withhold,"]]) == "M"
@@ -241,7 +241,7 @@ test "an attachment is only clawed back if its released container is changed too
   expect outcome([with_attachment, [changed, clawback]]) == "M A"
 }
 
-test "giving the container another name doesn't get round that, then or later" {
+test "renaming a container doesn't let it out with a clawed-back attachment, then or later" {
   expect outcome([with_attachment, ["M,,m.docx,1,release,", clawback]]) == "refused: A is in M"
   expect outcome([
     with_attachment,
@@ -257,7 +257,7 @@ test "a version that had a clawed-back file inside it doesn't go out again" {
   expect outcome([version_above_x, released_above_x, ["N,,v.zip,1,release,"]]) == ""
 }
 
-test "nor does one that an earlier release didn't recall, and a later change recalls it" {
+test "a version that an earlier release didn't recall is refused, and a later change recalls it" {
   var register = Register("P", 1)
   _ = issue_all(edit register, [version_above_x])
   register.add(numbering.number(3, groups_of(released_above_x)), "code", [2])

@@ -84,7 +84,7 @@ test "a changed group's first listing goes out again, in the sheet's order" {
     == "O included, 1 included, M repeated, O 4-4, 1 5-6, 2 7-15"
 }
 
-test "from then on it's the new decision that counts, and the sheet can be used again" {
+test "after a change it's the new decision that counts, and the sheet can be used again" {
   expect planned([message, released, released]) == "M repeated"
   expect planned([message, released, ["B,,a,9,release,"]]) == "B included, B 15-23"
   expect planned([message, released, message]) == "M blocked"
@@ -97,7 +97,7 @@ test "a change is refused unless every group with that original is listed as it 
   }
 }
 
-test "or if one of them is blocked" {
+test "a change is refused if a group with that original is blocked" {
   sheet: List<Text> = each(
     ["M,,m,2,withhold,", released[1]],
     released + ["B,,a,9,withhold,"],

@@ -87,12 +87,15 @@ test "a series of sheets agrees with a simple model" (sheets: List<List<Sketch>>
   compare_with_model(sheets.map(sketches => edited([], :add(sketches))))
 }
 
-test "a sheet that's edited again and again agrees with it" (innermost: File, changes: List<Edit>) {
+test "a sheet that's edited again and again agrees with the model" (
+  innermost: File,
+  changes: List<Edit>,
+) {
   set_time_limit(300s)
   compare_with_model(series(nested_sheet(innermost), changes))
 }
 
-test "any three small edits to a blocked container's rows agree with it" {
+test "any three small edits to a blocked container's rows agree with the model" {
   var changes: List<Edit> = [:add([Sketch { file: :z }]), :add([Sketch { file: :d }])]
   for row in [u8(0), 1, 2] {
     changes.append([:delete(row), :detach(row), :decide(row, :out), :decide(row, :back)])
@@ -107,7 +110,7 @@ test "any three small edits to a blocked container's rows agree with it" {
   }
 }
 
-test "any three small edits to a blocked blacked-out version's rows agree with it" {
+test "any three small edits to a blocked blacked-out version's rows agree with the model" {
   sheet = edited([], :add([
     Sketch { file: each(:b, :z), unusual: :blacked(:y), rarity: 3 },
     Sketch { file: :a, parent: 0 },
@@ -148,7 +151,7 @@ fn compare_every_series(sheets: [List<ModelRow>], length: Int) {
   for one in all { compare_with_model(one) }
 }
 
-test "any four sheets that name a message's versions, or list what's inside them, agree with it" {
+test "any four sheets that name a message's versions, or list their contents, agree with the model" {
   set_time_limit(300s)
   (original, other) = each((File.z, Ruled.out), (File.b, Ruled.blacked(:z)))
   listings: List<List<Sketch>> = [
@@ -165,7 +168,7 @@ test "any four sheets that name a message's versions, or list what's inside them
   compare_every_series(sheets + [edited(sheets[2], :change(0, :blacked(:y), none))], 4)
 }
 
-test "any four sheets that list containers with or without what's inside them agree with it" {
+test "any four sheets that list containers with or without their contents agree with the model" {
   set_time_limit(300s)
   outer = each(group(:z, :out, :y), group(:b, :blacked(:z), :y))
   listings: List<List<Sketch>> = [
@@ -181,12 +184,12 @@ test "any four sheets that list containers with or without what's inside them ag
   compare_every_series(listings.map(sketches => edited([], :add(sketches))), 4)
 }
 
-test "a sheet whose issued decisions are edited agrees with it" (changes: List<Edit>) {
+test "a sheet whose issued decisions are edited agrees with the model" (changes: List<Edit>) {
   set_time_limit(300s)
   compare_with_model(series(overlapping_sheet(), changes))
 }
 
-test "any three changes to groups that share their files agree with it" {
+test "any three changes to groups that share their files agree with the model" {
   set_time_limit(300s)
   var changes: List<Edit> = [
     :turn_over,
@@ -209,7 +212,7 @@ test "any three changes to groups that share their files agree with it" {
   }
 }
 
-test "any three changes to a file and the containers above it agree with it" {
+test "any three changes to a file and the containers above it agree with the model" {
   set_time_limit(300s)
   sheet = edited([], :add([
     Sketch { file: :b, unusual: :blacked(:y), rarity: 3 },

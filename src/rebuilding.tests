@@ -39,14 +39,14 @@ test "a clawed-back original isn't rebuilt, even once it's released again" {
   expect outcome(sheets + [change("release,", 2)]) == recalled_page
 }
 
-test "nor is a recalled version, even once its original is released or changed back to it" {
+test "a recalled version isn't rebuilt, even once its original is released or changed back to it" {
   sheets: List<List<Text>> = [blacked_out, change(each("withhold,", "redact,w"), 1)]
   expect outcome(sheets)
     == "conflict: v (T in VOL001) is recalled, but v (T in VOL001) is handed over"
   expect outcome(sheets + [change(each("release,", "redact,v"), 2)]) == recalled_page
 }
 
-test "nor is a replaced version that has since been withheld, though it was never recalled" {
+test "a replaced version that has since been withheld isn't rebuilt, though it was never recalled" {
   expect outcome([blacked_out, change("release,", 1), ["X,,v.pdf,1,withhold,"]])
     == "conflict: v.pdf (X in VOL003) is withheld, but v (T in VOL001) is handed over"
 }
@@ -59,7 +59,7 @@ test "a blocked row that conflicts with the delivery stops it until it's mended"
   expect outcome(sheets + [["X,,t.pdf,1,{issued}"]]) == "rebuilt"
 }
 
-test "a blocked row that agrees with the delivery doesn't" {
+test "a blocked row that agrees with the delivery doesn't stop it" {
   expect outcome([released, released + ["A,T,a,1,release,", "B,,a,1,withhold,"]]) == "rebuilt"
 }
 
@@ -69,7 +69,7 @@ test "a container that went out alone isn't rebuilt once a file inside it is kep
   expect outcome([alone, alone + ["A,Z,a,1,release,"], ["B,,a,1,withhold,"]]) == "z.zip has a"
 }
 
-test "nor is a blacked-out container that went out alone, and then above a clawed-back file" {
+test "a blacked-out container that went out alone, then above a clawed-back file, isn't rebuilt" {
   expect outcome([
     ["T,,t,1,redact,v.zip"],
     ["T,,t,1,redact,v.zip", "A,T,a,1,release,"],

@@ -40,7 +40,7 @@ test "a clawback recalls every copy, even one that has been replaced" {
   expect outcome([first, second, third, third]) == ""
 }
 
-test "it recalls the earlier versions too, except the one that's now approved" {
+test "a clawback recalls the earlier versions too, except the one that's now approved" {
   released = change("release,", 1)
   expect outcome([blacked_out, released]) == ""
   expect outcome([blacked_out, released, change(each("withhold,", "redact,w"), 2)]) == "1 2"
@@ -60,7 +60,7 @@ test "a recalled version conflicts with a row that hands it over, but not one th
   expect outcome(sheets + [["X,,v.pdf,1,{each("withhold,", "redact,u")}"]]) == ""
 }
 
-test "it stops conflicting once its original is released or changed back to it" {
+test "a recalled version stops conflicting once its original is released or changed back to it" {
   sheets: List<List<Text>> = [blacked_out, change("redact,w", 1)]
   (decision, recalled) = each(("release,", ""), ("redact,v", "2"))
   freeing = change(decision, 2)

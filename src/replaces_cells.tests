@@ -37,7 +37,7 @@ test "a cell has to hold a first page just as it was printed, even if nothing ch
     == ["2: replaces must be the first page of an issued document, not \"{page}\""]
 }
 
-test "it has to name the row's own original, and each row that doesn't is reported" {
+test "a cell has to name its row's own original, and each that doesn't is reported" {
   expect outcome(["B,,a,1,release, > P-0000005", "C,,s,1,withhold, > P-0000006"]) == [
     "2: a isn't identical to the original of P-0000005",
     "3: s isn't identical to the original of P-0000006",

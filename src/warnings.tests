@@ -33,7 +33,7 @@ test "an attachment that's moved out of a blocked container is pointed out, once
   expect warned([blocked, second, second]) == []
 }
 
-test "one that's still below it, at any depth, or isn't listed with it, is not" {
+test "an attachment that's still below its container, or isn't listed with it, gets no warning" {
   second: List<Text> = each(
     blocked,
     [archive, "A,M,a,1,release,", "C,A,c,1,release,", "B,C,x,1,release,"],
@@ -123,7 +123,7 @@ test "how to mend a row is said once, after the warnings" {
     == [recounted("c (A)", 2, 1, 1), how_to_mend]
 }
 
-test "it isn't said if no row's details cite an earlier sheet's blocked row" {
+test "how to mend a row isn't said if no row's details cite an earlier sheet's blocked row" {
   expect warned([conflicting]) == [] and warned([conflicting, conflicting]) == []
   expect warned([conflicting, ["3,,y,1,release,", "4,,y,1,withhold,"]]) == []
   expect warned([["1,,x,1,withhold,"], ["\"2, blocked in an earlier sheet\",,x,1,release,"]]) == []

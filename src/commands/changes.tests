@@ -282,7 +282,8 @@ test "a clawback recalls a blacked-out container that was issued above the file"
   })
 }
 
-test "that container is a recalled version until the file is released again" with scenarios {
+test "a container above a clawed-back file is a recalled version until the file is released again"
+    with scenarios {
   with_containers(() => {
     black_out_offer_then_release_it()
     issue_sheet(advice_clawback)

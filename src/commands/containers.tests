@@ -169,7 +169,7 @@ test "a blocked e-mail doesn't go out by being blacked out, unless that's as pla
   })
 }
 
-test "nor if another version was blocked first" with scenarios {
+test "a blacked-out e-mail is refused if another of its versions was blocked first" with scenarios {
   with_containers(() => {
     original = each("m.eml", "offer.txt")
     issue_blocked_sheet("M,,{original},1,redact,m-other.eml,\n{advice_below_m}")
@@ -177,7 +177,8 @@ test "nor if another version was blocked first" with scenarios {
   })
 }
 
-test "nor by being withheld alone, and then changed" with scenarios {
+test "a blocked e-mail doesn't go out by being withheld alone, and then blacked out"
+    with scenarios {
   with_containers(() => {
     issue_blocked_sheet("M,,m.eml,1,release,,\n{advice_below_m}")
     issue_sheet("M,,m.eml,1,withhold,,")
@@ -234,7 +235,7 @@ test "repeating a blocked archive's row doesn't make the case forget what's insi
   })
 }
 
-test "nor does issuing it without the row of an attachment that's only withheld later"
+test "a blocked archive that's issued without an attachment's row still has that inside it"
     with scenarios {
   with_containers(() => {
     archive = each(archive_alone, "Z,,offer.txt,1,redact,b.zip,")
@@ -264,7 +265,7 @@ test "a case from the first release still knows what's inside its blocked archiv
   })
 }
 
-test "nor does a container that an earlier release issued with its attachment withheld"
+test "a container that an earlier release issued with its attachment withheld isn't issued again"
     with scenarios {
   with_containers(() => {
     (name, decision) = each(("m.eml", "release,"), ("m-black.eml", "redact,m-black.eml"))

@@ -147,7 +147,8 @@ test "a container that an earlier release let out with a withheld file inside is
   })
 }
 
-test "nor is it rebuilt, in a delivery that has it without that attachment" with scenarios {
+test "a container that an earlier release missed isn't rebuilt, even without its attachment"
+    with scenarios {
   with_containers(() => {
     (name, decision) = each(("m.eml", "release,"), ("m-black.eml", "redact,m-black.eml"))
     whole = "M,,m.eml,1,{decision},\n{advice_below_m}"
