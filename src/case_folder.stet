@@ -90,9 +90,10 @@ fn log_name(name: Str) -> Text { "{name}-log.csv" }
 
 // Records the blocked rows of a sheet that has nothing to deliver.
 pub fn Case.record_blocked(edit self, proposal: Proposal) {
+  proved require proposal.plan.entries.is_empty()
   claim before save_register(_, saved) { extends(old @register, saved) }
 
-  @register.record_blocked(proposal.plan.blocked_rows, proposal.enclosures)
+  proposal.record_in(edit @register)
   save_register(@folder, @register)
 }
 
@@ -103,10 +104,7 @@ pub fn Case.issue(edit self, proposal: Proposal, files: io.Folder) {
   claim before put_in_place(_, _) { save_register returned _ }
 
   stage(@folder, proposal, files)
-
-  // allow(slow-guard): it runs once, and shows that the proposal continues this register.
-  @register.add(proposal.plan.entries, proposal.approval, proposal.plan.changes.recalls)
-  @register.record_blocked(proposal.plan.blocked_rows, proposal.enclosures)
+  proposal.record_in(edit @register)
   {
     save_register(@folder, @register)
     put_in_place(@folder, proposal.name)

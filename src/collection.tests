@@ -1,5 +1,6 @@
 // The sizes here are written out, so that they don't shrink with `containers.window_size`.
 import system { FakeDisk }
+import ./samples { from_hex }
 
 with Fs, Disk, FileInfo, FileControl = FakeDisk.new()
 
@@ -47,8 +48,6 @@ test "a message needn't be multipart to have its attachment inside it" {
 test "a PDF can have its attachment inside it" {
   expect inspected("a.pdf", "%PDF-1.7\n<</Type/EmbeddedFile>>stream\nSECRET").is_container
 }
-
-fn from_hex(digits: Str) -> List<u8> { codec.from_hex(digits) else panic("the sample is in hex") }
 
 fn utf16(ascii: Str) -> List<u8> {
   var wide = List<u8>()

@@ -1,6 +1,4 @@
-import codec
-
-fn from_hex(digits: Str) -> List<u8> { codec.from_hex(digits) else panic("the sample is in hex") }
+import ./samples { from_hex }
 
 fn is_container(path: Str, contents: [u8]) -> Bool {
   var search = Search(path)

@@ -62,8 +62,7 @@ fn expect_no_leak(first: [ModelRow], changes: [Edit]) {
     listed = groups.flat_map(group => group.documents)
     recorded.append(nesting_in(listed, row => approved_files(row) + [row.original]))
     delivered.append(nesting_in(plan.entries.map(entry => entry.document), approved_files))
-    if not plan.entries.is_empty() { register.add(plan.entries, "", plan.changes.recalls) }
-    register.record_blocked(plan.blocked_rows, proposed.enclosures)
+    proposed.record_in(edit register)
 
     issued = history.of(register)
     withheld = kept_back_by(issued.filter(each => each.is_current).map(each => each.entry.document))

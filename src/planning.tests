@@ -1,18 +1,12 @@
+import ./issuing { issue_each }
 import ./samples { groups_of }
 
-// Issues each sheet in turn, and describes the plan for the last one.
+// Describes the plan for the last sheet.
 fn planned(sheets: [List<Text>]) -> Text {
-  var register = Register("ACME", 1), description = ""
-  for lines in sheets {
-    plan = make(register, groups_of(lines))
-    outcomes = plan.verdicts.map(each => "{each.group.documents[0].id} {each.outcome.name}")
-    pages = plan.entries.map(each => "{each.document.id} {each.first_page}-{each.last_page}")
-    description = (outcomes + pages).join(", ")
-    if not plan.entries.is_empty() { register.add(plan.entries, "code") }
-    register.record_blocked(plan.blocked_rows, [])
-  }
-
-  description
+  plan = issue_each(sheets, Register("ACME", 1)).proposed.plan
+  outcomes = plan.verdicts.map(each => "{each.group.documents[0].id} {each.outcome.name}")
+  pages = plan.entries.map(each => "{each.document.id} {each.first_page}-{each.last_page}")
+  (outcomes + pages).join(", ")
 }
 
 const message: List<Text> = ["M,,m,2,release,", "A,M,a,9,withhold,"]

@@ -1,13 +1,9 @@
+import ./issuing { issue_each }
 import ./samples { groups_of, source }
 
 // Returns the log of a second installment. The first had a message with a withheld attachment.
 fn log_of(rows: [Text]) -> List<Line> {
-  var register = Register("P", 1)
-  register.add(
-    planning.make(register, groups_of(["M,,m,2,release,", "A,M,a,9,withhold,"])).entries,
-    "",
-  )
-  lines(register, planning.make(register, groups_of(rows)))
+  issue_each([["M,,m,2,release,", "A,M,a,9,withhold,"], rows]).proposed.log
 }
 
 test "a repeat names the group that went out, in an earlier installment or this one" {

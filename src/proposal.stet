@@ -95,6 +95,16 @@ pub fn make(register: Register, groups: [Group]) -> Proposal {
   Proposal { name, plan, enclosures: remembered, recalls, items, log, approval }
 }
 
+// Updates the register that this was made from, as an issue does before it saves that.
+pub fn Proposal.record_in(self, edit register: Register) {
+  if not @plan.entries.is_empty() {
+    // allow(slow-guard): it runs once, and shows that the proposal continues this register.
+    register.add(@plan.entries, @approval, @plan.changes.recalls)
+  }
+
+  register.record_blocked(@plan.blocked_rows, @enclosures)
+}
+
 pub fn Proposal.has_blocked_groups(self) -> Bool {
   @plan.verdicts.any(verdict => verdict.outcome is :blocked)
 }

@@ -53,12 +53,8 @@ fn compare_with_model(sheets: [List<ModelRow>]) {
     )
     expect warned.map(each => copy each).sorted() == moved.keys().sorted()
 
-    if not proposal.plan.entries.is_empty() {
-      register.add(proposal.plan.entries, "", proposal.plan.changes.recalls)
-      delivered.push(proposal.items)
-    }
-
-    register.record_blocked(proposal.plan.blocked_rows, proposal.enclosures)
+    if not proposal.plan.entries.is_empty() { delivered.push(proposal.items) }
+    proposal.record_in(edit register)
     expect register.next_page() == expected.next_page
     expect register.blocked_rows.map(each => (each.id, each.original.path))
       == expected.blocked.map(row => ("{row.id}", row.file.path()))

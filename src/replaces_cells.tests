@@ -1,7 +1,7 @@
 import ./samples { groups_of }
 
 // The file a has gone out at pages 2, 4 and 6, and is now blacked out as s.
-fn outcome(lines: [Text]) -> List<Text> {
+fn changes_or_mistakes(lines: [Text]) -> List<Text> {
   var register = Register("P", 1)
   for decision in ["withhold,", "redact,r", "redact,s"] {
     groups = groups_of(["M,,m,1,release,", "A,M,a,1,{decision}"])
@@ -18,27 +18,27 @@ fn outcome(lines: [Text]) -> List<Text> {
 
 test "a row changes a decision if it names a current document that has another" {
   decision = each("release,", "withhold,", "redact,r")
-  expect outcome(["B,,a.pdf,1,{decision} > P-0000006", "C,,a,1,{decision}"]) == ["B"]
+  expect changes_or_mistakes(["B,,a.pdf,1,{decision} > P-0000006", "C,,a,1,{decision}"]) == ["B"]
 }
 
 test "a cell does nothing if its row has the current decision, whichever issue it names" {
-  expect outcome(["B,,a,1,redact,s.pdf > P-000000{each(2, 4, 6)}"]) == []
+  expect changes_or_mistakes(["B,,a,1,redact,s.pdf > P-000000{each(2, 4, 6)}"]) == []
 }
 
 test "a change that names a replaced document is told the current one" {
   page = each("P-0000002", "P-0000004")
-  expect outcome(["B,,a,1,{each("release,", "withhold,", "redact,r")} > {page}"])
+  expect changes_or_mistakes(["B,,a,1,{each("release,", "withhold,", "redact,r")} > {page}"])
     == ["2: {page} has been replaced, and is now P-0000006"]
 }
 
 test "a cell has to hold a first page just as it was printed, even if nothing changes" {
   page = each("P-0000008", "P-0000009", "P-7", "P-00000007", "p-0000007", "0000007", "P-+000007")
-  expect outcome(["N,,n,2,{each("release,", "withhold,")} > {page}"])
+  expect changes_or_mistakes(["N,,n,2,{each("release,", "withhold,")} > {page}"])
     == ["2: replaces must be the first page of an issued document, not \"{page}\""]
 }
 
 test "a cell has to name its row's own original, and each that doesn't is reported" {
-  expect outcome(["B,,a,1,release, > P-0000005", "C,,s,1,withhold, > P-0000006"]) == [
+  expect changes_or_mistakes(["B,,a,1,release, > P-0000005", "C,,s,1,withhold, > P-0000006"]) == [
     "2: a isn't identical to the original of P-0000005",
     "3: s isn't identical to the original of P-0000006",
   ]

@@ -1,4 +1,5 @@
-// Builds groups for the tests, with no disk.
+// Builds sheets, groups and files for the tests, with no disk.
+import codec
 import ./documents { Group, Source }
 import ./families
 import ./sheet
@@ -29,4 +30,13 @@ pub fn groups_of(lines: [Text]) -> List<Group> {
   rows = sheet.parse(sheet_of(lines))
   sources = Map.of(rows.flat_map(row => row.files()), path => (path, source(path)))
   families.gather(rows).map(family => Group.of(family, sources))
+}
+
+// A sheet that changes the decision on t, which is now at this page.
+pub fn change(decision: Str, page: Int) -> List<Text> {
+  ["T,,t,1,{decision} > P-{page.zero_pad(7)}"]
+}
+
+pub fn from_hex(digits: Str) -> List<u8> {
+  codec.from_hex(digits) else panic("the sample is in hex")
 }

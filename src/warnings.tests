@@ -1,17 +1,9 @@
-import ./proposal
-import ./samples { groups_of }
+import ./issuing { issue_each }
 
-// Issues each sheet in turn, and returns what the last one's preview pointed out.
+// Returns what the last sheet's preview pointed out.
 fn warned(sheets: [List<Text>]) -> List<Text> {
-  var register = Register("P", 1), found = List<Text>()
-  for sheet in sheets {
-    proposed = proposal.make(register, groups_of(sheet))
-    found = lines(register, proposed.plan)
-    if not proposed.plan.entries.is_empty() { register.add(proposed.plan.entries, "code") }
-    register.record_blocked(proposed.plan.blocked_rows, proposed.enclosures)
-  }
-
-  found
+  last = issue_each(sheets)
+  lines(last.before, last.proposed.plan)
 }
 
 fn moved(attachment: Str, container: Str) -> Text {
