@@ -3,20 +3,12 @@
 # very deep inside another. An argument sets the number of archives, and that depth.
 import csv
 import os
-import subprocess
 import sys
-import time
 from pathlib import Path
 
+from commands import issue, preview, stager
+
 COUNT = int(sys.argv[1]) if len(sys.argv) > 1 else 1000
-
-
-def stager(*arguments, exit_code=0):
-    start = time.monotonic()
-    done = subprocess.run([os.environ["PROGRAM"], *arguments], capture_output=True, text=True)
-    assert done.returncode == exit_code, done.stderr
-    print(f"{arguments[0]}: {time.monotonic() - start:.1f} s")
-    return done.stdout + done.stderr
 
 
 def row(id, parent, decision, version="", replaces=None):
@@ -27,17 +19,6 @@ def row(id, parent, decision, version="", replaces=None):
 
 def page(number):
     return f"P-{number:07}"
-
-
-def preview(rows, exit_code=0):
-    with open("sheet.csv", "w", newline="") as sheet:
-        header = ["id", "parent", "file", "pages", "decision", "redacted_file", "replaces"]
-        csv.writer(sheet).writerows([header, *rows])
-    return stager("preview", "case", "sheet.csv", "docs", exit_code=exit_code)
-
-
-def issue(rows):
-    stager("issue", "case", "sheet.csv", "docs", "--approve", preview(rows).split()[-1])
 
 
 os.mkdir("docs")

@@ -5,33 +5,17 @@
 import csv
 import hashlib
 import os
-import subprocess
 import sys
-import time
 from pathlib import Path
 
+from commands import issue, stager
+
 MESSAGES = int(sys.argv[1]) if len(sys.argv) > 1 else 1000
-
-
-def stager(*arguments, exit_code=0):
-    start = time.monotonic()
-    done = subprocess.run([os.environ["PROGRAM"], *arguments], capture_output=True, text=True)
-    assert done.returncode == exit_code, done.stderr
-    print(f"{arguments[0]}: {time.monotonic() - start:.1f} s")
-    return done.stdout
 
 
 def document(name, contents):
     Path("docs", name).write_text(contents)
     return name
-
-
-def issue(rows, *more_columns):
-    with open("sheet.csv", "w", newline="") as sheet:
-        header = ["id", "parent", "file", "pages", "decision", "redacted_file", *more_columns]
-        csv.writer(sheet).writerows([header, *rows])
-    approval = stager("preview", "case", "sheet.csv", "docs").split()[-1]
-    stager("issue", "case", "sheet.csv", "docs", "--approve", approval)
 
 
 def tree(folder):
@@ -75,7 +59,7 @@ check_rebuild("VOL001")
 versions = {f"A{n}": f"P-{9003 + 6 * n:07}" for n in range(MESSAGES)}
 for row in rows:
     row[4:] = ["withhold", "", versions[row[0]]] if row[0] in versions else [*row[4:], ""]
-issue(rows, "replaces")
+issue(rows)
 
 clawback = Path("case/deliveries/VOL003")
 recalls = list(csv.DictReader((clawback / "recalls.csv").open()))
