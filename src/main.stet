@@ -1,18 +1,15 @@
 // The command line, its messages and its exit codes.
 import cli
 import io
-import printf
 import ./case_folder
 import ./collection
-import ./counterparts
+import ./errors { Refusal }
 import ./families
 import ./hidden_files { Hidden }
 import ./history
 import ./missed_containers
 import ./names
 import ./numbering { Page }
-import ./planning { Unreplaced }
-import ./private_log
 import ./proposal { Proposal }
 import ./rebuilding { Barred }
 import ./register { extends, Prefix, Register }
@@ -45,8 +42,6 @@ data Issue {
 Options is cli.Cli { command as "COMMAND" }
 Init is cli.Cli { prefix as "--prefix NAME", start as "--start N" }
 Issue is cli.Cli { approve as "--approve CODE" }
-
-type Refusal = not_as_previewed | already_issued(name: Text) | not_rebuilt(name: Text, reason: Text)
 
 const exit_blocked: u8 = 1
 const exit_failed: u8 = 2
@@ -202,12 +197,8 @@ fn rebuild(case_path: Path, name: Str, documents: Path) {
   claim if succeeds { case_folder.Case.rebuild returned _ }
 
   case = case_folder.open(case_path)
-  at = rebuilding.find(case.register, name)
-    else fail Refusal.not_rebuilt(name, "no such installment has been issued")
-
-  if case.has_delivery(name) {
-    fail Refusal.not_rebuilt(name, "{case_folder.delivery_path(name)} is still there")
-  }
+  at = rebuilding.find(case.register, name) else fail Refusal.not_rebuilt(name, :not_issued)
+  if case.has_delivery(name) { fail Refusal.not_rebuilt(name, :still_there) }
 
   files = io.Folder.open_to_read(documents)
   {
@@ -215,78 +206,16 @@ fn rebuild(case_path: Path, name: Str, documents: Path) {
     case.rebuild(rebuilt, files)
     io.write_stdout(reports.rebuilt(case.register.prefix, rebuilt))
   } catch failure {
-    reason: Text = match failure {
-      Barred(barred) => list_objections(barred)
-      Hidden(found) => explain_hidden(found)
-      collection.Changed(file) => "{file.path} has changed since it was issued"
+    match failure {
+      Barred(barred) => fail Refusal.not_rebuilt(name, :barred(barred))
+      Hidden(found) => fail Refusal.not_rebuilt(name, :hidden(found))
+      collection.Changed(file) => fail Refusal.not_rebuilt(name, :changed(file))
       else => fail failure
     }
-
-    fail Refusal.not_rebuilt(name, reason)
   }
-}
-
-fn list_objections(barred: Barred) -> Text {
-  lines = barred.objections.map(each => {
-    printf.replace_control_chars("  {each.first_page}: {each.reason()}")
-  })
-
-  "these documents can't go out now:\n{lines.join("\n")}"
-}
-
-fn list_mistakes(invalid: sheet.Invalid) -> Text {
-  lines =
-    invalid.mistakes.map(each => "  line {each.line}: {printf.replace_control_chars(each.message)}")
-  "the sheet can't be used:\n{lines.join("\n")}"
-}
-
-fn list_unreplaced(unreplaced: Unreplaced) -> Text {
-  var lines: List<Text> = [
-    "the sheet changes an issued decision, so these groups have to go out again:",
-  ]
-  for group in unreplaced.groups {
-    problem = if group.conflicts.is_empty() { "isn't in the sheet" } else { "is blocked" }
-    lines.push("  the group at {group.first_page} {problem}")
-    lines.append(group.conflicts.map(conflict => "    {private_log.explain(conflict)}"))
-  }
-
-  lines.map(line => printf.replace_control_chars(line)).join("\n")
-}
-
-fn explain_hidden(found: Hidden) -> Text {
-  (container, attachment) = (found.container, found.attachment)
-  "{found.file.path} ({container.id}) has {attachment.original.path} ({attachment.id}) "
-    + "inside it, which is kept back"
 }
 
 fn main() -> u8 {
   options = cli.read<Options>("stager") catch e { return cli.report(e) }
-  run(options.command) catch failure {
-    message: Text = match failure {
-      io.Error(e) => e.unquoted()
-      sheet.Invalid(invalid) => list_mistakes(invalid)
-      Unreplaced(unreplaced) => list_unreplaced(unreplaced)
-      Hidden(found) =>
-        "{explain_hidden(found)}. List that with each copy of it, or keep it back too"
-      numbering.OutOfNumbers(_) => "the page numbers would pass {numbering.max_page}"
-      Refusal(:not_as_previewed) =>
-        "that isn't the code for what would be issued now. Preview it again"
-      Refusal(:already_issued(name)) => "that preview has already been issued, as {name}"
-      Refusal(:not_rebuilt(name, reason)) => "{name} can't be rebuilt: {reason}"
-      collection.Changed(file) => "{file.path} changed while it was being issued. Preview it again"
-      case_folder.Unfinished(issue) => {
-        "{issue.reason.unquoted()}\n{issue.name} may have been issued. Mend that, and run `stager status`"
-      }
-      case_folder.StaleRegister(stale) => {
-        "{stale.found} exists, but isn't in the case's register. Restore the latest register"
-      }
-      case_folder.Problem(problem) => problem.message
-      case_folder.DamagedRegister(damage) => "the case's register is damaged: {damage.reason}"
-      counterparts.Mismatch(damage) =>
-        "the case's register is damaged: page {damage.page} doesn't fit its group"
-    }
-
-    io.print_error("stager: {message}")
-    exit_failed
-  }
+  errors.reporting(() => run(options.command)) else exit_failed
 }

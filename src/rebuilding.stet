@@ -12,15 +12,10 @@ import ./kept_back { is_kept_back, KeptBack }
 import ./names
 import ./numbering { Entry }
 import ./planning
-import ./private_log
 import ./register { Register }
 
 // A document of the delivery that can't go out. If it has no conflict, its page was once recalled.
 pub data Objection { first_page: Text, conflict: Conflict? }
-
-pub fn Objection.reason(self) -> Text {
-  @conflict.map(conflict => private_log.explain(conflict)) else "this page has been recalled"
-}
 
 pub data Barred { objections: List<Objection> }
 

@@ -1,3 +1,4 @@
+import ./errors
 import ./issuing { issue_each }
 import ./samples { change }
 
@@ -6,7 +7,7 @@ fn rebuild_after(sheets: [List<Text>]) -> Text {
   register = issue_each(sheets).after
   _ = make(register, 0, Set()) catch failure {
     return match failure {
-      Barred(barred) => barred.objections.map(each => each.reason()).join("; ")
+      Barred(barred) => barred.objections.map(errors.explain_objection).join("; ")
       hidden_files.Hidden(found) => "{found.file.path} has {found.attachment.original.path}"
       else => "failed"
     }

@@ -1,4 +1,4 @@
-// What the commands print.
+// What the commands print when they succeed. src/errors.stet has the rest.
 import unicode
 import ./case_folder
 import ./delivery { Item, Recall }
