@@ -39,14 +39,17 @@ pub fn Inventory.new(register: Register, groups: [Group]) -> Inventory {
   whole_groups = register.documents() + groups.flat_map(group => group.documents)
   prove every document in whole_groups { is_recorded(document, register) or rows.has(document) }
   once_blocked = rows_once_blocked(register)
-  found = containers_in(whole_groups).union(containers_in(once_blocked))
-  var known = Inventory { whole_groups, once_blocked, containers: Set() }
-  known.mark_containers(found)
+  var containers = Set<Digest>()
+  add_containers_in(whole_groups, edit containers)
+  add_containers_in(once_blocked, edit containers)
+
+  var known = Inventory { whole_groups, once_blocked, containers }
+  known.mark_copies()
   known
 }
 
-// A copy's name, or an earlier release, may have hidden that it's one of these containers.
-pub fn Inventory.mark_containers(edit self, files: Set<Digest>) {
+// Adds containers that an earlier release didn't recognize.
+pub fn Inventory.add_missed(edit self, files: Set<Digest>) {
   claim every file: Digest {
     @containers.has(file) == ((old @containers).has(file) or files.has(file))
   }
@@ -54,8 +57,13 @@ pub fn Inventory.mark_containers(edit self, files: Set<Digest>) {
   if files.is_empty() { return }
 
   @containers.add_all(files)
-  for edit document in @whole_groups { mark(edit document, files) }
-  for edit document in @once_blocked { mark(edit document, files) }
+  @mark_copies()
+}
+
+// A copy's name, or an earlier release, may have hidden that it's one of the containers.
+fn Inventory.mark_copies(edit self) {
+  for edit document in @whole_groups { mark(edit document, @containers) }
+  for edit document in @once_blocked { mark(edit document, @containers) }
 }
 
 fn mark(edit document: Document, containers: Set<Digest>) {
@@ -74,16 +82,14 @@ fn rows_once_blocked(register: Register) -> List<Document> {
     + (register.enclosures else []).map(each => each.container)
 }
 
-fn containers_in(documents: [Document]) -> Set<Digest> {
+fn add_containers_in(documents: [Document], edit files: Set<Digest>) {
   claim every file: Digest {
-    result.has(file) == any document in documents { has_as_container(document, file) }
+    files.has(file)
+      == ((old files).has(file) or any document in documents { has_as_container(document, file) })
   }
 
-  var files = Set<Digest>()
   for document in documents {
     if document.original.is_container { files.add(document.original.digest) }
     if document.container_version() is some(version) { files.add(version.digest) }
   }
-
-  files
 }

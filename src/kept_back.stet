@@ -1,5 +1,4 @@
-// Finds the files that may not go out. An issue and a rebuild both ask here, a rebuild with no
-// groups.
+// Finds the files that may not go out. An issue and a rebuild both ask here.
 import ./changes { Changes, is_recalled_version }
 import ./conflicts { Reviewed, Ruling, rulings_of }
 import ./documents { Digest, Document, Group, keeps_back }
@@ -28,18 +27,19 @@ pub proof fn without_a_sheet(file: Digest, register: Register) {
       or any row in register.blocked_rows { keeps_back(row, file) })
 }
 
-// A recall is cited before an issued decision, and that before a row.
-pub fn find(register: Register, groups: [Group], changed: Changes) -> KeptBack {
-  proved require changes.are_standing(changed.standing, register, groups)
-  proved require every file: Digest {
-    changed.recalled_versions.has(file) == is_recalled_version(file, register, groups)
+// `rows` come from `planning.rows_that_count`. A recall is cited before an issued decision, and
+// that before a row.
+pub fn find(changed: Changes, rows: [Reviewed]) -> KeptBack {
+  claim every file: Digest {
+    result.has(file)
+      == (changed.recalled_versions.has(file)
+        or (any each in changed.standing { keeps_back(each.document, file) })
+        or any each in rows { keeps_back(each.document, file) })
   }
-
-  claim every file: Digest { result.has(file) == is_kept_back(file, register, groups) }
 
   var found = copy changed.recalled_versions
   add_rulings(edit found, changed.standing)
-  add_rulings(edit found, planning.rows_that_count(register, groups))
+  add_rulings(edit found, rows)
   found
 }
 
@@ -57,7 +57,12 @@ fn add_rulings_of(edit found: KeptBack, reviewed: Reviewed) {
     found.has(file) == ((old found).has(file) or keeps_back(reviewed.document, file))
   }
 
+  // Most documents keep nothing back, so this saves making their rulings.
+  if reviewed.document.decision is :release and not reviewed.document.encloses_kept_back { return }
+
   for ruling in take rulings_of(reviewed) {
-    if ruling.stance is not :goes_out and not found.has(ruling.file) { found[ruling.file] = ruling }
+    if ruling.stance is :goes_out { continue }
+    file = copy ruling.file
+    _ = found.get_or_insert(file, ruling)
   }
 }

@@ -4,6 +4,7 @@ import ./conflicts { Conflict, Conflicts, Reviewed, disagree, exposes, is_contes
 import ./counterparts { Replacement }
 import ./documents { Digest, Document, Group }
 import ./history { is_current }
+import ./kept_back { is_kept_back, KeptBack }
 import ./names
 import ./numbering { Entry, fingerprint_for_each, runs_from }
 import ./register { Register }
@@ -15,6 +16,7 @@ pub data Verdict { group: Group, outcome: Outcome }
 pub data Plan {
   verdicts: List<Verdict>,  // One for each group, in the sheet's order.
   conflicts: Conflicts,
+  kept_back: KeptBack,
   entries: List<Entry>,
   blocked_rows: List<Document>,  // Those that the register has once this plan has been issued.
   changes: Changes,
@@ -192,11 +194,34 @@ pub fn make(register: Register, groups: [Group]) -> Plan {
     }
   }
 
+  claim if succeeds {
+    every file: Digest {
+      result.kept_back.has(file) == is_kept_back(file, register, groups)
+    }
+  }
+
   // The changes are passed on as they were found, so all that `changes.find` claims holds of them.
   claim if succeeds { identical(result.changes, changes.find(register, groups)) }
 
   changed = changes.find(register, groups)
-  found = conflicts_among(changed, register, groups)
+  unmended = still_blocked(register, groups)
+  rows = rows_that_count(unmended, groups)
+  prove every document: Document {
+    is_row(document, register, groups) == any each in rows { each.document == document }
+  }
+
+  kept = kept_back.find(changed, rows)
+  prove every file: Digest { kept.has(file) == is_kept_back(file, register, groups) }
+  found = conflicts.find_with_recalls(changed.standing, rows, changed.recalled_versions)
+  prove every group in groups {
+    every document in group.documents {
+      is_contested(found, document)
+        == (hands_over_recalled(document, register, groups) or any other: Document {
+          is_known(other, register, groups) and disagree(document, other)
+        })
+    }
+  }
+
   verdicts = judge(groups, found, issued_fingerprints(register).difference(changed.due))
   check_replaced(register.prefix, changed.replaced, verdicts, found)
   entries = numbering.number(register.next_page(), groups_with(verdicts, :included))
@@ -206,31 +231,17 @@ pub fn make(register: Register, groups: [Group]) -> Plan {
     agreeing_keeps(entry.document, register, groups)
   }
 
-  blocked_rows = still_blocked(register, groups) + blocked_documents(verdicts)
+  blocked_rows = unmended + blocked_documents(verdicts)
   replacements = counterparts.pair(changed.replaced, entries)
-  Plan { verdicts, conflicts: found, entries, blocked_rows, changes: changed, replacements }
-}
-
-fn conflicts_among(changed: Changes, register: Register, groups: [Group]) -> Conflicts {
-  proved require changes.are_standing(changed.standing, register, groups)
-  proved require every file: Digest {
-    changed.recalled_versions.has(file) == is_recalled_version(file, register, groups)
+  Plan {
+    verdicts,
+    conflicts: found,
+    kept_back: kept,
+    entries,
+    blocked_rows,
+    changes: changed,
+    replacements,
   }
-
-  claim every group in groups {
-    every document in group.documents {
-      is_contested(result, document)
-        == (hands_over_recalled(document, register, groups) or any other: Document {
-          is_known(other, register, groups) and disagree(document, other)
-        })
-    }
-  }
-
-  conflicts.find_with_recalls(
-    changed.standing,
-    rows_that_count(register, groups),
-    changed.recalled_versions,
-  )
 }
 
 // A decision changes for every copy at once, or not at all.
@@ -336,18 +347,13 @@ pub fn groups_with(verdicts: [Verdict], outcome: Outcome) -> List<Group> {
   verdicts.filter(verdict => verdict.outcome == outcome).map(verdict => verdict.group)
 }
 
-// Returns the rows that are still blocked, and then the sheet's.
-pub fn rows_that_count(register: Register, groups: [Group]) -> List<Reviewed> {
+pub fn rows_that_count(unmended: [Document], groups: [Group]) -> List<Reviewed> {
   claim every document: Document {
-    if is_row(document, register, groups) {
-      any each in result { each.document == document }
-    }
+    (any each in result { each.document == document })
+      == (unmended.has(document) or any group in groups { group.documents.has(document) })
   }
 
-  claim every each in result { is_row(each.document, register, groups) }
-
-  earlier =
-    still_blocked(register, groups).map(document => Reviewed { document, origin: :blocked_earlier })
+  earlier = unmended.map(document => Reviewed { document, origin: :blocked_earlier })
   earlier + groups
     .flat_map(group => group.documents)
     .map(document => Reviewed { document, origin: :this_sheet })

@@ -62,7 +62,7 @@ pub fn make(register: Register, groups: [Group]) -> Proposal {
       result.plan.entries,
       Inventory(register, groups),
       result.enclosures,
-      kept_back.find(register, groups, result.plan.changes),
+      result.plan.kept_back,
     ) succeeds
   }
 
@@ -75,13 +75,7 @@ pub fn make(register: Register, groups: [Group]) -> Proposal {
   name = names.installment(register.installments.size + 1)
   plan = planning.make(register, groups)
   remembered = enclosures.to_remember(register, groups, plan)
-  hidden_files.check(
-    plan.entries,
-    Inventory(register, groups),
-    remembered,
-    kept_back.find(register, groups, plan.changes),
-  )
-
+  hidden_files.check(plan.entries, Inventory(register, groups), remembered, plan.kept_back)
   recalls = delivery.recalls_at(register, plan.changes.recalls)
   items = delivery.lay_out(register.prefix, plan.entries)
     + delivery.notices(register.prefix, plan.replacements, recalls)

@@ -69,12 +69,12 @@ pub fn make(register: Register, at: Int, missed: Set<Digest>) -> Rebuild {
   entries = register.installments[at].entries
   check_parents(entries)
   today = changes.find(register, [])
-  kept = kept_back.find(register, [], today)
-  found = conflicts.find(today.standing + planning.rows_that_count(register, []))
-  check_decisions(register, at, kept, found)
+  rows = planning.rows_that_count(register.blocked_rows, [])
+  kept = kept_back.find(today, rows)
+  check_decisions(register, at, kept, conflicts.find(today.standing + rows))
 
   var known = Inventory(register, [])
-  known.mark_containers(missed)
+  known.add_missed(missed)
   hidden_files.check(entries, known, enclosures.remembered(register), kept)
   Rebuild { name: names.installment(at + 1), entries, items: lay_out(register, at) }
 }
@@ -89,6 +89,7 @@ fn check_parents(entries: [Entry]) {
 }
 
 fn check_decisions(register: Register, at: Int, kept: KeptBack, found: Conflicts) {
+  proved require every file: Digest { kept.has(file) == is_kept_back(file, register, []) }
   claim if succeeds {
     every entry in register.installments[at].entries {
       not history.was_recalled(entry.first_page, register)
