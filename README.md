@@ -1,16 +1,72 @@
 # stager
 
-Stages legal documents for handover in installments, with permanent page numbers. It keeps each
-message with its attachments, drops groups that wholly repeat another, and puts placeholders in place
-of withheld items. Build it with `stet build -o stager`.
+`stager` is a command for a legal team that has to hand documents over in several installments. You
+give it a review sheet, which says whether to release, withhold or black out each document. It gives
+the pages permanent numbers, and copies the approved versions into a delivery under neutral names.
+It keeps each message with its attachments, leaves out repeats, and puts a placeholder in place of
+each withheld document. The reasons go in a private log, which you keep.
 
-## Use
-Describe the documents in a review sheet, a UTF-8 CSV file such as this `sheet.csv`:
+## A first delivery
+Build the command with `stet build -o stager`, and put it on your PATH. Then, in an empty folder, make
+some documents and their sheet. This one releases an offer, blacks out the prices that are attached
+to it, and withholds the advice that's attached to those.
 
-    id,parent,file,pages,decision,redacted_file,reason
-    M1,,offer.txt,2,release,,
-    A1,M1,prices.pdf,3,redact,prices-redacted.pdf,trade secret
-    A2,A1,advice.pdf,40,withhold,,privileged
+    mkdir docs
+    echo 'Our offer is attached.' > docs/offer.txt
+    echo 'We can go to 90.' > docs/prices.txt
+    echo 'We can go to XX.' > docs/prices-black.txt
+    echo 'Our advice is to settle.' > docs/advice.txt
+    echo 'id,parent,file,pages,decision,redacted_file,reason' > sheet.csv
+    echo 'M1,,offer.txt,2,release,,' >> sheet.csv
+    echo 'A1,M1,prices.txt,3,redact,prices-black.txt,trade secret' >> sheet.csv
+    echo 'A2,A1,advice.txt,40,withhold,,privileged' >> sheet.csv
+
+Start a case, which you only do once, and preview the sheet:
+
+    $ stager init case --prefix ACME
+    Next is VOL001, from ACME-0000001.
+    $ stager preview case sheet.csv docs
+    Delivery VOL001: ACME-0000001 to ACME-0000006, 3 documents, 6 pages
+      ACME-0000001/ACME-0000001.txt  copy of offer.txt
+      ACME-0000001/ACME-0000003.txt  copy of prices-black.txt
+      ACME-0000001/ACME-0000006.txt  generated
+      index.csv                      generated
+
+    Private log, not for handover
+      id  parent  decision  reason        outcome   details
+      M1          release                 included  ACME-0000001 to ACME-0000002
+      A1  M1      redact    trade secret  included  ACME-0000003 to ACME-0000005
+      A2  A1      withhold  privileged    included  ACME-0000006 to ACME-0000006
+
+    Groups: 1 included, 0 repeated, 0 blocked.
+    To issue VOL001, run `stager issue` with --approve 60b4f2234d9b
+
+Check the preview, and then issue it with the code on its last line. That code only works while the
+sheet and its files stay as they were.
+
+    $ stager issue case sheet.csv docs --approve 60b4f2234d9b
+    Groups: 1 included, 0 repeated, 0 blocked.
+    Issued VOL001: ACME-0000001 to ACME-0000006, 3 documents, 6 pages
+    Hand over deliveries/VOL001, and keep private/VOL001-log.csv.
+    $ stager status case
+    VOL001: ACME-0000001 to ACME-0000006, 3 documents, 6 pages
+    Next is VOL002, from ACME-0000007.
+
+The case now has these files:
+
+    case/deliveries/VOL001/              hand over this folder
+      index.csv                          each document's pages, parent and treatment
+      ACME-0000001/ACME-0000001.txt      the message
+      ACME-0000001/ACME-0000003.txt      the blacked-out attachment
+      ACME-0000001/ACME-0000006.txt      the placeholder
+    case/private/VOL001-log.csv          keep this: what became of each row, and why
+    case/private/register.json           back this up: it holds the issued numbers
+
+For the next installment, use a new sheet or add to the old one. A delivery may be moved elsewhere.
+
+## Everyday use
+### The sheet
+A review sheet is a UTF-8 CSV file, with a row for each document.
 
 | Column | What it holds |
 |-|-|
@@ -23,61 +79,51 @@ Describe the documents in a review sheet, a UTF-8 CSV file such as this `sheet.c
 | `reason` | a note for the private log. The column may be left out |
 | `replaces` | to change an issued decision, that document's first page. The column may be left out |
 
-None of these eight may be repeated. Other columns are ignored, whatever they're called. With those
-files in the folder `docs`:
+None of these eight may be repeated. Other columns are ignored, whatever they're called.
 
-    stager init case --prefix ACME    # once. --start N sets the first page number
-    stager preview case sheet.csv docs
-    stager issue case sheet.csv docs --approve CODE
-    stager status case
-    stager rebuild case VOL001 docs   # makes a delivery again, once it has been moved away
+### Terms
+- A **group** is a message with all its nested attachments.
+- Two files are **identical** if their bytes are.
+- A **clawback** withholds or blacks out a file that has already gone out. The copies that the other
+  side has are then **recalled,** which means that you ask for them back.
+- A file is **kept back** if it's withheld, if it's the original of a blacked-out version, or if it's a
+  recalled version.
+- A **container** is a file that has its attachments inside it, as an e-mail, an archive, a PDF or an
+  Office file may. A file whose format can't be searched counts as one too.
+- An issued document is **current** until a later installment replaces it, which only happens when you
+  change a decision.
 
-A prefix has at most 64 characters.
-
-The preview shows the delivery and the private log, and ends with the CODE. That only works while the
-sheet and its files stay as they were. `issue` then makes:
-
-    case/deliveries/VOL001/              hand over this folder
-      index.csv                          each document's pages, parent and treatment
-      ACME-0000001/ACME-0000001.txt      the message
-      ACME-0000001/ACME-0000003.pdf      the blacked-out attachment
-      ACME-0000001/ACME-0000006.txt      the placeholder
-    case/private/VOL001-log.csv          keep this: what became of each row, and why
-    case/private/register.json           back this up: it holds the issued numbers
-
-For the next installment, use a new sheet or add to the old one. A delivery may be moved elsewhere.
-
-- **Repeats.** A group is a message with all its nested attachments. It's dropped if an earlier one,
-  in this sheet or any installment, has identical originals nested in the same way. Otherwise it goes
-  out whole, so a message that has gained an attachment goes out again under new numbers.
-- **Conflicts.** Files are identical if their bytes are. They conflict if their decisions or their
-  blacked-out versions differ, here or from a current issued document, or if a blacked-out version
-  is identical to an original that's kept back. A recalled version conflicts with any row that hands
-  it over. Every group with such a file is blocked and takes no numbers. The other groups go ahead.
+### What goes out
+- **Repeats.** A group is dropped if an earlier one, in this sheet or any installment, has identical
+  originals nested in the same way. Otherwise it goes out whole, so a message that has gained an
+  attachment goes out again under new numbers.
+- **Placeholders.** A withheld document takes one page number, however long it is.
+- **Conflicts.** Identical files conflict if their decisions or their blacked-out versions differ, here
+  or from a current document. So does a blacked-out version that's identical to a kept-back original,
+  and a row that hands over a recalled version. Every group with such a file is *blocked*, and takes
+  no numbers. The other groups go ahead.
 - **Mending.** `issue` remembers a blocked group's rows, and `status` lists them. Their decisions
   count until you issue a sheet that lists each again, with the same `id` and `file` and the right
   decision. Changing a row's `file` doesn't mend it: list the old file under that id, and give the
   new one another. If a file has moved or changed, first put it back as it was, at its old path.
-- **Containers.** An e-mail, an archive, a PDF or an Office file may have its attachments inside it.
-  If it does, or its format can't be searched, it can't go out while one of them is kept back. That
-  goes for a blacked-out version just as for an original. So withhold it, or give it a blacked-out
-  version in plain text or as a printed PDF. The search has [limits](#limits).
-- **What's inside is remembered.** A sheet is refused if it would hand over a container while a file
-  that the case has recorded inside it is kept back, even if it doesn't list that file. What an issued
-  group has inside a container stays there for good. What a blocked group has stays there until a sheet
-  lists both rows again, with the attachment no longer below. A blacked-out version that's a container
-  holds whatever is recorded inside its original, or inside another of its versions.
+- **Containers.** A container can't go out while one of its attachments is kept back. That goes for a
+  blacked-out version just as for an original. So withhold it, or give it a blacked-out version in
+  plain text or as a printed PDF. The search for containers has [limits](#limits).
 - **Warnings.** The preview warns you if a sheet no longer has an attachment below the blocked
   container that it was in, or if an included row's page count differs from that of its file's latest
   delivered copy. The sheet is believed, and a warning changes nothing that's issued.
 - **Contents aren't changed.** Nothing is stamped on the pages, no metadata is removed, and neither
   page counts nor the blacking-out are checked against the files.
 
-If you restore the register from a backup, check the next page number, which `status` shows, against
-the last handover. An old register is only noticed while a later delivery or log is in the case.
+### The case
+`init` takes a prefix of at most 64 characters, and `--start N` sets the first page number.
 
-It exits with 0 if all went well, 1 if it did its work but some groups are blocked, and 2 after an
-error. If `issue` fails or is interrupted, `status` shows whether the installment was issued.
+The command exits with 0 if all went well, 1 if a preview or an issue did its work but some groups are
+blocked, and 2 after an error. If `issue` fails or is interrupted, `status` shows whether the
+installment was issued.
+
+If you restore the register from a backup, check the next page number, which `status` shows, against
+the last handover. An old register is only refused while a later delivery or log is in the case.
 
 ## Changing an issued decision
 Give the row its new decision, and put the issued document's first page in `replaces`, exactly as it
@@ -90,8 +136,8 @@ If one is missing or blocked, the sheet is refused, and the message gives the gr
 
     id,parent,file,pages,decision,redacted_file,reason,replaces
     M1,,offer.txt,2,release,,,
-    A1,M1,prices.pdf,3,redact,prices-redacted.pdf,trade secret,
-    A2,A1,advice.pdf,40,release,,court order,ACME-0000006
+    A1,M1,prices.txt,3,redact,prices-black.txt,trade secret,
+    A2,A1,advice.txt,40,release,,court order,ACME-0000006
 
 VOL002 has the whole group again, with the advice at ACME-0000012. Its `replacements.csv` tells the
 other side which pages take the place of which, and the private log notes it for each row:
@@ -105,25 +151,25 @@ other side which pages take the place of which, and the private log notes it for
 
     id,parent,file,pages,decision,redacted_file,reason,replaces
     M1,,offer.txt,2,release,,,
-    A1,M1,prices.pdf,3,withhold,,privileged,ACME-0000009
-    A2,A1,advice.pdf,40,release,,court order,ACME-0000006
+    A1,M1,prices.txt,3,withhold,,privileged,ACME-0000009
+    A2,A1,advice.txt,40,release,,court order,ACME-0000006
 
 VOL003 has a placeholder for the prices, another `replacements.csv`, and a `recalls.csv` with every
 copy that ever went out. `preview`, `issue` and `status` print a `Recall:` line for each too.
 
     first_page,last_page,installment,file
-    ACME-0000003,ACME-0000005,VOL001,ACME-0000001/ACME-0000003.pdf
-    ACME-0000009,ACME-0000011,VOL002,ACME-0000007/ACME-0000009.pdf
+    ACME-0000003,ACME-0000005,VOL001,ACME-0000001/ACME-0000003.txt
+    ACME-0000009,ACME-0000011,VOL002,ACME-0000007/ACME-0000009.txt
 
-- **Old cells.** A document is current until it's replaced, and a change has to name a current one.
-  If it doesn't, the message says which to name. A cell does nothing if its row has the current
-  decision, as A2's has in the last sheet, so a sheet can be used again.
+- **Old cells.** A change has to name a current document. If it doesn't, the message says which to
+  name. A cell does nothing if its row has the current decision, as A2's has in the last sheet, so a
+  sheet can be used again.
 - **Recalls.** A change to `withhold` or `redact` recalls the original and all its earlier blacked-out
   versions, except the one that's now approved. Each delivered copy is recalled once. A version stays
   recalled until its original is released, or changed back to it. If it also went out for another
   original, or by itself, change that row too.
 - **Blacked-out containers.** A clawback also recalls every copy of each one that was issued above the
-  file, at any depth. It's then a recalled version for as long as the file is kept back.
+  file, at any depth. It's then a recalled version for as long as the file is withheld or blacked out.
 - **Containers and blocked rows** count as before. To claw back an attachment, change its released
   container too, and mend any blocked row that has the old decision.
 - **Earlier deliveries and logs** stay as they are, and their numbers are never used again.
@@ -144,12 +190,21 @@ It says why, exits with 2 and delivers nothing if:
 - one of those files is missing, or its bytes have changed.
 - **one of its pages has been recalled,** even if that file has been released again. So after the
   clawback above, VOL001 and VOL002 can never be rebuilt.
-- **one of those files is now withheld, blacked out or recalled,** or is a container with such a file
-  inside it. A later release is no obstacle: the old placeholder is rebuilt.
+- **one of those files is now kept back,** or is a container with a kept-back file inside it. A later
+  release is no obstacle: the old placeholder is rebuilt.
 - a blocked row conflicts with today's decision on one of its documents, even one that it only has a
   placeholder for. Mend the row first.
 
 After a crash or a disk error, the folder is either whole or not there.
+
+## What's remembered inside containers
+A sheet is refused if it would hand over a container while a file that the case has recorded inside it
+is kept back, even if the sheet doesn't list that file.
+- What an issued group has inside a container stays there for good.
+- What a blocked group has stays there until a sheet lists both rows again, with the attachment no
+  longer below. That's how you correct a wrong parent.
+- A blacked-out version that's a container holds whatever is recorded inside its original, or inside
+  another of its versions.
 
 ## Limits
 Each of these can let a withheld file out, with no warning.
@@ -161,7 +216,8 @@ Each of these can let a withheld file out, with no warning.
   - a calendar invitation's base64 `ATTACH`, a web page's `data:image` picture, and `uuencode -m` text.
   - a one-part e-mail whose body is an inline, named text file.
 - **An attachment that was never listed below a container.** Nothing is recorded inside a plain
-  message. So if you later give one a version that's a container, list its attachments again.
+  original, so a later version that's a container doesn't hold the rows that were listed below it. If
+  you give a plain message such a version, list its attachments again.
 - **Ditto marks.** If two rows each have a bare `"` in a cell, CSV reads all that's between them as
   that one cell, so the second row is lost. Check that the preview has every row.
 - **An old approval code** still works after someone else's blocked sheet has withheld one of its
@@ -194,14 +250,17 @@ And a clawback today doesn't recall a blacked-out version that was only ever iss
 release that didn't know it for a container.
 
 ## How far it's checked
+What's proved holds for every input, and `stet prove` checks it. What's only tested has been tried on
+examples and generated inputs, by `stet test --scripts`. A rule that's checked on every run stops the
+command if it would be broken, but the check itself is only tested.
+
 The proofs begin with the sheet's parsed rows, each file's hash and whether it's a container, and the
 register as it was read. They end where a file is passed to be copied, or a register to be saved. So
 a container that isn't recognized gets past every rule below.
 
-Here, a file is *kept back* if it's withheld, or is the original of a blacked-out one. A group's
-*fingerprint* is a hash of its originals and how they're nested.
+A group's *fingerprint* is a hash of its originals and how they're nested.
 
-**Proved:**
+### Proved
 - **Numbers** run on with no gap, within an installment and from one to the next, and none belongs to
   two documents. A command that has read the register only saves one that keeps all its installments.
 - **Groups.** Every row is in a group, with its own files, pages and decision, and the groups have
@@ -210,7 +269,7 @@ Here, a file is *kept back* if it's withheld, or is the original of a blacked-ou
   - conflicts with a row of the sheet, with a current document whose decision the sheet doesn't
     change, or with a blocked row that hasn't been mended.
   - hands over a recalled version.
-  - hands over a container, and the sheet keeps back a row below it.
+  - hands over a container, and the sheet withholds or blacks out a row below it.
 - **Mending.** A blocked row is remembered until a sheet lists it again, and no other row is. If it
   keeps an original back, that only goes out if the sheet releases the file at that row's own path.
 - **Remembering.** What the case remembers inside a blocked container is only dropped by a sheet that
@@ -224,14 +283,14 @@ Here, a file is *kept back* if it's withheld, or is the original of a blacked-ou
 - **Recalls.** A change recalls each issued copy of the files that it takes back, even a replaced copy,
   unless that page was recalled before. It recalls nothing else, and the register records the pages.
   Those files include each blacked-out container that was issued above the changed one, at any depth,
-  and that stays a recalled version while an issued decision keeps the file back.
+  and that stays a recalled version while an issued decision withholds or blacks out the file.
 - **Files.** The layout has a placeholder for each withheld document, and the approved version of every
   other. `issue` only copies files that a row releases or names as a blacked-out version. It copies none
   that is:
   - identical to a recalled version.
   - identical to an original that's kept back by the sheet, by a current document whose decision the
     sheet doesn't change, or by a blocked row that hasn't been mended.
-  - a container with a kept-back row below its own in this sheet.
+  - a container with a withheld or blacked-out row below its own in this sheet.
 - **Issuing.** `issue` only saves a plan that has the code it was given, and doesn't succeed without
   saving it. It makes every copy before it saves the register. A preview copies nothing, and doesn't
   save the register. `issue` never works out the preview's warnings.
@@ -240,14 +299,15 @@ Here, a file is *kept back* if it's withheld, or is the original of a blacked-ou
   a current document or a blocked row keeps back. No installment with a recalled page is rebuilt. Every
   copy is made before the folder is moved into place, and the register is never saved.
 
-**Checked on every run:**
+### Checked on every run
 - Each copy's bytes have the hash that was approved.
 - A register's numbering is sound when it's read, and the case has no later delivery or log.
 - Neither `issue` nor `rebuild` hands over a container while a file that the case has recorded inside it
   is kept back, unless a blocked group's wrong parent has been corrected.
 - No delivery is rebuilt if one of its documents is in a conflict.
 
-**Only tested:**
+### Only tested
+These have tests, but no proof:
 - The checks that are made on every run, reading the sheet, accepting a valid one, hashing and
   recognizing containers.
 - What's recorded inside which container or version, and that a sheet with both rows only drops that if
