@@ -37,7 +37,6 @@ pub fn Inventory.new(register: Register, groups: [Group]) -> Inventory {
   claim every file in result.containers { is_known_container(file, register, rows) }
 
   whole_groups = register.documents() + groups.flat_map(group => group.documents)
-  prove every document in whole_groups { is_recorded(document, register) or rows.has(document) }
   once_blocked = rows_once_blocked(register)
   var containers = Set<Digest>()
   add_containers_in(whole_groups, edit containers)
