@@ -1,3 +1,4 @@
+// These follow series of sheets, so they also test older_registers, inventory and hidden_files.
 import json
 import ./hidden_files { Hidden }
 import ./issuing { issue_each, LastIssue }
